@@ -1,5 +1,6 @@
 // Steps that the scenes share. A scene runs the real server on a simulated network, disk and clock.
-import server/scenarios { TestClient, anonymous, as_user }
+import json
+import server/scenarios { Reply, TestClient, anonymous, as_user }
 import ./main
 
 pub fn with_server(scene: fn()) {
@@ -10,4 +11,16 @@ pub fn with_server(scene: fn()) {
 pub fn log_in(name: Str) -> TestClient {
   as_user(name)
     .with_login(anonymous().post("/login", "name={name}&password={name}+password", :form))
+}
+
+// Accepts the invitation in a reply, and logs in.
+pub fn join(invitation: Reply) -> TestClient {
+  name = invitation.text_at("name")
+  form = json.object().put("code", invitation.text_at("code")).put("password", "{name} password")
+  expect anonymous().post("/join", form.finish()).status() == 204
+  log_in(name)
+}
+
+pub fn hire(cora: TestClient, name: Str) -> TestClient {
+  join(cora.post("/instructors", json.object().put("name", name).finish()))
 }
