@@ -3,12 +3,18 @@ import error
 import json { Json }
 import server/http { Created, Reply, Request, Response }
 import server/verbs { Verbs }
-import ./catalog { Catalog }
-import ./roles { Coordinator }
+import ./catalog { Catalog, Code, Course, Flaw }
+import ./roles { Coordinator, Instructor }
 import ./state { database }
 import ./terms { Year }
 
-pub fn add_routes(edit router: http.Router<Text>) { router.write("POST /draft", open) }
+pub fn add_routes(edit router: http.Router<Text>) {
+  router.write("POST /draft", open)
+  router.read("GET /draft", show)
+  router.write("DELETE /draft", discard)
+  router.write("PUT /draft/courses/:code", put_course)
+  router.write("DELETE /draft/courses/:code", remove_course)
+}
 
 data NewDraft is Json { year: Year }
 
@@ -22,4 +28,55 @@ fn open(by: Coordinator, request: Request, new: NewDraft) -> Response {
     state.drafts.insert(new.year, Frozen.of(draft))
     Created(draft).respond()
   })
+}
+
+fn show(_: Instructor, request: Request) -> Response {
+  database.read(request, state => http.json_of(200, state.draft().value))
+}
+
+fn discard(by: Coordinator, request: Request) -> Response {
+  database.write(request, by.caller, (state, _) => {
+    state.drafts.remove(state.draft().year)
+    http.empty(204)
+  })
+}
+
+// Saves an edit to the draft, unless that would leave it with a flaw.
+inline fn revise(
+  by: Instructor,
+  request: Request,
+  make_edit: fn(edit Catalog) fails error.Error,
+) -> Response {
+  database.write(request, by.caller, (state, _) => {
+    var draft = copy state.draft().value
+    make_edit(edit draft)
+    if draft.flaw() is some(flaw) { fail refusal(flaw) }
+    state.drafts.put(draft.year, Frozen.of(draft))
+    http.empty(204)
+  })
+}
+
+fn refusal(flaw: Flaw) -> error.Error {
+  reason: error.Sentence = match flaw.kind {
+    :too_many_courses => "a catalog can have at most {catalog.max_courses} courses"
+    :no_terms => "needs a term, unless it's retired"
+    :unknown_prerequisite => "would have a prerequisite that isn't in the catalog"
+    :prerequisite_cycle => "would be its own prerequisite"
+  }
+
+  error.with_field(error.conflict(reason, code: "{flaw.kind}"), flaw.code)
+}
+
+// This keeps the other entries in the order that they were written.
+fn remove<T>(edit entries: Map<Code, T>, code: Code) {
+  if not entries.has(code) { fail error.not_found() }
+  entries.retain((other, _) => other != code)
+}
+
+fn put_course(by: Instructor, request: Request, code: Code, course: Course) -> Response {
+  revise(by, request, draft => draft.courses[code] = course)
+}
+
+fn remove_course(by: Instructor, request: Request, code: Code) -> Response {
+  revise(by, request, draft => remove(edit draft.courses, code))
 }

@@ -1,5 +1,6 @@
+import tasks
 import server/scenarios { anonymous, kill, start }
-import ./scenes { log_in, with_server }
+import ./scenes { hire, log_in, with_server }
 
 with scenarios
 
@@ -12,5 +13,49 @@ test "the coordinator opens one draft at a time, and it survives a crash" {
     kill()
     start([])
     expect cora.post("/draft", `{"year":2027}`).text_at("error") == "draft_open"
+  })
+}
+
+test "an instructor drafts courses, and a refused edit changes nothing" {
+  with_server(() => {
+    cora = log_in("cora")
+    ivan = hire(cora, "ivan")
+    safety = `{"title":"Shop safety","credits":2,"terms":[1,2]}`
+    arc = `{"title":"Arc welding","credits":4,"prerequisites":["SAFE"],"terms":[2]}`
+    expect ivan.put("/draft/courses/SAFE", safety).text_at("error") == "no_draft"
+
+    _ = cora.post("/draft", `{"year":2027}`)
+    expect ivan.put("/draft/courses/ARC", arc).text_at("error") == "unknown_prerequisite"
+    expect ivan.put("/draft/courses/SAFE", safety).status() == 204
+    expect ivan.put("/draft/courses/ARC", arc).status() == 204
+    before = ivan.get("/draft")
+    expect before.text_at("courses.ARC.prerequisites.0") == "SAFE"
+
+    expect ivan.put("/draft/courses/SAFE", arc).text_at("error") == "prerequisite_cycle"
+    expect ivan.delete("/draft/courses/SAFE").text_at("field") == "ARC"
+    expect ivan.put("/draft/courses/SAFE", safety.replace("[1,2]", "[4]")).status() == 400
+    expect ivan.put("/draft/courses/safe", safety).status() == 404
+    expect ivan.get("/draft").body == before.body
+
+    expect ivan.delete("/draft/courses/ARC").status() == 204
+    expect ivan.delete("/draft/courses/ARC").status() == 404
+    expect ivan.delete("/draft").status() == 403
+    expect cora.delete("/draft").status() == 204
+    expect ivan.get("/draft").text_at("error") == "no_draft"
+  })
+}
+
+test "instructors who edit at the same time don't undo each other's work" {
+  with_server(() => {
+    cora = log_in("cora")
+    instructors = [hire(cora, "ivan"), hire(cora, "ida")]
+    _ = cora.post("/draft", `{"year":2027}`)
+    course = `{"title":"Shop safety","credits":2,"terms":[1]}`
+    simulate(only: [], () => {
+      _ = tasks.map_index(2, i => instructors[i].put("/draft/courses/C{i}", course).status())
+    })
+
+    draft = cora.get("/draft")
+    expect draft.int_at("courses.C0.credits") == 2 and draft.int_at("courses.C1.credits") == 2
   })
 }

@@ -1,4 +1,5 @@
 // The stored data, and the rules that every change to it has to pass.
+import error
 import server/saved_state { Tx }
 import server/store
 import ./catalog { Catalog }
@@ -8,6 +9,10 @@ pub type State { pub drafts: store.Table<Year, Frozen<Catalog>> = store.Table() 
 pub State is store.Tables
 
 pub const database = saved_state.Database<State>.new()
+
+pub fn State.draft(self) -> Frozen<Catalog> {
+  copy @drafts.all().values().first() else fail error.conflict("no draft is open", code: "no_draft")
+}
 
 pub State is saved_state.Stored {
   keeps_members = true
