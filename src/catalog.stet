@@ -4,6 +4,9 @@ import json { Json }
 import ./terms { TermOfYear, Year }
 
 pub const max_courses = 2_000
+pub const max_programs = 200
+pub const max_equivalents = 10  // for each course
+pub const max_listed = 200      // in all of a program's requirements together
 
 fn is_code(text: Str) -> Bool {
   1 <= text.size <= 16 and text.bytes.all(byte => byte is 'A'..='Z' | '0'..='9' | '-')
@@ -25,14 +28,70 @@ pub data Course is Json {
   retired: Bool = false,  // A retired course doesn't run in its `terms`.
 }
 
-pub data Catalog is Json { year: Year, courses: Map<Code, Course> = Map() }
+pub type Listed = List<Code>
+  where not it.is_empty() and Set.of(it).size == it.size, "must list some courses, each once"
+
+pub type RequiredCredits = Int where 1 <= it <= 1_000
+
+// So many credits from these courses. If `credits` is none, it takes all of them.
+pub data Requirement is Json { name: Title, courses: Listed, credits: RequiredCredits? = none }
+
+pub type Requirements = List<Requirement> where not it.is_empty(), "can't be empty"
+
+pub data Program is Json { title: Title, requirements: Requirements }
+
+pub data Catalog is Json {
+  year: Year,
+  courses: Map<Code, Course> = Map(),
+  equivalents: Map<Code, List<Code>> = Map(),  // Each pair is here under both of its courses.
+  programs: Map<Code, Program> = Map(),
+}
+
+pub fn Catalog.are_equivalent(self, a: Code, b: Code) -> Bool {
+  @equivalents.get(a) is some(others) and others.has(b)
+}
+
+pub fn Catalog.pair(edit self, a: Code, b: Code) {
+  @equivalents.get_or_insert(a, []).push_unique(b)
+  @equivalents.get_or_insert(b, []).push_unique(a)
+}
+
+pub fn Catalog.unpair(edit self, a: Code, b: Code) {
+  if edit @equivalents.get(a) is some(others) { others.retain(other => other != b) }
+  if edit @equivalents.get(b) is some(others) { others.retain(other => other != a) }
+  @equivalents.retain((_, others) => not others.is_empty())
+}
+
+// The credits of one of this catalog's courses.
+pub fn Catalog.credits_of(self, code: Code) -> Credits { @courses[code].credits }
+
+// The credits that one of this catalog's requirements asks for.
+pub fn Catalog.credits_required(self, requirement: Requirement) -> Int {
+  requirement.credits else @credits_listed(requirement)
+}
+
+fn Catalog.credits_listed(self, requirement: Requirement) -> Int {
+  requirement.courses.sum(code => @credits_of(code))
+}
 
 // What's wrong with a catalog, and the code of the course or program where it shows.
 pub data Flaw { kind: FlawKind, code: Code }
 
-pub type FlawKind = too_many_courses | no_terms | unknown_prerequisite | prerequisite_cycle
+pub type FlawKind =
+  | too_many_courses
+  | no_terms
+  | unknown_prerequisite
+  | prerequisite_cycle
+  | too_many_equivalents
+  | unknown_equivalent
+  | too_many_programs
+  | too_many_listed
+  | unknown_course
+  | too_few_credits
 
-pub fn Catalog.flaw(self) -> Flaw? {
+pub fn Catalog.flaw(self) -> Flaw? { @course_flaw() else @equivalent_flaw() else @program_flaw() }
+
+fn Catalog.course_flaw(self) -> Flaw? {
   codes = @courses.keys()
   if codes.get(max_courses) is some(code) { return Flaw { kind: :too_many_courses, code } }
 
@@ -42,6 +101,35 @@ pub fn Catalog.flaw(self) -> Flaw? {
   }
 
   @course_on_cycle().map(code => Flaw { kind: :prerequisite_cycle, code })
+}
+
+fn Catalog.equivalent_flaw(self) -> Flaw? {
+  for code, others in @equivalents {
+    if others.size > max_equivalents { return Flaw { kind: :too_many_equivalents, code } }
+    if not @has_courses(others) { return Flaw { kind: :unknown_equivalent, code } }
+  }
+
+  none
+}
+
+fn Catalog.program_flaw(self) -> Flaw? {
+  if @programs.keys().get(max_programs) is some(code) {
+    return Flaw { kind: :too_many_programs, code }
+  }
+
+  for code, program in @programs {
+    listed = program.requirements.sum(requirement => requirement.courses.size)
+    if listed > max_listed { return Flaw { kind: :too_many_listed, code } }
+
+    for requirement in program.requirements {
+      if not @has_courses(requirement.courses) { return Flaw { kind: :unknown_course, code } }
+      if @credits_listed(requirement) < @credits_required(requirement) {
+        return Flaw { kind: :too_few_credits, code }
+      }
+    }
+  }
+
+  none
 }
 
 fn Catalog.has_courses(self, codes: [Code]) -> Bool { codes.all(code => @courses.has(code)) }

@@ -3,7 +3,7 @@ import error
 import json { Json }
 import server/http { Created, Reply, Request, Response }
 import server/verbs { Verbs }
-import ./catalog { Catalog, Code, Course, Flaw }
+import ./catalog { Catalog, Code, Course, Flaw, Program }
 import ./roles { Coordinator, Instructor }
 import ./state { database }
 import ./terms { Year }
@@ -14,6 +14,10 @@ pub fn add_routes(edit router: http.Router<Text>) {
   router.write("DELETE /draft", discard)
   router.write("PUT /draft/courses/:code", put_course)
   router.write("DELETE /draft/courses/:code", remove_course)
+  router.write("PUT /draft/equivalents/:code/:other", pair)
+  router.write("DELETE /draft/equivalents/:code/:other", unpair)
+  router.write("PUT /draft/programs/:code", put_program)
+  router.write("DELETE /draft/programs/:code", remove_program)
 }
 
 data NewDraft is Json { year: Year }
@@ -62,6 +66,12 @@ fn refusal(flaw: Flaw) -> error.Error {
     :no_terms => "needs a term, unless it's retired"
     :unknown_prerequisite => "would have a prerequisite that isn't in the catalog"
     :prerequisite_cycle => "would be its own prerequisite"
+    :too_many_equivalents => "can have at most {catalog.max_equivalents} equivalents"
+    :unknown_equivalent => "would have an equivalent that isn't in the catalog"
+    :too_many_programs => "a catalog can have at most {catalog.max_programs} programs"
+    :too_many_listed => "can list at most {catalog.max_listed} courses"
+    :unknown_course => "would require a course that isn't in the catalog"
+    :too_few_credits => "would have a requirement for more credits than its courses have"
   }
 
   error.with_field(error.conflict(reason, code: "{flaw.kind}"), flaw.code)
@@ -79,4 +89,24 @@ fn put_course(by: Instructor, request: Request, code: Code, course: Course) -> R
 
 fn remove_course(by: Instructor, request: Request, code: Code) -> Response {
   revise(by, request, draft => remove(edit draft.courses, code))
+}
+
+fn pair(by: Instructor, request: Request, code: Code, other: Code) -> Response {
+  error.check(code != other, "a course can't be paired with itself")
+  revise(by, request, draft => draft.pair(code, other))
+}
+
+fn unpair(by: Instructor, request: Request, code: Code, other: Code) -> Response {
+  revise(by, request, draft => {
+    if not draft.are_equivalent(code, other) { fail error.not_found() }
+    draft.unpair(code, other)
+  })
+}
+
+fn put_program(by: Instructor, request: Request, code: Code, program: Program) -> Response {
+  revise(by, request, draft => draft.programs[code] = program)
+}
+
+fn remove_program(by: Instructor, request: Request, code: Code) -> Response {
+  revise(by, request, draft => remove(edit draft.programs, code))
 }

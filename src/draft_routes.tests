@@ -59,3 +59,29 @@ test "instructors who edit at the same time don't undo each other's work" {
     expect draft.int_at("courses.C0.credits") == 2 and draft.int_at("courses.C1.credits") == 2
   })
 }
+
+test "an instructor drafts equivalents and programs, which hold on to their courses" {
+  with_server(() => {
+    cora = log_in("cora")
+    ivan = hire(cora, "ivan")
+    _ = cora.post("/draft", `{"year":2027}`)
+    course = `{"title":"Cutting","credits":4,"terms":[1]}`
+    for code in ["GAS", "PLASMA"] { _ = ivan.put("/draft/courses/{code}", course) }
+
+    program = `{"title":"Welding","requirements":[{"name":"Core","courses":["GAS"],"credits":4}]}`
+    expect ivan.put("/draft/programs/WELD", program).status() == 204
+    expect ivan.put("/draft/programs/WELD", program.replace(`"GAS"`, `"GAS","GAS"`)).status() == 400
+    expect ivan.put("/draft/equivalents/GAS/PLASMA", "").status() == 204
+    expect ivan.put("/draft/equivalents/GAS/GAS", "").status() == 400
+    expect ivan.get("/draft").text_at("equivalents.PLASMA.0") == "GAS"
+
+    smaller = course.replace("4", "3")
+    expect ivan.put("/draft/courses/GAS", smaller).text_at("error") == "too_few_credits"
+    expect ivan.delete("/draft/courses/GAS").text_at("error") == "unknown_equivalent"
+    expect ivan.delete("/draft/equivalents/PLASMA/GAS").status() == 204
+    expect ivan.delete("/draft/equivalents/PLASMA/GAS").status() == 404
+    expect ivan.delete("/draft/courses/GAS").text_at("error") == "unknown_course"
+    expect ivan.delete("/draft/programs/WELD").status() == 204
+    expect ivan.delete("/draft/courses/GAS").status() == 204
+  })
+}
