@@ -88,6 +88,8 @@ pub type FlawKind =
   | too_many_listed
   | unknown_course
   | too_few_credits
+  | published_course
+  | published_equivalent
 
 pub fn Catalog.flaw(self) -> Flaw? { @course_flaw() else @equivalent_flaw() else @program_flaw() }
 
@@ -130,6 +132,26 @@ fn Catalog.program_flaw(self) -> Flaw? {
   }
 
   none
+}
+
+// Transcripts and older programs name the courses that were published, and an apprentice may have
+// taken one course for another, so neither a course nor an equivalence is ever dropped.
+pub fn Catalog.dropped_from(self, earlier: Catalog) -> Flaw? {
+  for code, _ in earlier.courses {
+    if not @courses.has(code) { return Flaw { kind: :published_course, code } }
+  }
+
+  for code, others in earlier.equivalents {
+    if not others.all(other => @are_equivalent(code, other)) {
+      return Flaw { kind: :published_equivalent, code }
+    }
+  }
+
+  none
+}
+
+pub fn Catalog.can_follow(self, earlier: Catalog) -> Bool {
+  @year > earlier.year and @dropped_from(earlier) is none
 }
 
 fn Catalog.has_courses(self, codes: [Code]) -> Bool { codes.all(code => @courses.has(code)) }

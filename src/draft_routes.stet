@@ -28,7 +28,17 @@ fn open(by: Coordinator, request: Request, new: NewDraft) -> Response {
       fail error.conflict("a draft is already open", code: "draft_open")
     }
 
-    draft = Catalog { year: new.year }
+    // A mistyped year would shut out every year before it, once it was published.
+    if new.year > state.current_term().year() + 1 {
+      fail error.conflict("a draft can be for next year at the latest", code: "bad_year")
+    }
+
+    draft = match state.latest_edition() {
+      none => Catalog { year: new.year }
+      some(latest) if latest.year < new.year => Catalog { ..latest.value, year: new.year }
+      some(_) => fail error.conflict("a draft must follow the latest edition", code: "bad_year")
+    }
+
     state.drafts.insert(new.year, Frozen.of(draft))
     Created(draft).respond()
   })
@@ -54,6 +64,10 @@ inline fn revise(
   database.write(request, by.caller, (state, _) => {
     var draft = copy state.draft().value
     make_edit(edit draft)
+    if state.latest_edition() is some(latest) and draft.dropped_from(latest) is some(flaw) {
+      fail refusal(flaw)
+    }
+
     if draft.flaw() is some(flaw) { fail refusal(flaw) }
     state.drafts.put(draft.year, Frozen.of(draft))
     http.empty(204)
@@ -72,6 +86,8 @@ fn refusal(flaw: Flaw) -> error.Error {
     :too_many_listed => "can list at most {catalog.max_listed} courses"
     :unknown_course => "would require a course that isn't in the catalog"
     :too_few_credits => "would have a requirement for more credits than its courses have"
+    :published_course => "has been published, so it can only be retired"
+    :published_equivalent => "has been published with that equivalent"
   }
 
   error.with_field(error.conflict(reason, code: "{flaw.kind}"), flaw.code)

@@ -1,6 +1,6 @@
 import tasks
 import server/scenarios { anonymous, kill, start }
-import ./scenes { hire, log_in, with_server }
+import ./scenes { hire, log_in, open_draft, set_term, with_server }
 
 with scenarios
 
@@ -8,6 +8,9 @@ test "the coordinator opens one draft at a time, and it survives a crash" {
   with_server(() => {
     cora = log_in("cora")
     expect anonymous().post("/draft", `{"year":2027}`).status() == 401
+    expect cora.post("/draft", `{"year":2027}`).text_at("error") == "no_term"
+    set_term(cora, "2026-3")
+    expect cora.post("/draft", `{"year":2028}`).text_at("error") == "bad_year"
     expect cora.post("/draft", `{"year":2027}`).status() == 201
 
     kill()
@@ -24,7 +27,7 @@ test "an instructor drafts courses, and a refused edit changes nothing" {
     arc = `{"title":"Arc welding","credits":4,"prerequisites":["SAFE"],"terms":[2]}`
     expect ivan.put("/draft/courses/SAFE", safety).text_at("error") == "no_draft"
 
-    _ = cora.post("/draft", `{"year":2027}`)
+    open_draft(cora, 2027)
     expect ivan.put("/draft/courses/ARC", arc).text_at("error") == "unknown_prerequisite"
     expect ivan.put("/draft/courses/SAFE", safety).status() == 204
     expect ivan.put("/draft/courses/ARC", arc).status() == 204
@@ -49,7 +52,7 @@ test "instructors who edit at the same time don't undo each other's work" {
   with_server(() => {
     cora = log_in("cora")
     instructors = [hire(cora, "ivan"), hire(cora, "ida")]
-    _ = cora.post("/draft", `{"year":2027}`)
+    open_draft(cora, 2027)
     course = `{"title":"Shop safety","credits":2,"terms":[1]}`
     simulate(only: [], () => {
       _ = tasks.map_index(2, i => instructors[i].put("/draft/courses/C{i}", course).status())
@@ -64,7 +67,7 @@ test "an instructor drafts equivalents and programs, which hold on to their cour
   with_server(() => {
     cora = log_in("cora")
     ivan = hire(cora, "ivan")
-    _ = cora.post("/draft", `{"year":2027}`)
+    open_draft(cora, 2027)
     course = `{"title":"Cutting","credits":4,"terms":[1]}`
     for code in ["GAS", "PLASMA"] { _ = ivan.put("/draft/courses/{code}", course) }
 

@@ -11,12 +11,14 @@ import server/members
 import server/saved_state
 import ./accounts
 import ./draft_routes
+import ./edition_routes
 import ./roles
 import ./state { database }
 
 fn add_routes(edit router: http.Router<Text>) {
   accounts.add_routes(edit router)
   draft_routes.add_routes(edit router)
+  edition_routes.add_routes(edit router)
   router.health("/healthz", () => true)
 }
 

@@ -24,3 +24,15 @@ pub fn join(invitation: Reply) -> TestClient {
 pub fn hire(cora: TestClient, name: Str) -> TestClient {
   join(cora.post("/instructors", json.object().put("name", name).finish()))
 }
+
+pub fn set_term(cora: TestClient, term: Str) {
+  expect cora.put("/term", json.object().put("term", term).finish()).status() == 204
+}
+
+// Opens a draft for a year, in that year's first term.
+pub fn open_draft(cora: TestClient, year: Int) {
+  set_term(cora, "{year}-1")
+  expect cora.post("/draft", json.object().put("year", year).finish()).status() == 201
+}
+
+pub fn publish(cora: TestClient) -> Reply { cora.post("/editions", "") }

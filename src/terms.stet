@@ -7,3 +7,26 @@ pub const terms_per_year = 3
 
 // A term's place in its year.
 pub type TermOfYear = Int where 1 <= it <= terms_per_year
+
+// One term, written as its year and its place in that, as in "2027-1". The next term is 1 more.
+pub type Term = distinct Int where 2000 * terms_per_year <= it < 2200 * terms_per_year
+
+pub fn term_of(year: Year, place: TermOfYear) -> Term { Term(year * terms_per_year + place - 1) }
+
+pub fn Term.year(self) -> Year { Int(self) / terms_per_year }
+
+pub fn Term.place(self) -> TermOfYear { Int(self) % terms_per_year + 1 }
+
+pub Term is Shown {
+  fn text(self) -> Text { "{@year()}-{@place()}" }
+}
+
+pub Term is FromText {
+  misfit = "must be a term, such as 2027-1"
+
+  fn read(text: Str) -> Term? {
+    if text.size != 6 or text[4] != '-' { return none }
+    year = try Year.of(try text[..4].to_int())
+    term_of(year, try TermOfYear.of(try text[5..].to_int()))
+  }
+}
