@@ -10,6 +10,7 @@ import server/http
 import server/members
 import server/saved_state
 import ./accounts
+import ./apprentice_routes
 import ./draft_routes
 import ./edition_routes
 import ./roles
@@ -17,6 +18,7 @@ import ./state { database }
 
 fn add_routes(edit router: http.Router<Text>) {
   accounts.add_routes(edit router)
+  apprentice_routes.add_routes(edit router)
   draft_routes.add_routes(edit router)
   edition_routes.add_routes(edit router)
   router.health("/healthz", () => true)

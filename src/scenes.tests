@@ -36,3 +36,36 @@ pub fn open_draft(cora: TestClient, year: Int) {
 }
 
 pub fn publish(cora: TestClient) -> Reply { cora.post("/editions", "") }
+
+// Publishes a first edition, whose welding program is SAFE, then GAS, and then PIPE.
+pub fn publish_2026(cora: TestClient) {
+  open_draft(cora, 2026)
+  for (path, body) in [
+    ("courses/SAFE", `{"title":"Shop safety","credits":2,"terms":[1,2,3]}`),
+    ("courses/GAS", `{"title":"Gas welding","credits":4,"terms":[1,2],"prerequisites":["SAFE"]}`),
+    ("courses/PIPE", `{"title":"Pipework","credits":4,"terms":[2,3],"prerequisites":["GAS"]}`),
+    (
+      "programs/WELD",
+      `{"title":"Welding","requirements":[{"name":"Core","courses":["SAFE","GAS","PIPE"]}]}`,
+    ),
+  ] {
+    expect cora.put("/draft/{path}", body).status() == 204
+  }
+
+  expect publish(cora).status() == 201
+}
+
+// Enrolls a welder. The reply is their invitation.
+pub fn enroll(cora: TestClient, name: Str, first_term: Str, last_term: Str) -> Reply {
+  body = json.object()
+    .put("name", name)
+    .put("program", "WELD")
+    .put("first_term", first_term)
+    .put("last_term", last_term)
+    .put("max_credits_per_term", 8)
+  cora.post("/apprentices", body.finish())
+}
+
+pub fn record_pass(cora: TestClient, id: Str, code: Str, term: Str) -> Reply {
+  cora.put("/apprentices/{id}/passes/{code}", json.object().put("term", term).finish())
+}

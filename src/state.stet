@@ -2,14 +2,25 @@
 import error
 import server/saved_state { Tx }
 import server/store
+import ./apprentice { Apprentice }
 import ./catalog { Catalog }
 import ./roles
+import ./school { School }
 import ./terms { Term, Year }
+
+data ApprenticeIndexes { status: store.Index<Text> }
+
+ApprenticeIndexes is store.Indexes<Text, Apprentice> {
+  fn add_keys(edit self, _id: Text, who: Apprentice) { @status.add(who.status.name) }
+}
 
 pub type State {
   pub term: Term? = none,
   pub drafts: store.Table<Year, Frozen<Catalog>> = store.Table(),
   pub editions: store.Table<Year, Frozen<Catalog>> = store.Table(),
+
+  // An apprentice's id is that of their account.
+  pub apprentices: store.Table<Text, Apprentice, store.InMemory, ApprenticeIndexes> = store.Table(),
 }
 
 pub State is store.Tables
@@ -28,12 +39,18 @@ pub fn State.latest_edition(self) -> Frozen<Catalog>? {
   copy @editions.all().reversed().limit(1).values().first()
 }
 
+pub fn State.school(self) -> School {
+  School { editions: @editions.all().values(), term: @current_term() }
+}
+
+pub fn State.apprentice(self, id: Str) -> Apprentice { error.found(@apprentices.get(id)) }
+
 pub State is saved_state.Stored {
   keeps_members = true
 
   fn rules(before: State, after: State, edit tx: Tx) {
     // A new table won't compile until it's listed here.
-    State { term, drafts, editions } = after
+    State { term, drafts, editions, apprentices } = after
 
     tx.guard_rule("there is one draft at a time", drafts.size() <= 1)
 
@@ -48,7 +65,31 @@ pub State is saved_state.Stored {
 
     tx.guard_rule("an edition keeps the last one's courses and equivalents", follows_latest)
 
-    only_drafts = term == before.term and editions.all_changes(before.editions, (_, _, _) => false)
+    keeps_promise = apprentices.all_changes(before.apprentices, (_, was, now) => match (was, now) {
+      (some(a), some(b)) => a.edition == b.edition and a.program == b.program
+      (none, some(new)) => editions.get(new.edition) is some(own) and own.programs.has(new.program)
+      (_, none) => true
+    })
+
+    tx.guard_rule("an apprentice keeps the published program that they enrolled in", keeps_promise)
+
+    // A request may break these two, so they have a message and get 409.
+    tx.guard_rule(
+      "there are at most 5,000 current apprentices",
+      apprentices.count_by(it => it.status, "current") <= 5_000,
+      message: "There can be at most 5,000 current apprentices.",
+    )
+
+    tx.guard_rule(
+      "an apprentice has at most 200 passes",
+      apprentices.all_new_values(before.apprentices, who => who.passes.size, size => size <= 200),
+      message: "An apprentice can have at most 200 passes.",
+    )
+
+    only_drafts = term == before.term
+      and editions.all_changes(before.editions, (_, _, _) => false)
+      and apprentices.all_changes(before.apprentices, (_, _, _) => false)
+
     tx.guard_rule(
       "only the coordinator changes anything but the draft",
       only_drafts or tx.role >= roles.coordinator,

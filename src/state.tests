@@ -43,3 +43,72 @@ test "only the coordinator changes anything but the draft" {
   expect broken_rule(State {}, role, state => add_edition(edit state, 2027)) == rule
   expect broken_rule(State {}, role, state => state.term = terms.term_of(2027, 1)) == rule
 }
+
+fn welder(edition: Year = 2026) -> Apprentice {
+  Apprentice {
+    name: "ann",
+    program: "WELD",
+    edition,
+    first_term: terms.term_of(2026, 1),
+    last_term: terms.term_of(2028, 3),
+    max_credits_per_term: 8,
+  }
+}
+
+// Ann is enrolled under the 2026 edition, whose one program needs one course.
+fn with_ann() -> State {
+  course = catalog.Course { title: "Gas welding", credits: 3, terms: [1] }
+  core = catalog.Requirement { name: "Core", courses: ["GAS"] }
+  edition = Catalog {
+    year: 2026,
+    courses: Map.of_pairs([("GAS", course)]),
+    programs: Map.of_pairs([("WELD", catalog.Program { title: "Welding", requirements: [core] })]),
+  }
+
+  var state = State { term: terms.term_of(2027, 1) }
+  state.editions.insert(2026, Frozen.of(edition))
+  state.apprentices.insert("ann", welder())
+  state
+}
+
+fn broken_by_saving(
+  before: State,
+  id: Str,
+  who: Apprentice,
+  role: Int = roles.coordinator,
+) -> Text? {
+  broken_rule(before, role, state => state.apprentices.put(id, who))
+}
+
+test "an apprentice keeps the published program that they enrolled in" {
+  var before = with_ann()
+  before.editions.insert(2027, Frozen.of(Catalog {
+    ..before.school().editions[0].value,
+    year: 2027,
+  }))
+
+  rule = "an apprentice keeps the published program that they enrolled in"
+  expect broken_by_saving(before, "bo", welder(2027)) is none
+  expect broken_by_saving(before, "bo", welder(2028)) == rule
+  expect broken_by_saving(before, "ann", welder(2027)) == rule
+  expect broken_by_saving(before, each("ann", "bo"), Apprentice { ..welder(), program: "X" })
+    == rule
+  expect broken_by_saving(before, "bo", welder(), roles.instructor)
+    == "only the coordinator changes anything but the draft"
+}
+
+test "current apprentices and their passes are limited" {
+  var before = with_ann(), who = welder()
+  for number in 0..200 {
+    who.passes["C{number}"] = apprentice.Pass { term: who.first_term, credits: 1 }
+  }
+
+  expect broken_by_saving(before, "ann", who) is none
+  who.passes["EXTRA"] = apprentice.Pass { term: who.first_term, credits: 1 }
+  expect broken_by_saving(before, "ann", who) == "An apprentice can have at most 200 passes."
+
+  for number in 1..5_000 { before.apprentices.insert("{number}", welder()) }
+  expect broken_by_saving(before, "bo", Apprentice { ..welder(), status: :completed }) is none
+  expect broken_by_saving(before, "bo", welder())
+    == "There can be at most 5,000 current apprentices."
+}

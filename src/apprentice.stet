@@ -1,0 +1,25 @@
+// What the school records about an apprentice.
+import json { Json }
+import ./catalog { Code, Credits }
+import ./terms { Term, Year }
+
+// The most terms that an apprenticeship can span.
+pub const max_terms = 30
+
+pub type Status = current | completed | withdrawn
+
+// `credits` is the course's part of that term's workload.
+pub data Pass is Json { term: Term, credits: Credits }
+
+pub data Apprentice {
+  name: Text,
+  program: Code,
+  edition: Year,
+  first_term: Term,
+  last_term: Term,
+  max_credits_per_term: Credits,
+  status: Status = :current,
+  passes: Map<Code, Pass> = Map(),
+} where is_span(first_term, last_term)
+
+pub fn is_span(first: Term, last: Term) -> Bool { 0 <= Int(last) - Int(first) < max_terms }

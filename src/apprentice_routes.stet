@@ -1,0 +1,173 @@
+// The routes for apprentices' records.
+import error
+import json { Json }
+import server/http { Request, Response, SignedIn }
+import server/members
+import server/verbs { Verbs }
+import ./accounts
+import ./apprentice { Apprentice, Pass, Status }
+import ./catalog { Code, Credits }
+import ./roles { Coordinator }
+import ./state { database }
+import ./terms { Term, Year }
+
+pub fn add_routes(edit router: http.Router<Text>) {
+  router.read("GET /me", show_own)
+  router.write("POST /apprentices", enroll)
+  router.read("GET /apprentices", list)
+  router.read("GET /apprentices/:id", show)
+  router.write("PATCH /apprentices/:id", amend)
+  router.write("DELETE /apprentices/:id", remove)
+  router.write("PUT /apprentices/:id/passes/:code", record_pass)
+  router.write("DELETE /apprentices/:id/passes/:code", remove_pass)
+}
+
+data Record is Json {
+  id: Text,
+  name: Text,
+  program: Code,
+  edition: Year,
+  first_term: Term,
+  last_term: Term,
+  max_credits_per_term: Credits,
+  status: Status,
+  passes: Map<Code, Pass>,
+}
+
+fn record_of(id: Str, who: Apprentice) -> Record {
+  Apprentice {
+    name,
+    program,
+    edition,
+    first_term,
+    last_term,
+    max_credits_per_term,
+    status,
+    passes,
+  } = who
+
+  Record { id, name, program, edition, first_term, last_term, max_credits_per_term, status, passes }
+}
+
+fn show_own(caller: SignedIn<Text>) -> Record {
+  record_of(caller.id, database.state().apprentice(caller.id))
+}
+
+fn show(_: Coordinator, id: Str) -> Record { record_of(id, database.state().apprentice(id)) }
+
+type PageSize = Int where 1 <= it <= 200
+data Wanted is http.Query { from: Text = "", limit: PageSize = 50 }
+
+data Records { apprentices: List<Record>, next: Text? }
+Records is Json { writes_null = true }
+
+fn list(_: Coordinator, request: Request, wanted: Wanted) -> Records {
+  database.read(request, state => {
+    page = state.apprentices.all().page(wanted.from, wanted.limit, (id, who) => record_of(id, who))
+    Records { apprentices: page.items, next: page.next }
+  })
+}
+
+fn bad_span() -> error.Error {
+  error.with_field(
+    error.bad_request("must be one of the {apprentice.max_terms} terms from the first term on"),
+    "last_term",
+  )
+}
+
+data Enrollment is Json {
+  name: Text,
+  program: Code,
+  first_term: Term,
+  last_term: Term,
+  max_credits_per_term: Credits,
+}
+
+fn enroll(by: Coordinator, request: Request, new: Enrollment) -> Response {
+  Enrollment { name, program, first_term, last_term, max_credits_per_term } = new
+  if not apprentice.is_span(first_term, last_term) { fail bad_span() }
+
+  database.write(request, by.caller, (state, tx) => {
+    school = state.school()
+    edition = school.edition_in(first_term)
+      else fail error.conflict("no edition is in force in that term", code: "no_edition")
+    if not edition.programs.has(program) {
+      fail error.conflict("the {edition.year} edition has no such program", code: "no_program")
+    }
+
+    (id, response) = accounts.invite(edit tx, name)
+    state.apprentices.insert(id, Apprentice {
+      name,
+      program,
+      edition: edition.year,
+      first_term,
+      last_term,
+      max_credits_per_term,
+    })
+
+    response
+  })
+}
+
+// The program and the edition aren't here, since they're what the apprentice was promised.
+data Amendable is Json { last_term: Term, max_credits_per_term: Credits, status: Status }
+
+fn amend(by: Coordinator, request: Request, id: Str, patch: http.Patch<Amendable>) -> Response {
+  database.write(request, by.caller, (state, _) => {
+    who = state.apprentice(id)
+    Amendable { last_term, max_credits_per_term, status } = patch.applied_to(Amendable {
+      last_term: who.last_term,
+      max_credits_per_term: who.max_credits_per_term,
+      status: who.status,
+    })
+
+    if not apprentice.is_span(who.first_term, last_term) { fail bad_span() }
+    amended = Apprentice { ..who, last_term, max_credits_per_term, status }
+    state.apprentices.put(id, amended)
+    http.json_of(200, record_of(id, amended))
+  })
+}
+
+// This undoes a mistaken enrollment.
+fn remove(by: Coordinator, request: Request, id: Str) -> Response {
+  database.write(request, by.caller, (state, tx) => {
+    if not state.apprentice(id).passes.is_empty() {
+      fail error.conflict("an apprentice with passes can only be withdrawn", code: "has_passes")
+    }
+
+    state.apprentices.remove(id)
+    members.remove_account(edit tx, id, members.allowed_by_app(), database)
+    http.empty(204)
+  })
+}
+
+data NewPass is Json { term: Term }
+
+fn record_pass(by: Coordinator, request: Request, id: Str, code: Code, new: NewPass) -> Response {
+  database.write(request, by.caller, (state, _) => {
+    var who = state.apprentice(id)
+    school = state.school()
+    if new.term > school.term {
+      fail error.conflict("that term hasn't begun", code: "future_term")
+    }
+
+    // Prior learning may be credited to a term before its course was first published.
+    course = school.edition_in(new.term)?.courses.get(code)
+      else school.editions.last()?.courses.get(code)
+      else fail error.not_found("no such course has been published")
+
+    who.passes[code] = Pass { term: new.term, credits: course.credits }
+    state.apprentices.put(id, who)
+    http.empty(204)
+  })
+}
+
+fn remove_pass(by: Coordinator, request: Request, id: Str, code: Code) -> Response {
+  database.write(request, by.caller, (state, _) => {
+    var who = state.apprentice(id)
+    if not who.passes.has(code) { fail error.not_found() }
+    who.passes.retain((other, _) => other != code)
+    state.apprentices.put(id, who)
+    http.empty(204)
+  })
+}
