@@ -1,6 +1,7 @@
 // One year's catalog, whether it's a draft or a published edition.
 import graph { Graph }
 import json { Json }
+import ./promises
 import ./terms { TermOfYear, Year }
 
 pub const max_courses = 2_000
@@ -67,11 +68,15 @@ pub fn Catalog.credits_of(self, code: Code) -> Credits { @courses[code].credits 
 
 // The credits that one of this catalog's requirements asks for.
 pub fn Catalog.credits_required(self, requirement: Requirement) -> Int {
+  claim result == promises.owed(self, requirement)
+
   requirement.credits else @credits_listed(requirement)
 }
 
 fn Catalog.credits_listed(self, requirement: Requirement) -> Int {
-  requirement.courses.sum(code => @credits_of(code))
+  var total = 0
+  for code in requirement.courses { total += @credits_of(code) }
+  total
 }
 
 // What's wrong with a catalog, and the code of the course or program where it shows.

@@ -1,11 +1,39 @@
-// The editions, and which of them is in force in a term.
-import ./catalog { Catalog }
-import ./terms { Term }
+// The editions, and what they offer in a term.
+import ./catalog { Catalog, Code, Course }
+import ./terms { Term, Year }
 
 // The editions are in order of their years. `term` is the current one.
 pub data School { editions: List<Frozen<Catalog>>, term: Term }
 
+pub fn School.edition(self, year: Year) -> read Frozen<Catalog>? {
+  claim if result is some(found) { found.year == year }
+  claim (result is none) == every edition in @editions { edition.year != year }
+
+  @editions.last_where(edition => edition.year == year)
+}
+
 // An edition is in force from the start of its year until that of the next edition's.
 pub fn School.edition_in(self, term: Term) -> read Frozen<Catalog>? {
+  claim (result is none) == every edition in @editions { edition.year > term.year() }
+  claim if result is some(found) {
+    found.year <= term.year() and any i in 0..@editions.size {
+      identical(@editions[i], found)
+        and every later in i + 1..@editions.size { @editions[later].year > term.year() }
+    }
+  }
+
   @editions.last_where(edition => edition.year <= term.year())
+}
+
+// Returns a course as it's taught in a term, or none if it doesn't run then.
+pub fn School.offering(self, code: Code, term: Term) -> read Course? {
+  edition = try @edition_in(term)
+  course = try edition.courses.get(code)
+  if not course.retired and course.terms.has(term.place()) { course } else { none }
+}
+
+// No equivalence is ever withdrawn, so the newest edition has them all.
+pub fn School.equivalents_of(self, code: Code) -> [Code] {
+  newest = @editions.last() else return []
+  newest.equivalents.get(code) else return []
 }

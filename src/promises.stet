@@ -1,0 +1,131 @@
+// What a plan promises an apprentice, for claims. This is kept apart from the check in plan.stet,
+// so that one slip can't change both.
+import ./apprentice { Apprentice }
+import ./catalog { Catalog, Code, Course, Requirement }
+import ./plan { Plan }
+import ./school { School }
+import ./terms { Term }
+
+pub spec fn are_kept(school: School, who: Apprentice, plan: Plan) -> Bool {
+  can_be_taken(school, who, plan)
+    and has_prerequisites_first(school, who, plan)
+    and fits_workload(school, who, plan)
+    and spends_each_course_once(plan)
+    and meets_requirements(school, who, plan)
+}
+
+// The course as it's taught in a term, by the edition that's in force then.
+spec fn taught(school: School, code: Code, term: Term) -> Course? {
+  edition = try school.edition_in(term)
+  course = try edition.courses.get(code)
+  if course.retired { return none }
+  if any place in course.terms { place == term.place() } { course } else { none }
+}
+
+spec fn stands_for(school: School, taken: Code, wanted: Code) -> Bool {
+  taken == wanted
+    or (school.editions.last()?.equivalents.get(wanted) is some(others) and others.has(taken))
+}
+
+pub spec fn can_be_taken(school: School, who: Apprentice, plan: Plan) -> Bool {
+  every code, term in plan.terms {
+    term >= school.term
+      and term >= who.first_term
+      and term <= who.last_term
+      and taught(school, code, term) is not none
+      and who.passes.get(code) is none
+  }
+}
+
+pub spec fn has_prerequisites_first(school: School, who: Apprentice, plan: Plan) -> Bool {
+  every code, term in plan.terms {
+    if taught(school, code, term) is some(course) {
+      every needed in course.prerequisites {
+        (any taken, pass in who.passes { stands_for(school, taken, needed) and pass.term < term })
+          or any taken, earlier in plan.terms {
+            stands_for(school, taken, needed) and earlier < term
+          }
+      }
+    }
+  }
+}
+
+pub spec fn workload(school: School, who: Apprentice, plan: Plan, term: Term) -> Int {
+  planned = plan.terms.entry_list().sum(step => if step.value == term {
+    taught(school, step.key, term)?.credits else 0
+  } else {
+    0
+  })
+
+  planned + who.passes.values().sum(pass => if pass.term == term { pass.credits } else { 0 })
+}
+
+pub spec fn fits_workload(school: School, who: Apprentice, plan: Plan) -> Bool {
+  every _, term in plan.terms {
+    workload(school, who, plan, term) <= who.max_credits_per_term
+  }
+}
+
+// The second half stops a course and its equivalent from earning the same credits twice.
+pub spec fn spends_each_course_once(plan: Plan) -> Bool {
+  every i in 0..plan.uses.size {
+    every j in 0..i {
+      plan.uses[i].course != plan.uses[j].course
+        and plan.uses[i].counts_as != plan.uses[j].counts_as
+    }
+  }
+}
+
+spec fn promised_credits(own: Catalog, code: Code) -> Int { own.courses.get(code)?.credits else 0 }
+
+pub spec fn earned(own: Catalog, plan: Plan, position: Int) -> Int {
+  plan.uses.sum(use => if use.requirement == position {
+    promised_credits(own, use.counts_as)
+  } else {
+    0
+  })
+}
+
+pub spec fn owed(own: Catalog, requirement: Requirement) -> Int {
+  requirement.credits else requirement.courses.sum(code => promised_credits(own, code))
+}
+
+pub spec fn meets_requirements(school: School, who: Apprentice, plan: Plan) -> Bool {
+  own = school.edition(who.edition) else return false
+  program = own.programs.get(who.program) else return false
+  required = program.requirements
+  are_uses_fair = every use in plan.uses {
+    use.requirement < required.size
+      and required[use.requirement].courses.has(use.counts_as)
+      and stands_for(school, use.course, use.counts_as)
+      and (who.passes.has(use.course) or plan.terms.has(use.course))
+  }
+
+  are_uses_fair and every i in 0..required.size { earned(own, plan, i) >= owed(own, required[i]) }
+}
+
+// The harms that these promises are meant to rule out, stated without their details.
+
+// Someone who has passed nothing and has no terms left is never told that they can finish.
+pub proof fn nothing_comes_from_nothing(school: School, who: Apprentice, plan: Plan) {
+  require who.passes.is_empty() and who.last_term < school.term
+  require school.edition(who.edition) is some(own)
+    and own.programs.get(who.program) is some(program)
+    and any requirement in program.requirements { owed(own, requirement) > 0 }
+  claim not are_kept(school, who, plan)
+}
+
+// Whatever a new edition does to courses and programs, what counted before it still counts.
+pub proof fn new_edition_takes_nothing_away(
+  before: School,
+  after: School,
+  who: Apprentice,
+  plan: Plan,
+) {
+  require before.editions.last() is some(latest)
+    and after.editions.last() is some(new)
+    and identical(after.editions[..after.editions.size - 1], before.editions[..])
+    and new.year > who.edition
+    and new.can_follow(latest)
+  claim if meets_requirements(before, who, plan) { meets_requirements(after, who, plan) }
+}
