@@ -1,0 +1,174 @@
+// One apprentice's situation, in the form that the search works on. Courses go by their positions
+// in `Problem.courses`, and terms are numbered from `Problem.start`.
+import ./apprentice { Apprentice }
+import ./catalog { Catalog, Code }
+import ./effort { Effort }
+import ./schedule { TermSet, only }
+import ./school { School }
+import ./terms { Term }
+
+// One way to take a course. There's more than one if it changes between editions.
+pub data Offer { credits: Int, needs: List<Size>, terms: TermSet }
+
+pub data Node {
+  code: Code,
+  stand_ins: List<Size> = [],  // the course itself and its equivalents
+  passed_in: Int? = none,      // This is negative for a term before the start.
+  offers: List<Offer> = [],
+
+  // A guess at the work that it takes, with its prerequisites, or none if it's out of reach.
+  cost: Int? = none,
+}
+
+// A course that could be spent on a goal. `slot` is where the requirement lists `counts_as`.
+pub data Choice { course: Size, counts_as: Size, slot: Size, credits: Int }
+
+// A requirement, in its place in the program.
+pub data Goal { credits: Int, choices: List<Choice>, out_of_reach: List<Code> }
+
+pub type Problem {
+  pub readonly start: Term,
+  pub readonly room: List<Int>,  // the credits that each term can take
+  pub readonly courses: List<Node> = [],
+  pub readonly goals: List<Goal> = [],
+  positions: Map<Code, Size> = Map(),
+}
+
+// Returns none if that takes more effort than there is.
+pub fn pose(school: School, who: Apprentice, edit effort: Effort) -> Problem? {
+  own = school.edition(who.edition) else panic("an apprentice's edition is published")
+  requirements = own.programs[who.program].requirements
+  start = max(school.term, who.first_term)
+  var problem = Problem { start, room: room_from(start, who) }
+  for requirement in requirements {
+    for code in requirement.courses { _ = problem.position_of(code) }
+  }
+
+  // Describing a course adds the ones that it refers to.
+  spans = spans_of(school, start, problem.room.size)
+  var at = 0
+  while at < problem.courses.size {
+    problem.describe(at, school, who, spans)
+    effort.spend(problem.courses[at].weight() * (40 + problem.room.size))
+    if effort.is_spent() { return none }
+    at += 1
+  }
+
+  problem.find_costs()
+  problem.goals = requirements.map(requirement => problem.goal_for(own, requirement))
+  problem
+}
+
+fn Node.weight(self) -> Int { @stand_ins.size + @offers.sum(offer => 1 + offer.needs.size) }
+
+fn room_from(start: Term, who: Apprentice) -> List<Int> {
+  count = max(Int(who.last_term) - Int(start) + 1, 0)
+  var room = List.filled(count, Int(who.max_credits_per_term))
+  for _, pass in who.passes {
+    term = Int(pass.term) - Int(start)
+    if 0 <= term < count { room[term] = max(room[term] - pass.credits, 0) }
+  }
+
+  room
+}
+
+// The terms in which an edition is in force, by their place in the year.
+data Span {
+  edition: Frozen<Catalog>,
+  terms_at: [TermSet; terms.terms_per_year] = [0; terms.terms_per_year],
+}
+
+fn spans_of(school: School, start: Term, count: Size) -> List<Span> {
+  var spans = List<Span>()
+  for offset in 0..count {
+    term = Term(Int(start) + offset)
+    edition = school.edition_in(term) else continue
+    if spans.last()?.edition.year != edition.year { spans.push(Span { edition }) }
+    spans[spans.size - 1].terms_at[term.place() - 1] |= only(offset)
+  }
+
+  spans
+}
+
+fn Problem.position_of(edit self, code: Code) -> Size {
+  if @positions.get(code) is some(position) { return position }
+  @positions[code] = @courses.size
+  @courses.push(Node { code })
+  @courses.size - 1
+}
+
+fn Problem.describe(edit self, at: Size, school: School, who: Apprentice, spans: [Span]) {
+  code = copy @courses[at].code
+  equivalents = school.equivalents_of(code).map(other => @position_of(other))
+  @courses[at].stand_ins = [at] + equivalents
+  if who.passes.get(code) is some(pass) {
+    @courses[at].passed_in = Int(pass.term) - Int(@start)
+    return
+  }
+
+  for span in spans {
+    course = span.edition.courses.get(code) else continue
+    if course.retired { continue }
+    var on_offer: TermSet = 0
+    for place in course.terms { on_offer |= span.terms_at[place - 1] }
+    if on_offer == 0 { continue }
+
+    needs = course.prerequisites.map(needed => @position_of(needed))
+    @courses[at].add_offer(Offer { credits: course.credits, needs, terms: on_offer })
+  }
+}
+
+fn Node.add_offer(edit self, take offer: Offer) {
+  match @offers.find_where(other => other.credits == offer.credits and other.needs == offer.needs) {
+    some(same) => @offers[same].terms |= offer.terms
+    none => @offers.push(offer)
+  }
+}
+
+// Goes through the terms in order, as if there were no limit on how many courses fit in each. That
+// removes from each offer the terms that come too soon for its prerequisites.
+fn Problem.find_costs(edit self) {
+  // The least that it costs to have had each course, or an equivalent, in the terms so far.
+  var ready: List<Int?> = List.filled(@courses.size, none)
+  for term, room in @room {
+    for node in @courses {
+      cost = (if node.passed_in is some(passed) and passed < term { some(0) } else { node.cost })
+        else continue
+      for other in node.stand_ins { ready[other] = min(ready[other] else cost, cost) }
+    }
+
+    for edit node in @courses {
+      for edit offer in node.offers {
+        if (offer.terms & only(term)) == 0 { continue }
+        if offer.credits <= room and offer.cost(ready) is some(cost) {
+          node.cost = min(node.cost else cost, cost)
+        } else {
+          offer.terms &= ~only(term)
+        }
+      }
+    }
+  }
+
+  for edit node in @courses {
+    node.offers.retain(offer => offer.terms != 0)
+    if node.passed_in is not none { node.cost = 0 }
+  }
+}
+
+fn Offer.cost(self, ready: [Int?]) -> Int? {
+  var dearest = 0
+  for needed in @needs { dearest = max(dearest, try ready[needed]) }
+  @credits + dearest
+}
+
+fn Problem.goal_for(self, own: Catalog, requirement: catalog.Requirement) -> Goal {
+  var choices = List<Choice>(), out_of_reach = List<Code>()
+  for slot, code in requirement.courses {
+    (counts_as, credits) = (@positions[code], own.credits_of(code))
+    usable = @courses[counts_as].stand_ins.filter(course => @courses[course].cost is not none)
+    if usable.is_empty() { out_of_reach.push(code) }
+    for course in usable { choices.push(Choice { course, counts_as, slot, credits }) }
+  }
+
+  Goal { credits: own.credits_required(requirement), choices, out_of_reach }
+}
