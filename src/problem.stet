@@ -59,6 +59,10 @@ pub fn pose(school: School, who: Apprentice, edit effort: Effort) -> Problem? {
   problem
 }
 
+pub fn Problem.terms_after(self, term: Int) -> TermSet {
+  if term >= @room.size { 0 } else { schedule.after(max(term, -1)) }
+}
+
 fn Node.weight(self) -> Int { @stand_ins.size + @offers.sum(offer => 1 + offer.needs.size) }
 
 fn room_from(start: Term, who: Apprentice) -> List<Int> {

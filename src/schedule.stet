@@ -30,6 +30,12 @@ pub fn fit(tasks: [Task], room: [Int], placed: [Int], edit effort: Effort) -> Li
     else settle(tasks, room, open, edit effort)
 }
 
+// A quick test, which is false only if the tasks can't fit or the effort is spent.
+pub fn may_fit(tasks: [Task], room: [Int], edit effort: Effort) -> Bool {
+  var open = tasks.map(task => task.terms)
+  narrow(tasks, room, edit open, edit effort)
+}
+
 // `open` has the terms that each task may still go in.
 fn settle(tasks: [Task], room: [Int], take open: List<TermSet>, edit effort: Effort) -> List<Int>? {
   loop {
