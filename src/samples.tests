@@ -12,7 +12,7 @@ pub fn course(terms: Terms = [1, 2, 3], needs: Prerequisites = [], credits: Cred
 }
 
 pub fn requirement(courses: Listed, credits: RequiredCredits? = none) -> Requirement {
-  Requirement { name: courses.join(" "), courses, credits }
+  Requirement { name: "From {courses[0]} on", courses, credits }
 }
 
 // The 2026 edition, with one program.
