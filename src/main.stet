@@ -13,6 +13,7 @@ import ./accounts
 import ./apprentice_routes
 import ./draft_routes
 import ./edition_routes
+import ./plan_routes
 import ./roles
 import ./state { database }
 
@@ -21,6 +22,7 @@ fn add_routes(edit router: http.Router<Text>) {
   apprentice_routes.add_routes(edit router)
   draft_routes.add_routes(edit router)
   edition_routes.add_routes(edit router)
+  plan_routes.add_routes(edit router)
   router.health("/healthz", () => true)
 }
 

@@ -23,8 +23,9 @@ pub data Node {
 // A course that could be spent on a goal. `slot` is where the requirement lists `counts_as`.
 pub data Choice { course: Size, counts_as: Size, slot: Size, credits: Int }
 
-// A requirement, in its place in the program.
-pub data Goal { credits: Int, choices: List<Choice>, out_of_reach: List<Code> }
+// A requirement, in its place in the program. If its choices are too few even with nothing else to
+// take, `stuck_on` has the courses that it lists and that are out of reach.
+pub data Goal { credits: Int, choices: List<Choice>, stuck_on: List<Code> }
 
 pub type Problem {
   pub readonly start: Term,
@@ -61,6 +62,10 @@ pub fn pose(school: School, who: Apprentice, edit effort: Effort) -> Problem? {
 
 pub fn Problem.terms_after(self, term: Int) -> TermSet {
   if term >= @room.size { 0 } else { schedule.after(max(term, -1)) }
+}
+
+pub fn Problem.stuck_on(self) -> List<Code> {
+  Set.of(@goals.flat_map(goal => goal.stuck_on)).keys()
 }
 
 fn Node.weight(self) -> Int { @stand_ins.size + @offers.sum(offer => 1 + offer.needs.size) }
@@ -166,13 +171,18 @@ fn Offer.cost(self, ready: [Int?]) -> Int? {
 }
 
 fn Problem.goal_for(self, own: Catalog, requirement: catalog.Requirement) -> Goal {
-  var choices = List<Choice>(), out_of_reach = List<Code>()
+  var choices = List<Choice>(), out_of_reach = List<Code>(), within_reach = 0
   for slot, code in requirement.courses {
     (counts_as, credits) = (@positions[code], own.credits_of(code))
     usable = @courses[counts_as].stand_ins.filter(course => @courses[course].cost is not none)
-    if usable.is_empty() { out_of_reach.push(code) }
+    if usable.is_empty() { out_of_reach.push(code) } else { within_reach += credits }
     for course in usable { choices.push(Choice { course, counts_as, slot, credits }) }
   }
 
-  Goal { credits: own.credits_required(requirement), choices, out_of_reach }
+  required = own.credits_required(requirement)
+  Goal {
+    credits: required,
+    choices,
+    stuck_on: if within_reach < required { out_of_reach } else { [] },
+  }
 }

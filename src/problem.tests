@@ -23,7 +23,7 @@ test "a course is on offer only once its prerequisites could have been taken" {
   expect problem.terms_for("B") == [0b11100]
   expect problem.terms_for("C") == [0b11000]
 
-  expect posed(school_of([chain()]), welder("2027-3")).goals[0].out_of_reach == ["C"]
+  expect posed(school_of([chain()]), welder("2027-3")).stuck_on() == ["C"]
   expect posed(school_of([chain()]), welder("2026-3")).room.is_empty()
   expect posed(school_of([chain()]), welder("2027-1", ["B"])).terms_for("C") == [0b1]
 }

@@ -69,3 +69,17 @@ pub fn enroll(cora: TestClient, name: Str, first_term: Str, last_term: Str) -> R
 pub fn record_pass(cora: TestClient, id: Str, code: Str, term: Str) -> Reply {
   cora.put("/apprentices/{id}/passes/{code}", json.object().put("term", term).finish())
 }
+
+// The plan that an apprentice sees, as in "2027-1 SAFE, 2027-2 GAS".
+pub fn steps_of(client: TestClient) -> Text {
+  reply = client.get("/me/plan")
+  var steps = List<Text>()
+  for term in 0..reply.int_at("plan.terms.size") {
+    at = "plan.terms.{term}"
+    for course in 0..reply.int_at("{at}.courses.size") {
+      steps.push("{reply.text_at("{at}.term")} {reply.text_at("{at}.courses.{course}.code")}")
+    }
+  }
+
+  steps.join(", ")
+}

@@ -45,6 +45,8 @@ fn settle(tasks: [Task], room: [Int], take open: List<TermSet>, edit effort: Eff
     first = only(earliest(open[next]))
     var guess = copy open
     guess[next] = first
+
+    // allow(may-not-terminate): Each level fixes the term of one more task.
     if settle(tasks, room, guess, edit effort) is some(terms) { return terms }
     open[next] &= ~first
   }

@@ -70,6 +70,9 @@ fn Search.meet(edit self, problem: Problem, goals: [Size], edit effort: Effort) 
   choices = problem.goals[goal].choices.sorted_by(choice => @cost(problem, choice.course))
   effort.spend(10 * choices.size)
   missing = problem.goals[goal].credits
+
+  // allow(may-not-terminate): Each level settles a goal, a choice or a prerequisite, and a program
+  // and a plan are both limited in size.
   @earn(Agenda { problem, goal, missing, choices, later: goals[1..] }, edit effort)
 }
 

@@ -1,0 +1,63 @@
+import server/scenarios
+import ./scenes { enroll, join, log_in, publish_2026, record_pass, set_term, steps_of, with_server }
+
+with scenarios
+
+test "a plan follows an apprentice's passes and failures" {
+  with_server(() => {
+    cora = log_in("cora")
+    publish_2026(cora)
+    invitation = enroll(cora, "ann", "2026-1", "2027-3")
+    (ann, id) = (join(invitation), invitation.text_at("id"))
+    expect steps_of(ann) == "2026-1 SAFE, 2026-2 GAS, 2026-3 PIPE"
+    expect cora.get("/apprentices/{id}/plan").body == ann.get("/me/plan").body
+    expect ann.get("/apprentices/{id}/plan").status() == 403
+
+    // She passes SAFE, and then fails GAS.
+    _ = record_pass(cora, id, "SAFE", "2026-1")
+    set_term(cora, "2026-3")
+    expect steps_of(ann) == "2027-1 GAS, 2027-2 PIPE"
+
+    set_term(cora, "2027-2")
+    for (code, term) in [("GAS", "2027-1"), ("PIPE", "2027-2")] {
+      _ = record_pass(cora, id, code, term)
+    }
+
+    expect steps_of(ann) == ""
+  })
+}
+
+test "a plan meets the apprentice's own edition, with the courses that run now" {
+  with_server(() => {
+    cora = log_in("cora")
+    publish_2026(cora)
+    ann = join(enroll(cora, "ann", "2026-1", "2027-3"))
+    scenes.open_draft(cora, 2027)
+    _ = cora.put("/draft/courses/GAS", `{"title":"Gas welding","credits":4,"retired":true}`)
+    _ = cora.put("/draft/courses/TIG", `{"title":"TIG welding","credits":3,"terms":[1]}`)
+    _ = cora.put("/draft/equivalents/GAS/TIG", "")
+    program = `{"title":"Welding","requirements":[{"name":"New core","courses":["TIG"]}]}`
+    _ = cora.put("/draft/programs/WELD", program)
+    expect scenes.publish(cora).status() == 201
+
+    expect steps_of(join(enroll(cora, "bo", "2027-1", "2027-3"))) == "2027-1 TIG"
+    expect steps_of(ann) == "2027-1 SAFE, 2027-1 TIG, 2027-2 PIPE"
+    reply = ann.get("/me/plan")
+    expect reply.int_at("edition") == 2026
+    expect reply.text_at("plan.requirements.0.name") == "Core"
+    expect reply.json_at("plan.requirements.0.met_by.0")
+      == `{"course":"TIG","counts_as":"GAS","credits":4,"passed":false}`
+  })
+}
+
+test "a failed search isn't presented as proof" {
+  with_server(() => {
+    cora = log_in("cora")
+    publish_2026(cora)
+    reply = join(enroll(cora, "ann", "2026-1", "2026-2")).get("/me/plan")
+    expect reply.text_at("not_found.message")
+      == "No plan was found. That doesn't mean that none exists."
+    expect reply.json_at("not_found.stuck_on") == `["PIPE"]`
+    expect not reply.contains(`"plan"`)
+  })
+}
