@@ -1,5 +1,6 @@
 // What the school records about an apprentice.
 import json { Json }
+import unicode
 import ./catalog { Code, Credits }
 import ./terms { Term, Year }
 
@@ -23,3 +24,10 @@ pub data Apprentice {
 } where is_span(first_term, last_term)
 
 pub fn is_span(first: Term, last: Term) -> Bool { 0 <= Int(last) - Int(first) < max_terms }
+
+pub type Reason = Text
+  where it.size <= 2_000 and not unicode.trim(it).is_empty(),
+    "must be given, in at most 2,000 bytes"
+
+// The coordinator's record that one edition may be released without a plan for one apprentice.
+pub data Exception is Json { reason: Reason, recorded_by: Text, recorded_at: Moment }

@@ -50,7 +50,9 @@ fn show(_: Instructor, request: Request) -> Response {
 
 fn discard(by: Coordinator, request: Request) -> Response {
   database.write(request, by.caller, (state, _) => {
-    state.drafts.remove(state.draft().year)
+    year = state.draft().year
+    state.drafts.remove(year)
+    _ = state.exceptions.remove_range(:under(year))
     http.empty(204)
   })
 }

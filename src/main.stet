@@ -13,6 +13,7 @@ import ./accounts
 import ./apprentice_routes
 import ./draft_routes
 import ./edition_routes
+import ./exception_routes
 import ./plan_routes
 import ./roles
 import ./state { database }
@@ -22,6 +23,7 @@ fn add_routes(edit router: http.Router<Text>) {
   apprentice_routes.add_routes(edit router)
   draft_routes.add_routes(edit router)
   edition_routes.add_routes(edit router)
+  exception_routes.add_routes(edit router)
   plan_routes.add_routes(edit router)
   router.health("/healthz", () => true)
 }

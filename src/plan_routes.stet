@@ -2,7 +2,7 @@
 import json { Json }
 import server/http { Request, SignedIn }
 import server/verbs { Verbs }
-import ./apprentice { Apprentice }
+import ./apprentice { Apprentice, Exception }
 import ./catalog { Code, Credits, Title }
 import ./effort { Effort }
 import ./plan { Plan }
@@ -26,7 +26,13 @@ fn show(_: Coordinator, request: Request, id: Str) -> PlanReply {
   database.read(request, state => reply_for(state, id))
 }
 
-data PlanReply is Json { program: Code, edition: Year, plan: PlanView?, not_found: NotFound? }
+data PlanReply is Json {
+  program: Code,
+  edition: Year,
+  plan: PlanView? = none,
+  not_found: NotFound? = none,
+  exception: Exception?,
+}
 
 data PlanView { terms: List<TermView>, requirements: List<RequirementView> }
 data TermView { term: Term, courses: List<CourseView> }
@@ -49,7 +55,9 @@ pub fn NotFound.new(stuck_on: [Code]) -> NotFound {
 fn reply_for(state: State, id: Str) -> PlanReply {
   (who, school) = (state.apprentice(id), state.school())
   var effort = Effort(planner.steps_per_search)
-  var reply = PlanReply { program: who.program, edition: who.edition, plan: none, not_found: none }
+  latest = state.latest_edition() else panic("an apprentice's edition is published")
+  exception = state.exceptions.get((latest.year, id))
+  var reply = PlanReply { program: who.program, edition: who.edition, exception }
   match planner.plan_for(school, who, edit effort) {
     :planned(found) => reply.plan = view_of(school, who, found)
     :not_found(stuck_on) => reply.not_found = NotFound(stuck_on)

@@ -2,7 +2,7 @@
 import error
 import server/saved_state { Tx }
 import server/store
-import ./apprentice { Apprentice }
+import ./apprentice { Apprentice, Exception }
 import ./catalog { Catalog }
 import ./roles
 import ./school { School }
@@ -21,6 +21,7 @@ pub type State {
 
   // An apprentice's id is that of their account.
   pub apprentices: store.Table<Text, Apprentice, store.InMemory, ApprenticeIndexes> = store.Table(),
+  pub exceptions: store.Table<(Year, Text), Exception> = store.Table(),
 }
 
 pub State is store.Tables
@@ -50,7 +51,7 @@ pub State is saved_state.Stored {
 
   fn rules(before: State, after: State, edit tx: Tx) {
     // A new table won't compile until it's listed here.
-    State { term, drafts, editions, apprentices } = after
+    State { term, drafts, editions, apprentices, exceptions } = after
 
     tx.guard_rule("there is one draft at a time", drafts.size() <= 1)
 
@@ -73,6 +74,10 @@ pub State is saved_state.Stored {
 
     tx.guard_rule("an apprentice keeps the published program that they enrolled in", keeps_promise)
 
+    is_for_draft =
+      exceptions.all_changes(before.exceptions, ((year, _), _, _) => before.drafts.has(year))
+    tx.guard_rule("only the draft's exceptions can change", is_for_draft)
+
     // A request may break these two, so they have a message and get 409.
     tx.guard_rule(
       "there are at most 5,000 current apprentices",
@@ -89,6 +94,7 @@ pub State is saved_state.Stored {
     only_drafts = term == before.term
       and editions.all_changes(before.editions, (_, _, _) => false)
       and apprentices.all_changes(before.apprentices, (_, _, _) => false)
+      and exceptions.all_changes(before.exceptions, (_, _, _) => false)
 
     tx.guard_rule(
       "only the coordinator changes anything but the draft",

@@ -112,3 +112,20 @@ test "current apprentices and their passes are limited" {
   expect broken_by_saving(before, "bo", welder())
     == "There can be at most 5,000 current apprentices."
 }
+
+fn excuse(edit state: State, year: Year, id: Str) {
+  exception = Exception { reason: "Moved", recorded_by: "cora", recorded_at: Moment.epoch() }
+  state.exceptions.put((year, id), exception)
+}
+
+test "only the coordinator changes exceptions, and only the draft's" {
+  var before = with_ann()
+  add_draft(edit before, 2027)
+  excuse(edit before, 2026, "ann")
+  (role, rule) = (roles.coordinator, "only the draft's exceptions can change")
+  expect broken_rule(before, role, state => excuse(edit state, 2027, "ann")) is none
+  expect broken_rule(before, role, state => excuse(edit state, 2026, "bo")) == rule
+  expect broken_rule(before, role, state => state.exceptions.remove((2026, "ann"))) == rule
+  expect broken_rule(before, roles.instructor, state => excuse(edit state, 2027, "ann"))
+    == "only the coordinator changes anything but the draft"
+}
