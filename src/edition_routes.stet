@@ -1,7 +1,7 @@
 // The routes for the school's calendar and its published editions.
 import error
 import json { Json }
-import server/http { Anyone, Created, Reply, Request, Response }
+import server/http { Anyone, Request, Response }
 import server/verbs { Verbs }
 import ./roles { Coordinator }
 import ./state { database }
@@ -12,7 +12,6 @@ pub fn add_routes(edit router: http.Router<Text>) {
   router.write("PUT /term", set_term)
   router.read("GET /editions", list)
   router.read("GET /editions/:year", show)
-  router.write("POST /editions", publish)
 }
 
 data CurrentTerm is Json { term: Term }
@@ -32,15 +31,4 @@ fn list(_: Anyone) -> Editions { Editions { years: database.state().editions.all
 
 fn show(_: Anyone, request: Request, year: Year) -> Response {
   database.read(request, state => http.json_of(200, error.found(state.editions.get(year)).value))
-}
-
-data Published is Json { year: Year }
-
-fn publish(by: Coordinator, request: Request) -> Response {
-  database.write(request, by.caller, (state, _) => {
-    draft = state.draft()
-    state.drafts.remove(draft.year)
-    state.editions.insert(draft.year, draft)
-    Created(Published { year: draft.year }).respond()
-  })
 }

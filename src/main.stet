@@ -15,6 +15,7 @@ import ./draft_routes
 import ./edition_routes
 import ./exception_routes
 import ./plan_routes
+import ./release_routes
 import ./roles
 import ./state { database }
 
@@ -25,6 +26,7 @@ fn add_routes(edit router: http.Router<Text>) {
   edition_routes.add_routes(edit router)
   exception_routes.add_routes(edit router)
   plan_routes.add_routes(edit router)
+  release_routes.add_routes(edit router)
   router.health("/healthz", () => true)
 }
 

@@ -35,7 +35,14 @@ pub fn open_draft(cora: TestClient, year: Int) {
   expect cora.post("/draft", json.object().put("year", year).finish()).status() == 201
 }
 
-pub fn publish(cora: TestClient) -> Reply { cora.post("/editions", "") }
+// The body of a request to publish what a check showed.
+pub fn approval(report: Reply) -> Text {
+  json.object().put("revision", report.int_at("revision")).finish()
+}
+
+pub fn publish(cora: TestClient) -> Reply {
+  cora.post("/editions", approval(cora.get("/draft/check")))
+}
 
 // Publishes a first edition, whose welding program is SAFE, then GAS, and then PIPE.
 pub fn publish_2026(cora: TestClient) {

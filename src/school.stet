@@ -5,6 +5,10 @@ import ./terms { Term, Year }
 // The editions are in order of their years. `term` is the current one.
 pub data School { editions: List<Frozen<Catalog>>, term: Term }
 
+pub fn School.with_edition(self, newest: Frozen<Catalog>) -> School {
+  School { editions: @editions + [newest], term: @term }
+}
+
 pub fn School.edition(self, year: Year) -> read Frozen<Catalog>? {
   claim if result is some(found) { found.year == year }
   claim (result is none) == every edition in @editions { edition.year != year }

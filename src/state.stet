@@ -4,6 +4,8 @@ import server/saved_state { Tx }
 import server/store
 import ./apprentice { Apprentice, Exception }
 import ./catalog { Catalog }
+import ./plan { Plan }
+import ./promises
 import ./roles
 import ./school { School }
 import ./terms { Term, Year }
@@ -15,6 +17,9 @@ ApprenticeIndexes is store.Indexes<Text, Apprentice> {
 }
 
 pub type State {
+  // This goes up with every change, so that a check can tell if it's out of date.
+  pub readonly revision: Int = 0,
+
   pub term: Term? = none,
   pub drafts: store.Table<Year, Frozen<Catalog>> = store.Table(),
   pub editions: store.Table<Year, Frozen<Catalog>> = store.Table(),
@@ -22,6 +27,9 @@ pub type State {
   // An apprentice's id is that of their account.
   pub apprentices: store.Table<Text, Apprentice, store.InMemory, ApprenticeIndexes> = store.Table(),
   pub exceptions: store.Table<(Year, Text), Exception> = store.Table(),
+
+  // The plans that the latest edition was released with.
+  pub plans: store.Table<Text, Plan> = store.Table(),
 }
 
 pub State is store.Tables
@@ -46,12 +54,55 @@ pub fn State.school(self) -> School {
 
 pub fn State.apprentice(self, id: Str) -> Apprentice { error.found(@apprentices.get(id)) }
 
+pub inline fn State.current_ids(self) -> List<Text> {
+  @apprentices.all_with_key(it => it.status, "current").keys()
+}
+
+// Whether the edition of this year may be released, with the plans and exceptions that are here.
+fn State.covers_everyone(self, year: Year) -> Bool {
+  claim if result {
+    every id: Text {
+      if @apprentices.row(id) is some(who) and who.status is :current {
+        @exceptions.row((year, id)) is not none
+          or (@plans.row(id) is some(found)
+            and @term is some(term)
+            and promises.are_kept(School { editions: @editions.all().values(), term }, who, found))
+      }
+    }
+  }
+
+  term = @term else return false
+  school = School { editions: @editions.all().values(), term }
+  for id in @current_ids() {
+    if @exceptions.has((year, id)) { continue }
+    (who, found) = (@apprentices.get(id) else return false, @plans.get(id) else return false)
+    if not found.is_valid(school, who) { return false }
+  }
+
+  true
+}
+
+inline fn State.differs_only_in_draft(self, before: State) -> Bool {
+  // A new table won't compile until it's listed here.
+  State { revision: _, term, drafts: _, editions, apprentices, exceptions, plans } = self
+  term == before.term
+    and editions.all_changes(before.editions, (_, _, _) => false)
+    and apprentices.all_changes(before.apprentices, (_, _, _) => false)
+    and exceptions.all_changes(before.exceptions, (_, _, _) => false)
+    and plans.all_changes(before.plans, (_, _, _) => false)
+}
+
 pub State is saved_state.Stored {
   keeps_members = true
 
+  fn add_to_change(before: State, edit after: State, edit _tx: Tx) {
+    has_same_draft = after.drafts.all_changes(before.drafts, (_, _, _) => false)
+    if not (has_same_draft and after.differs_only_in_draft(before)) { after.revision += 1 }
+  }
+
   fn rules(before: State, after: State, edit tx: Tx) {
     // A new table won't compile until it's listed here.
-    State { term, drafts, editions, apprentices, exceptions } = after
+    State { revision: _, term: _, drafts, editions, apprentices, exceptions, plans: _ } = after
 
     tx.guard_rule("there is one draft at a time", drafts.size() <= 1)
 
@@ -65,6 +116,12 @@ pub State is saved_state.Stored {
     })
 
     tx.guard_rule("an edition keeps the last one's courses and equivalents", follows_latest)
+
+    is_covered = editions.all_changes(before.editions, (year, _, _) => after.covers_everyone(year))
+    tx.guard_rule(
+      "a release gives each current apprentice a verified plan or an exception",
+      is_covered,
+    )
 
     keeps_promise = apprentices.all_changes(before.apprentices, (_, was, now) => match (was, now) {
       (some(a), some(b)) => a.edition == b.edition and a.program == b.program
@@ -91,14 +148,9 @@ pub State is saved_state.Stored {
       message: "An apprentice can have at most 200 passes.",
     )
 
-    only_drafts = term == before.term
-      and editions.all_changes(before.editions, (_, _, _) => false)
-      and apprentices.all_changes(before.apprentices, (_, _, _) => false)
-      and exceptions.all_changes(before.exceptions, (_, _, _) => false)
-
     tx.guard_rule(
       "only the coordinator changes anything but the draft",
-      only_drafts or tx.role >= roles.coordinator,
+      after.differs_only_in_draft(before) or tx.role >= roles.coordinator,
     )
   }
 }

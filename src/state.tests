@@ -25,7 +25,7 @@ fn add_edition(edit state: State, year: Year, codes: [catalog.Code] = []) {
 }
 
 test "a published edition never changes, and the next one keeps its courses" {
-  var before = State {}
+  var before = State { term: terms.term_of(2027, 1) }
   add_edition(edit before, 2027, ["A"])
   (role, fixed) = (roles.coordinator, "a published edition never changes")
   expect broken_rule(before, role, state => add_edition(edit state, 2027, ["A", "B"])) == fixed
@@ -40,7 +40,9 @@ test "a published edition never changes, and the next one keeps its courses" {
 test "only the coordinator changes anything but the draft" {
   (role, rule) = (roles.instructor, "only the coordinator changes anything but the draft")
   expect broken_rule(State {}, role, state => add_draft(edit state, 2027)) is none
-  expect broken_rule(State {}, role, state => add_edition(edit state, 2027)) == rule
+  started = State { term: terms.term_of(2027, 1) }
+  expect broken_rule(started, role, state => add_edition(edit state, 2027)) == rule
+  expect broken_rule(started, role, state => state.plans.put("ann", Plan {})) == rule
   expect broken_rule(State {}, role, state => state.term = terms.term_of(2027, 1)) == rule
 }
 
@@ -128,4 +130,32 @@ test "only the coordinator changes exceptions, and only the draft's" {
   expect broken_rule(before, role, state => state.exceptions.remove((2026, "ann"))) == rule
   expect broken_rule(before, roles.instructor, state => excuse(edit state, 2027, "ann"))
     == "only the coordinator changes anything but the draft"
+}
+
+// Publishes 2027, with a plan for Ann to take GAS in this term, if there is one.
+fn broken_by_release(before: State, gas_in: Term?) -> Text? {
+  broken_rule(before, roles.coordinator, state => {
+    add_edition(edit state, 2027, ["GAS"])
+    term = gas_in else return
+    use = plan.Use { course: "GAS", counts_as: "GAS", requirement: 0 }
+    state.plans.put("ann", Plan { terms: Map.of_pairs([("GAS", term)]), uses: [use] })
+  })
+}
+
+test "a release gives each current apprentice a verified plan or an exception" {
+  rule = "a release gives each current apprentice a verified plan or an exception"
+  var before = with_ann()
+  expect broken_by_release(before, terms.term_of(2027, 1)) is none
+  expect broken_by_release(before, terms.term_of(2027, 2)) == rule
+  expect broken_by_release(before, none) == rule
+
+  excuse(edit before, 2026, "ann")
+  expect broken_by_release(before, none) == rule
+  excuse(edit before, 2027, "ann")
+  expect broken_by_release(before, none) is none
+
+  before.apprentices.insert("bo", Apprentice { ..welder(), status: :withdrawn })
+  expect broken_by_release(before, none) is none
+  before.apprentices.insert("cy", welder())
+  expect broken_by_release(before, none) == rule
 }

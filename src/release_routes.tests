@@ -1,0 +1,103 @@
+import tasks
+import server/scenarios { anonymous }
+import ./scenes { approval, enroll, hire, log_in, open_draft, publish_2026, with_server }
+
+with scenarios
+
+test "a draft isn't released until the apprentice without a plan is dealt with" {
+  with_server(() => {
+    cora = log_in("cora")
+    publish_2026(cora)
+    id = enroll(cora, "ann", "2026-1", "2027-3").text_at("id")
+    open_draft(cora, 2027)
+    ivan = hire(cora, "ivan")
+    expect ivan.get("/draft/check").text_at("apprentices.0.standing") == "planned"
+
+    // In the first term alone, PIPE can no longer follow GAS in time.
+    pipe = `{"title":"Pipework","credits":4,"terms":[1],"prerequisites":["GAS"]}`
+    _ = ivan.put("/draft/courses/PIPE", pipe)
+    report = ivan.get("/draft/check")
+    expect report.json_at("can_publish") == "false"
+    expect report.text_at("apprentices.0.standing") == "unresolved"
+    expect report.text_at("apprentices.0.not_found.message")
+      .contains("doesn't mean that none exists")
+    expect scenes.publish(cora).text_at("error") == "unresolved"
+    expect anonymous().get("/editions/2027").status() == 404
+
+    remedy = each(
+      ("PUT", "/draft/exceptions/{id}", `{"reason":"Takes PIPE at Northside"}`),
+      ("PATCH", "/apprentices/{id}", `{"last_term":"2028-1"}`),
+      ("PATCH", "/apprentices/{id}", `{"status":"withdrawn"}`),
+    )
+    expect cora.call(remedy.0, remedy.1, remedy.2).status() < 300
+    expect cora.get("/draft/check").json_at("can_publish") == "true"
+    expect scenes.publish(ivan).status() == 403
+    expect scenes.publish(cora).status() == 201
+  })
+}
+
+test "a check goes stale when anything that it looked at changes, but not at a login" {
+  with_server(() => {
+    cora = log_in("cora")
+    publish_2026(cora)
+    id = enroll(cora, "ann", "2026-1", "2029-3").text_at("id")
+    open_draft(cora, 2027)
+    for (path, body) in [
+      ("/term", `{"term":"2027-2"}`),
+      ("/draft/equivalents/GAS/PIPE", ""),
+      ("/apprentices/{id}/passes/SAFE", `{"term":"2026-1"}`),
+      ("/draft/exceptions/{id}", `{"reason":"On leave"}`),
+    ] {
+      checked = approval(cora.get("/draft/check"))
+      expect cora.put(path, body).status() == 204
+      expect cora.post("/editions", checked).text_at("error") == "stale_check"
+    }
+
+    checked = approval(cora.get("/draft/check"))
+    expect log_in("cora").post("/editions", checked).status() == 201
+  })
+}
+
+test "a release that races with an edit never goes out with that edit unchecked" {
+  with_server(() => {
+    cora = log_in("cora")
+    publish_2026(cora)
+    _ = enroll(cora, "ann", "2026-1", "2027-3")
+    open_draft(cora, 2027)
+    checked = approval(cora.get("/draft/check"))
+    pipe = `{"title":"Pipework","credits":4,"terms":[1],"prerequisites":["GAS"]}`
+    statuses = simulate(only: [], () => tasks.map_index(3, i => {
+      reply = if i == 0 {
+        cora.put("/draft/courses/PIPE", pipe)
+      } else {
+        cora.post("/editions", checked)
+      }
+
+      reply.status()
+    }))
+
+    // Either the edit comes first and stops both, or one release does and stops the others.
+    expect statuses == [204, 409, 409] or statuses == [409, 201, 409] or statuses == [409, 409, 201]
+    if statuses[0] == 409 {
+      expect anonymous().get("/editions/2027").json_at("courses.PIPE.terms") == "[2,3]"
+    }
+  })
+}
+
+test "whatever fails, an acknowledged release is kept, and a retry completes it" {
+  with_server(() => {
+    cora = log_in("cora")
+    publish_2026(cora)
+    _ = enroll(cora, "ann", "2026-1", "2027-3")
+    open_draft(cora, 2027)
+    checked = approval(cora.get("/draft/check"))
+    retrying = cora.with_header("idempotency-key", "release-2027")
+    reply = simulate(() => retrying.post("/editions", checked))
+
+    is_out = anonymous().get("/editions/2027").status() == 200
+    expect is_out or reply.end is not :status(201)
+    expect is_out == (cora.get("/draft").status() == 409)
+    expect retrying.post("/editions", checked).status() == 201
+    expect scenarios.stored_rows("plans").size == 1
+  })
+}
