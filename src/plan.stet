@@ -13,6 +13,13 @@ pub data Use { course: Code, counts_as: Code, requirement: Size }
 // `terms` has the courses that are still to be taken. One that's only a prerequisite has no use.
 pub data Plan { terms: Map<Code, Term> = Map(), uses: List<Use> = [] }
 
+// The plan without the courses that have been passed since it was made.
+pub fn Plan.remainder(self, who: Apprentice) -> Plan {
+  var rest = copy self
+  rest.terms.retain((code, _) => not who.passes.has(code))
+  rest
+}
+
 pub fn Plan.is_valid(self, school: School, who: Apprentice) -> Bool {
   claim result == promises.are_kept(school, who, self)
 

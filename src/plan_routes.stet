@@ -51,14 +51,15 @@ pub fn NotFound.new(stuck_on: [Code]) -> NotFound {
   }
 }
 
-// The plan is worked out for each request, so it follows passes, failures and the passing terms.
+// The plan is verified again for each request, so it follows passes, failures and the passing
+// terms.
 fn reply_for(state: State, id: Str) -> PlanReply {
   (who, school) = (state.apprentice(id), state.school())
   var effort = Effort(planner.steps_per_search)
   latest = state.latest_edition() else panic("an apprentice's edition is published")
   exception = state.exceptions.get((latest.year, id))
   var reply = PlanReply { program: who.program, edition: who.edition, exception }
-  match planner.plan_for(school, who, edit effort) {
+  match planner.plan_for(school, who, state.plans.get(id), edit effort) {
     :planned(found) => reply.plan = view_of(school, who, found)
     :not_found(stuck_on) => reply.not_found = NotFound(stuck_on)
   }

@@ -2,13 +2,14 @@
 import ./apprentice { Apprentice }
 import ./catalog { Catalog }
 import ./effort { Effort }
+import ./plan { Plan }
 import ./planner { Outcome }
 import ./school { School }
 
 // The most effort that goes into a whole proposal, which is some tens of seconds.
 pub const steps_per_proposal = 3_000_000_000
 
-pub data Candidate { id: Text, who: Apprentice, has_exception: Bool }
+pub data Candidate { id: Text, who: Apprentice, earlier: Plan?, has_exception: Bool }
 
 // `outcomes` has one for each candidate, under `edition`.
 pub data Proposal { edition: Frozen<Catalog>, outcomes: List<Outcome> }
@@ -33,6 +34,6 @@ fn Budget.plan_for(edit self, school: School, candidate: Candidate) -> Outcome {
   }
 
   @effort.lend(min(allowance, planner.steps_per_search), share => {
-    planner.plan_for(school, candidate.who, edit share)
+    planner.plan_for(school, candidate.who, candidate.earlier, edit share)
   })
 }

@@ -23,6 +23,7 @@ fn proposal_for(state: State) -> (List<Candidate>, Proposal) {
   candidates = state.current_ids().map(id => Candidate {
     id,
     who: state.apprentice(id),
+    earlier: state.plans.get(id),
     has_exception: state.exceptions.has((draft.year, id)),
   })
 

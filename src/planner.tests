@@ -1,0 +1,39 @@
+import ./catalog
+import ./plan { Use }
+import ./samples { course, edition, requirement, school_of, term, welder }
+
+// The program takes A, and one of B and C.
+fn electives(now: Str) -> School {
+  courses: List<(Code, catalog.Course)> = [("A", course()), ("B", course()), ("C", course())]
+  required: catalog.Requirements = [requirement(["A"]), requirement(["B", "C"], 4)]
+  school_of([edition(courses, required)], now)
+}
+
+// It's slower than the search's own plan would be, and has the other elective.
+fn given() -> Plan {
+  Plan {
+    terms: Map.of_pairs([("A", term("2026-1")), ("C", term("2027-2"))]),
+    uses: [
+      Use { course: "A", counts_as: "A", requirement: 0 },
+      Use { course: "C", counts_as: "C", requirement: 1 },
+    ],
+  }
+}
+
+fn steps_left(now: Str, passed: [Code], steps: Int = steps_per_search) -> Text? {
+  var effort = Effort(steps)
+  outcome = plan_for(electives(now), welder("2027-3", passed), given(), edit effort)
+  :planned(found) = outcome else return none
+  found.terms.map((code, when) => "{when} {code}").sorted().join(", ")
+}
+
+test "a plan stays as it was given while it's followed, even with no effort for a search" {
+  expect steps_left("2026-1", [], each(0, steps_per_search)) == "2026-1 A, 2027-2 C"
+  expect steps_left("2027-1", ["A"], each(0, steps_per_search)) == "2027-2 C"
+}
+
+test "a plan is replaced once it has been missed, or has a course that isn't needed" {
+  expect steps_left("2027-1", []) == "2027-1 A, 2027-1 B"
+  expect steps_left("2027-1", [], steps: 0) is none
+  expect steps_left("2027-1", ["A", "B"]) == ""
+}
