@@ -2,7 +2,7 @@
 import graph { Graph }
 import json { Json }
 import ./promises
-import ./terms { TermOfYear, Year }
+import ./terms { Term, TermOfYear, Year }
 
 pub const max_courses = 2_000
 pub const max_programs = 200
@@ -46,6 +46,14 @@ pub data Catalog is Json {
   courses: Map<Code, Course> = Map(),
   equivalents: Map<Code, List<Code>> = Map(),  // Each pair is here under both of its courses.
   programs: Map<Code, Program> = Map(),
+  last_runs: Map<Code, Term> = Map(),  // The one term in which each of these retired courses runs.
+}
+
+// Starts the draft of a later year. It keeps the last runs that were announced for then or later.
+pub fn Catalog.draft_for(self, year: Year) -> Catalog {
+  var draft = Catalog { ..self, year }
+  draft.last_runs.retain((_, term) => term.year() >= year)
+  draft
 }
 
 pub fn Catalog.are_equivalent(self, a: Code, b: Code) -> Bool {
@@ -93,10 +101,14 @@ pub type FlawKind =
   | too_many_listed
   | unknown_course
   | too_few_credits
+  | not_retired
+  | early_last_run
   | published_course
   | published_equivalent
 
-pub fn Catalog.flaw(self) -> Flaw? { @course_flaw() else @equivalent_flaw() else @program_flaw() }
+pub fn Catalog.flaw(self) -> Flaw? {
+  @course_flaw() else @equivalent_flaw() else @program_flaw() else @last_run_flaw()
+}
 
 fn Catalog.course_flaw(self) -> Flaw? {
   codes = @courses.keys()
@@ -134,6 +146,15 @@ fn Catalog.program_flaw(self) -> Flaw? {
         return Flaw { kind: :too_few_credits, code }
       }
     }
+  }
+
+  none
+}
+
+fn Catalog.last_run_flaw(self) -> Flaw? {
+  for code, term in @last_runs {
+    if @courses.get(code)?.retired != true { return Flaw { kind: :not_retired, code } }
+    if term.year() < @year { return Flaw { kind: :early_last_run, code } }
   }
 
   none

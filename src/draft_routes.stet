@@ -6,7 +6,7 @@ import server/verbs { Verbs }
 import ./catalog { Catalog, Code, Course, Flaw, Program }
 import ./roles { Coordinator, Instructor }
 import ./state { database }
-import ./terms { Year }
+import ./terms { Term, Year }
 
 pub fn add_routes(edit router: http.Router<Text>) {
   router.write("POST /draft", open)
@@ -18,6 +18,8 @@ pub fn add_routes(edit router: http.Router<Text>) {
   router.write("DELETE /draft/equivalents/:code/:other", unpair)
   router.write("PUT /draft/programs/:code", put_program)
   router.write("DELETE /draft/programs/:code", remove_program)
+  router.write("PUT /draft/last-runs/:code", put_last_run)
+  router.write("DELETE /draft/last-runs/:code", remove_last_run)
 }
 
 data NewDraft is Json { year: Year }
@@ -35,7 +37,7 @@ fn open(by: Coordinator, request: Request, new: NewDraft) -> Response {
 
     draft = match state.latest_edition() {
       none => Catalog { year: new.year }
-      some(latest) if latest.year < new.year => Catalog { ..latest.value, year: new.year }
+      some(latest) if latest.year < new.year => latest.draft_for(new.year)
       some(_) => fail error.conflict("a draft must follow the latest edition", code: "bad_year")
     }
 
@@ -88,6 +90,8 @@ fn refusal(flaw: Flaw) -> error.Error {
     :too_many_listed => "can list at most {catalog.max_listed} courses"
     :unknown_course => "would require a course that isn't in the catalog"
     :too_few_credits => "would have a requirement for more credits than its courses have"
+    :not_retired => "must be a retired course for as long as it has a last run"
+    :early_last_run => "can't have its last run before the draft's year"
     :published_course => "has been published, so it can only be retired"
     :published_equivalent => "has been published with that equivalent"
   }
@@ -127,4 +131,14 @@ fn put_program(by: Instructor, request: Request, code: Code, program: Program) -
 
 fn remove_program(by: Instructor, request: Request, code: Code) -> Response {
   revise(by, request, draft => remove(edit draft.programs, code))
+}
+
+data LastRun is Json { term: Term }
+
+fn put_last_run(by: Instructor, request: Request, code: Code, run: LastRun) -> Response {
+  revise(by, request, draft => draft.last_runs[code] = run.term)
+}
+
+fn remove_last_run(by: Instructor, request: Request, code: Code) -> Response {
+  revise(by, request, draft => remove(edit draft.last_runs, code))
 }

@@ -28,3 +28,28 @@ test "anyone can read a published edition, and the next draft doesn't change it"
     expect anonymous().get("/editions/2027").int_at("courses.PLASMA.credits") == 4
   })
 }
+
+test "a last run is announced by hand, and later drafts keep it until it has happened" {
+  with_server(() => {
+    cora = log_in("cora")
+    scenes.publish_2026(cora)
+    ann = scenes.join(scenes.enroll(cora, "ann", "2026-1", "2029-3"))
+    open_draft(cora, 2027)
+    path = "/draft/last-runs/GAS"
+    expect cora.put(path, `{"term":"2028-2"}`).text_at("error") == "not_retired"
+    _ = cora.put("/draft/courses/GAS", `{"title":"Gas welding","credits":4,"retired":true}`)
+    expect cora.put(path, `{"term":"2026-3"}`).text_at("error") == "early_last_run"
+    expect cora.put(path, `{"term":"2027-1"}`).status() == 204
+    expect cora.delete(path).status() == 204
+    expect cora.put(path, `{"term":"2028-2"}`).status() == 204
+    expect scenes.publish(cora).status() == 201
+    expect scenes.steps_of(ann) == "2027-1 SAFE, 2028-2 GAS, 2028-3 PIPE"
+    expect ann.get("/me/plan").json_at("plan.terms.1.courses.0.last_run") == "true"
+
+    open_draft(cora, 2028)
+    expect cora.get("/draft").json_at("last_runs") == `{"GAS":"2028-2"}`
+    expect scenes.publish(cora).status() == 201
+    open_draft(cora, 2029)
+    expect cora.get("/draft").json_at("last_runs") == "\{}"
+  })
+}

@@ -77,3 +77,11 @@ test "requirements and their credits come from the apprentice's own edition" {
   expect not plan_of([("B", "2027-1")], [("B", "B", 0)]).is_valid(school, welder("2027-1"))
   expect not Plan {}.is_valid(school, welder("2027-1"))
 }
+
+test "a retired course runs only in the term of its last run" {
+  var next = next_edition(welding(), retired: ["GAS"])
+  next.last_runs["GAS"] = term("2027-3")
+  school = school_of([welding(), next])
+  expect takes("2027-1", "2027-3").is_valid(school, welder("2028-3"))
+  expect not takes("2027-1", each("2027-2", "2028-3")).is_valid(school, welder("2028-3"))
+}

@@ -36,7 +36,7 @@ data PlanReply is Json {
 
 data PlanView { terms: List<TermView>, requirements: List<RequirementView> }
 data TermView { term: Term, courses: List<CourseView> }
-data CourseView { code: Code, title: Title, credits: Credits }
+data CourseView { code: Code, title: Title, credits: Credits, last_run: Bool }
 data RequirementView { name: Title, credits: Int, met_by: List<UseView> }
 data UseView { course: Code, counts_as: Code, credits: Credits, passed: Bool }
 
@@ -82,6 +82,7 @@ fn terms_of(school: School, found: Plan) -> List<TermView> {
       code,
       title: course.title,
       credits: course.credits,
+      last_run: course.retired,
     })
   }
 

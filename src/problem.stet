@@ -87,6 +87,8 @@ data Span {
   terms_at: [TermSet; terms.terms_per_year] = [0; terms.terms_per_year],
 }
 
+fn Span.all_terms(self) -> TermSet { @terms_at[0] | @terms_at[1] | @terms_at[2] }
+
 fn spans_of(school: School, start: Term, count: Size) -> List<Span> {
   var spans = List<Span>()
   for offset in 0..count {
@@ -97,6 +99,12 @@ fn spans_of(school: School, start: Term, count: Size) -> List<Span> {
   }
 
   spans
+}
+
+// The set of just this term, which is empty if it isn't one that the apprentice has left.
+fn Problem.just(self, term: Term) -> TermSet {
+  offset = Int(term) - Int(@start)
+  if 0 <= offset < @room.size { only(offset) } else { 0 }
 }
 
 fn Problem.position_of(edit self, code: Code) -> Size {
@@ -117,9 +125,13 @@ fn Problem.describe(edit self, at: Size, school: School, who: Apprentice, spans:
 
   for span in spans {
     course = span.edition.courses.get(code) else continue
-    if course.retired { continue }
     var on_offer: TermSet = 0
-    for place in course.terms { on_offer |= span.terms_at[place - 1] }
+    if not course.retired {
+      for place in course.terms { on_offer |= span.terms_at[place - 1] }
+    } else if span.edition.last_runs.get(code) is some(term) {
+      on_offer = @just(term) & span.all_terms()
+    }
+
     if on_offer == 0 { continue }
 
     needs = course.prerequisites.map(needed => @position_of(needed))

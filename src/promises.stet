@@ -18,6 +18,7 @@ pub spec fn are_kept(school: School, who: Apprentice, plan: Plan) -> Bool {
 spec fn taught(school: School, code: Code, term: Term) -> Course? {
   edition = try school.edition_in(term)
   course = try edition.courses.get(code)
+  if edition.last_runs.get(code) is some(last) and last == term { return course }
   if course.retired { return none }
   if any place in course.terms { place == term.place() } { course } else { none }
 }

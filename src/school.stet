@@ -33,7 +33,8 @@ pub fn School.edition_in(self, term: Term) -> read Frozen<Catalog>? {
 pub fn School.offering(self, code: Code, term: Term) -> read Course? {
   edition = try @edition_in(term)
   course = try edition.courses.get(code)
-  if not course.retired and course.terms.has(term.place()) { course } else { none }
+  is_regular = not course.retired and course.terms.has(term.place())
+  if is_regular or edition.last_runs.get(code) == term { course } else { none }
 }
 
 // No equivalence is ever withdrawn, so the newest edition has them all.

@@ -84,6 +84,10 @@ fn small_world(seed: Int) -> (School, Apprentice) {
   for code in small_codes {
     if rng.below(3) == 0 { next.courses[code] = random_course(edit rng, code) }
     if rng.below(5) == 0 { passed.push(code) }
+    if next.courses[code].retired and rng.below(2) == 0 {
+      next.last_runs[code] = terms.term_of(2027, 1 + rng.below(3))
+    }
+
     other = small_codes[rng.below(4)]
     if other != code and rng.below(3) == 0 { next.pair(code, other) }
   }
