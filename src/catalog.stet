@@ -56,6 +56,13 @@ pub fn Catalog.draft_for(self, year: Year) -> Catalog {
   draft
 }
 
+// The retired courses that have no last run in this term or a later one.
+pub fn Catalog.retired_without_run(self, from: Term) -> List<Code> {
+  @courses.keys().filter(code => {
+    @courses[code].retired and (@last_runs.get(code) is not some(term) or term < from)
+  })
+}
+
 pub fn Catalog.are_equivalent(self, a: Code, b: Code) -> Bool {
   @equivalents.get(a) is some(others) and others.has(b)
 }

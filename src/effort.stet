@@ -17,3 +17,25 @@ pub fn Effort.lend<R: Owned>(edit self, steps: Int, part: fn(edit Effort) -> R) 
   @spend(lent - share.left)
   outcome
 }
+
+// The most effort that goes into one search, which is some tens of milliseconds.
+pub const steps_per_search = 5_000_000
+
+// The effort for many searches. Once a quarter of it has gone, each search gets only a ration, so
+// that a few hard cases can't leave nothing for the easy ones after them.
+pub type Budget { effort: Effort, rationed_below: Int, ration: Int }
+
+pub fn Budget.new(steps: Int, apprentices: Size) -> Budget {
+  ration = min(steps / (3 * max(apprentices, 1)), steps_per_search)
+  Budget { effort: Effort(steps), rationed_below: steps - steps / 4, ration }
+}
+
+pub fn Budget.spend(edit self, steps: Int) { @effort.spend(steps) }
+
+pub fn Budget.is_spent(self) -> Bool { @effort.is_spent() }
+
+pub fn Budget.is_rationed(self) -> Bool { @effort.left < @rationed_below }
+
+pub fn Budget.lend<R: Owned>(edit self, search: fn(edit Effort) -> R) -> R {
+  @effort.lend(if @is_rationed() { @ration } else { steps_per_search }, search)
+}

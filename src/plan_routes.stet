@@ -4,7 +4,7 @@ import server/http { Request, SignedIn }
 import server/verbs { Verbs }
 import ./apprentice { Apprentice, Exception }
 import ./catalog { Code, Credits, Title }
-import ./effort { Effort }
+import ./effort { Effort, steps_per_search }
 import ./plan { Plan }
 import ./planner
 import ./roles { Coordinator }
@@ -55,7 +55,7 @@ pub fn NotFound.new(stuck_on: [Code]) -> NotFound {
 // terms.
 fn reply_for(state: State, id: Str) -> PlanReply {
   (who, school) = (state.apprentice(id), state.school())
-  var effort = Effort(planner.steps_per_search)
+  var effort = Effort(steps_per_search)
   latest = state.latest_edition() else panic("an apprentice's edition is published")
   exception = state.exceptions.get((latest.year, id))
   var reply = PlanReply { program: who.program, edition: who.edition, exception }

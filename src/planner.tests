@@ -1,4 +1,5 @@
 import ./catalog
+import ./effort { steps_per_search }
 import ./plan { Use }
 import ./samples { course, edition, requirement, school_of, term, welder }
 

@@ -7,8 +7,16 @@ import ./schedule { TermSet, only }
 import ./school { School }
 import ./terms { Term }
 
+// Last runs that are being tried out, in terms that are `from` on. A course that's open isn't
+// pinned to a term yet, and so can be taken in any.
+pub data TrialRuns { from: Term, open: Set<Code>, pinned: Map<Code, Term> = Map() }
+
+// These steer the search to the courses that run anyway, and then to those that others need.
+const pinned_surcharge = 1_000
+const open_surcharge = 100_000
+
 // One way to take a course. There's more than one if it changes between editions.
-pub data Offer { credits: Int, needs: List<Size>, terms: TermSet }
+pub data Offer { credits: Int, needs: List<Size>, terms: TermSet, surcharge: Int = 0 }
 
 pub data Node {
   code: Code,
@@ -36,7 +44,7 @@ pub type Problem {
 }
 
 // Returns none if that takes more effort than there is.
-pub fn pose(school: School, who: Apprentice, edit effort: Effort) -> Problem? {
+pub fn pose(school: School, who: Apprentice, trial: TrialRuns?, edit effort: Effort) -> Problem? {
   own = school.edition(who.edition) else panic("an apprentice's edition is published")
   requirements = own.programs[who.program].requirements
   start = max(school.term, who.first_term)
@@ -49,7 +57,7 @@ pub fn pose(school: School, who: Apprentice, edit effort: Effort) -> Problem? {
   spans = spans_of(school, start, problem.room.size)
   var at = 0
   while at < problem.courses.size {
-    problem.describe(at, school, who, spans)
+    problem.describe(at, school, who, spans, trial)
     effort.spend(problem.courses[at].weight() * (40 + problem.room.size))
     if effort.is_spent() { return none }
     at += 1
@@ -114,7 +122,14 @@ fn Problem.position_of(edit self, code: Code) -> Size {
   @courses.size - 1
 }
 
-fn Problem.describe(edit self, at: Size, school: School, who: Apprentice, spans: [Span]) {
+fn Problem.describe(
+  edit self,
+  at: Size,
+  school: School,
+  who: Apprentice,
+  spans: [Span],
+  trial: TrialRuns?,
+) {
   code = copy @courses[at].code
   equivalents = school.equivalents_of(code).map(other => @position_of(other))
   @courses[at].stand_ins = [at] + equivalents
@@ -132,15 +147,37 @@ fn Problem.describe(edit self, at: Size, school: School, who: Apprentice, spans:
       on_offer = @just(term) & span.all_terms()
     }
 
-    if on_offer == 0 { continue }
+    (on_trial, surcharge) = if trial is some(runs) {
+      @trial_terms(runs, code, span)
+    } else {
+      (0, 0)
+    }
+
+    if (on_offer | on_trial) == 0 { continue }
 
     needs = course.prerequisites.map(needed => @position_of(needed))
     @courses[at].add_offer(Offer { credits: course.credits, needs, terms: on_offer })
+    @courses[at].add_offer(Offer { credits: course.credits, needs, terms: on_trial, surcharge })
   }
 }
 
+// The terms of a span in which a course has a trial run, and what it costs to use one.
+fn Problem.trial_terms(self, runs: TrialRuns, code: Code, span: Span) -> (TermSet, Int) {
+  if runs.pinned.get(code) is some(term) {
+    return (@just(term) & span.all_terms(), pinned_surcharge)
+  }
+
+  if not runs.open.has(code) { return (0, 0) }
+  (@terms_after(Int(runs.from) - Int(@start) - 1) & span.all_terms(), open_surcharge)
+}
+
+fn Offer.is_like(self, other: Offer) -> Bool {
+  @credits == other.credits and @needs == other.needs and @surcharge == other.surcharge
+}
+
 fn Node.add_offer(edit self, take offer: Offer) {
-  match @offers.find_where(other => other.credits == offer.credits and other.needs == offer.needs) {
+  if offer.terms == 0 { return }
+  match @offers.find_where(other => other.is_like(offer)) {
     some(same) => @offers[same].terms |= offer.terms
     none => @offers.push(offer)
   }
@@ -179,7 +216,7 @@ fn Problem.find_costs(edit self) {
 fn Offer.cost(self, ready: [Int?]) -> Int? {
   var dearest = 0
   for needed in @needs { dearest = max(dearest, try ready[needed]) }
-  @credits + dearest
+  @credits + @surcharge + dearest
 }
 
 fn Problem.goal_for(self, own: Catalog, requirement: catalog.Requirement) -> Goal {

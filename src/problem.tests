@@ -2,7 +2,7 @@ import ./samples { course, edition, next_edition, requirement, school_of, welder
 
 fn posed(school: School, who: Apprentice) -> Problem {
   var effort = Effort(1_000_000)
-  pose(school, who, edit effort) else panic("it had effort to spare")
+  pose(school, who, none, edit effort) else panic("it had effort to spare")
 }
 
 fn Problem.terms_for(self, code: Code) -> List<TermSet> {

@@ -3,12 +3,13 @@ import error
 import json { Json }
 import server/http { Created, Reply, Request, Response }
 import server/verbs { Verbs }
+import ./catalog { Code }
 import ./plan_routes { NotFound }
 import ./planner { Outcome }
 import ./release { Candidate, Proposal }
 import ./roles { Coordinator, Instructor }
 import ./state { database, State }
-import ./terms { Year }
+import ./terms { Term, Year }
 
 pub fn add_routes(edit router: http.Router<Text>) {
   // These plan for every current apprentice.
@@ -41,7 +42,29 @@ table standing(outcome: Outcome, has_exception: Bool) -> Standing {
 
 data Finding { id: Text, name: Text, edition: Year, standing: Standing, not_found: NotFound? }
 
-data Report is Json { year: Year, revision: Int, can_publish: Bool, apprentices: List<Finding> }
+// `planned_for` has the ids of the apprentices whose plans have it.
+data LastRun { course: Code, term: Term, planned_for: List<Text> }
+
+fn last_runs_of(candidates: [Candidate], proposal: Proposal) -> List<LastRun> {
+  proposal.edition.last_runs.map((course, term) => {
+    var planned_for = List<Text>()
+    for at, outcome in proposal.outcomes {
+      if outcome is :planned(found) and found.terms.get(course) == term {
+        planned_for.push(candidates[at].id)
+      }
+    }
+
+    LastRun { course, term, planned_for }
+  })
+}
+
+data Report is Json {
+  year: Year,
+  revision: Int,
+  can_publish: Bool,
+  last_runs: List<LastRun>,
+  apprentices: List<Finding>,
+}
 
 fn check(_: Instructor, request: Request) -> Response {
   database.read(request, state => {
@@ -62,13 +85,14 @@ fn check(_: Instructor, request: Request) -> Response {
       year: proposal.edition.year,
       revision: state.revision,
       can_publish: findings.all(finding => finding.standing is not :unresolved),
+      last_runs: last_runs_of(candidates, proposal),
       apprentices: findings,
     })
   })
 }
 
 data Approval is Json { revision: Int }
-data Published is Json { year: Year }
+data Published is Json { year: Year, last_runs: Map<Code, Term> }
 
 // The same revision always leads to the same proposal, so this publishes the one that the
 // coordinator saw. It's worked out before the change, so that other writers don't wait for it.
@@ -98,7 +122,7 @@ fn publish(by: Coordinator, request: Request, approval: Approval) -> Response {
 
     state.drafts.remove(year)
     state.editions.insert(year, proposal.edition)
-    Created(Published { year }).respond()
+    Created(Published { year, last_runs: proposal.edition.last_runs }).respond()
   })
 }
 

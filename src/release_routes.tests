@@ -101,3 +101,25 @@ test "whatever fails, an acknowledged release is kept, and a retry completes it"
     expect scenarios.stored_rows("plans").size == 1
   })
 }
+
+test "the check names a retired course that needs one last run, and the release includes it" {
+  with_server(() => {
+    cora = log_in("cora")
+    publish_2026(cora)
+    invitation = enroll(cora, "ann", "2026-1", "2027-3")
+    open_draft(cora, 2027)
+    gas = `{"title":"Gas welding","credits":4,"retired":true,"prerequisites":["SAFE"]}`
+    _ = cora.put("/draft/courses/GAS", gas)
+
+    report = cora.get("/draft/check")
+    expect report.json_at("last_runs")
+      == `[{"course":"GAS","term":"2027-2","planned_for":["ID"]}]`.replace(
+        "ID",
+        invitation.text_at("id"),
+      )
+    expect cora.get("/draft").json_at("last_runs") == "\{}"
+    expect cora.post("/editions", approval(report)).text_at("last_runs.GAS") == "2027-2"
+    expect anonymous().get("/editions/2027").json_at("last_runs") == `{"GAS":"2027-2"}`
+    expect scenes.steps_of(scenes.join(invitation)) == "2027-1 SAFE, 2027-2 GAS, 2027-3 PIPE"
+  })
+}

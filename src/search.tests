@@ -7,7 +7,7 @@ import ./school { School }
 // The plan's courses in order, as in "2027-1 A, 2027-2 B", or none if no plan was found.
 fn found(school: School, who: Apprentice) -> Text? {
   var effort = Effort(1_000_000)
-  proposed = try find(try problem.pose(school, who, edit effort), edit effort)
+  proposed = try find(try problem.pose(school, who, none, edit effort), edit effort)
   expect proposed.is_valid(school, who)
   proposed.terms.map((code, term) => "{term} {code}").sorted().join(", ")
 }

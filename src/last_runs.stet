@@ -1,0 +1,162 @@
+// Chooses which retired courses get one last run, and when. Each apprentice is first planned as if
+// those courses ran in every term, and then the courses are pinned to a term one at a time.
+import ./apprentice { Apprentice }
+import ./catalog { Code }
+import ./effort { Budget }
+import ./plan { Plan }
+import ./problem { TrialRuns }
+import ./school { School }
+import ./search
+import ./terms { Term }
+
+// `plans` has one for each apprentice whom the runs help. They haven't been verified.
+pub data Trial { runs: TrialRuns, plans: List<Plan?> }
+
+// `needy` are the apprentices for whom no plan was found. The school's newest edition is the draft.
+pub fn choose(school: School, needy: [Apprentice], edit budget: Budget) -> Trial {
+  draft = school.editions.last() else panic("there is a draft")
+  from = max(school.term, terms.term_of(draft.year, 1))
+  runs = TrialRuns { from, open: Set.of(draft.retired_without_run(from)) }
+  demand = Demand { school, needy }
+  start = Trial { runs, plans: needy.map(who => demand.search(who, runs, edit budget)) }
+
+  // If a course's term leaves someone out, that may be due to the terms that were pinned before it.
+  // So while there's effort to spare, another round pins that course first.
+  var best: Trial? = none, urgent = List<Code>()
+  loop {
+    var trial = copy start
+    clashes = trial.pin_all(demand, urgent, edit budget)
+    if best is not some(other) or trial.served() > other.served() { best = trial }
+    clash = clashes.first_where(code => not urgent.has(code)) else break
+    if budget.is_rationed() { break }
+    urgent.insert(0, clash)
+  }
+
+  var chosen = best else panic("there was a round")
+  chosen.drop_needless_runs(demand, edit budget)
+  chosen
+}
+
+data Demand { school: read School, needy: [Apprentice] }
+
+fn Demand.search(self, who: Apprentice, runs: TrialRuns, edit budget: Budget) -> Plan? {
+  budget.lend(share => search.find(try problem.pose(@school, who, runs, edit share), edit share))
+}
+
+fn Trial.served(self) -> Size { @plans.count(each => each is not none) }
+
+// The apprentices whose plans have a trial run of this course, and the term that each has it in.
+fn Trial.users_of(self, code: Code, edit budget: Budget) -> List<(Size, Term)> {
+  var users = List<(Size, Term)>()
+  for at, each in @plans {
+    if each?.terms.get(code) is some(term) and term >= @runs.from { users.push((at, term)) }
+  }
+
+  budget.spend(10 * @plans.size + 200 * users.size)
+  users
+}
+
+// The open courses that some plan has, from the most wanted.
+fn Trial.wanted(self, edit budget: Budget) -> List<Code> {
+  var counts = Map<Code, Int>()
+  for each in @plans {
+    for code, term in (each else continue).terms {
+      budget.spend(10)
+      if term >= @runs.from and @runs.open.has(code) { counts.increment(code) }
+    }
+  }
+
+  counts.keys().sorted_by(code => -counts[code])
+}
+
+// Leaves no course open. Returns the courses whose terms left someone out.
+fn Trial.pin_all(edit self, demand: Demand, urgent: [Code], edit budget: Budget) -> List<Code> {
+  var clashes = List<Code>(), queue = copy urgent
+  loop {
+    for code in queue {
+      served = @served()
+      @pin(demand, code, edit budget)
+      if @served() < served { clashes.push(code) }
+    }
+
+    // A plan that had to change may want a course that no plan wanted before.
+    queue = @wanted(edit budget)
+    if queue.is_empty() { break }
+  }
+
+  @runs.open.clear()
+  clashes
+}
+
+// Gives a course the term that leaves out the fewest of those who want it.
+fn Trial.pin(edit self, demand: Demand, code: Code, edit budget: Budget) {
+  users = @users_of(code, edit budget)
+  if users.is_empty() { return }
+  _ = @runs.open.swap_remove(code)
+
+  var best: (Term, Replans)? = none
+  for term in terms_to_try(demand, users, @runs.from) {
+    @runs.pinned[code] = term
+    moved = users.filter(user => user.1 != term).map(user => user.0)
+    tolerance = if best is some((_, other)) { other.left_out - 1 } else { moved.size }
+    if replan(demand, moved, @runs, tolerance, edit budget) is some(replans) {
+      best = (term, replans)
+    }
+
+    if best?.1.left_out == 0 or budget.is_spent() { break }
+  }
+
+  (term, replans) = best else panic("the first term that's tried tolerates any loss")
+  @runs.pinned[code] = term
+  @adopt(replans)
+}
+
+// Every term that one of the users has left, from the one that most of them have the course in.
+fn terms_to_try(demand: Demand, users: [(Size, Term)], from: Term) -> List<Term> {
+  var votes = Map<Term, Int>()
+  for (at, planned) in users {
+    who = demand.needy[at]
+    for term in Int(max(from, who.first_term))..=Int(who.last_term) {
+      votes.get_or_insert(Term(term), 0) += if Term(term) == planned { 1 } else { 0 }
+    }
+  }
+
+  votes.keys().sorted_by(term => (-votes[term], term))
+}
+
+// A run goes if everyone who has it can do without, given the other runs.
+fn Trial.drop_needless_runs(edit self, demand: Demand, edit budget: Budget) {
+  for code in @runs.pinned.keys().reversed() {
+    users = @users_of(code, edit budget).map(user => user.0)
+    var without = copy @runs
+    _ = without.pinned.swap_remove(code)
+    replans = replan(demand, users, without, 0, edit budget) else continue
+    @runs = without
+    @adopt(replans)
+  }
+}
+
+data Replans { plans: List<(Size, Plan?)> = [], left_out: Int = 0 }
+
+// Plans these apprentices again. Returns none once more than `tolerance` of them are left out.
+fn replan(
+  demand: Demand,
+  moved: [Size],
+  runs: TrialRuns,
+  tolerance: Int,
+  edit budget: Budget,
+) -> Replans? {
+  var replans = Replans {}
+  for at in moved {
+    found = demand.search(demand.needy[at], runs, edit budget)
+    if found is none { replans.left_out += 1 }
+    if replans.left_out > tolerance { return none }
+    replans.plans.push((at, found))
+  }
+
+  replans
+}
+
+fn Trial.adopt(edit self, take replans: Replans) {
+  for (at, found) in take replans.plans { @plans[at] = found }
+}
