@@ -1,5 +1,7 @@
 import ./catalog { Code, Course }
 import ./samples { course, edition, next_edition, requirement, school_of, term, welder }
+import ./small_schools { can_finish, small_codes }
+import ./terms
 
 fn candidate(who: Apprentice, has_exception: Bool = false) -> Candidate {
   Candidate { id: who.name, who, earlier: none, has_exception }
@@ -105,4 +107,61 @@ test "with too little effort, nobody is given a plan that doesn't hold" {
       expect found.is_valid(published.with_edition(proposal.edition), candidates[at].who)
     }
   }
+}
+
+// The school with these last runs, and no others, in its newest edition.
+fn with_runs(school: School, runs: Map<Code, terms.Term>) -> School {
+  newest = Catalog { ..school.editions[1].value, last_runs: runs }
+  School { editions: [school.editions[0], Frozen.of(newest)], term: school.term }
+}
+
+// Every way to give each of these courses one run in 2027.
+fn every_choice_of_runs(codes: [Code]) -> List<Map<Code, terms.Term>> {
+  var choices: List<Map<Code, terms.Term>> = [Map()]
+  for code in codes {
+    choices = choices.flat_map(runs => List.filled_by(3, at => {
+      var more = copy runs
+      more[code] = terms.term_of(2027, at + 1)
+      more
+    }))
+  }
+
+  choices
+}
+
+test "in a small school, everyone is served if any last runs would do, and each run is needed" {
+  var with_new_runs = 0
+  for seed in 0..1_000 {
+    (school, first) = small_schools.draw(seed)
+    var draft = Catalog { ..school.editions[1].value, last_runs: Map() }
+    for code in [small_codes[seed % 4], small_codes[seed / 4 % 4]] {
+      draft.courses[code].retired = true
+    }
+
+    drafted = school_of([school.editions[0].value, draft], "{school.term}")
+    everyone = [first, welder("2027-3", [small_codes[seed / 16 % 4]], 3), welder("2027-2", [], 6)]
+
+    published = School { editions: [school.editions[0]], term: school.term }
+    proposal = propose(published, draft, everyone.map(who => candidate(who)), steps_per_proposal)
+    runs = proposal.edition.last_runs
+    served = List.filled_by(3, at => at).filter(at => proposal.outcomes[at] is :planned(_))
+    for at, who in everyone {
+      expect (seed, can_finish(with_runs(drafted, runs), who)) == (seed, served.has(at))
+    }
+
+    for code, _ in runs {
+      var fewer = copy runs
+      _ = fewer.swap_remove(code)
+      expect served.any(at => not can_finish(with_runs(drafted, fewer), everyone[at]))
+    }
+
+    if not runs.is_empty() { with_new_runs += 1 }
+    if served.size == 3 { continue }
+    for choice in every_choice_of_runs(small_codes.filter(code => draft.courses[code].retired)) {
+      expect (seed, everyone.all(who => can_finish(with_runs(drafted, choice), who)))
+        == (seed, false)
+    }
+  }
+
+  expect with_new_runs > 200
 }
