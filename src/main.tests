@@ -1,0 +1,80 @@
+// These tests find each route by themselves, including any that's added later. If one of them can't
+// make a route work, send that route a request in `set_up`.
+import json
+import server/access_test { Customer }
+import server/request_search
+import server/scenarios
+import ./scenes { enroll, hire, join, log_in, open_draft, publish_2026, record_pass }
+
+with scenarios
+
+fn with_school(scene: fn()) {
+  scenes.with_server(() => {
+    cora = log_in("cora")
+    publish_2026(cora)
+    _ = hire(cora, "ivan")
+    open_draft(cora, 2027)
+    scene()
+  })
+}
+
+const coordinator_routes: List<Text> = [
+  "/apprentices/*",
+  "/instructors/*",
+  "/people/*",
+  "/exceptions/*",
+  "/draft/exceptions/*",
+  "POST DELETE /draft",
+  "PUT /term",
+  "POST /editions",
+]
+
+// Each apprentice is a customer, whom the server keeps apart from the others.
+fn set_up(name: Str) -> Customer {
+  (cora, ivan) = (log_in("cora"), log_in("ivan"))
+  invitation = enroll(cora, name, "2026-1", "2028-3")
+  id = invitation.text_at("id")
+  same = json.object().put("old_password", "{name} password").put("password", "{name} password")
+  _ = join(invitation).put("/me/password", same.finish())
+  own = log_in(name)
+  _ = record_pass(cora, id, "SAFE", "2026-1")
+
+  _ = cora.delete("/draft")
+  open_draft(cora, 2027)
+  _ = cora.put("/draft/exceptions/{id}", json.object().put("reason", "{name} is on leave").finish())
+  _ = ivan.put("/draft/courses/GAS", `{"title":"Gas welding","credits":4,"retired":true}`)
+  for (path, body) in [
+    ("courses/TIG", `{"title":"TIG welding","credits":3,"terms":[1],"retired":false}`),
+    ("equivalents/SAFE/PIPE", ""),
+    ("programs/FIT", `{"title":"Fitting","requirements":[{"name":"Core","courses":["PIPE"]}]}`),
+    ("last-runs/GAS", `{"term":"2027-1"}`),
+  ] {
+    _ = ivan.put("/draft/{path}", body)
+    _ = ivan.delete("/draft/{path}")
+  }
+
+  Customer {
+    people: [own],
+    staff: [cora, ivan],
+    staff_only: coordinator_routes + ["/draft/*"],
+    refused: coordinator_routes.map(routes => (ivan, routes)),
+  }
+}
+
+test "each route keeps apprentices apart, and refuses the roles that it isn't for" {
+  set_time_limit(5m)
+  access_test.run(with_school, set_up, [
+    :shared("GET /editions/*"),
+    :shared_input("POST /join", "code"),
+  ])
+}
+
+// The search sends its requests as `people`, so here those include the staff.
+fn set_up_with_staff(name: Str) -> Customer {
+  customer = set_up(name)
+  Customer { people: customer.staff + customer.people }
+}
+
+test "no sequence of requests breaks a rule" (seed: request_search.Seed) {
+  request_search.run(with_school, seed, set_up_with_staff)
+}
