@@ -1,0 +1,69 @@
+#!/usr/bin/env python3
+"""Runs a catalog at every size limit, and searches that can't succeed, through the built server.
+
+Run it in an empty folder, with the program's path in PROGRAM and a free port in PORT. It takes some
+minutes, and prints how long each route took.
+"""
+import os
+import sys
+
+sys.path.insert(0, os.path.join(os.path.dirname(os.path.abspath(__file__)), "..", "test", "lib"))
+from school import School
+
+
+def code(number):
+    return f"C{number:015}"
+
+
+def course(number):
+    """The first 200 are a program in layers of 10, where each needs all of the layer before."""
+    layer = number // 10 * 10
+    needs = range(layer - 10, layer) if number % 200 >= 10 else []
+    return {"title": "t" * 200, "credits": 3, "terms": [1, 2, 3], "prerequisites": [code(n) for n in needs]}
+
+
+def release():
+    report = school.check()
+    planned = sum(each["standing"] == "planned" for each in report["apprentices"])
+    print(f"{planned} planned, {len(report['last_runs'])} last runs")
+    while school.excuse_unresolved(report):
+        report = school.check()
+    school.publish(report)
+    for id in ids[:2]:
+        school.timed("GET", f"/apprentices/{id}/plan")
+
+
+with School() as school:
+    school.open_draft(2026)
+    for number in range(2000):
+        school.call("PUT", f"/draft/courses/{code(number)}", course(number))
+    for number in range(200):
+        listed = [{"name": "n" * 200, "courses": [code(n)]} for n in range(200)]
+        school.call("PUT", f"/draft/programs/P{number}", {"title": "t" * 200, "requirements": listed})
+    school.publish(school.check())
+
+    # Everyone has a plan of 200 courses to find, or all but one has a search that can't succeed.
+    ids = school.for_each(range(5000), lambda n: school.enroll(f"a{n}", f"P{n % 200}", "2026-1", "2035-3", 30))
+    school.open_draft(2027)
+    release()
+
+    school.open_draft(2028)
+    for number in range(200):
+        school.call("PUT", f"/draft/courses/{code(number)}", course(number) | {"retired": True})
+    school.for_each(ids, lambda id: school.call("PATCH", f"/apprentices/{id}", {"max_credits_per_term": 60}))
+    school.call("PUT", "/term", {"term": "2028-2"})
+    release()
+
+    school.open_draft(2029)
+    for number in range(200):
+        for other in range(200, 2000, 200):
+            school.call("PUT", f"/draft/equivalents/{code(number)}/{code(number + other)}")
+    for number in range(200):
+        school.call("PUT", f"/apprentices/{ids[0]}/passes/{code(number)}", {"term": "2026-1"})
+    school.for_each(ids, lambda id: school.call("PATCH", f"/apprentices/{id}", {"max_credits_per_term": 29}))
+    release()
+
+    for path in ["/editions/2029", "/exceptions/2029", "/apprentices?limit=200"]:
+        school.timed("GET", path)
+    with open(f"/proc/{school.server.pid}/status") as status:
+        print([line for line in status if line.startswith("VmHWM")][0])

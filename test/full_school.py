@@ -1,0 +1,87 @@
+#!/usr/bin/env python3
+"""Takes the most apprentices that are allowed through a release that retires 20 of their courses."""
+import os
+import random
+import sys
+
+sys.path.insert(0, os.path.join(os.path.dirname(os.path.abspath(__file__)), "lib"))
+from school import School
+
+rng = random.Random(1)
+PROGRAMS, APPRENTICES = 10, 5000
+
+# Each program has 30 courses, which are meant to be taken four or five to a term.
+courses = {}
+for program in range(PROGRAMS):
+    for number in range(30):
+        term = number // 5
+        needs = rng.sample(range(term * 5), rng.randrange(3)) if term else []
+        courses[f"P{program}-{number}"] = {
+            "title": "A course",
+            "credits": rng.randint(2, 4),
+            "terms": sorted({term % 3 + 1, rng.randint(1, 3)}),
+            "prerequisites": [f"P{program}-{needed}" for needed in needs],
+        }
+
+
+def requirements(program):
+    codes = [f"P{program}-{number}" for number in range(30)]
+    electives = codes[::3]
+    return [
+        {"name": "Core", "courses": [code for code in codes if code not in electives]},
+        {"name": "Electives", "courses": electives, "credits": 12},
+    ]
+
+
+def enroll(number):
+    program, last_term = number % PROGRAMS, ["2028-3", "2029-1", "2029-3"][number % 3]
+    id = school.enroll(f"a{number}", f"P{program}", "2026-1", last_term, 16 + number % 7)
+    for passed in random.Random(number).sample(range(10), 4):
+        school.call("PUT", f"/apprentices/{id}/passes/P{program}-{passed}", {"term": "2026-1"})
+    return id
+
+
+def check_plan(id):
+    """Reads a plan as its apprentice would, and holds it against this script's own catalog."""
+    reply, record = school.call("GET", f"/apprentices/{id}/plan"), school.call("GET", f"/apprentices/{id}")
+    done = set(record["passes"])
+    for term in reply["plan"]["terms"]:
+        codes = [course["code"] for course in term["courses"]]
+        assert "2027-1" <= term["term"] <= record["last_term"]
+        assert sum(courses[code]["credits"] for code in codes) <= record["max_credits_per_term"]
+        for code in codes:
+            assert done.issuperset(courses[code]["prerequisites"])
+            if code in retired:
+                assert last_runs[code] == term["term"]
+            else:
+                assert int(term["term"][-1]) in courses[code]["terms"]
+        done.update(codes)
+    core, electives = requirements(int(record["program"][1:]))
+    assert done.issuperset(core["courses"])
+    assert sum(courses[code]["credits"] for code in done.intersection(electives["courses"])) >= 12
+
+
+with School() as school:
+    school.open_draft(2026)
+    for code, course in courses.items():
+        school.call("PUT", f"/draft/courses/{code}", course)
+    for program in range(PROGRAMS):
+        body = {"title": "A program", "requirements": requirements(program)}
+        school.call("PUT", f"/draft/programs/P{program}", body)
+    school.publish(school.check())
+    ids = school.for_each(range(APPRENTICES), enroll)
+
+    school.open_draft(2027)
+    retired = [f"P{program}-{number}" for program in range(PROGRAMS) for number in (7, 16)]
+    for code in retired:
+        school.call("PUT", f"/draft/courses/{code}", courses[code] | {"retired": True})
+    report = school.check()
+    assert [each for each in report["apprentices"] if each["standing"] != "planned"] == []
+    last_runs = school.publish(report)["last_runs"]
+    assert last_runs == {run["course"]: run["term"] for run in report["last_runs"]}
+    assert sorted(last_runs) == sorted(retired)
+
+    # The release is really on the disk.
+    school.kill()
+    school.start()
+    school.for_each(ids[::7], check_plan)
