@@ -137,7 +137,7 @@ fn remove(by: Coordinator, request: Request, id: Str) -> Response {
 
     state.apprentices.remove(id)
     state.plans.remove(id)
-    for year in state.drafts.all().keys() { state.exceptions.remove((year, id)) }
+    if state.draft.year() is some(year) { state.exceptions.remove((year, id)) }
     members.remove_account(edit tx, id, members.allowed_by_app(), database)
     http.empty(204)
   })

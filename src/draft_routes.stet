@@ -12,10 +12,14 @@ pub fn add_routes(edit router: http.Router<Text>) {
   router.write("POST /draft", open)
   router.read("GET /draft", show)
   router.write("DELETE /draft", discard)
+
+  // allow(mass-assignment): An instructor writes every field of a course.
   router.write("PUT /draft/courses/:code", put_course)
   router.write("DELETE /draft/courses/:code", remove_course)
   router.write("PUT /draft/equivalents/:code/:other", pair)
   router.write("DELETE /draft/equivalents/:code/:other", unpair)
+
+  // allow(mass-assignment): An instructor writes every field of a program.
   router.write("PUT /draft/programs/:code", put_program)
   router.write("DELETE /draft/programs/:code", remove_program)
   router.write("PUT /draft/last-runs/:code", put_last_run)
@@ -26,7 +30,7 @@ data NewDraft is Json { year: Year }
 
 fn open(by: Coordinator, request: Request, new: NewDraft) -> Response {
   database.write(request, by.caller, (state, _) => {
-    if state.drafts.size() > 0 {
+    if state.draft.year() is not none {
       fail error.conflict("a draft is already open", code: "draft_open")
     }
 
@@ -41,19 +45,19 @@ fn open(by: Coordinator, request: Request, new: NewDraft) -> Response {
       some(_) => fail error.conflict("a draft must follow the latest edition", code: "bad_year")
     }
 
-    state.drafts.insert(new.year, Frozen.of(draft))
+    state.draft.save(draft)
     Created(draft).respond()
   })
 }
 
 fn show(_: Instructor, request: Request) -> Response {
-  database.read(request, state => http.json_of(200, state.draft().value))
+  database.read(request, state => http.json_of(200, state.whole_draft()))
 }
 
 fn discard(by: Coordinator, request: Request) -> Response {
   database.write(request, by.caller, (state, _) => {
-    year = state.draft().year
-    state.drafts.remove(year)
+    year = state.draft_year()
+    state.draft.discard()
     _ = state.exceptions.remove_range(:under(year))
     http.empty(204)
   })
@@ -66,14 +70,14 @@ inline fn revise(
   make_edit: fn(edit Catalog) fails error.Error,
 ) -> Response {
   database.write(request, by.caller, (state, _) => {
-    var draft = copy state.draft().value
+    var draft = state.whole_draft()
     make_edit(edit draft)
     if state.latest_edition() is some(latest) and draft.dropped_from(latest) is some(flaw) {
       fail refusal(flaw)
     }
 
     if draft.flaw() is some(flaw) { fail refusal(flaw) }
-    state.drafts.put(draft.year, Frozen.of(draft))
+    state.draft.save(draft)
     http.empty(204)
   })
 }
@@ -99,11 +103,7 @@ fn refusal(flaw: Flaw) -> error.Error {
   error.with_field(error.conflict(reason, code: "{flaw.kind}"), flaw.code)
 }
 
-// This keeps the other entries in the order that they were written.
-fn remove<T>(edit entries: Map<Code, T>, code: Code) {
-  if not entries.has(code) { fail error.not_found() }
-  entries.retain((other, _) => other != code)
-}
+fn remove<T>(edit entries: Map<Code, T>, code: Code) { _ = error.found(entries.swap_remove(code)) }
 
 fn put_course(by: Instructor, request: Request, code: Code, course: Course) -> Response {
   revise(by, request, draft => draft.courses[code] = course)

@@ -19,7 +19,7 @@ data NewException is Json { reason: Reason }
 
 fn record(by: Coordinator, request: Request, id: Str, new: NewException) -> Response {
   database.write(request, by.caller, (state, tx) => {
-    year = state.draft().year
+    year = state.draft_year()
     if state.apprentice(id).status is not :current {
       fail error.conflict("only a current apprentice needs an exception", code: "not_current")
     }
@@ -33,7 +33,7 @@ fn record(by: Coordinator, request: Request, id: Str, new: NewException) -> Resp
 
 fn remove(by: Coordinator, request: Request, id: Str) -> Response {
   database.write(request, by.caller, (state, _) => {
-    year = state.draft().year
+    year = state.draft_year()
     if not state.exceptions.has((year, id)) { fail error.not_found() }
     state.exceptions.remove((year, id))
     http.empty(204)

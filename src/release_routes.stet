@@ -20,7 +20,7 @@ pub fn add_routes(edit router: http.Router<Text>) {
 }
 
 fn proposal_for(state: State) -> (List<Candidate>, Proposal) {
-  draft = state.draft()
+  draft = state.whole_draft()
   candidates = state.current_ids().map(id => Candidate {
     id,
     who: state.apprentice(id),
@@ -99,12 +99,12 @@ data Published is Json { year: Year, last_runs: Map<Code, Term> }
 fn publish(by: Coordinator, request: Request, approval: Approval) -> Response {
   // This leaves refusals to the change, so that a repeat of a request gets its first response.
   prepared = database.read(request, state => {
-    if state.revision != approval.revision or state.drafts.size() == 0 { return none }
+    if state.revision != approval.revision or state.draft.year() is none { return none }
     some(Frozen.of(proposal_for(state)))
   })
 
   database.write(request, by.caller, (state, _) => {
-    year = state.draft().year
+    year = state.draft_year()
     if state.revision != approval.revision { fail stale_check() }
     (candidates, proposal) = (prepared else fail stale_check()).value
     _ = state.plans.remove_range(:all)
@@ -120,7 +120,7 @@ fn publish(by: Coordinator, request: Request, approval: Approval) -> Response {
       }
     }
 
-    state.drafts.remove(year)
+    state.draft.discard()
     state.editions.insert(year, proposal.edition)
     Created(Published { year, last_runs: proposal.edition.last_runs }).respond()
   })

@@ -44,6 +44,11 @@ test "a check goes stale when anything that it looked at changes, but not at a l
     open_draft(cora, 2027)
     for (path, body) in [
       ("/term", `{"term":"2027-2"}`),
+      ("/draft/courses/TIG", `{"title":"TIG welding","credits":3,"terms":[1]}`),
+      (
+        "/draft/programs/FIT",
+        `{"title":"Fitting","requirements":[{"name":"All","courses":["TIG"]}]}`,
+      ),
       ("/draft/equivalents/GAS/PIPE", ""),
       ("/apprentices/{id}/passes/SAFE", `{"term":"2026-1"}`),
       ("/draft/exceptions/{id}", `{"reason":"On leave"}`),

@@ -4,6 +4,7 @@ import server/saved_state { Tx }
 import server/store
 import ./apprentice { Apprentice, Exception }
 import ./catalog { Catalog }
+import ./draft { Draft }
 import ./plan { Plan }
 import ./promises
 import ./roles
@@ -21,7 +22,7 @@ pub type State {
   pub readonly revision: Int = 0,
 
   pub term: Term? = none,
-  pub drafts: store.Table<Year, Frozen<Catalog>> = store.Table(),
+  pub draft: Draft = Draft(),
   pub editions: store.Table<Year, Frozen<Catalog>> = store.Table(),
 
   // An apprentice's id is that of their account.
@@ -40,9 +41,11 @@ pub fn State.current_term(self) -> Term {
   @term else fail error.conflict("the current term hasn't been set", code: "no_term")
 }
 
-pub fn State.draft(self) -> Frozen<Catalog> {
-  copy @drafts.all().values().first() else fail error.conflict("no draft is open", code: "no_draft")
-}
+fn no_draft() -> error.Error { error.conflict("no draft is open", code: "no_draft") }
+
+pub fn State.draft_year(self) -> Year { @draft.year() else fail no_draft() }
+
+pub fn State.whole_draft(self) -> Catalog { @draft.load() else fail no_draft() }
 
 pub fn State.latest_edition(self) -> Frozen<Catalog>? {
   copy @editions.all().reversed().limit(1).values().first()
@@ -84,7 +87,7 @@ fn State.covers_everyone(self, year: Year) -> Bool {
 
 inline fn State.differs_only_in_draft(self, before: State) -> Bool {
   // A new table won't compile until it's listed here.
-  State { revision: _, term, drafts: _, editions, apprentices, exceptions, plans } = self
+  State { revision: _, term, draft: _, editions, apprentices, exceptions, plans } = self
   term == before.term
     and editions.all_changes(before.editions, (_, _, _) => false)
     and apprentices.all_changes(before.apprentices, (_, _, _) => false)
@@ -96,15 +99,13 @@ pub State is saved_state.Stored {
   keeps_members = true
 
   fn add_to_change(before: State, edit after: State, edit _tx: Tx) {
-    has_same_draft = after.drafts.all_changes(before.drafts, (_, _, _) => false)
+    has_same_draft = after.draft.is_same_as(before.draft)
     if not (has_same_draft and after.differs_only_in_draft(before)) { after.revision += 1 }
   }
 
   fn rules(before: State, after: State, edit tx: Tx) {
     // A new table won't compile until it's listed here.
-    State { revision: _, term: _, drafts, editions, apprentices, exceptions, plans: _ } = after
-
-    tx.guard_rule("there is one draft at a time", drafts.size() <= 1)
+    State { revision: _, term: _, draft: _, editions, apprentices, exceptions, plans: _ } = after
 
     stays_as_published = editions.all_old_rows(before.editions, _ => false)
     tx.guard_rule("a published edition never changes", stays_as_published)
@@ -132,7 +133,7 @@ pub State is saved_state.Stored {
     tx.guard_rule("an apprentice keeps the published program that they enrolled in", keeps_promise)
 
     is_for_draft =
-      exceptions.all_changes(before.exceptions, ((year, _), _, _) => before.drafts.has(year))
+      exceptions.all_changes(before.exceptions, ((year, _), _, _) => before.draft.year() == year)
     tx.guard_rule("only the draft's exceptions can change", is_for_draft)
 
     // A request may break these two, so they have a message and get 409.

@@ -9,15 +9,7 @@ fn broken_rule(before: State, role: Int, make_edit: fn(edit State)) -> Text? {
   tx.broken_rule.map(rule => "{rule.text()}")
 }
 
-fn add_draft(edit state: State, year: Year) { state.drafts.put(year, Frozen.of(Catalog { year })) }
-
-test "there is one draft at a time" {
-  var before = State {}
-  expect broken_rule(before, roles.coordinator, state => add_draft(edit state, 2027)) is none
-  add_draft(edit before, 2027)
-  expect broken_rule(before, roles.coordinator, state => add_draft(edit state, 2028))
-    == "there is one draft at a time"
-}
+fn add_draft(edit state: State, year: Year) { state.draft.save(Catalog { year }) }
 
 fn add_edition(edit state: State, year: Year, codes: [catalog.Code] = []) {
   course = catalog.Course { title: "A course", credits: 3, terms: [1] }

@@ -1,0 +1,56 @@
+// The open draft, if there is one. Its courses and programs have a row each, since a change writes
+// the whole of every row that it touches, and a whole catalog can take megabytes.
+import server/store
+import ./catalog { Catalog, Code, Course, Program }
+import ./terms { Year }
+
+pub type Draft {
+  outlines: store.Table<Year, Catalog> = store.Table(),  // the rest of it, in at most one row
+  courses: store.Table<Text, Course> = store.Table(),
+  programs: store.Table<Text, Program> = store.Table(),
+}
+
+pub Draft is store.Tables
+
+pub fn Draft.new() -> Draft { Draft {} }
+
+pub fn Draft.year(self) -> Year? { @outlines.all().keys().first() }
+
+pub fn Draft.load(self) -> Catalog? {
+  var whole = try @outlines.get(try @year())
+  for row in @courses.all() { whole.courses[row.key()] = row.value() }
+  for row in @programs.all() { whole.programs[row.key()] = row.value() }
+  whole
+}
+
+// Writes only the rows that differ.
+pub fn Draft.save(edit self, whole: Catalog) {
+  if @year() != whole.year { @discard() }
+  outline = Catalog { ..whole, courses: Map(), programs: Map() }
+  if @outlines.get(whole.year) != outline { @outlines.put(whole.year, outline) }
+  save_rows(edit @courses, whole.courses)
+  save_rows(edit @programs, whole.programs)
+}
+
+fn save_rows<V: Copy + Owned + Equal>(edit rows: store.Table<Text, V>, wanted: Map<Code, V>) {
+  for code in rows.all().keys() {
+    if not wanted.has(code) { rows.remove(code) }
+  }
+
+  for code, value in wanted {
+    if rows.get(code) != value { rows.put(code, value) }
+  }
+}
+
+pub fn Draft.discard(edit self) {
+  _ = @outlines.remove_range(:all)
+  _ = @courses.remove_range(:all)
+  _ = @programs.remove_range(:all)
+}
+
+pub fn Draft.is_same_as(self, before: Draft) -> Bool {
+  Draft { outlines, courses, programs } = self
+  outlines.all_changes(before.outlines, (_, _, _) => false)
+    and courses.all_changes(before.courses, (_, _, _) => false)
+    and programs.all_changes(before.programs, (_, _, _) => false)
+}
