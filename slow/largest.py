@@ -22,10 +22,11 @@ def course(number):
     return {"title": "t" * 200, "credits": 3, "terms": [1, 2, 3], "prerequisites": [code(n) for n in needs]}
 
 
-def release():
+def release(least_planned):
     report = school.check()
     planned = sum(each["standing"] == "planned" for each in report["apprentices"])
     print(f"{planned} planned, {len(report['last_runs'])} last runs")
+    assert planned >= least_planned
     while school.excuse_unresolved(report):
         report = school.check()
     school.publish(report)
@@ -42,18 +43,20 @@ with School() as school:
         school.call("PUT", f"/draft/programs/P{number}", {"title": "t" * 200, "requirements": listed})
     school.publish(school.check())
 
-    # Everyone has a plan of 200 courses to find, or all but one has a search that can't succeed.
+    # Everyone has a plan of 200 courses to find.
     ids = school.for_each(range(5000), lambda n: school.enroll(f"a{n}", f"P{n % 200}", "2026-1", "2035-3", 30))
     school.open_draft(2027)
-    release()
+    release(5000)
 
+    # Each of those courses needs a last run.
     school.open_draft(2028)
     for number in range(200):
         school.call("PUT", f"/draft/courses/{code(number)}", course(number) | {"retired": True})
     school.for_each(ids, lambda id: school.call("PATCH", f"/apprentices/{id}", {"max_credits_per_term": 60}))
     school.call("PUT", "/term", {"term": "2028-2"})
-    release()
+    release(5000)
 
+    # Each has nine equivalents, and only one apprentice has the room to finish.
     school.open_draft(2029)
     for number in range(200):
         for other in range(200, 2000, 200):
@@ -61,7 +64,16 @@ with School() as school:
     for number in range(200):
         school.call("PUT", f"/apprentices/{ids[0]}/passes/{code(number)}", {"term": "2026-1"})
     school.for_each(ids, lambda id: school.call("PATCH", f"/apprentices/{id}", {"max_credits_per_term": 29}))
-    release()
+    spare = [code(layer + n) for layer in range(200, 2000, 200) for n in range(10)][:41]
+    program = {"title": "Too tight", "requirements": [{"name": "All", "courses": spare}]}
+    school.call("PUT", "/draft/programs/P0", program)
+    release(1)
+
+    # 41 courses don't fit two to a term in 20 terms, but no search sees that before it runs out.
+    school.for_each(ids, lambda id: school.call("PATCH", f"/apprentices/{id}", {"status": "withdrawn"}))
+    ids = school.for_each(range(5000), lambda n: school.enroll(f"b{n}", "P0", "2030-1", "2036-2", 8))
+    school.open_draft(2030)
+    release(0)
 
     for path in ["/editions/2029", "/exceptions/2029", "/apprentices?limit=200"]:
         school.timed("GET", path)

@@ -1,5 +1,5 @@
 // A limit on a search's work. It's counted in steps, and not in time, so the same records always
-// give the same answer. A step takes a few nanoseconds.
+// give the same answer. A step takes a nanosecond or so.
 
 pub type Effort { pub readonly left: Int }
 
@@ -18,7 +18,7 @@ pub fn Effort.lend<R: Owned>(edit self, steps: Int, part: fn(edit Effort) -> R) 
   outcome
 }
 
-// The most effort that goes into one search, which is some tens of milliseconds.
+// The most effort that goes into one search, which is some milliseconds.
 pub const steps_per_search = 5_000_000
 
 // The effort for many searches. Once a quarter of it has gone, each search gets only a ration, so

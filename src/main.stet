@@ -34,6 +34,9 @@ fn sign_in(request: http.SignInRequest) -> auth.SignIn<Text> {
   members.identify_caller(request, database.members())
 }
 
+// A release saves everyone's plan in one change, which can take more than the usual 64 MiB.
+const store_options = saved_state.Options { max_change_bytes: 256 << 20 }
+
 fn main() {
   system.private_file_modes()  // so that this machine's other users can't read what it saves
   host = settings.host("HOST") else "127.0.0.1"
@@ -42,7 +45,7 @@ fn main() {
 
   // Check the settings first, since opening the data may upgrade it, and that can't be undone.
   http_config.validate(host)
-  with saved_state.Store = database.open() {
+  with saved_state.Store = database.open(store_options) {
     members.add_admin_from_env(
       "COORDINATOR_NAME",
       "COORDINATOR_PASSWORD",

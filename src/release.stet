@@ -7,8 +7,9 @@ import ./plan { Plan }
 import ./planner { Outcome }
 import ./school { School }
 
-// The most effort that goes into a whole proposal, which is some tens of seconds.
-pub const steps_per_proposal = 6_000_000_000
+// The most effort that goes into a whole proposal, which is some tens of seconds at worst.
+// It's enough to find the longest plan for each of the most apprentices that there can be.
+pub const steps_per_proposal = 20_000_000_000
 
 pub data Candidate { id: Text, who: Apprentice, earlier: Plan?, has_exception: Bool }
 

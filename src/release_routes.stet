@@ -13,7 +13,7 @@ import ./terms { Term, Year }
 
 pub fn add_routes(edit router: http.Router<Text>) {
   // These plan for every current apprentice.
-  router.with(http.Options { time_limit: 300s, memory: 2 << 30 }, group => {
+  router.with(http.Options { time_limit: 600s, memory: 2 << 30 }, group => {
     group.read("GET /draft/check", check)
     group.write("POST /editions", publish)
   })

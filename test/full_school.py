@@ -71,6 +71,9 @@ with School() as school:
     school.publish(school.check())
     ids = school.for_each(range(APPRENTICES), enroll)
 
+    instructor = school.call("POST", "/instructors", {"name": "ivan"})["id"]
+    assert school.call("GET", "/instructors")["instructors"] == [{"id": instructor, "name": "ivan"}]
+
     school.open_draft(2027)
     retired = [f"P{program}-{number}" for program in range(PROGRAMS) for number in (7, 16)]
     for code in retired:
