@@ -15,6 +15,11 @@ pub data Plan { terms: Map<Code, Term> = Map(), uses: List<Use> = [] }
 
 // The plan without the courses that have been passed since it was made.
 pub fn Plan.remainder(self, who: Apprentice) -> Plan {
+  claim result.uses == @uses
+  claim every code: Code {
+    result.terms.get(code) == if who.passes.has(code) { none } else { @terms.get(code) }
+  }
+
   var rest = copy self
   rest.terms.retain((code, _) => not who.passes.has(code))
   rest
