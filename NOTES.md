@@ -17,3 +17,34 @@ SPEC.md is a short brief. These are the guesses that the owner is most likely to
 5. My plan has only courses that really run in those terms, and stays within my term limits.
 6. If no plan was found for me, nobody is told that none exists.
 7. Other apprentices can't see my record, and only the coordinator can change it, record an exception or publish.
+
+## Other rules
+**Editions**
+- An edition is in force from the first term of its year. One that's published ahead doesn't affect the terms before that, except that its equivalents count at once.
+- A plan that runs past the latest edition's year assumes that the same courses run in the same terms.
+- A draft's year has to be after the latest edition's, and at most one after the current term's. There's one draft at a time.
+- A published course can be changed or retired, but not removed. A program can be removed, and those who are in it keep it.
+- An edit is refused if it would leave the draft with an unknown course, a cycle of prerequisites, or a requirement for more credits than it lists.
+
+**Apprentices**
+- An apprentice gets the newest edition that's in force in their first term, of those that are published when they're enrolled. That term may be in the past.
+- Their term limits are a first term, a last term and the most credits in one term.
+- A pass can be recorded for the current term or an earlier one. A course that's under way isn't assumed to be passed, so record a term's passes before moving on to the next.
+- Only the coordinator marks someone as completed or withdrawn. Until then they're current, even after their last term. Someone who is made current again isn't checked until the next release.
+- An enrollment can be deleted only while it has no passes.
+- An invitation's code works once, within a week. The coordinator can issue a new one, and so could sign in as that person.
+- Instructors see apprentices' names, editions and standings in a check, but not their records or the reasons for exceptions.
+
+**Plans**
+- A course earns the credits that the apprentice's edition gave the course that it counts as. Credits beyond a requirement don't carry over to another.
+- A course can be a prerequisite and count toward a requirement too.
+- An apprentice keeps seeing the plan that was released while it works, unless one with fewer courses is found. Otherwise they get a new one from the published offerings, which adds no last run.
+
+**Last runs and exceptions**
+- A last run may be in a later year, and later drafts keep it. Once it's past, a later edition can give the course another.
+- No last run is added for someone with an exception. They still get a plan if one is found without.
+- An exception covers one edition, and has to be recorded again for the next.
+
+**Limits**
+- A catalog has at most 2,000 courses and 200 programs. A course has 1 to 60 credits, and at most 10 prerequisites and 10 equivalents. A program lists at most 200 courses.
+- There are at most 5,000 current apprentices. Each has at most 30 terms, 200 passes and 200 planned courses.
