@@ -3,6 +3,7 @@
 ## Open questions
 SPEC.md is a short brief. These are the guesses that the owner is most likely to want changed.
 
+- **Should instructors see each apprentice's standing?** They do, and it follows from the passes, as do the last runs. So an instructor who makes a course impossible to take in the draft, and checks, can learn who still needs it. The check's `revision` also shows how many changes have been made, though not to what. Only keeping the check from instructors would stop both.
 - **What is promised?** The program's requirements, and the credits that the apprentice's edition gave each course. Prerequisites, terms on offer and a term's workload follow the edition in force when a course is taken.
 - **Do equivalents chain?** No. A pair works in both directions, but pairing A with B and B with C doesn't pair A with C. Otherwise, merging two courses into one would make the two equivalent to each other.
 - **Can a published equivalence be withdrawn?** No, since an apprentice may have taken a course on the strength of it. So a mistaken one stays too.
@@ -17,6 +18,7 @@ SPEC.md is a short brief. These are the guesses that the owner is most likely to
 5. My plan has only courses that really run in those terms, and stays within my term limits.
 6. If no plan was found for me, nobody is told that none exists.
 7. Other apprentices can't see my record, and only the coordinator can change it, record an exception or publish.
+8. An instructor sees my name, edition and standing in a check, but not my record, the courses that I'm stuck on or planned for, or the reason for my exception.
 
 ## Other rules
 **Editions**
@@ -33,7 +35,6 @@ SPEC.md is a short brief. These are the guesses that the owner is most likely to
 - Only the coordinator marks someone as completed or withdrawn. Until then they're current, even after their last term. Someone who is made current again isn't checked until the next release.
 - An enrollment can be deleted only while it has no passes.
 - An invitation's code works once, within a week. The coordinator can issue a new one, and so could sign in as that person.
-- Instructors see apprentices' names, editions and standings in a check, but not their records or the reasons for exceptions.
 
 **Plans**
 - A course earns the credits that the apprentice's edition gave the course that it counts as. Credits beyond a requirement don't carry over to another.

@@ -3,7 +3,8 @@
 import json
 import server/access_test { Customer }
 import server/request_search
-import server/scenarios
+import server/scenarios { Reply, TestClient, anonymous }
+import server/two_worlds
 import ./scenes { enroll, hire, join, log_in, open_draft, publish_2026, record_pass }
 
 with scenarios
@@ -77,4 +78,58 @@ fn set_up_with_staff(name: Str) -> Customer {
 
 test "no sequence of requests breaks a rule" (seed: request_search.Seed) {
   request_search.run(with_school, seed, set_up_with_staff)
+}
+
+// Ann's standing is the same in both worlds: she has a plan if her last term is 2027-3, and none if
+// it's 2026-3. Bo needs SAFE's last run either way.
+test "neither an instructor nor another apprentice can tell which course Ann has passed" {
+  set_time_limit(5m)
+  last_term = each("2026-3", "2027-3")
+  two_worlds.run(with_school, worlds => {
+    (cora, ivan) = (log_in("cora"), log_in("ivan"))
+    invitation = enroll(cora, "ann", "2026-1", last_term)
+    (ann, id) = (join(invitation), invitation.text_at("id"))
+    bo = join(enroll(cora, "bo", "2026-1", "2027-3"))
+    _ = ivan.put("/draft/courses/SAFE", `{"title":"Shop safety","credits":2,"retired":true}`)
+    _ = worlds.secretly_either(
+      owner: ann,
+      outsiders: [ivan, bo, anonymous()],
+      () => record_pass(cora, id, "SAFE", "2026-1"),
+      () => record_pass(cora, id, "GAS", "2026-2"),
+    )
+
+    draft_and_remove_course(ivan)
+  })
+}
+
+test "neither an instructor nor another apprentice can tell why Ann has an exception" {
+  set_time_limit(5m)
+  two_worlds.run(with_school, worlds => {
+    (cora, ivan) = (log_in("cora"), log_in("ivan"))
+    invitation = enroll(cora, "ann", "2026-1", "2026-3")
+    (ann, id) = (join(invitation), invitation.text_at("id"))
+    bo = join(enroll(cora, "bo", "2026-1", "2029-3"))
+    _ = worlds.secretly_either(
+      owner: ann,
+      outsiders: [ivan, bo, anonymous()],
+      () => excuse_twice(cora, id, `{"reason":"In hospital"}`),
+      () => excuse_twice(cora, id, `{"reason":"Moving away"}`),
+    )
+
+    draft_and_remove_course(ivan)
+  })
+}
+
+// Records an exception for an edition that's then published, and another for the next draft.
+fn excuse_twice(cora: TestClient, id: Str, body: Str) -> Reply {
+  _ = cora.put("/draft/exceptions/{id}", body)
+  expect scenes.publish(cora).status() == 201
+  open_draft(cora, 2028)
+  cora.put("/draft/exceptions/{id}", body)
+}
+
+// `two_worlds` can't work out these requests by itself.
+fn draft_and_remove_course(ivan: TestClient) {
+  _ = ivan.put("/draft/courses/TIG", `{"title":"TIG welding","credits":3,"terms":[1]}`)
+  expect ivan.delete("/draft/courses/TIG").status() == 204
 }

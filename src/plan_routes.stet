@@ -41,14 +41,11 @@ data RequirementView { name: Title, credits: Int, met_by: List<UseView> }
 data UseView { course: Code, counts_as: Code, credits: Credits, passed: Bool }
 
 // Every reply that reports a failed search does it with this, so it always has the message.
-pub type NotFound { message: Text, stuck_on: List<Code> }
+pub type NotFound { message: Text, stuck_on: List<Code>? }
 pub NotFound is Json
 
-pub fn NotFound.new(stuck_on: [Code]) -> NotFound {
-  NotFound {
-    message: "No plan was found. That doesn't mean that none exists.",
-    stuck_on: copy stuck_on,
-  }
+pub fn NotFound.new(take stuck_on: List<Code>?) -> NotFound {
+  NotFound { message: "No plan was found. That doesn't mean that none exists.", stuck_on }
 }
 
 // The plan is verified again for each request, so it follows passes, failures and the passing

@@ -4,9 +4,8 @@ import json { Json }
 import server/http { Created, Reply, Request, Response }
 import server/verbs { Verbs }
 import ./catalog { Code }
-import ./plan_routes { NotFound }
-import ./planner { Outcome }
 import ./release { Candidate, Proposal }
+import ./report { Report }
 import ./roles { Coordinator, Instructor }
 import ./state { database, State }
 import ./terms { Term, Year }
@@ -32,62 +31,10 @@ fn proposal_for(state: State) -> (List<Candidate>, Proposal) {
   (candidates, proposal)
 }
 
-type Standing = planned | excepted | unresolved
-
-table standing(outcome: Outcome, has_exception: Bool) -> Standing {
-  :planned(_)   | _     => :planned
-  :not_found(_) | true  => :excepted
-  :not_found(_) | false => :unresolved
-}
-
-data Finding { id: Text, name: Text, edition: Year, standing: Standing, not_found: NotFound? }
-
-// `planned_for` has the ids of the apprentices whose plans have it.
-data LastRun { course: Code, term: Term, planned_for: List<Text> }
-
-fn last_runs_of(candidates: [Candidate], proposal: Proposal) -> List<LastRun> {
-  proposal.edition.last_runs.map((course, term) => {
-    var planned_for = List<Text>()
-    for at, outcome in proposal.outcomes {
-      if outcome is :planned(found) and found.terms.get(course) == term {
-        planned_for.push(candidates[at].id)
-      }
-    }
-
-    LastRun { course, term, planned_for }
-  })
-}
-
-data Report is Json {
-  year: Year,
-  revision: Int,
-  can_publish: Bool,
-  last_runs: List<LastRun>,
-  apprentices: List<Finding>,
-}
-
-fn check(_: Instructor, request: Request) -> Response {
+fn check(by: Instructor, request: Request) -> Response {
   database.read(request, state => {
     (candidates, proposal) = proposal_for(state)
-    var findings = List<Finding>()
-    for at, each in candidates {
-      outcome = proposal.outcomes[at]
-      findings.push(Finding {
-        id: each.id,
-        name: each.who.name,
-        edition: each.who.edition,
-        standing: standing(outcome, each.has_exception),
-        not_found: if outcome is :not_found(stuck_on) { NotFound(stuck_on) } else { none },
-      })
-    }
-
-    http.json_of(200, Report {
-      year: proposal.edition.year,
-      revision: state.revision,
-      can_publish: findings.all(finding => finding.standing is not :unresolved),
-      last_runs: last_runs_of(candidates, proposal),
-      apprentices: findings,
-    })
+    http.json_of(200, Report(by.caller.role, state.revision, candidates, proposal))
   })
 }
 

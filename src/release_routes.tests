@@ -128,3 +128,22 @@ test "the check names a retired course that needs one last run, and the release 
     expect scenes.steps_of(scenes.join(invitation)) == "2027-1 SAFE, 2027-2 GAS, 2027-3 PIPE"
   })
 }
+
+test "a check tells only the coordinator what each apprentice has left to take" {
+  with_server(() => {
+    cora = log_in("cora")
+    publish_2026(cora)
+    ann = enroll(cora, "ann", "2026-1", "2026-3").text_at("id")
+    for code in ["SAFE", "GAS"] { _ = scenes.record_pass(cora, ann, code, "2026-1") }
+    open_draft(cora, 2027)
+    ivan = hire(cora, "ivan")
+    expect cora.get("/draft/check").json_at("apprentices.0.not_found.stuck_on") == `["PIPE"]`
+    expect ivan.get("/draft/check").json_at("apprentices.0.not_found")
+      == `{"message":"No plan was found. That doesn't mean that none exists."}`
+
+    bo = enroll(cora, "bo", "2026-1", "2027-3").text_at("id")
+    _ = ivan.put("/draft/courses/SAFE", `{"title":"Shop safety","credits":2,"retired":true}`)
+    expect cora.get("/draft/check").text_at("last_runs.0.planned_for.0") == bo
+    expect ivan.get("/draft/check").json_at("last_runs") == `[{"course":"SAFE","term":"2027-1"}]`
+  })
+}
