@@ -1,4 +1,5 @@
 // The routes that show an apprentice's plan.
+import error
 import json { Json }
 import server/http { Request, SignedIn }
 import server/verbs { Verbs }
@@ -104,4 +105,42 @@ fn requirements_of(school: School, who: Apprentice, found: Plan) -> List<Require
   }
 
   views
+}
+
+type Answer = replied(PlanReply) | refused(error.Error)
+
+fn answer_for(state: State, id: Str) -> Answer {
+  :replied(reply_for(state, id) catch refusal { return :refused(refusal) })
+}
+
+// Another apprentice's record, plan or exception makes no difference to the reply for this one,
+// even if that's a refusal. Nothing calls this, which is only here to be proved.
+pub fn others_change_no_reply(
+  edit state: State,
+  id: Str,
+  other: Str,
+  record: Apprentice?,
+  given: Plan?,
+  year: Year,
+  exception: Exception?,
+) -> ProofOnly<Bool> fails nothing {
+  claim result
+
+  if other == id { return proof_only(true) }
+  before = answer_for(state, id)
+  if record is some(who) {
+    state.apprentices.put(other, who)
+  } else {
+    state.apprentices.remove(other)
+  }
+
+  if given is some(found) { state.plans.put(other, found) } else { state.plans.remove(other) }
+  if exception is some(recorded) {
+    state.exceptions.put((year, other), recorded)
+  } else {
+    state.exceptions.remove((year, other))
+  }
+
+  after = answer_for(state, id)
+  proof_only(identical(before, after))
 }
