@@ -67,12 +67,35 @@ pub fn Catalog.are_equivalent(self, a: Code, b: Code) -> Bool {
   @equivalents.get(a) is some(others) and others.has(b)
 }
 
+pub spec fn Catalog.pairs_both_ways(self) -> Bool {
+  every a: Code {
+    every b: Code { @are_equivalent(a, b) == @are_equivalent(b, a) }
+  }
+}
+
+spec fn is_same_pair(a: Code, b: Code, x: Code, y: Code) -> Bool {
+  (x == a and y == b) or (x == b and y == a)
+}
+
 pub fn Catalog.pair(edit self, a: Code, b: Code) {
+  // It adds both directions, and no other pair, so equivalents don't chain.
+  claim every x: Code {
+    every y: Code {
+      @are_equivalent(x, y) == ((old self).are_equivalent(x, y) or is_same_pair(a, b, x, y))
+    }
+  }
+
   @equivalents.get_or_insert(a, []).push_unique(b)
   @equivalents.get_or_insert(b, []).push_unique(a)
 }
 
 pub fn Catalog.unpair(edit self, a: Code, b: Code) {
+  claim every x: Code {
+    every y: Code {
+      @are_equivalent(x, y) == ((old self).are_equivalent(x, y) and not is_same_pair(a, b, x, y))
+    }
+  }
+
   if edit @equivalents.get(a) is some(others) { others.retain(other => other != b) }
   if edit @equivalents.get(b) is some(others) { others.retain(other => other != a) }
   @equivalents.retain((_, others) => not others.is_empty())
@@ -170,6 +193,8 @@ fn Catalog.last_run_flaw(self) -> Flaw? {
 // Transcripts and older programs name the courses that were published, and an apprentice may have
 // taken one course for another, so neither a course nor an equivalence is ever dropped.
 pub fn Catalog.dropped_from(self, earlier: Catalog) -> Flaw? {
+  claim (result is none) == @keeps_all_of(earlier)
+
   for code, _ in earlier.courses {
     if not @courses.has(code) { return Flaw { kind: :published_course, code } }
   }
@@ -181,6 +206,17 @@ pub fn Catalog.dropped_from(self, earlier: Catalog) -> Flaw? {
   }
 
   none
+}
+
+pub spec fn Catalog.keeps_all_of(self, earlier: Catalog) -> Bool {
+  (every code: Code {
+    if earlier.courses.has(code) { @courses.has(code) }
+  })
+    and every a: Code {
+      every b: Code {
+        if earlier.are_equivalent(a, b) { @are_equivalent(a, b) }
+      }
+    }
 }
 
 pub fn Catalog.can_follow(self, earlier: Catalog) -> Bool {

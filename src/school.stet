@@ -2,8 +2,14 @@
 import ./catalog { Catalog, Code, Course }
 import ./terms { Term, Year }
 
-// The editions are in order of their years. `term` is the current one.
-pub data School { editions: List<Frozen<Catalog>>, term: Term }
+// `term` is the current one.
+pub data School { editions: List<Frozen<Catalog>>, term: Term } where are_in_order(editions)
+
+pub fn are_in_order(editions: [Frozen<Catalog>]) -> Bool {
+  every j in 0..editions.size {
+    every i in 0..j { editions[i].year < editions[j].year }
+  }
+}
 
 pub fn School.with_edition(self, newest: Frozen<Catalog>) -> School {
   School { editions: @editions + [newest], term: @term }
@@ -11,6 +17,10 @@ pub fn School.with_edition(self, newest: Frozen<Catalog>) -> School {
 
 pub fn School.edition(self, year: Year) -> read Frozen<Catalog>? {
   claim if result is some(found) { found.year == year }
+  claim every edition in @editions {
+    if edition.year == year { result is some(found) and identical(found, edition) }
+  }
+
   claim (result is none) == every edition in @editions { edition.year != year }
 
   @editions.last_where(edition => edition.year == year)
@@ -24,6 +34,10 @@ pub fn School.edition_in(self, term: Term) -> read Frozen<Catalog>? {
       identical(@editions[i], found)
         and every later in i + 1..@editions.size { @editions[later].year > term.year() }
     }
+  }
+
+  claim if result is some(found) {
+    every other in @editions { other.year <= found.year or other.year > term.year() }
   }
 
   @editions.last_where(edition => edition.year <= term.year())

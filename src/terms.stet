@@ -13,9 +13,26 @@ pub type Term = distinct Int where 2000 * terms_per_year <= it < 2200 * terms_pe
 
 pub fn term_of(year: Year, place: TermOfYear) -> Term { Term(year * terms_per_year + place - 1) }
 
-pub fn Term.year(self) -> Year { Int(self) / terms_per_year }
+pub fn Term.year(self) -> Year {
+  claim term_of(result, 1) <= self <= term_of(result, 3)
 
-pub fn Term.place(self) -> TermOfYear { Int(self) % terms_per_year + 1 }
+  Int(self) / terms_per_year
+}
+
+pub fn Term.place(self) -> TermOfYear {
+  claim term_of(@year(), result) == self
+
+  Int(self) % terms_per_year + 1
+}
+
+pub proof fn term_keeps_its_year_and_place(year: Year, place: TermOfYear) {
+  claim term_of(year, place).year() == year and term_of(year, place).place() == place
+}
+
+// An earlier term is one in an earlier year, or earlier in the same year.
+pub proof fn terms_follow_the_calendar(a: Term, b: Term) {
+  claim (a < b) == (a.year() < b.year() or (a.year() == b.year() and a.place() < b.place()))
+}
 
 pub Term is Shown {
   fn text(self) -> Text { "{@year()}-{@place()}" }
