@@ -63,6 +63,18 @@ pub fn Catalog.retired_without_run(self, from: Term) -> List<Code> {
   })
 }
 
+// A release may add a last run only for a retired course that has none ahead, and only in a term
+// that's still ahead and in which this catalog is in force.
+pub spec fn Catalog.may_add_run(self, code: Code, term: Term, now: Term) -> Bool {
+  @courses.get(code)?.retired == true
+    and @is_ahead(term, now)
+    and not (@last_runs.get(code) is some(announced) and @is_ahead(announced, now))
+}
+
+pub spec fn Catalog.is_ahead(self, term: Term, now: Term) -> Bool {
+  term >= now and term.year() >= @year
+}
+
 pub fn Catalog.are_equivalent(self, a: Code, b: Code) -> Bool {
   @equivalents.get(a) is some(others) and others.has(b)
 }

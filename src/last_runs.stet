@@ -14,6 +14,9 @@ pub data Trial { runs: TrialRuns, plans: List<Plan?> }
 
 // `needy` are the apprentices for whom no plan was found. The school's newest edition is the draft.
 pub fn choose(school: School, needy: [Apprentice], edit budget: Budget) -> Trial {
+  claim school.editions.last() is some(newest)
+    and every code, term in result.runs.pinned { newest.may_add_run(code, term, school.term) }
+
   draft = school.editions.last() else panic("there is a draft")
   from = max(school.term, terms.term_of(draft.year, 1))
   runs = TrialRuns { from, open: Set.of(draft.retired_without_run(from)) }
@@ -24,6 +27,8 @@ pub fn choose(school: School, needy: [Apprentice], edit budget: Budget) -> Trial
   // So while there's effort to spare, another round pins that course first.
   var best: Trial? = none, urgent = List<Code>()
   loop {
+    invariant if best is some(kept) { kept.runs.narrows(start.runs) }
+
     var trial = copy start
     clashes = trial.pin_all(demand, urgent, edit budget)
     if best is not some(other) or trial.served() > other.served() { best = trial }
@@ -71,6 +76,8 @@ fn Trial.wanted(self, edit budget: Budget) -> List<Code> {
 
 // Leaves no course open. Returns the courses whose terms left someone out.
 fn Trial.pin_all(edit self, demand: Demand, urgent: [Code], edit budget: Budget) -> List<Code> {
+  claim @runs.narrows(old @runs)
+
   var clashes = List<Code>(), queue = copy urgent
   loop {
     for code in queue {
@@ -90,12 +97,16 @@ fn Trial.pin_all(edit self, demand: Demand, urgent: [Code], edit budget: Budget)
 
 // Gives a course the term that leaves out the fewest of those who want it.
 fn Trial.pin(edit self, demand: Demand, code: Code, edit budget: Budget) {
+  claim @runs.narrows(old @runs)
+
   users = @users_of(code, edit budget)
-  if users.is_empty() { return }
-  _ = @runs.open.swap_remove(code)
+  if users.is_empty() or not @runs.open.swap_remove(code) { return }
 
   var best: (Term, Replans)? = none
   for term in terms_to_try(demand, users, @runs.from) {
+    invariant @runs.narrows(old @runs)
+    invariant if best is some((chosen, _)) { chosen >= @runs.from }
+
     @runs.pinned[code] = term
     moved = users.filter(user => user.1 != term).map(user => user.0)
     tolerance = if best is some((_, other)) { other.left_out - 1 } else { moved.size }
@@ -113,6 +124,8 @@ fn Trial.pin(edit self, demand: Demand, code: Code, edit budget: Budget) {
 
 // Every term that one of the users has left, from the one that most of them have the course in.
 fn terms_to_try(demand: Demand, users: [(Size, Term)], from: Term) -> List<Term> {
+  claim every term in result { term >= from }
+
   var votes = Map<Term, Int>()
   for (at, planned) in users {
     who = demand.needy[at]
@@ -126,6 +139,8 @@ fn terms_to_try(demand: Demand, users: [(Size, Term)], from: Term) -> List<Term>
 
 // A run goes if everyone who has it can do without, given the other runs.
 fn Trial.drop_needless_runs(edit self, demand: Demand, edit budget: Budget) {
+  claim @runs.narrows(old @runs)
+
   for code in @runs.pinned.keys().reversed() {
     users = @users_of(code, edit budget).map(user => user.0)
     var without = copy @runs

@@ -11,6 +11,16 @@ import ./terms { Term }
 // pinned to a term yet, and so can be taken in any.
 pub data TrialRuns { from: Term, open: Set<Code>, pinned: Map<Code, Term> = Map() }
 
+// Since `earlier`, runs have only been dropped, or pinned for open courses in terms that are
+// allowed.
+pub spec fn TrialRuns.narrows(self, earlier: TrialRuns) -> Bool {
+  @from == earlier.from
+    and (every code in @open { earlier.open.has(code) })
+    and every code, term in @pinned {
+      earlier.pinned.get(code) == term or (earlier.open.has(code) and term >= @from)
+    }
+}
+
 // These steer the search to the courses that run anyway, and then to those that others need.
 const pinned_surcharge = 1_000
 const open_surcharge = 100_000

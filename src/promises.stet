@@ -130,3 +130,41 @@ pub proof fn new_edition_takes_nothing_away(
     and new.can_follow(latest)
   claim if meets_requirements(before, who, plan) { meets_requirements(after, who, plan) }
 }
+
+pub spec fn teaches_all_of(after: School, before: School) -> Bool {
+  every code: Code {
+    every term: Term {
+      if term >= before.term and taught(before, code, term) is not none {
+        taught(after, code, term) == taught(before, code, term)
+      }
+    }
+  }
+}
+
+// Adding last runs to the newest edition breaks no plan, if those that are ahead stay where they
+// are.
+pub proof fn more_runs_break_no_plan(before: School, after: School, who: Apprentice, plan: Plan) {
+  require after.term == before.term and after.editions.size == before.editions.size
+  require every i in 0..before.editions.size - 1 {
+    identical(after.editions[i], before.editions[i])
+  }
+
+  require before.editions.last() is some(draft)
+    and after.editions.last() is some(amended)
+    and identical(amended.value, Catalog { ..draft.value, last_runs: amended.last_runs })
+    and every code, term in draft.last_runs {
+      if draft.is_ahead(term, before.term) { amended.last_runs.get(code) == term }
+    }
+
+  require are_kept(before, who, plan)
+  claim are_kept(after, who, plan)
+
+  prove teaches_all_of(after, before)
+  prove can_be_taken(after, who, plan)
+  prove has_prerequisites_first(after, who, plan)
+  prove every _, term in plan.terms {
+    workload(after, who, plan, term) == workload(before, who, plan, term)
+  }
+
+  prove meets_requirements(after, who, plan)
+}
