@@ -8,7 +8,7 @@ import ./accounts
 import ./apprentice { Apprentice, Pass, Status }
 import ./catalog { Code, Credits }
 import ./roles { Coordinator }
-import ./state { database }
+import ./state { database, write_as }
 import ./terms { Term, Year }
 
 pub fn add_routes(edit router: http.Router<Text>) {
@@ -87,7 +87,7 @@ fn enroll(by: Coordinator, request: Request, new: Enrollment) -> Response {
   Enrollment { name, program, first_term, last_term, max_credits_per_term } = new
   if not apprentice.is_span(first_term, last_term) { fail bad_span() }
 
-  database.write(request, by.caller, (state, tx) => {
+  write_as(by, request, (state, tx) => {
     school = state.school()
     edition = school.edition_in(first_term)
       else fail error.conflict("no edition is in force in that term", code: "no_edition")
@@ -113,7 +113,7 @@ fn enroll(by: Coordinator, request: Request, new: Enrollment) -> Response {
 data Amendable is Json { last_term: Term, max_credits_per_term: Credits, status: Status }
 
 fn amend(by: Coordinator, request: Request, id: Str, patch: http.Patch<Amendable>) -> Response {
-  database.write(request, by.caller, (state, _) => {
+  write_as(by, request, (state, _) => {
     who = state.apprentice(id)
     Amendable { last_term, max_credits_per_term, status } = patch.applied_to(Amendable {
       last_term: who.last_term,
@@ -130,7 +130,7 @@ fn amend(by: Coordinator, request: Request, id: Str, patch: http.Patch<Amendable
 
 // This undoes a mistaken enrollment.
 fn remove(by: Coordinator, request: Request, id: Str) -> Response {
-  database.write(request, by.caller, (state, tx) => {
+  write_as(by, request, (state, tx) => {
     if not state.apprentice(id).passes.is_empty() {
       fail error.conflict("an apprentice with passes can only be withdrawn", code: "has_passes")
     }
@@ -146,7 +146,7 @@ fn remove(by: Coordinator, request: Request, id: Str) -> Response {
 data NewPass is Json { term: Term }
 
 fn record_pass(by: Coordinator, request: Request, id: Str, code: Code, new: NewPass) -> Response {
-  database.write(request, by.caller, (state, _) => {
+  write_as(by, request, (state, _) => {
     var who = state.apprentice(id)
     school = state.school()
     if new.term > school.term {
@@ -165,7 +165,7 @@ fn record_pass(by: Coordinator, request: Request, id: Str, code: Code, new: NewP
 }
 
 fn remove_pass(by: Coordinator, request: Request, id: Str, code: Code) -> Response {
-  database.write(request, by.caller, (state, _) => {
+  write_as(by, request, (state, _) => {
     var who = state.apprentice(id)
     if not who.passes.has(code) { fail error.not_found() }
     who.passes.retain((other, _) => other != code)

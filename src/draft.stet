@@ -14,10 +14,20 @@ pub Draft is store.Tables
 
 pub fn Draft.new() -> Draft { Draft {} }
 
-pub fn Draft.year(self) -> Year? { @outlines.all().keys().first() }
+pub fn Draft.year(self) -> Year? {
+  claim if result is some(year) { @outlines.row(year) is not none }
+  claim every other: Year {
+    if @outlines.row(other) is not none { result is some(year) and year <= other }
+  }
+
+  @outlines.all().keys().first()
+}
 
 pub fn Draft.load(self) -> Catalog? {
-  var whole = try @outlines.get(try @year())
+  claim result?.year == @year()
+
+  year = try @year()
+  var whole = Catalog { ..try @outlines.get(year), year }
   for row in @courses.all() { whole.courses[row.key()] = row.value() }
   for row in @programs.all() { whole.programs[row.key()] = row.value() }
   whole
@@ -25,6 +35,8 @@ pub fn Draft.load(self) -> Catalog? {
 
 // Writes only the rows that differ.
 pub fn Draft.save(edit self, whole: Catalog) {
+  claim if @year() returns year { year == whole.year }
+
   if @year() != whole.year { @discard() }
   outline = Catalog { ..whole, courses: Map(), programs: Map() }
   if @outlines.get(whole.year) != outline { @outlines.put(whole.year, outline) }

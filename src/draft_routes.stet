@@ -5,7 +5,7 @@ import server/http { Created, Reply, Request, Response }
 import server/verbs { Verbs }
 import ./catalog { Catalog, Code, Course, Flaw, Program }
 import ./roles { Coordinator, Instructor }
-import ./state { database }
+import ./state { database, write_as }
 import ./terms { Term, Year }
 
 pub fn add_routes(edit router: http.Router<Text>) {
@@ -29,7 +29,7 @@ pub fn add_routes(edit router: http.Router<Text>) {
 data NewDraft is Json { year: Year }
 
 fn open(by: Coordinator, request: Request, new: NewDraft) -> Response {
-  database.write(request, by.caller, (state, _) => {
+  write_as(by, request, (state, _) => {
     if state.draft.year() is not none {
       fail error.conflict("a draft is already open", code: "draft_open")
     }
@@ -55,7 +55,7 @@ fn show(_: Instructor, request: Request) -> Response {
 }
 
 fn discard(by: Coordinator, request: Request) -> Response {
-  database.write(request, by.caller, (state, _) => {
+  write_as(by, request, (state, _) => {
     year = state.draft_year()
     state.draft.discard()
     _ = state.exceptions.remove_range(:under(year))
@@ -69,7 +69,7 @@ inline fn revise(
   request: Request,
   make_edit: fn(edit Catalog) fails error.Error,
 ) -> Response {
-  database.write(request, by.caller, (state, _) => {
+  write_as(by, request, (state, _) => {
     var draft = state.whole_draft()
     make_edit(edit draft)
     if state.latest_edition() is some(latest) and draft.dropped_from(latest) is some(flaw) {

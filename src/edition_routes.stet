@@ -4,7 +4,7 @@ import json { Json }
 import server/http { Anyone, Request, Response }
 import server/verbs { Verbs }
 import ./roles { Coordinator }
-import ./state { database }
+import ./state { database, write_as }
 import ./terms { Term, Year }
 
 pub fn add_routes(edit router: http.Router<Text>) {
@@ -19,7 +19,7 @@ data CurrentTerm is Json { term: Term }
 fn show_term(_: Anyone) -> CurrentTerm { CurrentTerm { term: database.state().current_term() } }
 
 fn set_term(by: Coordinator, request: Request, new: CurrentTerm) -> Response {
-  database.write(request, by.caller, (state, _) => {
+  write_as(by, request, (state, _) => {
     state.term = new.term
     http.empty(204)
   })

@@ -6,7 +6,7 @@ import server/http { Request, Response }
 import server/verbs { Verbs }
 import ./apprentice { Exception, Reason }
 import ./roles { Coordinator }
-import ./state { database }
+import ./state { database, write_as }
 import ./terms { Year }
 
 pub fn add_routes(edit router: http.Router<Text>) {
@@ -18,7 +18,7 @@ pub fn add_routes(edit router: http.Router<Text>) {
 data NewException is Json { reason: Reason }
 
 fn record(by: Coordinator, request: Request, id: Str, new: NewException) -> Response {
-  database.write(request, by.caller, (state, tx) => {
+  write_as(by, request, (state, tx) => {
     year = state.draft_year()
     if state.apprentice(id).status is not :current {
       fail error.conflict("only a current apprentice needs an exception", code: "not_current")
@@ -32,7 +32,7 @@ fn record(by: Coordinator, request: Request, id: Str, new: NewException) -> Resp
 }
 
 fn remove(by: Coordinator, request: Request, id: Str) -> Response {
-  database.write(request, by.caller, (state, _) => {
+  write_as(by, request, (state, _) => {
     year = state.draft_year()
     if not state.exceptions.has((year, id)) { fail error.not_found() }
     state.exceptions.remove((year, id))

@@ -7,7 +7,7 @@ import ./catalog { Code }
 import ./release { Candidate, Proposal }
 import ./report { Report }
 import ./roles { Coordinator, Instructor }
-import ./state { database, State }
+import ./state { database, State, write_as }
 import ./terms { Term, Year }
 
 pub fn add_routes(edit router: http.Router<Text>) {
@@ -50,7 +50,7 @@ fn publish(by: Coordinator, request: Request, approval: Approval) -> Response {
     some(Frozen.of(proposal_for(state)))
   })
 
-  database.write(request, by.caller, (state, _) => {
+  write_as(by, request, (state, _) => {
     year = state.draft_year()
     if state.revision != approval.revision { fail stale_check() }
     (candidates, proposal) = (prepared else fail stale_check()).value

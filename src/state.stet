@@ -1,7 +1,9 @@
 // The stored data, and the rules that every change to it has to pass.
 import error
+import server/http { Request, Response }
 import server/saved_state { Tx }
 import server/store
+import server/verbs
 import ./apprentice { Apprentice, Exception }
 import ./catalog { Catalog }
 import ./draft { Draft }
@@ -36,6 +38,19 @@ pub type State {
 pub State is store.Tables
 
 pub const database = saved_state.Database<State>.new()
+
+// Makes a change for one of the staff. The route has already admitted them, but a proof only knows
+// the role that the change itself has tested.
+pub inline fn write_as<least>(
+  by: verbs.HasRole<Text, least>,
+  request: Request,
+  change: fn(edit State, edit Tx) -> Response fails error.Error,
+) -> Response {
+  database.write(request, by.caller, (state, tx) => {
+    if tx.role < least { fail error.forbidden() }
+    change(edit state, edit tx)
+  })
+}
 
 pub fn State.current_term(self) -> Term {
   @term else fail error.conflict("the current term hasn't been set", code: "no_term")
@@ -108,7 +123,8 @@ pub State is saved_state.Stored {
     State { revision: _, term: _, draft: _, editions, apprentices, exceptions, plans: _ } = after
 
     stays_as_published = editions.all_old_rows(before.editions, _ => false)
-    tx.guard_rule("a published edition never changes", stays_as_published)
+    kept_stays_as_published = tx.keeps_rule("a published edition never changes", stays_as_published)
+    proved require kept_stays_as_published
 
     follows_latest = editions.all_changes(before.editions, (year, _, added) => {
       added is some(edition)
@@ -134,7 +150,8 @@ pub State is saved_state.Stored {
 
     is_for_draft =
       exceptions.all_changes(before.exceptions, ((year, _), _, _) => before.draft.year() == year)
-    tx.guard_rule("only the draft's exceptions can change", is_for_draft)
+    kept_is_for_draft = tx.keeps_rule("only the draft's exceptions can change", is_for_draft)
+    proved require kept_is_for_draft
 
     // A request may break these two, so they have a message and get 409.
     tx.guard_rule(
@@ -149,9 +166,19 @@ pub State is saved_state.Stored {
       message: "An apprentice can have at most 200 passes.",
     )
 
-    tx.guard_rule(
-      "only the coordinator changes anything but the draft",
-      after.differs_only_in_draft(before) or tx.role >= roles.coordinator,
-    )
+    is_coordinator = tx.role >= roles.coordinator
+    by_coordinator = is_coordinator or after.differs_only_in_draft(before)
+    kept_by_coordinator =
+      tx.keeps_rule("only the coordinator changes anything but the draft", by_coordinator)
+    proved require kept_by_coordinator
+
+    opened_by_coordinator = is_coordinator or after.draft.year() == before.draft.year()
+    kept_opened_by_coordinator =
+      tx.keeps_rule("only the coordinator opens or discards a draft", opened_by_coordinator)
+    proved require kept_opened_by_coordinator
+
+    drafted_by_staff = tx.role >= roles.instructor or after.draft.is_same_as(before.draft)
+    kept_drafted_by_staff = tx.keeps_rule("only the staff change the draft", drafted_by_staff)
+    proved require kept_drafted_by_staff
   }
 }

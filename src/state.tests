@@ -31,11 +31,26 @@ test "a published edition never changes, and the next one keeps its courses" {
 
 test "only the coordinator changes anything but the draft" {
   (role, rule) = (roles.instructor, "only the coordinator changes anything but the draft")
-  expect broken_rule(State {}, role, state => add_draft(edit state, 2027)) is none
   started = State { term: terms.term_of(2027, 1) }
   expect broken_rule(started, role, state => add_edition(edit state, 2027)) == rule
   expect broken_rule(started, role, state => state.plans.put("ann", Plan {})) == rule
   expect broken_rule(State {}, role, state => state.term = terms.term_of(2027, 1)) == rule
+}
+
+test "only the coordinator opens or discards a draft, and only the staff change it" {
+  rule = "only the coordinator opens or discards a draft"
+  expect broken_rule(State {}, roles.coordinator, state => add_draft(edit state, 2026)) is none
+  expect broken_rule(State {}, roles.instructor, state => add_draft(edit state, 2026)) == rule
+
+  var before = State {}
+  add_draft(edit before, 2026)
+  expect broken_rule(before, roles.instructor, state => state.draft.discard()) == rule
+  expect broken_rule(before, roles.instructor, state => add_draft(edit state, 2027)) == rule
+
+  revised = copy with_ann().school().editions[0].value
+  expect broken_rule(before, roles.instructor, state => state.draft.save(revised)) is none
+  expect broken_rule(before, 0, state => state.draft.save(revised))
+    == "only the staff change the draft"
 }
 
 fn welder(edition: Year = 2026) -> Apprentice {
