@@ -51,6 +51,11 @@ pub data Catalog is Json {
 
 // Starts the draft of a later year. It keeps the last runs that were announced for then or later.
 pub fn Catalog.draft_for(self, year: Year) -> Catalog {
+  claim identical(result, Catalog { ..self, year, last_runs: result.last_runs })
+  claim every code, term in @last_runs {
+    if term.year() >= year { result.last_runs.get(code) == term }
+  }
+
   var draft = Catalog { ..self, year }
   draft.last_runs.retain((_, term) => term.year() >= year)
   draft
@@ -221,14 +226,27 @@ pub fn Catalog.dropped_from(self, earlier: Catalog) -> Flaw? {
 }
 
 pub spec fn Catalog.keeps_all_of(self, earlier: Catalog) -> Bool {
-  (every code: Code {
+  @keeps_pairs_of(earlier) and every code: Code {
     if earlier.courses.has(code) { @courses.has(code) }
-  })
-    and every a: Code {
-      every b: Code {
-        if earlier.are_equivalent(a, b) { @are_equivalent(a, b) }
-      }
+  }
+}
+
+pub spec fn Catalog.keeps_pairs_of(self, earlier: Catalog) -> Bool {
+  every a: Code {
+    every b: Code {
+      if earlier.are_equivalent(a, b) { @are_equivalent(a, b) }
     }
+  }
+}
+
+// Whether this is the draft, apart from its last runs.
+pub fn Catalog.is_edition_of(self, draft: Catalog) -> Bool {
+  claim if result {
+    @year == draft.year and @keeps_all_of(draft) and draft.keeps_pairs_of(self)
+  }
+
+  Catalog { year, courses, equivalents, programs, last_runs: _ } = draft
+  @year == year and @courses == courses and @equivalents == equivalents and @programs == programs
 }
 
 pub fn Catalog.can_follow(self, earlier: Catalog) -> Bool {

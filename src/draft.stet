@@ -14,6 +14,27 @@ pub Draft is store.Tables
 
 pub fn Draft.new() -> Draft { Draft {} }
 
+// There's at most one draft, and it has each pair of equivalents in both directions.
+pub spec fn Draft.is_valid(self) -> Bool {
+  every year: Year {
+    if @outlines.row(year) is some(outline) {
+      outline.pairs_both_ways()
+        and every other: Year { other == year or @outlines.row(other) is none }
+    }
+  }
+}
+
+// If there's a draft, it's for a later year than this edition, and drops nothing from it.
+pub spec fn Draft.can_follow(self, edition: Catalog) -> Bool {
+  every year: Year {
+    if @outlines.row(year) is some(outline) {
+      year > edition.year and outline.keeps_pairs_of(edition) and every code: Code {
+        if edition.courses.has(code) { @courses.row(code) is not none }
+      }
+    }
+  }
+}
+
 pub fn Draft.year(self) -> Year? {
   claim if result is some(year) { @outlines.row(year) is not none }
   claim every other: Year {
@@ -25,6 +46,13 @@ pub fn Draft.year(self) -> Year? {
 
 pub fn Draft.load(self) -> Catalog? {
   claim result?.year == @year()
+  claim if result is some(loaded) {
+    @outlines.row(loaded.year) is some(outline)
+      and identical(loaded.equivalents, outline.equivalents)
+      and every code: Code {
+        if @courses.row(code) is not none { loaded.courses.has(code) }
+      }
+  }
 
   year = try @year()
   var whole = Catalog { ..try @outlines.get(year), year }
@@ -36,6 +64,16 @@ pub fn Draft.load(self) -> Catalog? {
 // Writes only the rows that differ.
 pub fn Draft.save(edit self, whole: Catalog) {
   claim if @year() returns year { year == whole.year }
+  claim if (old self).is_valid() {
+    every other: Year { other == whole.year or @outlines.row(other) is none }
+  }
+
+  claim @outlines.row(whole.year) is some(saved)
+    and saved.keeps_pairs_of(whole)
+    and whole.keeps_pairs_of(saved)
+  claim every code: Code {
+    if whole.courses.has(code) { @courses.row(code) is not none }
+  }
 
   if @year() != whole.year { @discard() }
   outline = Catalog { ..whole, courses: Map(), programs: Map() }
@@ -45,6 +83,10 @@ pub fn Draft.save(edit self, whole: Catalog) {
 }
 
 fn save_rows<V: Copy + Owned + Equal>(edit rows: store.Table<Text, V>, wanted: Map<Code, V>) {
+  claim every code: Code {
+    if wanted.has(code) { rows.row(code) is not none }
+  }
+
   for code in rows.all().keys() {
     if not wanted.has(code) { rows.remove(code) }
   }
@@ -55,6 +97,8 @@ fn save_rows<V: Copy + Owned + Equal>(edit rows: store.Table<Text, V>, wanted: M
 }
 
 pub fn Draft.discard(edit self) {
+  claim every year: Year { @outlines.row(year) is none }
+
   _ = @outlines.remove_range(:all)
   _ = @courses.remove_range(:all)
   _ = @programs.remove_range(:all)

@@ -51,9 +51,10 @@ fn publish(by: Coordinator, request: Request, approval: Approval) -> Response {
   })
 
   write_as(by, request, (state, _) => {
-    year = state.draft_year()
+    draft = state.whole_draft()
     if state.revision != approval.revision { fail stale_check() }
     (candidates, proposal) = (prepared else fail stale_check()).value
+    if not proposal.edition.is_edition_of(draft) { fail stale_check() }
     _ = state.plans.remove_range(:all)
     for at, each in candidates {
       match proposal.outcomes[at] {
@@ -68,8 +69,8 @@ fn publish(by: Coordinator, request: Request, approval: Approval) -> Response {
     }
 
     state.draft.discard()
-    state.editions.insert(year, proposal.edition)
-    Created(Published { year, last_runs: proposal.edition.last_runs }).respond()
+    state.editions.insert(draft.year, proposal.edition)
+    Created(Published { year: draft.year, last_runs: proposal.edition.last_runs }).respond()
   })
 }
 

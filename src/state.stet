@@ -37,6 +37,38 @@ pub type State {
 
 pub State is store.Tables
 
+// What the promises rely on in the stored catalogs. `State.rules` proves that each change keeps it.
+spec fn State.is_valid(self) -> Bool {
+  @draft.is_valid() and every year: Year {
+    if @editions.row(year) is some(edition) {
+      edition.year == year
+        and edition.pairs_both_ways()
+        and @draft.can_follow(edition)
+        and every later: Year {
+          if later > year and @editions.row(later) is some(next) { next.keeps_all_of(edition) }
+        }
+    }
+  }
+}
+
+pub proof fn new_state_is_valid() { claim State {}.is_valid() }
+
+// So no saved editions can make `State.school` panic.
+pub proof fn valid_editions_are_in_order(state: State) {
+  require state.is_valid()
+  claim if state.editions.all().values() returns editions { school.are_in_order(editions) }
+
+  rows = state.editions.entries()
+  prove every i in 0..rows.size { rows[i].1.year == rows[i].0 }
+  prove every j in 0..rows.size {
+    every i in 0..j { rows[i].0 < rows[j].0 }
+  }
+
+  prove if state.editions.all().values() returns editions {
+    editions.size == rows.size and every i in 0..rows.size { editions[i].year == rows[i].0 }
+  }
+}
+
 pub const database = saved_state.Database<State>.new()
 
 // Makes a change for one of the staff. The route has already admitted them, but a proof only knows
@@ -62,9 +94,16 @@ pub fn State.draft_year(self) -> Year { @draft.year() else fail no_draft() }
 
 pub fn State.whole_draft(self) -> Catalog { @draft.load() else fail no_draft() }
 
-pub fn State.latest_edition(self) -> Frozen<Catalog>? {
-  copy @editions.all().reversed().limit(1).values().first()
+fn State.latest_year(self) -> Year? {
+  claim if result is some(year) { @editions.row(year) is not none }
+  claim every other: Year {
+    if @editions.row(other) is not none { result is some(year) and year >= other }
+  }
+
+  @editions.all().keys().last()
 }
+
+pub fn State.latest_edition(self) -> Frozen<Catalog>? { @editions.get(try @latest_year()) }
 
 pub fn State.school(self) -> School {
   School { editions: @editions.all().values(), term: @current_term() }
@@ -180,5 +219,11 @@ pub State is saved_state.Stored {
     drafted_by_staff = tx.role >= roles.instructor or after.draft.is_same_as(before.draft)
     kept_drafted_by_staff = tx.keeps_rule("only the staff change the draft", drafted_by_staff)
     proved require kept_drafted_by_staff
+
+    if not tx.skips_proof {
+      proved require if before.is_valid() { after.is_valid() }
+      proved require if before.is_valid() { follows_latest }
+      proved require if before.is_valid() { keeps_promise }
+    }
   }
 }
