@@ -168,3 +168,43 @@ pub proof fn more_runs_break_no_plan(before: School, after: School, who: Apprent
 
   prove meets_requirements(after, who, plan)
 }
+
+// Maps that are equal may be in different orders, which makes no difference to a plan.
+pub proof fn equal_records_keep_a_plan(
+  school: School,
+  same_school: School,
+  who: Apprentice,
+  same_who: Apprentice,
+  plan: Plan,
+) {
+  require school == same_school and who == same_who and are_kept(school, who, plan)
+  claim are_kept(same_school, same_who, plan)
+
+  permutation_of_equal_maps(who.passes, same_who.passes)
+  prove teaches_all_of(same_school, school)
+  prove every taken: Code {
+    every wanted: Code {
+      stands_for(same_school, taken, wanted) == stands_for(school, taken, wanted)
+    }
+  }
+
+  prove can_be_taken(same_school, same_who, plan)
+  prove has_prerequisites_first(same_school, same_who, plan)
+  prove every _, term in plan.terms {
+    workload(same_school, same_who, plan, term) == workload(school, who, plan, term)
+  }
+
+  if school.edition(who.edition) is some(own) and same_school.edition(who.edition) is some(same) {
+    equal_catalogs_give_equal_credits(own.value, same.value, plan)
+  }
+
+  prove meets_requirements(same_school, same_who, plan)
+}
+
+proof fn equal_catalogs_give_equal_credits(own: Catalog, same: Catalog, plan: Plan) {
+  require own == same
+  claim every position: Int { earned(own, plan, position) == earned(same, plan, position) }
+  claim every required: Requirement { owed(own, required) == owed(same, required) }
+
+  prove every code: Code { promised_credits(own, code) == promised_credits(same, code) }
+}

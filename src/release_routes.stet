@@ -4,9 +4,11 @@ import json { Json }
 import server/http { Created, Reply, Request, Response }
 import server/verbs { Verbs }
 import ./catalog { Code }
+import ./promises
 import ./release { Candidate, Proposal }
 import ./report { Report }
 import ./roles { Coordinator, Instructor }
+import ./school { School }
 import ./state { database, State, write_as }
 import ./terms { Term, Year }
 
@@ -18,8 +20,15 @@ pub fn add_routes(edit router: http.Router<Text>) {
   })
 }
 
-fn proposal_for(state: State) -> (List<Candidate>, Proposal) {
-  draft = state.whole_draft()
+// A proposal with what it was worked out from. `school` includes the proposed edition.
+type Checked { school: School, candidates: List<Candidate>, proposal: Proposal }
+  claim @proposal.outcomes.size == @candidates.size
+  claim every at, outcome in @proposal.outcomes {
+    if outcome is :planned(found) { promises.are_kept(@school, @candidates[at].who, found) }
+  }
+
+fn check_draft(state: State) -> Checked {
+  (draft, published) = (state.whole_draft(), state.school())
   candidates = state.current_ids().map(id => Candidate {
     id,
     who: state.apprentice(id),
@@ -27,14 +36,14 @@ fn proposal_for(state: State) -> (List<Candidate>, Proposal) {
     has_exception: state.exceptions.has((draft.year, id)),
   })
 
-  proposal = release.propose(state.school(), draft, candidates, release.steps_per_proposal)
-  (candidates, proposal)
+  proposal = release.propose(published, draft, candidates, release.steps_per_proposal)
+  Checked { school: published.with_edition(proposal.edition), candidates, proposal }
 }
 
 fn check(by: Instructor, request: Request) -> Response {
   database.read(request, state => {
-    (candidates, proposal) = proposal_for(state)
-    http.json_of(200, Report(by.caller.role, state.revision, candidates, proposal))
+    checked = check_draft(state)
+    http.json_of(200, Report(by.caller.role, state.revision, checked.candidates, checked.proposal))
   })
 }
 
@@ -47,31 +56,63 @@ fn publish(by: Coordinator, request: Request, approval: Approval) -> Response {
   // This leaves refusals to the change, so that a repeat of a request gets its first response.
   prepared = database.read(request, state => {
     if state.revision != approval.revision or state.draft.year() is none { return none }
-    some(Frozen.of(proposal_for(state)))
+    some(Frozen.of(check_draft(state)))
   })
 
   write_as(by, request, (state, _) => {
-    draft = state.whole_draft()
+    year = state.draft_year()
     if state.revision != approval.revision { fail stale_check() }
-    (candidates, proposal) = (prepared else fail stale_check()).value
-    if not proposal.edition.is_edition_of(draft) { fail stale_check() }
-    _ = state.plans.remove_range(:all)
-    for at, each in candidates {
-      match proposal.outcomes[at] {
-        :planned(found) => state.plans.put(each.id, found)
-        :not_found(_) => if not each.has_exception {
-          fail error.conflict(
-            "no plan was found for some current apprentices, and they have no exception",
-            code: "unresolved",
-          )
-        }
-      }
-    }
+    checked = prepared else fail stale_check()
+    edition = checked.proposal.edition
+    if not edition.is_edition_of(state.whole_draft()) { fail stale_check() }
 
     state.draft.discard()
-    state.editions.insert(draft.year, proposal.edition)
-    Created(Published { year: draft.year, last_runs: proposal.edition.last_runs }).respond()
+    state.editions.insert(year, edition)
+    hand_out_plans(edit state, state.school(), year, checked)
+    Created(Published { year, last_runs: edition.last_runs }).respond()
   })
+}
+
+// The revision should already show that the check is up to date. Comparing what it was worked out
+// from lets the proof do without that, and takes far less time than verifying every plan again.
+fn hand_out_plans(edit state: State, school: School, year: Year, checked: Checked) {
+  claim if succeeds { state.provides_for_everyone(school, year) }
+
+  ids = state.current_ids()
+  if checked.school != school or checked.candidates.map(each => each.id) != ids {
+    fail stale_check()
+  }
+
+  _ = state.plans.remove_range(:all)
+  for at, id in ids {
+    invariant every i in 0..at {
+      state.exceptions.row((year, ids[i])) is not none
+        or (state.apprentices.row(ids[i]) is some(holder)
+          and state.plans.row(ids[i]) is some(held)
+          and promises.are_kept(school, holder, held))
+    }
+
+    who = state.apprentice(id)
+    if checked.candidates[at].who != who { fail stale_check() }
+    match checked.proposal.outcomes[at] {
+      :planned(found) => {
+        proof promises.equal_records_keep_a_plan(
+          checked.school,
+          school,
+          checked.candidates[at].who,
+          who,
+          found,
+        )
+        state.plans.put(id, found)
+      }
+      :not_found(_) => if not state.exceptions.has((year, id)) {
+        fail error.conflict(
+          "no plan was found for some current apprentices, and they have no exception",
+          code: "unresolved",
+        )
+      }
+    }
+  }
 }
 
 fn stale_check() -> error.Error {

@@ -115,18 +115,21 @@ pub inline fn State.current_ids(self) -> List<Text> {
   @apprentices.all_with_key(it => it.status, "current").keys()
 }
 
-// Whether the edition of this year may be released, with the plans and exceptions that are here.
-fn State.covers_everyone(self, year: Year) -> Bool {
-  claim if result {
-    every id: Text {
-      if @apprentices.row(id) is some(who) and who.status is :current {
-        @exceptions.row((year, id)) is not none
-          or (@plans.row(id) is some(found)
-            and @term is some(term)
-            and promises.are_kept(School { editions: @editions.all().values(), term }, who, found))
-      }
+// Each current apprentice has an exception for this year, or a plan that holds in this school.
+pub spec fn State.provides_for_everyone(self, school: School, year: Year) -> Bool {
+  every id: Text {
+    if @apprentices.row(id) is some(who) and who.status is :current {
+      @exceptions.row((year, id)) is not none
+        or (@plans.row(id) is some(found) and promises.are_kept(school, who, found))
     }
   }
+}
+
+// Whether the edition of this year may be released, with the plans and exceptions that are here.
+fn State.covers_everyone(self, year: Year) -> Bool {
+  claim result
+    == (@term is some(now)
+      and @provides_for_everyone(School { editions: @editions.all().values(), term: now }, year))
 
   term = @term else return false
   school = School { editions: @editions.all().values(), term }
@@ -174,10 +177,11 @@ pub State is saved_state.Stored {
     tx.guard_rule("an edition keeps the last one's courses and equivalents", follows_latest)
 
     is_covered = editions.all_changes(before.editions, (year, _, _) => after.covers_everyone(year))
-    tx.guard_rule(
+    kept_is_covered = tx.keeps_rule(
       "a release gives each current apprentice a verified plan or an exception",
       is_covered,
     )
+    proved require kept_is_covered
 
     keeps_promise = apprentices.all_changes(before.apprentices, (_, was, now) => match (was, now) {
       (some(a), some(b)) => a.edition == b.edition and a.program == b.program
