@@ -1,0 +1,210 @@
+// Takes random schools through four yearly releases, with apprentices from every earlier edition,
+// and compares each proposal with trying everything. The model shares no code with the planner.
+import random
+import ./apprentice { Apprentice, Pass }
+import ./catalog { Catalog, Code, Course, Program, Requirement }
+import ./release { Candidate }
+import ./samples { course, requirement, school_of }
+import ./terms { Term, TermOfYear, Year, term_of }
+
+const all_codes: List<Code> = ["A", "B", "C", "D", "E", "F", "G", "H"]
+const programs: List<Code> = ["WELD", "FIT"]
+
+fn random_course(edit rng: random.Rng, code: Code) -> Course {
+  var places: List<TermOfYear> = [1 + rng.below(3)], needs = List<Code>()
+  for _ in 0..rng.below(4) { places.push_unique(1 + rng.below(3)) }
+  for other in all_codes {
+    if other < code and rng.below(5) == 0 { needs.push(other) }
+  }
+
+  course(places, needs, 1 + rng.below(3))
+}
+
+fn random_program(edit rng: random.Rng, codes: [Code]) -> Program {
+  var required = List<Requirement>()
+  for _ in 0..=rng.below(2) {
+    var listed = copy codes
+    rng.shuffle(edit listed)
+    listed.truncate(1 + rng.below(3))
+    required.push(
+      requirement(listed, if rng.below(3) == 0 { none } else { 1 + rng.below(listed.size) })
+    )
+  }
+
+  Program { title: "A program", requirements: required }
+}
+
+// There are four courses in 2026, and one more each year.
+fn revise(edit draft: Catalog, edit rng: random.Rng) {
+  codes = all_codes[..4 + draft.year - 2026]
+  for code in codes {
+    if not draft.courses.has(code) or (not draft.courses[code].retired and rng.below(4) == 0) {
+      draft.courses[code] = random_course(edit rng, code)
+    } else if rng.below(3) == 0 {
+      draft.courses[code].retired = true
+    }
+  }
+
+  (a, b) = (codes[rng.below(codes.size)], codes[rng.below(codes.size)])
+  if a != b and rng.below(2) == 0 { draft.pair(a, b) }
+  for code in programs { draft.programs[code] = random_program(edit rng, codes) }
+  expect draft.flaw() is none
+}
+
+fn recruit(edit rng: random.Rng, program: Code, edition: Year) -> Candidate {
+  who = Apprentice {
+    name: "{program} {edition}",
+    program,
+    edition,
+    first_term: term_of(edition, 1 + rng.below(3)),
+    last_term: term_of(edition + 1 + rng.below(2031 - edition), 1 + rng.below(3)),
+    max_credits_per_term: 2 + rng.below(4),
+  }
+
+  Candidate { id: who.name, who, earlier: none, has_exception: false }
+}
+
+// The model numbers terms from 0 for 2026-1, and has an edition for each year from then on.
+data Model { editions: [Catalog], who: read Apprentice }
+
+fn number_of(term: Term) -> Int { Int(term) - Int(term_of(2026, 1)) }
+
+fn Model.taught(self, code: Code, term: Int) -> Course? {
+  edition = @editions[min(term / 3, @editions.size - 1)]
+  found = try edition.courses.get(code)
+  is_running = if found.retired {
+    edition.last_runs.get(code) is some(last) and number_of(last) == term
+  } else {
+    found.terms.has(term % 3 + 1)
+  }
+
+  if is_running { found } else { none }
+}
+
+fn Model.stands_for(self, taken: Code, wanted: Code) -> Bool {
+  taken == wanted
+    or @editions.any(
+      edition => edition.equivalents.get(taken) is some(others) and others.has(wanted)
+    )
+}
+
+// Works out each set of courses that could be held after each term, and then tries to spend it.
+// Every pass is from before `now`.
+fn Model.can_finish(self, now: Term) -> Bool {
+  var reachable: Set<List<Code>> = Set.of([@who.passes.keys().sorted()])
+  for term in number_of(max(now, @who.first_term))..=number_of(@who.last_term) {
+    for held in reachable.keys() { reachable.extend(@ways_on_from(held, term)) }
+  }
+
+  own = @editions[@who.edition - 2026]
+  owed = own.programs[@who.program].requirements.map(required => {
+    required.credits else required.courses.sum(code => Int(own.courses[code].credits))
+  })
+
+  reachable.any(held => @can_spend(held, owed, []))
+}
+
+fn Model.ways_on_from(self, held: [Code], term: Int) -> List<List<Code>> {
+  var ways: List<(List<Code>, Int)> = [(copy held, @who.max_credits_per_term)]
+  for code in all_codes {
+    if held.has(code) { continue }
+    offered = @taught(code, term) else continue
+    if not offered.prerequisites.all(needed => held.any(taken => @stands_for(taken, needed))) {
+      continue
+    }
+
+    for (codes, room) in copy ways {
+      if offered.credits <= room {
+        ways.push(((codes + [code]).sorted(), room - offered.credits))
+      }
+    }
+  }
+
+  ways.map(way => copy way.0)
+}
+
+fn Model.can_spend(self, held: [Code], owed: [Int], counted: [Code]) -> Bool {
+  code = held.first() else return owed.all(credits => credits <= 0)
+  own = @editions[@who.edition - 2026]
+  for position, required in own.programs[@who.program].requirements {
+    for listed in required.courses {
+      if counted.has(listed) or not @stands_for(code, listed) { continue }
+      var left = copy owed
+      left[position] -= own.courses[listed].credits
+      if @can_spend(held[1..], left, counted + [listed]) { return true }
+    }
+  }
+
+  @can_spend(held[1..], owed, counted)
+}
+
+// The apprentice passes half of the planned courses whose terms are over.
+fn study(edit student: Candidate, editions: [Catalog], now: Term, edit rng: random.Rng) {
+  given = copy student.earlier else return
+  for code, term in given.terms {
+    if term >= now or rng.below(2) == 0 { continue }
+    taken = Model { editions, who: student.who }.taught(code, number_of(term))
+      else panic("a planned course runs")
+    student.who.passes[code] = Pass { term, credits: taken.credits }
+  }
+}
+
+// Plays one school's years, and counts in `seen` the kinds of case that came up.
+fn play(seed: Int, edit seen: Map<Text, Int>) {
+  var rng = random.new(seed), first = Catalog { year: 2026 }, candidates = List<Candidate>()
+  revise(edit first, edit rng)
+  var editions: List<Catalog> = [first]
+  for year in 2027..=2030 {
+    now = Term(Int(term_of(year, 1)) - 1 + rng.below(3))  // The release is early, on time or late.
+    for program in programs { candidates.push(recruit(edit rng, program, year - 1)) }
+    for edit student in candidates {
+      study(edit student, editions, now, edit rng)
+      student.has_exception = rng.below(10) == 0
+    }
+
+    var draft = editions[editions.size - 1].draft_for(year)
+    revise(edit draft, edit rng)
+    proposal =
+      release.propose(school_of(editions, "{now}"), draft, candidates, release.steps_per_proposal)
+    editions.push(proposal.edition.value)
+
+    for at, student in candidates {
+      (outcome, case) = (proposal.outcomes[at], "seed {seed}, {student.id} in {year}")
+      has_plan = Model { editions, who: student.who }.can_finish(now)
+      expect (case, outcome is :planned(_)) == (case, has_plan)
+      :planned(found) = outcome else {
+        if student.who.last_term >= now { seen.increment("no plan") }
+        continue
+      }
+
+      if not found.terms.is_empty() { seen.increment("{year - student.who.edition} editions back") }
+      if found.terms.any((code, term) => draft.last_runs.get(code) == term) {
+        seen.increment("carried run")
+      }
+    }
+
+    // Each new run is one that somebody without an exception couldn't finish without.
+    for code, term in proposal.edition.last_runs {
+      if draft.last_runs.get(code) == term { continue }
+      seen.increment("new run")
+      var fewer = copy editions
+      _ = fewer[fewer.size - 1].last_runs.swap_remove(code)
+      is_needed = candidates.any(student => {
+        not student.has_exception
+          and not Model { editions: fewer, who: student.who }.can_finish(now)
+          and Model { editions, who: student.who }.can_finish(now)
+      })
+
+      expect (seed, year, code, is_needed) == (seed, year, code, true)
+    }
+  }
+}
+
+test "over five editions, each apprentice has a plan exactly when trying everything finds one" {
+  set_time_limit(5m)
+  var seen = Map<Text, Int>()
+  for seed in 0..300 { play(seed, edit seen) }
+  for kind in ["no plan", "carried run", "new run", "1 editions back", "4 editions back"] {
+    expect (kind, min(seen.get(kind) else 0, 10)) == (kind, 10)
+  }
+}
