@@ -19,6 +19,9 @@ SPEC.md is a short brief. These are the guesses that the owner is most likely to
 6. If no plan was found for me, nobody is told that none exists.
 7. Other apprentices can't see my record, and only the coordinator can change it, record an exception or publish.
 8. An instructor sees my name, edition and standing in a check, but not my record, the courses that I'm stuck on or planned for, or the reason for my exception.
+9. Only the staff change the draft, and only the coordinator opens or discards one.
+10. What's published is the draft, with nothing changed but last runs, and the check never moves a last run that's still ahead.
+11. Every edition keeps the earlier ones' courses and equivalents, and each pair of equivalents works in both directions.
 
 ## Other rules
 **Editions**
@@ -42,7 +45,7 @@ SPEC.md is a short brief. These are the guesses that the owner is most likely to
 - An apprentice keeps seeing the plan that was released while it works, unless one with fewer courses is found. Otherwise they get a new one from the published offerings, which adds no last run.
 
 **Last runs and exceptions**
-- A last run may be in a later year, and later drafts keep it. Once it's past, a later edition can give the course another.
+- A last run may be in a later year, and later drafts keep it unless an instructor moves or removes it by hand. Once it's past, or is before the draft's year, a later edition can give the course another.
 - No last run is added for someone with an exception. They still get a plan if one is found without.
 - An exception covers one edition, and has to be recorded again for the next.
 

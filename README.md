@@ -63,17 +63,34 @@ Bodies are JSON. A refusal has an `error` code and a `message`. The coordinator 
 | | `POST /people/:id/invitation` | A new code, for a lost one or a forgotten password |
 
 ## How sure it is
-**Proved** (src/promises.stet says what a plan promises)
+**Proved of plans** (src/promises.stet says what a plan promises)
 - The plan checker accepts a plan exactly when all of these hold. Each course is one that the apprentice hasn't passed, runs in its term, and is within their term limits. Every prerequisite is in an earlier term. No course is spent twice, and no listed course is counted twice by way of an equivalent. The requirements of the apprentice's own edition are met.
+- A term has the year and place that it was made from, and the edition in force is the newest whose year has begun.
 - The planner hands out only plans that the checker accepts, and always has one if what's left of the earlier plan that it's given still works.
+- A proposed edition is the draft with nothing changed but last runs. One that's still ahead stays where it is, and a new one is for a retired course, in a term that's still ahead. Each plan in a proposal holds for its own apprentice under that edition.
 - A new edition that keeps the last one's equivalents can't stop the same courses from meeting an apprentice's requirements.
 
+**Proved of every route** (src/state.stet)
+- No edition is released unless each current apprentice has an exception or a valid plan.
+- A published edition never changes, and only the exceptions for the draft's year can.
+- Only the staff change the draft. Only the coordinator opens or discards one, or changes the term, the editions, the records, the plans or the exceptions. This trusts the role that signing in gives, and doesn't cover accounts.
+- Editions are in order of year, each keeps the earlier ones' courses and equivalents, and each pair of equivalents is stored in both directions. An apprentice is enrolled in a published program, and keeps that program and edition. These proofs start from an empty store, so they take it on trust that what an earlier version saved obeys them.
+
+**Proved of privacy**
+- Of the apprentices, an instructor's check shows nothing but their ids, names, editions and standings, and the last runs. Standings and last runs do follow from the passes (see the top of NOTES.md).
+- The reply with one apprentice's plan doesn't depend on another's stored record, plan or exception.
+- Both trust the route to pass the real caller, and neither covers how long a reply takes.
+
+The proofs are about calls that return, so they don't rule out a panic. They assume that the store and the rest of the server library work as documented.
+
 **Checked at run time**
-- The search itself isn't proved. Each plan that it proposes goes through the checker, and a plan is checked again each time that it's shown.
-- Every release is refused by the store unless each current apprentice has an exception or a plan that passes the checker. That this test overlooks nobody is proved.
-- Every change is refused by the store if it would alter a published edition or its exceptions, or an apprentice's edition or program, or if anyone but the coordinator changes more than the draft.
+- The search itself isn't proved. Each plan that it proposes goes through the checker, and a plan is checked again each time that it's shown. The proofs that a plan holds rest on that check.
+- The proofs of routes rest on each change testing its caller's role, and on a release testing that the draft and the records are the ones that were checked.
+- The store also tests each change against the rules above, except that pairs go both ways. The limits of 5,000 current apprentices and 200 passes are only checked there, and a catalog's limits and cycles of prerequisites only when the draft is edited.
 
 **Only tested**
-- That the search finds plans, and chooses few last runs in good terms. It's compared with trying everything in thousands of small schools. It has a limit on its effort and can miss a plan, so its only other answer is "not found", which says that one may still exist.
-- Which year and place a term has, that the routes give the planner the right records, how a plan is written as JSON, and who may call each route.
-- Races, crashes and sizes. With 5,000 apprentices, a check takes about a second (test/full_school.py). With everything at its limit it takes about ten, and 1 GB of memory (slow/largest.py).
+- That the search finds plans, and chooses few last runs in good terms. It's compared with trying everything in 4,000 schools of four courses, and in 300 that have five editions, two programs, up to eight courses, apprentices under four editions at once, and last runs that carry over. Whether other terms for the last runs would serve everyone is only tried in the smaller schools.
+- That a failed search is never presented as proof. The search has a limit on its effort and can miss a plan, so its only other answer is "not found", which says that one may still exist.
+- That valid requests are accepted, that the routes for plans give the planner the right records, how a plan is laid out and written as JSON, and who may call each route.
+- That no route tells an instructor or another apprentice which course someone passed, where the standings and last runs are the same, or the reason for an exception.
+- Races, crashes and sizes. With 5,000 apprentices, a check takes from about a second to three (test/full_school.py). With the largest catalog and 5,000 of the longest or hardest plans, the slower checks have taken 11 to 30 seconds, and the server 1 GB of memory (slow/largest.py). Its effort is limited in steps and not in time, so a slow or busy machine takes longer.
