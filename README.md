@@ -68,6 +68,7 @@ Bodies are JSON. A refusal has an `error` code and a `message`. The coordinator 
 - A term has the year and place that it was made from, and the edition in force is the newest whose year has begun.
 - The planner hands out only plans that the checker accepts, and always has one if what's left of the earlier plan that it's given still works.
 - A proposed edition is the draft with nothing changed but last runs. One that's still ahead stays where it is, and a new one is for a retired course, in a term that's still ahead. Each plan in a proposal holds for its own apprentice under that edition.
+- The plan that's shown has each course of the verified plan once, in its term, and no others. It lists the requirements of the apprentice's own edition, each with just the courses that are spent on it.
 - A new edition that keeps the last one's equivalents can't stop the same courses from meeting an apprentice's requirements.
 
 **Proved of every route** (src/state.stet)
@@ -91,6 +92,6 @@ The proofs are about calls that return, so they don't rule out a panic. They ass
 **Only tested**
 - That the search finds plans, and chooses few last runs in good terms. It's compared with trying everything in 4,000 schools of four courses, and in 300 that have five editions, two programs, up to eight courses, apprentices under four editions at once, and last runs that carry over. Whether other terms for the last runs would serve everyone is only tried in the smaller schools.
 - That a failed search is never presented as proof. The search has a limit on its effort and can miss a plan, so its only other answer is "not found", which says that one may still exist.
-- That valid requests are accepted, that the routes for plans give the planner the right records, how a plan is laid out and written as JSON, and who may call each route.
+- That valid requests are accepted, that the routes for plans give the planner the right records, the titles, credits and flags that are shown beside a plan's courses, how replies are written as JSON, and who may call each route.
 - That no route tells an instructor or another apprentice which course someone passed, where the standings and last runs are the same, or the reason for an exception.
 - Races, crashes and sizes. With 5,000 apprentices, a check takes from about a second to three (test/full_school.py). With the largest catalog and 5,000 of the longest or hardest plans, the slower checks have taken 11 to 30 seconds, and the server 1 GB of memory (slow/largest.py). Its effort is limited in steps and not in time, so a slow or busy machine takes longer.

@@ -4,9 +4,9 @@ import json { Json }
 import server/http { Request, SignedIn }
 import server/verbs { Verbs }
 import ./apprentice { Apprentice, Exception }
-import ./catalog { Code, Credits, Title }
+import ./catalog { Catalog, Code, Credits, Title }
 import ./effort { Effort, steps_per_search }
-import ./plan { Plan }
+import ./plan { Plan, Use }
 import ./planner
 import ./roles { Coordinator }
 import ./school { School }
@@ -67,44 +67,110 @@ fn reply_for(state: State, id: Str) -> PlanReply {
 
 fn view_of(school: School, who: Apprentice, found: Plan) -> PlanView {
   proved require promises.are_kept(school, who, found)
+  claim shows_each_course_once(result.terms, found)
+  claim school.edition(who.edition) is some(own)
+    and own.programs.get(who.program) is some(program)
+    and result.requirements.size == program.requirements.size
+    and every position, view in result.requirements {
+      view.name == program.requirements[position].name
+        and view.credits == promises.owed(own, program.requirements[position])
+        and shows_uses_for(position, view.met_by, found)
+    }
 
   PlanView { terms: terms_of(school, found), requirements: requirements_of(school, who, found) }
 }
 
-fn terms_of(school: School, found: Plan) -> List<TermView> {
-  var views = List<TermView>()
-  for (term, code) in found.terms.map((code, term) => (term, code)).sorted() {
-    course = school.offering(code, term) else panic("a valid plan's courses run")
-    if views.last()?.term != term { views.push(TermView { term, courses: [] }) }
-    views[views.size - 1].courses.push(CourseView {
-      code,
-      title: course.title,
-      credits: course.credits,
-      last_run: course.retired,
+// The terms are in order, none of the plan's is missing, and each has just its own courses.
+spec fn shows_each_course_once(views: [TermView], found: Plan) -> Bool {
+  (every j in 0..views.size {
+    every i in 0..j { views[i].term < views[j].term }
+  })
+    and (every _, term in found.terms {
+      any view in views { view.term == term }
     })
+    and every view in views { shows_courses_in(view.term, view.courses, found) }
+}
+
+spec fn shows_courses_in(term: Term, views: [CourseView], found: Plan) -> Bool {
+  (every j in 0..views.size {
+    every i in 0..j { views[i].code != views[j].code }
+  })
+    and (every view in views { found.terms.get(view.code) == term })
+    and every code, planned in found.terms {
+      planned != term or any view in views { view.code == code }
+    }
+}
+
+spec fn shows_uses_for(position: Int, views: [UseView], found: Plan) -> Bool {
+  views.size == found.uses.count(use => use.requirement == position)
+    and (every view in views {
+      any use in found.uses { use.requirement == position and shows_use(view, use) }
+    })
+    and every use in found.uses {
+      use.requirement != position or any view in views { shows_use(view, use) }
+    }
+}
+
+spec fn shows_use(view: UseView, use: Use) -> Bool {
+  view.course == use.course and view.counts_as == use.counts_as
+}
+
+fn terms_of(school: School, found: Plan) -> List<TermView> {
+  claim shows_each_course_once(result, found)
+
+  busy_terms(found).map(term => TermView { term, courses: courses_in(term, school, found) })
+}
+
+fn busy_terms(found: Plan) -> List<Term> {
+  claim every j in 0..result.size {
+    every i in 0..j { result[i] < result[j] }
   }
 
-  views
+  claim every _, term in found.terms { result.has(term) }
+
+  Set.of(found.terms.values()).keys().sorted()
+}
+
+fn courses_in(term: Term, school: School, found: Plan) -> List<CourseView> {
+  claim shows_courses_in(term, result, found)
+
+  codes_in(term, found).map(code => {
+    course = school.offering(code, term) else panic("a valid plan's courses run")
+    CourseView { code, title: course.title, credits: course.credits, last_run: course.retired }
+  })
+}
+
+fn codes_in(term: Term, found: Plan) -> List<Code> {
+  claim every j in 0..result.size {
+    every i in 0..j { result[i] != result[j] }
+  }
+
+  claim every code in result { found.terms.get(code) == term }
+  claim every code, planned in found.terms { planned != term or result.has(code) }
+
+  found.terms.keys().filter(code => found.terms.get(code) == term).sorted()
 }
 
 fn requirements_of(school: School, who: Apprentice, found: Plan) -> List<RequirementView> {
   own = school.edition(who.edition) else panic("an apprentice's edition is published")
-  var views = own.programs[who.program].requirements.map(required => RequirementView {
-    name: required.name,
-    credits: own.credits_required(required),
-    met_by: [],
+  required = own.programs[who.program].requirements
+  List.filled_by(required.size, position => RequirementView {
+    name: required[position].name,
+    credits: own.credits_required(required[position]),
+    met_by: uses_for(position, own, who, found),
   })
+}
 
-  for use in found.uses.sorted_by(use => use.counts_as[..]) {
-    views[use.requirement].met_by.push(UseView {
-      course: use.course,
-      counts_as: use.counts_as,
-      credits: own.credits_of(use.counts_as),
-      passed: who.passes.has(use.course),
-    })
-  }
+fn uses_for(position: Size, own: Catalog, who: Apprentice, found: Plan) -> List<UseView> {
+  claim shows_uses_for(position, result, found)
 
-  views
+  uses = found.uses.filter(use => use.requirement == position).sorted_by(use => use.counts_as[..])
+  uses.map(use => UseView {
+    course: use.course,
+    counts_as: use.counts_as,
+    credits: own.credits_of(use.counts_as),
+    passed: who.passes.has(use.course),
+  })
 }
 
 type Answer = replied(PlanReply) | refused(error.Error)
