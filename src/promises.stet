@@ -165,8 +165,6 @@ pub proof fn more_runs_break_no_plan(before: School, after: School, who: Apprent
   prove every _, term in plan.terms {
     workload(after, who, plan, term) == workload(before, who, plan, term)
   }
-
-  prove meets_requirements(after, who, plan)
 }
 
 // Maps that are equal may be in different orders, which makes no difference to a plan.

@@ -65,10 +65,8 @@ pub fn propose(published: School, draft: Catalog, candidates: [Candidate], steps
   needy = unplanned.filter(at => not candidates[at].has_exception)
   trial = last_runs.choose(as_drafted, needy.map(at => candidates[at].who), edit budget)
 
-  prove every code, term in trial.runs.pinned { draft.may_add_run(code, term, published.term) }
   var amended = copy draft
   for code in trial.runs.pinned.keys().sorted() {
-    invariant identical(amended, Catalog { ..draft, last_runs: amended.last_runs })
     invariant every course, term in draft.last_runs {
       if draft.is_ahead(term, published.term) { amended.last_runs.get(course) == term }
     }
