@@ -97,6 +97,14 @@ test "one run serves both apprentices where their first choices would take two" 
   expect proposed(own, draft, [candidate(strong), candidate(light)]) == (["A 2027-2"], [true, true])
 }
 
+test "someone whom one elective's last run leaves out gets a last run of the other" {
+  own = edition([("A", course(credits: 2)), ("B", course())], [requirement(["A", "B"], 2)])
+  only_in = ["2027-2", "2027-3"].map(when => Apprentice { ..welder(when), first_term: term(when) })
+  everyone = ([welder("2027-3")] + only_in).map(who => candidate(who))
+  expect proposed(own, next_edition(own, retired: ["A", "B"]), everyone)
+    == (["A 2027-3", "B 2027-2"], [true, true, true])
+}
+
 test "with too little effort, nobody is given a plan that doesn't hold" {
   (published, draft) = (school_of([welding()]), next_edition(welding(), retired: ["SAFE", "GAS"]))
   candidates = [candidate(welder("2027-3")), candidate(welder("2028-1", ["SAFE"]))]
