@@ -1,10 +1,11 @@
-// Takes random schools through four yearly releases, with apprentices from every earlier edition,
-// and compares each proposal with trying everything. The model shares no code with the planner.
+// Compares proposals with trying everything, in random schools that go through four releases and in
+// ones that retire every course at once. The model shares no code with the planner.
 import random
 import ./apprentice { Apprentice, Pass }
 import ./catalog { Catalog, Code, Course, Program, Requirement }
+import ./planner { Outcome }
 import ./release { Candidate }
-import ./samples { course, requirement, school_of }
+import ./samples { course, next_edition, requirement, school_of }
 import ./terms { Term, TermOfYear, Year, term_of }
 
 const all_codes: List<Code> = ["A", "B", "C", "D", "E", "F", "G", "H"]
@@ -138,6 +139,21 @@ fn Model.can_spend(self, held: [Code], owed: [Int], counted: [Code]) -> Bool {
   @can_spend(held[1..], owed, counted)
 }
 
+// Whether they could finish if the newest edition gave a run, in whichever term suited them, to
+// each retired course that has none ahead.
+fn Model.can_finish_with_more_runs(self, now: Term) -> Bool {
+  var editions = copy @editions
+  edit newest = editions[editions.size - 1]
+  for code in newest.courses.keys() {
+    has_run = newest.last_runs.get(code) is some(last) and last >= now
+    if newest.courses[code].retired and not has_run {
+      newest.courses[code] = Course { ..newest.courses[code], retired: false, terms: [1, 2, 3] }
+    }
+  }
+
+  Model { editions, who: @who }.can_finish(now)
+}
+
 // The apprentice passes half of the planned courses whose terms are over.
 fn study(edit student: Candidate, editions: [Catalog], now: Term, edit rng: random.Rng) {
   given = copy student.earlier else return
@@ -167,36 +183,55 @@ fn play(seed: Int, edit seen: Map<Text, Int>) {
     proposal =
       release.propose(school_of(editions, "{now}"), draft, candidates, release.steps_per_proposal)
     editions.push(proposal.edition.value)
+    judge("seed {seed} in {year}", editions, draft, candidates, proposal.outcomes, now, edit seen)
+  }
+}
 
-    for at, student in candidates {
-      (outcome, case) = (proposal.outcomes[at], "seed {seed}, {student.id} in {year}")
-      has_plan = Model { editions, who: student.who }.can_finish(now)
-      expect (case, outcome is :planned(_)) == (case, has_plan)
-      :planned(found) = outcome else {
-        if student.who.last_term >= now { seen.increment("no plan") }
-        continue
-      }
+// Compares a proposal with trying everything. The last of `editions` is the one that it proposes.
+fn judge(
+  case: Str,
+  editions: [Catalog],
+  draft: Catalog,
+  candidates: [Candidate],
+  outcomes: [Outcome],
+  now: Term,
+  edit seen: Map<Text, Int>,
+) {
+  for at, student in candidates {
+    model = Model { editions, who: student.who }
+    expect (case, student.id, outcomes[at] is :planned(_))
+      == (case, student.id, model.can_finish(now))
+    :planned(found) = outcomes[at] else {
+      if student.who.last_term >= now { seen.increment("no plan") }
 
-      if not found.terms.is_empty() { seen.increment("{year - student.who.edition} editions back") }
-      if found.terms.any((code, term) => draft.last_runs.get(code) == term) {
-        seen.increment("carried run")
-      }
+      // Nobody needs an exception for want of a last run that the edition could still have had.
+      is_overlooked = not student.has_exception and model.can_finish_with_more_runs(now)
+      expect (case, student.id, is_overlooked) == (case, student.id, false)
+      continue
     }
 
-    // Each new run is one that somebody without an exception couldn't finish without.
-    for code, term in proposal.edition.last_runs {
-      if draft.last_runs.get(code) == term { continue }
-      seen.increment("new run")
-      var fewer = copy editions
-      _ = fewer[fewer.size - 1].last_runs.swap_remove(code)
-      is_needed = candidates.any(student => {
-        not student.has_exception
-          and not Model { editions: fewer, who: student.who }.can_finish(now)
-          and Model { editions, who: student.who }.can_finish(now)
-      })
-
-      expect (seed, year, code, is_needed) == (seed, year, code, true)
+    if not found.terms.is_empty() {
+      seen.increment("{draft.year - student.who.edition} editions back")
     }
+
+    if found.terms.any((code, term) => draft.last_runs.get(code) == term) {
+      seen.increment("carried run")
+    }
+  }
+
+  // Each new run is one that somebody without an exception couldn't finish without.
+  for code, term in editions[editions.size - 1].last_runs {
+    if draft.last_runs.get(code) == term { continue }
+    seen.increment("new run")
+    var fewer = copy editions
+    _ = fewer[fewer.size - 1].last_runs.swap_remove(code)
+    is_needed = candidates.any(student => {
+      not student.has_exception
+        and not Model { editions: fewer, who: student.who }.can_finish(now)
+        and Model { editions, who: student.who }.can_finish(now)
+    })
+
+    expect (case, code, is_needed) == (case, code, true)
   }
 }
 
@@ -206,5 +241,38 @@ test "over five editions, each apprentice has a plan exactly when trying everyth
   for seed in 0..300 { play(seed, edit seen) }
   for kind in ["no plan", "carried run", "new run", "1 editions back", "4 editions back"] {
     expect (kind, min(seen.get(kind) else 0, 10)) == (kind, 10)
+  }
+}
+
+// An apprentice under the 2026 edition who is there for at most three terms, in 2027 or just after.
+fn brief_recruit(edit rng: random.Rng, id: Str) -> Candidate {
+  first_term = term_of(2027, 1 + rng.below(3))
+  who = Apprentice {
+    name: id,
+    program: programs[rng.below(programs.size)],
+    edition: 2026,
+    first_term,
+    last_term: Term(Int(first_term) + [0, 0, 1, 2][rng.below(4)]),
+    max_credits_per_term: 3 + rng.below(3),
+  }
+
+  Candidate { id, who, earlier: none, has_exception: false }
+}
+
+test "where apprentices compete for the terms of last runs, none is missing and none is needless" {
+  set_time_limit(5m)
+  var seen = Map<Text, Int>()
+  for seed in 0..3_000 {
+    var rng = random.new(seed), own = Catalog { year: 2026 }
+    revise(edit own, edit rng)
+    (draft, now) = (next_edition(own, retired: own.courses.keys()), term_of(2027, 1))
+    candidates = List.filled_by(6, at => brief_recruit(edit rng, "{at}"))
+    proposal = release.propose(school_of([own]), draft, candidates, release.steps_per_proposal)
+    editions = [own, proposal.edition.value]
+    judge("seed {seed}", editions, draft, candidates, proposal.outcomes, now, edit seen)
+  }
+
+  for kind in ["no plan", "new run"] {
+    expect (kind, min(seen.get(kind) else 0, 1_000)) == (kind, 1_000)
   }
 }
