@@ -46,6 +46,7 @@ SPEC.md is a short brief. These are the guesses that the owner is most likely to
 
 **Last runs and exceptions**
 - A last run may be in a later year, and later drafts keep it unless an instructor moves or removes it by hand. Once it's past, or is before the draft's year, a later edition can give the course another.
+- Nobody is left unresolved while the search can find them a plan by adding runs of retired courses that have none.
 - No last run is added for someone with an exception. They still get a plan if one is found without.
 - An exception covers one edition, and has to be recorded again for the next.
 

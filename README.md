@@ -90,7 +90,7 @@ The proofs are about calls that return, so they don't rule out a panic. They ass
 - The store also tests each change against the rules above, except that pairs go both ways. The limits of 5,000 current apprentices and 200 passes are only checked there, and a catalog's limits and cycles of prerequisites only when the draft is edited.
 
 **Only tested**
-- That the search finds plans, and chooses few last runs in good terms. It's compared with trying everything in 4,000 schools of four courses, and in 300 that have five editions, two programs, up to eight courses, apprentices under four editions at once, and last runs that carry over. Whether other terms for the last runs would serve everyone is only tried in the smaller schools.
+- That the search finds plans, and chooses few last runs in good terms. It's compared with trying everything in 4,000 schools of four courses, and in 300 that have five editions, two programs, up to eight courses, apprentices under four editions at once, and last runs that carry over. In those 300, and in 3,000 where six apprentices compete for the terms of last runs, no run is missing or needless. Whether other terms for the last runs would serve everyone is only tried in the smaller schools.
 - That a failed search is never presented as proof. The search has a limit on its effort and can miss a plan, so its only other answer is "not found", which says that one may still exist.
 - That valid requests are accepted, that the routes for plans give the planner the right records, the titles, credits and flags that are shown beside a plan's courses, how replies are written as JSON, and who may call each route.
 - That no route tells an instructor or another apprentice which course someone passed, where the standings and last runs are the same, or the reason for an exception.

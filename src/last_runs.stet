@@ -37,9 +37,15 @@ pub fn choose(school: School, needy: [Apprentice], edit budget: Budget) -> Trial
     urgent.insert(0, clash)
   }
 
+  // A course that loses its run is free to have one in another term, for someone who was left out.
+  // Each round serves at least one more of them.
   var chosen = best else panic("there was a round")
-  chosen.drop_needless_runs(demand, edit budget)
-  chosen
+  loop {
+    invariant chosen.runs.narrows(start.runs)
+
+    chosen.drop_needless_runs(demand, edit budget)
+    if not chosen.serve_left_out(demand, start, edit budget) { return chosen }
+  }
 }
 
 data Demand { school: read School, needy: [Apprentice] }
@@ -149,6 +155,24 @@ fn Trial.drop_needless_runs(edit self, demand: Demand, edit budget: Budget) {
     @runs = without
     @adopt(replans)
   }
+}
+
+// Adds runs of the courses that have none, for those who had a plan at the `start` and have lost
+// it. Returns whether that served any of them.
+fn Trial.serve_left_out(edit self, demand: Demand, start: Trial, edit budget: Budget) -> Bool {
+  claim if (old @runs).narrows(start.runs) { @runs.narrows(start.runs) }
+
+  served = @served()
+  @runs.open = copy start.runs.open
+  @runs.open.retain(code => not @runs.pinned.has(code))
+  for at, who in demand.needy {
+    if @plans[at] is none and start.plans[at] is not none {
+      @plans[at] = demand.search(who, @runs, edit budget)
+    }
+  }
+
+  _ = @pin_all(demand, [], edit budget)
+  @served() > served
 }
 
 data Replans { plans: List<(Size, Plan?)> = [], left_out: Int = 0 }
