@@ -3,6 +3,7 @@
 import os
 import random
 import sys
+from concurrent.futures import FIRST_COMPLETED, ThreadPoolExecutor, wait
 
 sys.path.insert(0, os.path.join(os.path.dirname(os.path.abspath(__file__)), "lib"))
 from school import School
@@ -71,8 +72,9 @@ with School() as school:
     school.publish(school.check())
     ids = school.for_each(range(APPRENTICES), enroll)
 
-    instructor = school.call("POST", "/instructors", {"name": "ivan"})["id"]
-    assert school.call("GET", "/instructors")["instructors"] == [{"id": instructor, "name": "ivan"}]
+    invitation = school.call("POST", "/instructors", {"name": "ivan"})
+    assert school.call("GET", "/instructors")["instructors"] == [{"id": invitation["id"], "name": "ivan"}]
+    ivan = school.join(invitation)
 
     school.open_draft(2027)
     retired = [f"P{program}-{number}" for program in range(PROGRAMS) for number in (7, 16)]
@@ -80,6 +82,19 @@ with School() as school:
         school.call("PUT", f"/draft/courses/{code}", courses[code] | {"retired": True})
     report = school.check()
     assert [each for each in report["apprentices"] if each["standing"] != "planned"] == []
+
+    # One check takes about a quarter of this memory. Sixteen at once all get their answer, and the
+    # coordinator's doesn't wait for the instructors'.
+    school.kill()
+    school.start(STET_MEMORY="256M")
+    with ThreadPoolExecutor(16) as pool:
+        checks = [pool.submit(school.call, "GET", "/draft/check", token=ivan) for _ in range(16)]
+        wait(checks, return_when=FIRST_COMPLETED)
+        assert school.check() == report
+        is_ahead = not all(check.done() for check in checks)
+    assert all(check.result()["apprentices"] == report["apprentices"] for check in checks)
+    assert is_ahead
+
     last_runs = school.publish(report)["last_runs"]
     assert last_runs == {run["course"]: run["term"] for run in report["last_runs"]}
     assert sorted(last_runs) == sorted(retired)

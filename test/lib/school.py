@@ -20,8 +20,8 @@ class School:
     def __exit__(self, *_):
         self.kill()
 
-    def start(self):
-        settings = {"COORDINATOR_NAME": LOGIN["name"], "COORDINATOR_PASSWORD": LOGIN["password"]}
+    def start(self, **settings):
+        settings |= {"COORDINATOR_NAME": LOGIN["name"], "COORDINATOR_PASSWORD": LOGIN["password"]}
         with open("server.log", "a") as log:
             self.server = subprocess.Popen(
                 [os.environ["PROGRAM"]], env=os.environ | settings, stdout=subprocess.PIPE, stderr=log
@@ -33,12 +33,12 @@ class School:
         self.server.kill()
         self.server.wait()
 
-    def call(self, method, path, body=None):
+    def call(self, method, path, body=None, token=None):
         if not hasattr(self.local, "connection"):
             self.local.connection = http.client.HTTPConnection("127.0.0.1", int(os.environ["PORT"]))
         headers = {"content-type": "application/json"}
-        if self.token:
-            headers["authorization"] = f"Bearer {self.token}"
+        if token or self.token:
+            headers["authorization"] = f"Bearer {token or self.token}"
         self.local.connection.request(method, path, None if body is None else json.dumps(body), headers)
         reply = self.local.connection.getresponse()
         text = reply.read()
@@ -54,6 +54,12 @@ class School:
     def for_each(self, items, action):
         with ThreadPoolExecutor(16) as pool:
             return list(pool.map(action, items))
+
+    def join(self, invitation):
+        """Accepts an invitation, and returns that person's token."""
+        password = {"password": "their own password"}
+        self.call("POST", "/join", {"code": invitation["code"]} | password)
+        return self.call("POST", "/login", {"name": invitation["name"]} | password)["token"]
 
     def open_draft(self, year):
         self.call("PUT", "/term", {"term": f"{year}-1"})
