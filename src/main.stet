@@ -9,15 +9,21 @@ import server/config
 import server/http
 import server/members
 import server/saved_state
+import server/slots
 import ./accounts
 import ./apprentice_routes
 import ./draft_routes
 import ./edition_routes
 import ./exception_routes
 import ./plan_routes
+import ./release
 import ./release_routes
 import ./roles
 import ./state { database }
+
+// A proposal holds every current apprentice's record and plan, so no route makes one without
+// waiting for its turn.
+claim before release.propose(_, _, _, _) inside slots.run_when_free { true }
 
 fn add_routes(edit router: http.Router<Text>) {
   accounts.add_routes(edit router)
