@@ -51,5 +51,6 @@ SPEC.md is a short brief. These are the guesses that the owner is most likely to
 - An exception covers one edition, and has to be recorded again for the next.
 
 **Limits**
+- The instructors' checks run one at a time, and so do the coordinator's checks and releases. One that has waited five minutes for its turn gets 429.
 - A catalog has at most 2,000 courses and 200 programs. A course has 1 to 60 credits, and at most 10 prerequisites and 10 equivalents. A program lists at most 200 courses.
 - There are at most 5,000 current apprentices. Each has at most 30 terms, 200 passes and 200 planned courses.

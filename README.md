@@ -76,6 +76,7 @@ Bodies are JSON. A refusal has an `error` code and a `message`. The coordinator 
 - A published edition never changes, and only the exceptions for the draft's year can.
 - Only the staff change the draft. Only the coordinator opens or discards one, or changes the term, the editions, the records, the plans or the exceptions. This trusts the role that signing in gives, and doesn't cover accounts.
 - Editions are in order of year, each keeps the earlier ones' courses and equivalents, and each pair of equivalents is stored in both directions. An apprentice is enrolled in a published program, and keeps that program and edition. These proofs start from an empty store, so they take it on trust that what an earlier version saved obeys them.
+- A check or a release is only worked out while it holds a slot. That each role has just one slot is only tested.
 
 **Proved of privacy**
 - Of the apprentices, an instructor's check shows nothing but their ids, names, editions and standings, and the last runs. Standings and last runs do follow from the passes (see the top of NOTES.md).
@@ -94,4 +95,4 @@ The proofs are about calls that return, so they don't rule out a panic. They ass
 - That a failed search is never presented as proof. The search has a limit on its effort and can miss a plan, so its only other answer is "not found", which says that one may still exist.
 - That valid requests are accepted, that the routes for plans give the planner the right records, the titles, credits and flags that are shown beside a plan's courses, how replies are written as JSON, and who may call each route.
 - That no route tells an instructor or another apprentice which course someone passed, where the standings and last runs are the same, or the reason for an exception.
-- Races, crashes and sizes. With 5,000 apprentices, a check takes from about a second to three (test/full_school.py). With the largest catalog and 5,000 of the longest or hardest plans, the slower checks have taken 11 to 30 seconds, and the server 1 GB of memory (slow/largest.py). Its effort is limited in steps and not in time, so a slow or busy machine takes longer.
+- Races, crashes and sizes. With 5,000 apprentices, a check takes from about a second to three (test/full_school.py). With the largest catalog and 5,000 of the longest or hardest plans, the slower checks have taken 11 to 30 seconds, and the server 1 GB of memory (slow/largest.py), or 2 GB if an instructor and the coordinator check at once. Its effort is limited in steps and not in time, so a slow or busy machine takes longer.

@@ -1,7 +1,8 @@
 // The routes that check the draft and publish it.
 import error
 import json { Json }
-import server/http { Created, Reply, Request, Response }
+import server/http { Created, Reply, Request, Response, SignedIn }
+import server/slots
 import server/verbs { Verbs }
 import ./catalog { Code }
 import ./promises
@@ -13,8 +14,9 @@ import ./state { database, State, write_as }
 import ./terms { Term, Year }
 
 pub fn add_routes(edit router: http.Router<Text>) {
-  // These plan for every current apprentice.
-  router.with(http.Options { time_limit: 600s, memory: 2 << 30 }, group => {
+  // These plan for every current apprentice. Work that holds a slot may use 40 times `cpu` in all,
+  // so this lets it have the whole of its time. It still shares its core as it goes.
+  router.with(http.Options { time_limit: 600s, cpu: 15s, memory: 2 << 30 }, group => {
     group.read("GET /draft/check", check)
     group.write("POST /editions", publish)
   })
@@ -40,11 +42,21 @@ fn check_draft(state: State) -> Checked {
   Checked { school: published.with_edition(proposal.edition), candidates, proposal }
 }
 
+// A check can take most of a gigabyte, so each role makes one at a time. Instructors have a queue
+// of their own, so they can't hold up a release.
+fn in_turn<T>(caller: SignedIn<Text>, work: fn() -> T fails error.Error) -> T {
+  slots.run_when_free("checks by role {caller.role}", () => 1, 5m, () => {
+    // An instructor may have been removed while they waited.
+    if database.members().get(caller.id) is none { fail error.forbidden() }
+    work()
+  }) else fail error.new(429, "too many checks are waiting, so try again later", code: "busy")
+}
+
 fn check(by: Instructor, request: Request) -> Response {
-  database.read(request, state => {
+  in_turn(by.caller, () => database.read(request, state => {
     checked = check_draft(state)
     http.json_of(200, Report(by.caller.role, state.revision, checked.candidates, checked.proposal))
-  })
+  }))
 }
 
 data Approval is Json { revision: Int }
@@ -54,10 +66,10 @@ data Published is Json { year: Year, last_runs: Map<Code, Term> }
 // coordinator saw. It's worked out before the change, so that other writers don't wait for it.
 fn publish(by: Coordinator, request: Request, approval: Approval) -> Response {
   // This leaves refusals to the change, so that a repeat of a request gets its first response.
-  prepared = database.read(request, state => {
+  prepared = in_turn(by.caller, () => database.read(request, state => {
     if state.revision != approval.revision or state.draft.year() is none { return none }
     some(Frozen.of(check_draft(state)))
-  })
+  }))
 
   write_as(by, request, (state, _) => {
     year = state.draft_year()

@@ -62,6 +62,13 @@ def check_plan(id):
     assert sum(courses[code]["credits"] for code in done.intersection(electives["courses"])) >= 12
 
 
+def start_checks(pool, token):
+    """Asks for 16 checks at once, and returns when the first has ended."""
+    checks = [pool.submit(school.call, "GET", "/draft/check", token=token) for _ in range(16)]
+    wait(checks, return_when=FIRST_COMPLETED)
+    return checks
+
+
 with School() as school:
     school.open_draft(2026)
     for code, course in courses.items():
@@ -88,12 +95,16 @@ with School() as school:
     school.kill()
     school.start(STET_MEMORY="256M")
     with ThreadPoolExecutor(16) as pool:
-        checks = [pool.submit(school.call, "GET", "/draft/check", token=ivan) for _ in range(16)]
-        wait(checks, return_when=FIRST_COMPLETED)
+        checks = start_checks(pool, ivan)
         assert school.check() == report
         is_ahead = not all(check.done() for check in checks)
-    assert all(check.result()["apprentices"] == report["apprentices"] for check in checks)
-    assert is_ahead
+        assert all(check.result()["apprentices"] == report["apprentices"] for check in checks)
+        assert is_ahead
+
+        # A check that's still waiting when its instructor is removed is refused.
+        checks = start_checks(pool, ivan)
+        school.call("DELETE", f"/instructors/{invitation['id']}")
+        assert {check.exception().args[0][2] for check in checks if check.exception()} == {403}
 
     last_runs = school.publish(report)["last_runs"]
     assert last_runs == {run["course"]: run["term"] for run in report["last_runs"]}
