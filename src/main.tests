@@ -40,10 +40,8 @@ fn set_up(name: Str) -> Customer {
   own = log_in(name)
   _ = record_pass(cora, id, "SAFE", "2026-1")
 
-  _ = cora.delete("/draft")
-  open_draft(cora, 2027)
-  _ = cora.put("/draft/exceptions/{id}", json.object().put("reason", "{name} is on leave").finish())
-  _ = ivan.put("/draft/courses/GAS", `{"title":"Gas welding","credits":4,"retired":true}`)
+  gas = `{"title":"Gas welding","credits":4,"retired":true}`
+  _ = ivan.put("/draft/courses/GAS", gas)
   for (path, body) in [
     ("courses/TIG", `{"title":"TIG welding","credits":3,"terms":[1],"retired":false}`),
     ("equivalents/SAFE/PIPE", ""),
@@ -53,6 +51,12 @@ fn set_up(name: Str) -> Customer {
     _ = ivan.put("/draft/{path}", body)
     _ = ivan.delete("/draft/{path}")
   }
+
+  // These come after Ivan's last request, or the test couldn't try them as him.
+  _ = cora.delete("/draft")
+  open_draft(cora, 2027)
+  _ = cora.put("/draft/courses/GAS", gas)
+  _ = cora.put("/draft/exceptions/{id}", json.object().put("reason", "{name} is on leave").finish())
 
   Customer {
     people: [own],
