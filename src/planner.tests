@@ -38,3 +38,22 @@ test "a plan is replaced once it has been missed, or has a course that isn't nee
   expect steps_left("2027-1", [], steps: 0) is none
   expect steps_left("2027-1", ["A", "B"]) == ""
 }
+
+// How many courses the plan has, for someone who wasn't given one before.
+fn courses_left(school: School, who: Apprentice) -> Int? {
+  var effort = Effort(steps_per_search)
+  :planned(found) = plan_for(school, who, none, edit effort) else return none
+  found.terms.size
+}
+
+test "passes that two requirements need between them aren't used up by a third" {
+  shop = List.filled_by<Code>(20, at => "SHOP{at}")
+  theory = List.filled_by<Code>(8, at => "THEORY{at}")
+  required: catalog.Requirements = [
+    requirement(shop[..8] + theory, 32),
+    requirement(shop, 40),
+    requirement(shop, 40),
+  ]
+  school = school_of([edition((shop + theory).map(code => (code, course())), required)])
+  expect courses_left(school, welder("2027-3", shop + theory)) == 0
+}
