@@ -1,3 +1,4 @@
+import random
 import ./catalog
 import ./effort { steps_per_search }
 import ./plan { Use }
@@ -56,4 +57,38 @@ test "passes that two requirements need between them aren't used up by a third" 
   ]
   school = school_of([edition((shop + theory).map(code => (code, course())), required)])
   expect courses_left(school, welder("2027-3", shop + theory)) == 0
+}
+
+// A program of two to five lists of electives, each of which has 25 of the same 60 courses. The
+// apprentice has chosen from each list at random, and has passed just enough.
+fn school_with_finisher(seed: Int) -> (School, Apprentice) {
+  var rng = random.new(seed), required = List<catalog.Requirement>(), passed = List<Code>()
+  courses = List.filled_by<(Code, catalog.Course)>(60, at => {
+    ("C{at}", course(credits: 2 + rng.below(3)))
+  })
+
+  for _ in 0..2 + rng.below(4) {
+    var pool = copy courses, earned = 0
+    rng.shuffle(edit pool)
+    pool.truncate(25)
+    for (code, each) in pool {
+      if earned >= 18 or passed.has(code) { continue }
+      passed.push(code)
+      earned += each.credits
+    }
+
+    required.push(requirement(pool.map(each => copy each.0).sorted(), min(earned, 18)))
+  }
+
+  (school_of([edition(courses, required)]), welder("2028-3", passed))
+}
+
+test "someone who has passed enough for overlapping requirements has nothing left to take" {
+  set_time_limit(2m)
+  misled = List.filled_by(1_000, seed => seed).filter(seed => {
+    (school, who) = school_with_finisher(seed)
+    courses_left(school, who) != 0
+  })
+
+  expect misled == []
 }
