@@ -41,8 +41,8 @@ test "a plan is replaced once it has been missed, or has a course that isn't nee
 }
 
 // How many courses the plan has, for someone who wasn't given one before.
-fn courses_left(school: School, who: Apprentice) -> Int? {
-  var effort = Effort(steps_per_search)
+fn courses_left(school: School, who: Apprentice, steps: Int = steps_per_search) -> Int? {
+  var effort = Effort(steps)
   :planned(found) = plan_for(school, who, none, edit effort) else return none
   found.terms.size
 }
@@ -91,4 +91,23 @@ test "someone who has passed enough for overlapping requirements has nothing lef
   })
 
   expect misled == []
+}
+
+test "someone whose last term has just enough room for what's left nearly always gets a plan" {
+  set_time_limit(2m)
+  missed = List.filled_by(1_000, seed => seed).filter(seed => {
+    (school, finisher) = school_with_finisher(seed)
+    var rng = random.new(seed), passed = finisher.passes.keys()
+    rng.shuffle(edit passed)
+    left = passed.split_off(passed.size - 1 - seed % 4)
+    room = left.sum(code => Int(school.editions[0].credits_of(code)))
+    who = welder("2027-1", passed, room)
+    if courses_left(school, who) is not none { return false }
+
+    // A miss is allowed only for want of effort.
+    expect courses_left(school, who, 100 * steps_per_search) is not none
+    true
+  })
+
+  expect missed.size <= 1
 }
