@@ -33,13 +33,15 @@ pub data Node {
   stand_ins: List<Size> = [],  // the course itself and its equivalents
   passed_in: Int? = none,      // This is negative for a term before the start.
   offers: List<Offer> = [],
+  demand: Int = 0,  // how many ways there are to spend it
 
   // A guess at the work that it takes, with its prerequisites, or none if it's out of reach.
   cost: Int? = none,
 }
 
-// A course that could be spent on a goal. `slot` is where the requirement lists `counts_as`.
-pub data Choice { course: Size, counts_as: Size, slot: Size, credits: Int }
+// A course that could be spent on a goal. The courses that the program lists have the first
+// positions, so `counts_as` is below `catalog.max_listed`.
+pub data Choice { course: Size, counts_as: Size, credits: Int }
 
 // A requirement, in its place in the program. If its choices are too few even with nothing else to
 // take, `stuck_on` has the courses that it lists and that are out of reach.
@@ -75,6 +77,10 @@ pub fn pose(school: School, who: Apprentice, trial: TrialRuns?, edit effort: Eff
 
   problem.find_costs()
   problem.goals = requirements.map(requirement => problem.goal_for(own, requirement))
+  for goal in problem.goals {
+    for choice in goal.choices { problem.courses[choice.course].demand += 1 }
+  }
+
   problem
 }
 
@@ -231,11 +237,11 @@ fn Offer.cost(self, ready: [Int?]) -> Int? {
 
 fn Problem.goal_for(self, own: Catalog, requirement: catalog.Requirement) -> Goal {
   var choices = List<Choice>(), out_of_reach = List<Code>(), within_reach = 0
-  for slot, code in requirement.courses {
+  for code in requirement.courses {
     (counts_as, credits) = (@positions[code], own.credits_of(code))
     usable = @courses[counts_as].stand_ins.filter(course => @courses[course].cost is not none)
     if usable.is_empty() { out_of_reach.push(code) } else { within_reach += credits }
-    for course in usable { choices.push(Choice { course, counts_as, slot, credits }) }
+    for course in usable { choices.push(Choice { course, counts_as, credits }) }
   }
 
   required = own.credits_required(requirement)

@@ -41,5 +41,5 @@ test "an equivalent can be chosen in place of a retired course" {
   var next = next_edition(chain(), retired: ["C"])
   next.pair("C", "X")
   problem = posed(school_of([chain(), next]), welder("2027-1"))
-  expect problem.goals[0].choices == [Choice { course: 1, counts_as: 0, slot: 0, credits: 4 }]
+  expect problem.goals[0].choices == [Choice { course: 1, counts_as: 0, credits: 4 }]
 }

@@ -11,6 +11,12 @@ const max_courses_in_plan = 200
 
 // Returns none if it found no plan, which doesn't show that there isn't one.
 pub fn find(problem: Problem, edit effort: Effort) -> Plan? {
+  // With no course to add, a wasteful use of the passes shows much sooner.
+  no_courses = List.filled(problem.courses.size, false)
+  if effort.lend(effort.left / 4, share => attempt(problem, no_courses, edit share)) is some(done) {
+    return done.plan(problem)
+  }
+
   var best = try attempt(problem, List.filled(problem.courses.size, true), edit effort)
 
   // An early choice may turn out to be needless, as when a prerequisite also counts as an elective.
@@ -40,6 +46,7 @@ type Search {
   uses: List<(Size, Choice)> = [],  // each with the position of its goal
   is_spent: List<Bool>,
   is_counted: List<Bool>,
+  earnable: Int,  // the most credits that planned courses could still earn
 }
 
 // A prerequisite of a task, which nothing has been chosen for yet.
@@ -57,6 +64,7 @@ fn attempt(problem: Problem, is_allowed: [Bool], edit effort: Effort) -> Search?
     task_of: List.filled(count, none),
     is_spent: List.filled(count, false),
     is_counted: List.filled(count, false),
+    earnable: most_earnable(problem, is_allowed, edit effort),
   }
 
   // The goals with the least to spare get first pick of the courses.
@@ -67,7 +75,11 @@ fn attempt(problem: Problem, is_allowed: [Bool], edit effort: Effort) -> Search?
 
 fn Search.meet(edit self, problem: Problem, goals: [Size], edit effort: Effort) -> Bool {
   goal = goals.first() else return true
-  choices = problem.goals[goal].choices.sorted_by(choice => @cost(problem, choice.course))
+
+  // Of courses that cost the same, it spends those that other goals have the least use for.
+  choices = problem.goals[goal].choices.sorted_by(
+    choice => (@cost(problem, choice.course), problem.courses[choice.course].demand)
+  )
   effort.spend(10 * choices.size)
   missing = problem.goals[goal].credits
 
@@ -79,17 +91,13 @@ fn Search.meet(edit self, problem: Problem, goals: [Size], edit effort: Effort) 
 fn Search.earn(edit self, agenda: Agenda, edit effort: Effort) -> Bool {
   Agenda { problem, goal, missing, choices, later } = agenda
   if missing <= 0 { return @meet(problem, later, edit effort) }
-  for other in later {
-    if @reach(problem, problem.goals[other].choices, edit effort) < problem.goals[other].credits {
-      return false
-    }
-  }
+  if not @may_cover(agenda, edit effort) { return false }
 
   for at, choice in choices {
     if not @is_open(problem, choice) { continue }
     if effort.is_spent() or @reach(problem, choices[at..], edit effort) < missing { return false }
 
-    @mark(choice, true)
+    @mark(problem, choice, true)
     @uses.push((goal, choice))
     rest = Agenda { ..agenda, missing: missing - choice.credits, choices: choices[at + 1..] }
     is_found = if @is_held(problem, choice.course) {
@@ -100,7 +108,7 @@ fn Search.earn(edit self, agenda: Agenda, edit effort: Effort) -> Bool {
 
     if is_found { return true }
     _ = @uses.pop()
-    @mark(choice, false)
+    @mark(problem, choice, false)
   }
 
   false
@@ -172,20 +180,80 @@ fn Search.place(edit self, agenda: Agenda, edit effort: Effort) -> Bool {
   false
 }
 
-// The most credits that these choices could still earn.
-fn Search.reach(self, problem: Problem, choices: [Choice], edit effort: Effort) -> Int {
+// A quick test that enough credits are left for each later goal, and for the goals together, since
+// they share the passes and the room.
+fn Search.may_cover(self, agenda: Agenda, edit effort: Effort) -> Bool {
+  problem = agenda.problem
+  var pooled = [false; catalog.max_listed], spare = @earnable - agenda.missing
+  spare += @pool_passes(edit pooled, problem, agenda.choices, edit effort)
+  if spare < 0 { return false }
+  for later in agenda.later {
+    goal = problem.goals[later]
+    spare += @pool_passes(edit pooled, problem, goal.choices, edit effort) - goal.credits
+    if spare < 0 or @reach(problem, goal.choices, edit effort) < goal.credits { return false }
+  }
+
+  true
+}
+
+// The credits that unspent passes could earn by these choices, for listed courses that aren't in
+// `pooled` yet. It adds those there.
+fn Search.pool_passes(
+  self,
+  edit pooled: [Bool],
+  problem: Problem,
+  choices: [Choice],
+  edit effort: Effort,
+) -> Int {
   effort.spend(5 + choices.size)
-  var is_filled = [false; catalog.max_listed], total = 0
+  var total = 0
   for choice in choices {
-    if is_filled[choice.slot] or not @is_open(problem, choice) { continue }
-    is_filled[choice.slot] = true
+    is_passed = problem.courses[choice.course].passed_in is not none
+    if not is_passed or pooled[choice.counts_as] or not @is_open(problem, choice) { continue }
+    pooled[choice.counts_as] = true
     total += choice.credits
   }
 
   total
 }
 
-fn Search.mark(edit self, choice: Choice, is_used: Bool) {
+// The most credits that these choices could still earn.
+fn Search.reach(self, problem: Problem, choices: [Choice], edit effort: Effort) -> Int {
+  effort.spend(5 + choices.size)
+  var is_filled = [false; catalog.max_listed], total = 0
+  for choice in choices {
+    if is_filled[choice.counts_as] or not @is_open(problem, choice) { continue }
+    is_filled[choice.counts_as] = true
+    total += choice.credits
+  }
+
+  total
+}
+
+// The most credits that planned courses could earn. Each is spent once, and they have to fit in the
+// room that's left, though one may earn more credits than it takes.
+fn most_earnable(problem: Problem, is_allowed: [Bool], edit effort: Effort) -> Int {
+  room = problem.room.sum()
+  var by_course = List.filled(problem.courses.size, 0), by_room = 0
+  for goal in problem.goals {
+    for choice in goal.choices {
+      if not is_allowed[choice.course] { continue }
+      for offer in problem.courses[choice.course].offers {
+        effort.spend(5)
+        by_course[choice.course] = max(by_course[choice.course], choice.credits)
+        by_room = max(by_room, room * choice.credits / offer.credits)
+      }
+    }
+  }
+
+  min(by_course.sum(), by_room)
+}
+
+fn Search.mark(edit self, problem: Problem, choice: Choice, is_used: Bool) {
+  if problem.courses[choice.course].passed_in is none {
+    @earnable += if is_used { -choice.credits } else { choice.credits }
+  }
+
   @is_spent[choice.course] = is_used
   @is_counted[choice.counts_as] = is_used
 }
