@@ -27,11 +27,31 @@ test "a plan follows an apprentice's passes and failures" {
   })
 }
 
+test "a released plan that still works is shown, and released again, though a search would differ" {
+  with_server(() => {
+    cora = log_in("cora")
+    publish_2026(cora)
+    invitation = enroll(cora, "ann", "2026-1", "2028-3")
+    ann = join(invitation)
+    scenes.open_draft(cora, 2027)
+    expect scenes.publish(cora).status() == 201
+
+    // With this pass she could start on GAS a term sooner.
+    expect record_pass(cora, invitation.text_at("id"), "SAFE", "2026-1").status() == 204
+    expect steps_of(ann) == "2027-2 GAS, 2027-3 PIPE"
+
+    expect cora.post("/draft", `{"year":2028}`).status() == 201
+    expect scenes.publish(cora).status() == 201
+    expect steps_of(ann) == "2027-2 GAS, 2027-3 PIPE"
+  })
+}
+
 test "a plan meets the apprentice's own edition, with the courses that run now" {
   with_server(() => {
     cora = log_in("cora")
     publish_2026(cora)
-    ann = join(enroll(cora, "ann", "2026-1", "2027-3"))
+    invitation = enroll(cora, "ann", "2026-1", "2027-3")
+    (ann, id) = (join(invitation), invitation.text_at("id"))
     scenes.open_draft(cora, 2027)
     _ = cora.put("/draft/courses/GAS", `{"title":"Gas welding","credits":4,"retired":true}`)
     _ = cora.put("/draft/courses/TIG", `{"title":"TIG welding","credits":3,"terms":[1]}`)
@@ -47,6 +67,12 @@ test "a plan meets the apprentice's own edition, with the courses that run now" 
     expect reply.text_at("plan.requirements.0.name") == "Core"
     expect reply.json_at("plan.requirements.0.met_by.0")
       == `{"course":"TIG","counts_as":"GAS","credits":4,"passed":false}`
+
+    // The pass takes up the course's own credits in its term, and earns those that were promised.
+    expect record_pass(cora, id, "TIG", "2027-1").status() == 204
+    expect ann.get("/me").int_at("passes.TIG.credits") == 3
+    expect ann.get("/me/plan").json_at("plan.requirements.0.met_by.0")
+      == `{"course":"TIG","counts_as":"GAS","credits":4,"passed":true}`
   })
 }
 

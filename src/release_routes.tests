@@ -50,6 +50,8 @@ test "a check goes stale when anything that it looked at changes, but not at a l
         `{"title":"Fitting","requirements":[{"name":"All","courses":["TIG"]}]}`,
       ),
       ("/draft/equivalents/GAS/PIPE", ""),
+      ("/draft/courses/TIG", `{"title":"TIG welding","credits":3,"retired":true}`),
+      ("/draft/last-runs/TIG", `{"term":"2027-3"}`),
       ("/apprentices/{id}/passes/SAFE", `{"term":"2026-1"}`),
       ("/draft/exceptions/{id}", `{"reason":"On leave"}`),
     ] {
