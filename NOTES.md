@@ -3,7 +3,11 @@
 ## Open questions
 SPEC.md is a short brief. These are the guesses that the owner is most likely to want changed.
 
-- **Should instructors see each apprentice's standing?** They do, and it follows from the passes, as do the last runs. So an instructor who makes a course impossible to take in the draft, and checks, can learn who still needs it. The check's `revision` also shows how many changes have been made, though not to what. Only keeping the check from instructors would stop both.
+- **Should instructors see each apprentice's standing?** They do, and it follows from the passes, as do the last runs. So an instructor who makes a course impossible to take in the draft, and checks, can learn who still needs it. One check for each required course gives everyone's passes in those courses. The check's `revision` also shows how many changes have been made, though not to what. Only keeping the check from instructors would stop both.
+- **Can two equivalent courses both earn credit?** Yes, if the apprentice's own edition lists both, so a plan may have both. Each is spent once. Counting only one would let a later pairing take away what an older edition promised.
+- **Should a program that nobody can finish be refused?** It isn't. One that needs the same course for two requirements can be published, since a release only checks current apprentices. Whoever enrolls in it then has no plan.
+- **How does a coordinator lose their access?** They can't. Starting the server with another `COORDINATOR_NAME` adds a second one, and neither can remove the other.
+- **Should a plan be saved when it's first shown?** Only a release saves plans. Until someone's first release, or once they leave the released plan, each view is a new search. Their courses can then change, and grow in number, even as they follow what they were shown.
 - **What is promised?** The program's requirements, and the credits that the apprentice's edition gave each course. Prerequisites, terms on offer and a term's workload follow the edition in force when a course is taken.
 - **Do equivalents chain?** No. A pair works in both directions, but pairing A with B and B with C doesn't pair A with C. Otherwise, merging two courses into one would make the two equivalent to each other.
 - **Can a published equivalence be withdrawn?** No, since an apprentice may have taken a course on the strength of it. So a mistaken one stays too.
@@ -41,6 +45,7 @@ SPEC.md is a short brief. These are the guesses that the owner is most likely to
 
 **Plans**
 - A course earns the credits that the apprentice's edition gave the course that it counts as. Credits beyond a requirement don't carry over to another.
+- A plan isn't always the one with the fewest courses.
 - A course can be a prerequisite and count toward a requirement too.
 - An apprentice keeps seeing the plan that was released while it works, unless one with fewer courses is found. Otherwise they get a new one from the published offerings, which adds no last run.
 
@@ -48,6 +53,7 @@ SPEC.md is a short brief. These are the guesses that the owner is most likely to
 - A last run may be in a later year, and later drafts keep it unless an instructor moves or removes it by hand. Once it's past, or is before the draft's year, a later edition can give the course another.
 - Nobody is left unresolved while the search can find them a plan by adding runs of retired courses that have none.
 - No last run is added for someone with an exception. They still get a plan if one is found without.
+- Each check chooses the last runs afresh, so recording an exception can move one, and on rare occasions leave someone else out. Setting the runs by hand keeps them where they were.
 - An exception covers one edition, and has to be recorded again for the next.
 
 **Limits**

@@ -87,11 +87,12 @@ The proofs are about calls that return, so they don't rule out a panic. They ass
 
 **Checked at run time**
 - The search itself isn't proved. Each plan that it proposes goes through the checker, and a plan is checked again each time that it's shown. The proofs that a plan holds rest on that check.
-- The proofs of routes rest on each change testing its caller's role, and on a release testing that the draft and the records are the ones that were checked.
+- The proofs of routes rest on each change testing its caller's role, and on a release testing that the records, and the draft's courses, equivalents and programs, are the ones that were checked. That the draft's last runs are too rests on the revision, which is only tested.
 - The store also tests each change against the rules above, except that pairs go both ways. The limits of 5,000 current apprentices and 200 passes are only checked there, and a catalog's limits and cycles of prerequisites only when the draft is edited.
 
 **Only tested**
 - That the search finds plans, and chooses few last runs in good terms. It's compared with trying everything in 4,000 schools of four courses, and in 300 that have five editions, two programs, up to eight courses, apprentices under four editions at once, and last runs that carry over. In those 300, and in 3,000 where six apprentices compete for the terms of last runs, no run is missing or needless. Whether other terms for the last runs would serve everyone is only tried in the smaller schools.
+- That the search copes with requirements that list the same courses. With up to five such lists, it misses about 1 in 1,000 apprentices who have just enough room left, and fewer of those who have finished, who may then be shown courses that they don't need.
 - That a failed search is never presented as proof. The search has a limit on its effort and can miss a plan, so its only other answer is "not found", which says that one may still exist.
 - That valid requests are accepted, that the routes for plans give the planner the right records, the titles, credits and flags that are shown beside a plan's courses, how replies are written as JSON, and who may call each route.
 - That no route tells an instructor or another apprentice which course someone passed, where the standings and last runs are the same, or the reason for an exception.

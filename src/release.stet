@@ -9,7 +9,7 @@ import ./promises
 import ./school { School }
 
 // The most effort that goes into a whole proposal, which is some tens of seconds at worst.
-// It's enough to find the longest plan for each of the most apprentices that there can be.
+// It's enough for 5,000 plans of 200 courses, unless most of their prerequisites have equivalents.
 pub const steps_per_proposal = 20_000_000_000
 
 pub data Candidate { id: Text, who: Apprentice, earlier: Plan?, has_exception: Bool }
