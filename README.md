@@ -47,7 +47,7 @@ Bodies are JSON. A refusal has an `error` code and a `message`. The coordinator 
 | Apprentice | `GET /me`, `GET /me/plan` | Their record, and their `plan` or else `not_found`, with any `exception` |
 | Instructor | `GET /draft` | The draft |
 | | `PUT`, `DELETE /draft/courses/:code` `{title, credits, terms, prerequisites, retired}` | Drafts or retires a course |
-| | `PUT`, `DELETE /draft/equivalents/:code/:other` | Lets either course count as the other |
+| | `PUT`, `DELETE /draft/equivalents/:code/:other` | Lets either course count as the other. List only one of the two in a program, or both will earn credit |
 | | `PUT`, `DELETE /draft/programs/:code` `{title, requirements: [{name, courses, credits}]}` | A requirement takes that many credits from its courses, or all of them if `credits` is left out |
 | | `PUT`, `DELETE /draft/last-runs/:code` `{term}` | Sets a last run by hand, which the check then leaves where it is |
 | | `GET /draft/check` | The last runs that a release would have, whether each current apprentice is `planned`, `excepted` or `unresolved`, and a `revision`. Only the coordinator is told whom each last run is `planned_for`, and what anyone is `stuck_on` |
@@ -79,7 +79,7 @@ Bodies are JSON. A refusal has an `error` code and a `message`. The coordinator 
 - A check or a release is only worked out while it holds a slot. That each role has just one slot is only tested.
 
 **Proved of privacy**
-- Of the apprentices, an instructor's check shows nothing but their ids, names, editions and standings, and the last runs. Standings and last runs do follow from the passes (see the top of NOTES.md).
+- Of the apprentices, an instructor's check shows nothing but their ids, names, editions and standings, and the last runs. Standings and last runs do follow from the passes (see Checks in NOTES.md).
 - The reply with one apprentice's plan doesn't depend on another's stored record, plan or exception.
 - Both trust the route to pass the real caller, and neither covers how long a reply takes.
 
