@@ -1,5 +1,6 @@
 import server/scenarios
-import ./scenes { enroll, join, log_in, publish_2026, record_pass, set_term, steps_of, with_server }
+import ./scenes { enroll, join, log_in, publish_2026, publish_shop, record_pass, set_term }
+import ./scenes { steps_of, with_server }
 
 with scenarios
 
@@ -85,5 +86,55 @@ test "a failed search isn't presented as proof" {
       == "No plan was found. That doesn't mean that none exists."
     expect reply.json_at("not_found.stuck_on") == `["PIPE"]`
     expect not reply.contains(`"plan"`)
+  })
+}
+
+test "an apprentice who passes what a first plan shows sees the rest of it, also after a restart" {
+  with_server(() => {
+    cora = log_in("cora")
+    publish_shop(cora)
+    invitation = enroll(cora, "ann", "2026-1", "2027-3", max_credits: 4)
+    ann = join(invitation)
+    expect steps_of(ann) == "2026-1 SAFE, 2026-2 TIG"
+
+    expect record_pass(cora, invitation.text_at("id"), "SAFE", "2026-1").status() == 204
+    set_term(cora, "2026-2")
+    expect steps_of(ann) == "2026-2 TIG"
+
+    scenarios.kill()
+    scenarios.start([])
+    expect steps_of(ann) == "2026-2 TIG"
+  })
+}
+
+test "an apprentice who fails a course, and then follows the new plan, sees the rest of that" {
+  with_server(() => {
+    cora = log_in("cora")
+    publish_shop(cora)
+    invitation = enroll(cora, "ann", "2026-1", "2027-3", max_credits: 4)
+    ann = join(invitation)
+    set_term(cora, "2026-2")
+    expect steps_of(ann) == "2026-2 SAFE, 2026-3 TIG"
+
+    expect record_pass(cora, invitation.text_at("id"), "SAFE", "2026-2").status() == 204
+    set_term(cora, "2026-3")
+    expect steps_of(ann) == "2026-3 TIG"
+  })
+}
+
+test "nobody is left waiting by a plan from before their record was entered" {
+  with_server(() => {
+    cora = log_in("cora")
+    scenes.draft_shop(cora)
+    cutter = `{"title":"Cutting","requirements":[{"name":"Core","courses":["SAFE","CUT"]}]}`
+    expect cora.put("/draft/programs/CUTTER", cutter).status() == 204
+    expect scenes.publish(cora).status() == 201
+    set_term(cora, "2026-2")
+    invitation = enroll(cora, "bo", "2026-1", "2027-3", max_credits: 4, program: "CUTTER")
+    bo = join(invitation)
+    expect steps_of(bo) == "2026-2 SAFE, 2026-3 CUT"
+
+    expect record_pass(cora, invitation.text_at("id"), "SAFE", "2026-1").status() == 204
+    expect steps_of(bo) == "2026-2 CUT"
   })
 }

@@ -62,14 +62,45 @@ pub fn publish_2026(cora: TestClient) {
   expect publish(cora).status() == 201
 }
 
-// Enrolls a welder. The reply is their invitation.
-pub fn enroll(cora: TestClient, name: Str, first_term: Str, last_term: Str) -> Reply {
+// Drafts a first edition, whose welding program is SAFE and four credits of electives. Every course
+// runs in every term.
+pub fn draft_shop(cora: TestClient) {
+  open_draft(cora, 2026)
+  for (path, body) in [
+    ("courses/SAFE", `{"title":"Shop safety","credits":2,"terms":[1,2,3]}`),
+    ("courses/TIG", `{"title":"TIG welding","credits":4,"terms":[1,2,3]}`),
+    ("courses/BEND", `{"title":"Bending","credits":2,"terms":[1,2,3]}`),
+    ("courses/CUT", `{"title":"Cutting","credits":2,"terms":[1,2,3],"prerequisites":["SAFE"]}`),
+    (
+      "programs/WELD",
+      `{"title":"Welding","requirements":[{"name":"Core","courses":["SAFE"]},`
+        + `{"name":"Electives","courses":["TIG","BEND","CUT"],"credits":4}]}`,
+    ),
+  ] {
+    expect cora.put("/draft/{path}", body).status() == 204
+  }
+}
+
+pub fn publish_shop(cora: TestClient) {
+  draft_shop(cora)
+  expect publish(cora).status() == 201
+}
+
+// The reply is the apprentice's invitation.
+pub fn enroll(
+  cora: TestClient,
+  name: Str,
+  first_term: Str,
+  last_term: Str,
+  max_credits: Int = 8,
+  program: Str = "WELD",
+) -> Reply {
   body = json.object()
     .put("name", name)
-    .put("program", "WELD")
+    .put("program", program)
     .put("first_term", first_term)
     .put("last_term", last_term)
-    .put("max_credits_per_term", 8)
+    .put("max_credits_per_term", max_credits)
   cora.post("/apprentices", body.finish())
 }
 
