@@ -109,8 +109,9 @@ pub fn record_pass(cora: TestClient, id: Str, code: Str, term: Str) -> Reply {
 }
 
 // The plan that an apprentice sees, as in "2027-1 SAFE, 2027-2 GAS".
-pub fn steps_of(client: TestClient) -> Text {
-  reply = client.get("/me/plan")
+pub fn steps_of(client: TestClient) -> Text { steps_in(client.get("/me/plan")).join(", ") }
+
+pub fn steps_in(reply: Reply) -> List<Text> {
   var steps = List<Text>()
   for term in 0..reply.int_at("plan.terms.size") {
     at = "plan.terms.{term}"
@@ -119,5 +120,5 @@ pub fn steps_of(client: TestClient) -> Text {
     }
   }
 
-  steps.join(", ")
+  steps
 }
