@@ -52,7 +52,8 @@
 - Two equivalent courses both earn credit if the apprentice's own edition lists both, so a plan may have both.
 - A plan isn't always the one with the fewest courses.
 - A course can be a prerequisite and count toward a requirement too.
-- An apprentice keeps seeing the plan that was released while it works, unless one with fewer courses is found. Otherwise they get a new one from the published offerings, which adds no last run.
+- A plan is kept when a pass is recorded that it shows for the current term. No other pass keeps one, and looking at a plan changes nothing. If a shorter plan turns up between two passes of a term, the apprentice may follow either.
+- An apprentice keeps seeing a kept or released plan while it works, unless one with fewer courses is found, and a release goes by the same rule. Otherwise they get a new one from the published offerings, which adds no last run.
 
 **Last runs and exceptions**
 - An edition gives a retired course one last run, even if no one term suits everybody. Whoever that leaves out needs an exception or new term limits.

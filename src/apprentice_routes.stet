@@ -7,8 +7,9 @@ import server/verbs { Verbs }
 import ./accounts
 import ./apprentice { Apprentice, Pass, Status }
 import ./catalog { Code, Credits }
+import ./planner
 import ./roles { Coordinator }
-import ./state { database, write_as }
+import ./state { database, GivenPlans, write_as }
 import ./terms { Term, Year }
 
 pub fn add_routes(edit router: http.Router<Text>) {
@@ -157,6 +158,11 @@ fn record_pass(by: Coordinator, request: Request, id: Str, code: Code, new: NewP
     course = school.edition_in(new.term)?.courses.get(code)
       else school.editions.last()?.courses.get(code)
       else fail error.not_found("no such course has been published")
+
+    // A search might choose other courses once this pass is in.
+    if planner.plans_to_keep(school, who, state.plans_of(id), code, new.term) is some(plans) {
+      state.plans.put(id, GivenPlans { plans })
+    }
 
     who.passes[code] = Pass { term: new.term, credits: course.credits }
     state.apprentices.put(id, who)

@@ -72,7 +72,7 @@ fn Follower.study(edit self, cora: TestClient, term: Term, edit rng: random.Rng)
 
 test "whoever passes just what a plan shows next sees the rest of it, or a plan with fewer courses" {
   set_time_limit(5m)
-  seed = each(0..10)
+  seed = each(0..80)
   with_server(() => {
     var rng = random.new(seed)
     cora = log_in("cora")

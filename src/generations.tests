@@ -62,7 +62,7 @@ fn recruit(edit rng: random.Rng, program: Code, edition: Year) -> Candidate {
     max_credits_per_term: 2 + rng.below(4),
   }
 
-  Candidate { id: who.name, who, earlier: none, has_exception: false }
+  Candidate { id: who.name, who, earlier: [], has_exception: false }
 }
 
 // The model numbers terms from 0 for 2026-1, and has an edition for each year from then on.
@@ -156,7 +156,7 @@ fn Model.can_finish_with_more_runs(self, now: Term) -> Bool {
 
 // The apprentice passes half of the planned courses whose terms are over.
 fn study(edit student: Candidate, editions: [Catalog], now: Term, edit rng: random.Rng) {
-  given = copy student.earlier else return
+  given = copy student.earlier.first() else return
   for code, term in given.terms {
     if term >= now or rng.below(2) == 0 { continue }
     taken = Model { editions, who: student.who }.taught(code, number_of(term))
@@ -256,7 +256,7 @@ fn brief_recruit(edit rng: random.Rng, id: Str) -> Candidate {
     max_credits_per_term: 3 + rng.below(3),
   }
 
-  Candidate { id, who, earlier: none, has_exception: false }
+  Candidate { id, who, earlier: [], has_exception: false }
 }
 
 test "where apprentices compete for the terms of last runs, none is missing and none is needless" {

@@ -5,12 +5,11 @@ import server/http { Request, SignedIn }
 import server/verbs { Verbs }
 import ./apprentice { Apprentice, Exception }
 import ./catalog { Catalog, Code, Credits, Title }
-import ./effort { Effort, steps_per_search }
 import ./plan { Plan, Use }
 import ./planner
 import ./roles { Coordinator }
 import ./school { School }
-import ./state { database, State }
+import ./state { database, GivenPlans, State }
 import ./terms { Term, Year }
 import ./promises
 
@@ -53,11 +52,10 @@ pub fn NotFound.new(take stuck_on: List<Code>?) -> NotFound {
 // terms.
 fn reply_for(state: State, id: Str) -> PlanReply {
   (who, school) = (state.apprentice(id), state.school())
-  var effort = Effort(steps_per_search)
   latest = state.latest_edition() else panic("an apprentice's edition is published")
   exception = state.exceptions.get((latest.year, id))
   var reply = PlanReply { program: who.program, edition: who.edition, exception }
-  match planner.plan_for(school, who, state.plans.get(id), edit effort) {
+  match planner.shown(school, who, state.plans_of(id)) {
     :planned(found) => reply.plan = view_of(school, who, found)
     :not_found(stuck_on) => reply.not_found = NotFound(stuck_on)
   }
@@ -186,7 +184,7 @@ pub fn others_change_no_reply(
   id: Str,
   other: Str,
   record: Apprentice?,
-  given: Plan?,
+  given: GivenPlans?,
   year: Year,
   exception: Exception?,
 ) -> ProofOnly<Bool> fails nothing {

@@ -1,3 +1,4 @@
+import tasks
 import server/scenarios
 import ./scenes { enroll, join, log_in, publish_2026, publish_shop, record_pass, set_term }
 import ./scenes { steps_of, with_server }
@@ -136,5 +137,47 @@ test "nobody is left waiting by a plan from before their record was entered" {
 
     expect record_pass(cora, invitation.text_at("id"), "SAFE", "2026-1").status() == 204
     expect steps_of(bo) == "2026-2 CUT"
+  })
+}
+
+test "a release treats a kept plan as a released one, and looking at a plan changes nothing" {
+  with_server(() => {
+    cora = log_in("cora")
+    publish_shop(cora)
+    invitation = enroll(cora, "ann", "2026-1", "2027-3", max_credits: 4)
+    ann = join(invitation)
+    expect cora.post("/draft", `{"year":2027}`).status() == 201
+    revision = cora.get("/draft/check").int_at("revision")
+    expect steps_of(ann) == "2026-1 SAFE, 2026-2 TIG"
+    expect cora.get("/draft/check").int_at("revision") == revision
+    expect scenarios.stored_rows("plans").is_empty()
+
+    expect record_pass(cora, invitation.text_at("id"), "SAFE", "2026-1").status() == 204
+    set_term(cora, "2026-2")
+    expect scenes.publish(cora).status() == 201
+    expect steps_of(ann) == "2026-2 TIG"
+  })
+}
+
+test "passes that are recorded at the same time keep the plan that they follow" {
+  with_server(() => {
+    cora = log_in("cora")
+    scenes.draft_shop(cora)
+    _ = cora.put("/draft/courses/MATH", `{"title":"Shop math","credits":2,"terms":[1]}`)
+    program = `{"title":"Fitting","requirements":[{"name":"Core","courses":["SAFE","MATH"]},`
+      + `{"name":"Electives","courses":["TIG","BEND","CUT"],"credits":4}]}`
+    _ = cora.put("/draft/programs/FIT", program)
+    expect scenes.publish(cora).status() == 201
+    invitation = enroll(cora, "ann", "2026-1", "2027-3", max_credits: 4, program: "FIT")
+    (ann, id) = (join(invitation), invitation.text_at("id"))
+    expect steps_of(ann) == "2026-1 MATH, 2026-1 SAFE, 2026-2 TIG"
+
+    statuses = simulate(only: [], () => tasks.map_index(2, at => {
+      record_pass(cora, id, ["MATH", "SAFE"][at], "2026-1").status()
+    }))
+
+    expect statuses == [204, 204]
+    set_term(cora, "2026-2")
+    expect steps_of(ann) == "2026-2 TIG"
   })
 }

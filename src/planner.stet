@@ -1,31 +1,70 @@
 // Finds a verified plan for one apprentice.
 import ./apprentice { Apprentice }
 import ./catalog { Code }
-import ./effort { Effort }
+import ./effort { Effort, steps_per_search }
 import ./plan { Plan }
 import ./problem
 import ./promises
 import ./school { School }
 import ./search
+import ./terms { Term }
 
 // There's no case for "impossible", since the search never shows that. `stuck_on` is a hint: the
 // courses that it saw no way to take, where a requirement falls short without them.
 pub type Outcome = planned(Plan) | not_found(stuck_on: List<Code>)
 
-// `earlier` is a plan that the apprentice was given before. What's left of it is kept while it's
-// valid, unless there's now one with fewer courses.
-pub fn plan_for(school: School, who: Apprentice, earlier: Plan?, edit effort: Effort) -> Outcome {
+// `earlier` has the plans that the apprentice was given before, from the oldest. What's left of one
+// is kept while it's valid, unless there's now a plan with fewer courses.
+pub fn plan_for(
+  school: School,
+  who: Apprentice,
+  earlier: [Frozen<Plan>],
+  edit effort: Effort,
+) -> Outcome {
   claim if result is :planned(found) { promises.are_kept(school, who, found) }
 
-  // However little effort there is, nobody loses a plan that still works.
-  claim if earlier is some(given) and promises.are_kept(school, who, given.remainder(who)) {
-    result is :planned(_)
+  // However little effort there is, nobody loses a plan that still works, or gets a longer one.
+  claim every given in earlier {
+    if promises.are_kept(school, who, given.remainder(who)) {
+      result is :planned(found) and found.terms.size <= given.remainder(who).terms.size
+    }
   }
 
-  fresh = search_for(school, who, edit effort)
-  kept = (earlier else return fresh).remainder(who)
-  if fresh is :planned(found) and found.terms.size < kept.terms.size { return fresh }
-  if kept.is_valid(school, who) { :planned(kept) } else { fresh }
+  var best = search_for(school, who, edit effort)
+  for given in reverse earlier {
+    kept = given.remainder(who)
+    if best is :planned(found) and found.terms.size < kept.terms.size { continue }
+    if kept.is_valid(school, who) { best = :planned(kept) }
+  }
+
+  best
+}
+
+// The plan that the apprentice sees. The same records always give the same one.
+pub fn shown(school: School, who: Apprentice, earlier: [Frozen<Plan>]) -> Outcome {
+  var effort = Effort(steps_per_search)
+  plan_for(school, who, earlier, edit effort)
+}
+
+// Returns the plans to keep in place of `earlier` when this pass is added to the record, or none if
+// it isn't one that the apprentice's plan shows for the current term.
+//
+// A shorter plan can turn up between two passes of one term. There's no telling yet which of the
+// two the apprentice is following, so the older one stays for as long as it works.
+pub fn plans_to_keep(
+  school: School,
+  who: Apprentice,
+  earlier: [Frozen<Plan>],
+  passed: Code,
+  term: Term,
+) -> List<Frozen<Plan>>? {
+  if term != school.term { return none }
+  :planned(followed) = shown(school, who, earlier) else return none
+  if followed.terms.get(passed) != term { return none }
+
+  var kept = earlier.filter(given => given.remainder(who).is_valid(school, who))
+  if not kept.any(given => given.remainder(who) == followed) { kept.push(Frozen.of(followed)) }
+  kept
 }
 
 fn search_for(school: School, who: Apprentice, edit effort: Effort) -> Outcome {

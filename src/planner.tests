@@ -24,7 +24,7 @@ fn given() -> Plan {
 
 fn steps_left(now: Str, passed: [Code], steps: Int = steps_per_search) -> Text? {
   var effort = Effort(steps)
-  outcome = plan_for(electives(now), welder("2027-3", passed), given(), edit effort)
+  outcome = plan_for(electives(now), welder("2027-3", passed), [Frozen.of(given())], edit effort)
   :planned(found) = outcome else return none
   found.terms.map((code, when) => "{when} {code}").sorted().join(", ")
 }
@@ -43,7 +43,7 @@ test "a plan is replaced once it has been missed, or has a course that isn't nee
 // How many courses the plan has, for someone who wasn't given one before.
 fn courses_left(school: School, who: Apprentice, steps: Int = steps_per_search) -> Int? {
   var effort = Effort(steps)
-  :planned(found) = plan_for(school, who, none, edit effort) else return none
+  :planned(found) = plan_for(school, who, [], edit effort) else return none
   found.terms.size
 }
 

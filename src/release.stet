@@ -12,7 +12,7 @@ import ./school { School }
 // It's enough for 5,000 plans of 200 courses, unless most of their prerequisites have equivalents.
 pub const steps_per_proposal = 20_000_000_000
 
-pub data Candidate { id: Text, who: Apprentice, earlier: Plan?, has_exception: Bool }
+pub data Candidate { id: Text, who: Apprentice, earlier: List<Frozen<Plan>>, has_exception: Bool }
 
 // `edition` is the draft with the last runs that it needs. `outcomes` has one for each candidate.
 pub data Proposal { edition: Frozen<Catalog>, outcomes: List<Outcome> }
@@ -38,15 +38,16 @@ pub fn propose(published: School, draft: Catalog, candidates: [Candidate], steps
     }
   }
 
-  // However little effort there is, nobody is left without a plan if their earlier one still works.
+  // However little effort there is, nobody is left without a plan if an earlier one still works.
   claim every at, each in candidates {
-    if each.earlier is some(given)
-        and promises.are_kept(
-          published.with_edition(Frozen.of(draft)),
-          each.who,
-          given.remainder(each.who),
-        ) {
-      result.outcomes[at] is :planned(_)
+    every given in each.earlier {
+      if promises.are_kept(
+        published.with_edition(Frozen.of(draft)),
+        each.who,
+        given.remainder(each.who),
+      ) {
+        result.outcomes[at] is :planned(_)
+      }
     }
   }
 
@@ -90,8 +91,8 @@ pub fn propose(published: School, draft: Catalog, candidates: [Candidate], steps
 
   // This verifies the trial's plans, and lets anyone else who lacks a plan use the new runs.
   for at in unplanned {
-    earlier = if needy.find(at) is some(position) {
-      trial.plans[position]
+    earlier: List<Frozen<Plan>> = if needy.find(at) is some(position) {
+      if trial.plans[position] is some(tried) { [Frozen.of(tried)] } else { [] }
     } else {
       candidates[at].earlier
     }

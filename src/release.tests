@@ -4,7 +4,7 @@ import ./small_schools { can_finish, small_codes }
 import ./terms
 
 fn candidate(who: Apprentice, has_exception: Bool = false) -> Candidate {
-  Candidate { id: who.name, who, earlier: none, has_exception }
+  Candidate { id: who.name, who, earlier: [], has_exception }
 }
 
 // The last runs, as in "A 2027-1", and whether each candidate has a plan.

@@ -10,7 +10,7 @@ import ./release { Candidate, Proposal }
 import ./report { Report }
 import ./roles { Coordinator, Instructor }
 import ./school { School }
-import ./state { database, State, write_as }
+import ./state { database, GivenPlans, State, write_as }
 import ./terms { Term, Year }
 
 pub fn add_routes(edit router: http.Router<Text>) {
@@ -34,7 +34,7 @@ fn check_draft(state: State) -> Checked {
   candidates = state.current_ids().map(id => Candidate {
     id,
     who: state.apprentice(id),
-    earlier: state.plans.get(id),
+    earlier: state.plans_of(id),
     has_exception: state.exceptions.has((draft.year, id)),
   })
 
@@ -100,7 +100,7 @@ fn hand_out_plans(edit state: State, school: School, year: Year, checked: Checke
     invariant every i in 0..at {
       state.exceptions.row((year, ids[i])) is not none
         or (state.apprentices.row(ids[i]) is some(holder)
-          and state.plans.row(ids[i]) is some(held)
+          and state.plans.row(ids[i])?.plans is some([held])
           and promises.are_kept(school, holder, held))
     }
 
@@ -115,7 +115,7 @@ fn hand_out_plans(edit state: State, school: School, year: Year, checked: Checke
           who,
           found,
         )
-        state.plans.put(id, found)
+        state.plans.put(id, GivenPlans { plans: [Frozen.of(found)] })
       }
       :not_found(_) => if not state.exceptions.has((year, id)) {
         fail error.conflict(

@@ -19,6 +19,15 @@ ApprenticeIndexes is store.Indexes<Text, Apprentice> {
   fn add_keys(edit self, _id: Text, who: Apprentice) { @status.add(who.status.name) }
 }
 
+// The plans that an apprentice may be following, from the oldest. They're frozen so that a check,
+// which holds everyone's, doesn't copy them.
+pub data GivenPlans { plans: List<Frozen<Plan>> }
+
+pub GivenPlans is store.Row {
+  version = 2
+  fn upgrade(take released: Plan) -> GivenPlans { GivenPlans { plans: [Frozen.of(released)] } }
+}
+
 pub type State {
   // This goes up with every change, so that a check can tell if it's out of date.
   pub readonly revision: Int = 0,
@@ -31,8 +40,8 @@ pub type State {
   pub apprentices: store.Table<Text, Apprentice, store.InMemory, ApprenticeIndexes> = store.Table(),
   pub exceptions: store.Table<(Year, Text), Exception> = store.Table(),
 
-  // The plans that the latest edition was released with.
-  pub plans: store.Table<Text, Plan> = store.Table(),
+  // A release leaves each apprentice just its own plan, and a pass keeps the one that it follows.
+  pub plans: store.Table<Text, GivenPlans> = store.Table(),
 }
 
 pub State is store.Tables
@@ -111,6 +120,8 @@ pub fn State.school(self) -> School {
 
 pub fn State.apprentice(self, id: Str) -> Apprentice { error.found(@apprentices.get(id)) }
 
+pub fn State.plans_of(self, id: Str) -> List<Frozen<Plan>> { @plans.get(id)?.plans else [] }
+
 pub inline fn State.current_ids(self) -> List<Text> {
   @apprentices.all_with_key(it => it.status, "current").keys()
 }
@@ -120,7 +131,7 @@ pub spec fn State.provides_for_everyone(self, school: School, year: Year) -> Boo
   every id: Text {
     if @apprentices.row(id) is some(who) and who.status is :current {
       @exceptions.row((year, id)) is not none
-        or (@plans.row(id) is some(found) and promises.are_kept(school, who, found))
+        or (@plans.row(id)?.plans is some([found]) and promises.are_kept(school, who, found))
     }
   }
 }
@@ -135,7 +146,8 @@ fn State.covers_everyone(self, year: Year) -> Bool {
   school = School { editions: @editions.all().values(), term }
   for id in @current_ids() {
     if @exceptions.has((year, id)) { continue }
-    (who, found) = (@apprentices.get(id) else return false, @plans.get(id) else return false)
+    who = @apprentices.get(id) else return false
+    [found] = @plans_of(id) else return false
     if not found.is_valid(school, who) { return false }
   }
 

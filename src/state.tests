@@ -33,7 +33,8 @@ test "only the coordinator changes anything but the draft" {
   (role, rule) = (roles.instructor, "only the coordinator changes anything but the draft")
   started = State { term: terms.term_of(2027, 1) }
   expect broken_rule(started, role, state => add_edition(edit state, 2027)) == rule
-  expect broken_rule(started, role, state => state.plans.put("ann", Plan {})) == rule
+  expect broken_rule(started, role, state => state.plans.put("ann", GivenPlans { plans: [] }))
+    == rule
   expect broken_rule(State {}, role, state => state.term = terms.term_of(2027, 1)) == rule
 }
 
@@ -145,7 +146,8 @@ fn broken_by_release(before: State, gas_in: Term?) -> Text? {
     add_edition(edit state, 2027, ["GAS"])
     term = gas_in else return
     use = plan.Use { course: "GAS", counts_as: "GAS", requirement: 0 }
-    state.plans.put("ann", Plan { terms: Map.of_pairs([("GAS", term)]), uses: [use] })
+    found = Plan { terms: Map.of_pairs([("GAS", term)]), uses: [use] }
+    state.plans.put("ann", GivenPlans { plans: [Frozen.of(found)] })
   })
 }
 
