@@ -36,6 +36,12 @@ TOKEN=$(log_in ann 'her own password')
 call GET /me/plan        # SAFE in 2026-3, and then GAS
 ```
 
+## Handing over to a successor
+1. Start the server with the successor's `COORDINATOR_NAME` and `COORDINATOR_PASSWORD`, which adds a second coordinator. The name has to be one that nobody has, and that the server hasn't been started with before.
+2. The successor logs in, and changes that password with `PUT /me/password`.
+3. They find their predecessor's id in `GET /coordinators`, and call `DELETE /coordinators/:id`. That person's sessions and login end at once, and starting the server with their name doesn't bring them back. What they published or recorded stays.
+4. Invitations stay too. If the predecessor may have kept someone's code, or joined in their place, issue a new one with `POST /people/:id/invitation`. Remove anyone in `GET /instructors` who shouldn't be there.
+
 ## Routes
 Bodies are JSON. A refusal has an `error` code and a `message`. The coordinator may also do whatever an instructor may.
 
@@ -60,6 +66,7 @@ Bodies are JSON. A refusal has an `error` code and a `message`. The coordinator 
 | | `PATCH /apprentices/:id` `{last_term, max_credits_per_term, status}`, `DELETE /apprentices/:id` | `status` is `current`, `completed` or `withdrawn` |
 | | `PUT`, `DELETE /apprentices/:id/passes/:code` `{term}` | Records a passed course |
 | | `POST /instructors` `{name}`, `GET /instructors`, `DELETE /instructors/:id` | Instructors' accounts |
+| | `GET /coordinators`, `DELETE /coordinators/:id` | Coordinators' accounts. Nobody can remove their own |
 | | `POST /people/:id/invitation` | A new code, for a lost one or a forgotten password |
 
 ## How sure it is

@@ -17,6 +17,8 @@ pub fn add_routes(edit router: http.Router<Text>) {
   router.write("POST /instructors", add_instructor)
   router.read("GET /instructors", list_instructors)
   router.write("DELETE /instructors/:id", remove_instructor)
+  router.read("GET /coordinators", list_coordinators)
+  router.write("DELETE /coordinators/:id", remove_coordinator)
   router.write("POST /people/:id/invitation", invite_again)
 
   // These hash a password, so they get a longer time limit.
@@ -81,16 +83,40 @@ fn add_instructor(by: Coordinator, request: Request, new: NewInstructor) -> Resp
   })
 }
 
+fn people_with(role: Int) -> List<Person> {
+  found = database.members().list().items.filter(member => member.role == role)
+  found.map(member => Person { id: member.id, name: member.name })
+}
+
 data Instructors is Json { instructors: List<Person> }
 
 fn list_instructors(_: Coordinator) -> Instructors {
-  found = database.members().list().items.filter(member => member.role == roles.instructor)
-  Instructors { instructors: found.map(member => Person { id: member.id, name: member.name }) }
+  Instructors { instructors: people_with(roles.instructor) }
 }
 
 fn remove_instructor(by: Coordinator, request: Request, id: Str) -> Response {
   database.write(request, by.caller, (_, tx) => {
     if tx.members.get(id)?.role != roles.instructor { fail error.not_found() }
+    members.remove_account(edit tx, id, members.allowed_by_app(), database)
+    http.empty(204)
+  })
+}
+
+data Coordinators is Json { coordinators: List<Person> }
+
+fn list_coordinators(_: Coordinator) -> Coordinators {
+  Coordinators { coordinators: people_with(roles.coordinator) }
+}
+
+// The caller always remains. If two remove each other at once, the library refuses the second
+// change, since its caller is gone.
+fn remove_coordinator(by: Coordinator, request: Request, id: Str) -> Response {
+  database.write(request, by.caller, (_, tx) => {
+    if id == tx.user_id {
+      fail error.conflict("only another coordinator can remove you", code: "own_account")
+    }
+
+    if tx.members.get(id)?.role != roles.coordinator { fail error.not_found() }
     members.remove_account(edit tx, id, members.allowed_by_app(), database)
     http.empty(204)
   })

@@ -11,6 +11,7 @@ with scenarios
 
 fn with_school(scene: fn()) {
   scenes.with_server(() => {
+    for deputy in ["dana", "dirk", "dora"] { scenes.restart_with(deputy) }
     cora = log_in("cora")
     publish_2026(cora)
     _ = hire(cora, "ivan")
@@ -22,6 +23,7 @@ fn with_school(scene: fn()) {
 const coordinator_routes: List<Text> = [
   "/apprentices/*",
   "/instructors/*",
+  "/coordinators/*",
   "/people/*",
   "/exceptions/*",
   "/draft/exceptions/*",
@@ -53,6 +55,7 @@ fn set_up(name: Str) -> Customer {
   }
 
   // These come after Ivan's last request, or the test couldn't try them as him.
+  _ = cora.delete("/coordinators/{cora.get("/coordinators").text_at("coordinators.1.id")}")
   _ = cora.delete("/draft")
   open_draft(cora, 2027)
   _ = cora.put("/draft/courses/GAS", gas)

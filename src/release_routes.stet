@@ -46,7 +46,7 @@ fn check_draft(state: State) -> Checked {
 // of their own, so they can't hold up a release.
 fn in_turn<T>(caller: SignedIn<Text>, work: fn() -> T fails error.Error) -> T {
   slots.run_when_free("checks by role {caller.role}", () => 1, 5m, () => {
-    // An instructor may have been removed while they waited.
+    // The caller may have been removed while they waited.
     if database.members().get(caller.id) is none { fail error.forbidden() }
     work()
   }) else fail error.new(429, "too many checks are waiting, so try again later", code: "busy")

@@ -8,10 +8,16 @@ pub fn with_server(scene: fn()) {
   scenarios.run(main.main, settings: settings, scene)
 }
 
-pub fn log_in(name: Str) -> TestClient {
-  as_user(name)
-    .with_login(anonymous().post("/login", "name={name}&password={name}+password", :form))
+// Starts the server again, with this coordinator in its settings.
+pub fn restart_with(name: Str) {
+  scenarios.start(["COORDINATOR_NAME={name}", "COORDINATOR_PASSWORD={name} password"])
 }
+
+pub fn try_login(name: Str) -> Reply {
+  anonymous().post("/login", "name={name}&password={name}+password", :form)
+}
+
+pub fn log_in(name: Str) -> TestClient { as_user(name).with_login(try_login(name)) }
 
 // Accepts the invitation in a reply, and logs in.
 pub fn join(invitation: Reply) -> TestClient {

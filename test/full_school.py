@@ -6,7 +6,7 @@ import sys
 from concurrent.futures import FIRST_COMPLETED, ThreadPoolExecutor, wait
 
 sys.path.insert(0, os.path.join(os.path.dirname(os.path.abspath(__file__)), "lib"))
-from school import School
+from school import LOGIN, School
 
 rng = random.Random(1)
 PROGRAMS, APPRENTICES = 10, 5000
@@ -93,7 +93,7 @@ with School() as school:
     # One check takes about a quarter of this memory. Sixteen at once all get their answer, and the
     # coordinator's doesn't wait for the instructors'.
     school.kill()
-    school.start(STET_MEMORY="256M")
+    school.start(STET_MEMORY="256M", COORDINATOR_NAME="dana")
     with ThreadPoolExecutor(16) as pool:
         checks = start_checks(pool, ivan)
         assert school.check() == report
@@ -105,6 +105,16 @@ with School() as school:
         checks = start_checks(pool, ivan)
         school.call("DELETE", f"/instructors/{invitation['id']}")
         assert {check.exception().args[0][2] for check in checks if check.exception()} == {403}
+
+        # So are a removed coordinator's checks, and the release that's waiting behind them.
+        dana = school.call("POST", "/login", LOGIN | {"name": "dana"})
+        checks = start_checks(pool, dana["token"])
+        release = pool.submit(school.call, "POST", "/editions", {"revision": report["revision"]}, dana["token"])
+        wait([check for check in checks if not check.done()], return_when=FIRST_COMPLETED)
+        school.call("DELETE", f"/coordinators/{dana['id']}")
+        assert {check.exception().args[0][2] for check in checks if check.exception()} == {403}
+        assert release.exception().args[0][2] == 403
+        assert school.call("GET", "/editions")["years"] == [2026]
 
     last_runs = school.publish(report)["last_runs"]
     assert last_runs == {run["course"]: run["term"] for run in report["last_runs"]}

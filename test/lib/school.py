@@ -21,7 +21,7 @@ class School:
         self.kill()
 
     def start(self, **settings):
-        settings |= {"COORDINATOR_NAME": LOGIN["name"], "COORDINATOR_PASSWORD": LOGIN["password"]}
+        settings = {"COORDINATOR_NAME": LOGIN["name"], "COORDINATOR_PASSWORD": LOGIN["password"]} | settings
         with open("server.log", "a") as log:
             self.server = subprocess.Popen(
                 [os.environ["PROGRAM"]], env=os.environ | settings, stdout=subprocess.PIPE, stderr=log
