@@ -56,7 +56,7 @@ Bodies are JSON. A refusal has an `error` code and a `message`. The coordinator 
 | | `PUT`, `DELETE /draft/equivalents/:code/:other` | Lets either course count as the other. List only one of the two in a program, or both will earn credit |
 | | `PUT`, `DELETE /draft/programs/:code` `{title, requirements: [{name, courses, credits}]}` | A requirement takes that many credits from its courses, or all of them if `credits` is left out |
 | | `PUT`, `DELETE /draft/last-runs/:code` `{term}` | Sets a last run by hand, which the check then leaves where it is |
-| | `GET /draft/check` | The last runs that a release would have, whether each current apprentice is `planned`, `excepted` or `unresolved`, and a `revision`. Only the coordinator is told whom each last run is `planned_for`, and what anyone is `stuck_on` |
+| | `GET /draft/check` | The last runs that a release would have, whether each current apprentice is `planned`, `excepted` or `unresolved`, the `programs_without_plan` for a newcomer, whether it `can_publish`, and a `revision`. Only the coordinator is told whom each last run is `planned_for`, and what an apprentice is `stuck_on` |
 | Coordinator | `PUT /term` `{term}` | Sets the current term, which is the first that plans may use |
 | | `POST /draft` `{year}`, `DELETE /draft` | Opens a draft as a copy of the latest edition, or discards it |
 | | `PUT`, `DELETE /draft/exceptions/:id` `{reason}`, `GET /exceptions/:year` | Exceptions, by apprentice |

@@ -3,6 +3,7 @@
 import random
 import ./apprentice { Apprentice, Pass }
 import ./catalog { Catalog, Code, Course, Program, Requirement }
+import ./newcomer
 import ./planner { Outcome }
 import ./release { Candidate }
 import ./samples { course, next_edition, requirement, school_of }
@@ -97,12 +98,15 @@ fn Model.can_finish(self, now: Term) -> Bool {
     for held in reachable.keys() { reachable.extend(@ways_on_from(held, term)) }
   }
 
+  owed = @owed()
+  reachable.any(held => @can_spend(held, owed, []))
+}
+
+fn Model.owed(self) -> List<Int> {
   own = @editions[@who.edition - 2026]
-  owed = own.programs[@who.program].requirements.map(required => {
+  own.programs[@who.program].requirements.map(required => {
     required.credits else required.courses.sum(code => Int(own.courses[code].credits))
   })
-
-  reachable.any(held => @can_spend(held, owed, []))
 }
 
 fn Model.ways_on_from(self, held: [Code], term: Int) -> List<List<Code>> {
@@ -154,6 +158,24 @@ fn Model.can_finish_with_more_runs(self, now: Term) -> Bool {
   Model { editions, who: @who }.can_finish(now)
 }
 
+// A newcomer has room for all of these courses in any term, so they take each as soon as they can.
+fn Model.can_newcomer_finish(self) -> Bool {
+  own = @editions[@editions.size - 1]
+  var held = List<Code>()
+  for term in number_of(@who.first_term)..=number_of(@who.last_term) {
+    before = copy held
+    for code, offered in own.courses {
+      is_ready =
+        offered.prerequisites.all(needed => before.any(taken => @stands_for(taken, needed)))
+      if is_ready and not offered.retired and offered.terms.has(term % 3 + 1) {
+        held.push_unique(code)
+      }
+    }
+  }
+
+  @can_spend(held, @owed(), [])
+}
+
 // The apprentice passes half of the planned courses whose terms are over.
 fn study(edit student: Candidate, editions: [Catalog], now: Term, edit rng: random.Rng) {
   given = copy student.earlier.first() else return
@@ -184,7 +206,30 @@ fn play(seed: Int, edit seen: Map<Text, Int>) {
       release.propose(school_of(editions, "{now}"), draft, candidates, release.steps_per_proposal)
     editions.push(proposal.edition.value)
     judge("seed {seed} in {year}", editions, draft, candidates, proposal.outcomes, now, edit seen)
+    judge_programs("seed {seed} in {year}", editions, now, edit seen)
   }
+}
+
+// The newest edition's programs without a plan are just those that a newcomer can't finish.
+fn judge_programs(case: Str, editions: [Catalog], now: Term, edit seen: Map<Text, Int>) {
+  newest = editions[editions.size - 1]
+  first_term = max(now, term_of(newest.year, 1))
+  unfinishable = programs.sorted().filter(program => {
+    who = Apprentice {
+      name: "new",
+      program,
+      edition: newest.year,
+      first_term,
+      last_term: Term(Int(first_term) + 29),
+      max_credits_per_term: 60,
+    }
+
+    not Model { editions, who }.can_newcomer_finish()
+  })
+
+  listed = newcomer.programs_without_plan(newest, now).map(each => copy each.program)
+  expect (case, listed) == (case, unfinishable)
+  seen.increment("{listed.size} unfinishable")
 }
 
 // Compares a proposal with trying everything. The last of `editions` is the one that it proposes.
@@ -239,7 +284,15 @@ test "over five editions, each apprentice has a plan exactly when trying everyth
   set_time_limit(5m)
   var seen = Map<Text, Int>()
   for seed in 0..300 { play(seed, edit seen) }
-  for kind in ["no plan", "carried run", "new run", "1 editions back", "4 editions back"] {
+  for kind in [
+    "no plan",
+    "carried run",
+    "new run",
+    "1 editions back",
+    "4 editions back",
+    "0 unfinishable",
+    "1 unfinishable",
+  ] {
     expect (kind, min(seen.get(kind) else 0, 10)) == (kind, 10)
   }
 }

@@ -5,6 +5,7 @@ import server/http { Created, Reply, Request, Response, SignedIn }
 import server/slots
 import server/verbs { Verbs }
 import ./catalog { Code }
+import ./newcomer { StuckProgram }
 import ./promises
 import ./release { Candidate, Proposal }
 import ./report { Report }
@@ -23,7 +24,12 @@ pub fn add_routes(edit router: http.Router<Text>) {
 }
 
 // A proposal with what it was worked out from. `school` includes the proposed edition.
-type Checked { school: School, candidates: List<Candidate>, proposal: Proposal }
+type Checked {
+  school: School,
+  candidates: List<Candidate>,
+  proposal: Proposal,
+  stuck: List<StuckProgram>,
+}
   claim @proposal.outcomes.size == @candidates.size
   claim every at, outcome in @proposal.outcomes {
     if outcome is :planned(found) { promises.are_kept(@school, @candidates[at].who, found) }
@@ -39,7 +45,8 @@ fn check_draft(state: State) -> Checked {
   })
 
   proposal = release.propose(published, draft, candidates, release.steps_per_proposal)
-  Checked { school: published.with_edition(proposal.edition), candidates, proposal }
+  stuck = newcomer.programs_without_plan(proposal.edition, published.term)
+  Checked { school: published.with_edition(proposal.edition), candidates, proposal, stuck }
 }
 
 // A check can take most of a gigabyte, so each role makes one at a time. Instructors have a queue
@@ -54,8 +61,8 @@ fn in_turn<T>(caller: SignedIn<Text>, work: fn() -> T fails error.Error) -> T {
 
 fn check(by: Instructor, request: Request) -> Response {
   in_turn(by.caller, () => database.read(request, state => {
-    checked = check_draft(state)
-    http.json_of(200, Report(by.caller.role, state.revision, checked.candidates, checked.proposal))
+    Checked { candidates, proposal, stuck, .. } = check_draft(state)
+    http.json_of(200, Report(by.caller.role, state.revision, candidates, proposal, stuck))
   }))
 }
 

@@ -1,5 +1,5 @@
 import tasks
-import server/scenarios { anonymous }
+import server/scenarios { TestClient, anonymous }
 import ./scenes { approval, enroll, hire, log_in, open_draft, publish_2026, with_server }
 
 with scenarios
@@ -147,5 +147,43 @@ test "a check tells only the coordinator what each apprentice has left to take" 
     _ = ivan.put("/draft/courses/SAFE", `{"title":"Shop safety","credits":2,"retired":true}`)
     expect cora.get("/draft/check").text_at("last_runs.0.planned_for.0") == bo
     expect ivan.get("/draft/check").json_at("last_runs") == `[{"course":"SAFE","term":"2027-1"}]`
+  })
+}
+
+// Opens the shop's 2027 draft while it's still 2026-1, and retires SAFE in it.
+fn retire_safe(cora: TestClient) {
+  scenes.publish_shop(cora)
+  expect cora.post("/draft", `{"year":2027}`).status() == 201
+  retired = `{"title":"Shop safety","credits":2,"retired":true}`
+  expect cora.put("/draft/courses/SAFE", retired).status() == 204
+}
+
+test "the check tells all the staff of a program that has no plan for a newcomer" {
+  with_server(() => {
+    cora = log_in("cora")
+    retire_safe(cora)
+    for reader in [hire(cora, "ivan"), cora] {
+      report = reader.get("/draft/check")
+      expect report.json_at("can_publish") == "false" and report.json_at("last_runs") == "[]"
+      expect report.json_at("programs_without_plan")
+        == `[{"program":"WELD","not_found":{"message":`
+          + `"No plan was found. That doesn't mean that none exists.","stuck_on":["SAFE"]}}]`
+    }
+  })
+}
+
+test "a last run doesn't give a newcomer a plan, but an equivalent does" {
+  with_server(() => {
+    cora = log_in("cora")
+    retire_safe(cora)
+    expect cora.put("/draft/last-runs/SAFE", `{"term":"2027-1"}`).status() == 204
+    expect cora.get("/draft/check").text_at("programs_without_plan.0.program") == "WELD"
+
+    _ = cora.put("/draft/courses/SAFE2", `{"title":"Site safety","credits":2,"terms":[1,2,3]}`)
+    _ = cora.put("/draft/equivalents/SAFE/SAFE2", "")
+    report = cora.get("/draft/check")
+    expect report.json_at("programs_without_plan") == "[]"
+    expect report.json_at("can_publish") == "true"
+    expect cora.post("/editions", approval(report)).status() == 201
   })
 }

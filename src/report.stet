@@ -1,6 +1,7 @@
 // What a check of the draft tells its reader.
 import json { Json }
 import ./catalog { Code }
+import ./newcomer { StuckProgram }
 import ./plan_routes { NotFound }
 import ./planner { Outcome }
 import ./release { Candidate, Proposal }
@@ -20,19 +21,28 @@ data Finding { id: Text, name: Text, edition: Year, standing: Standing, not_foun
 // `planned_for` has the ids of the apprentices whose plans have it.
 data LastRun { course: Code, term: Term, planned_for: List<Text>? }
 
+data ProgramFinding { program: Code, not_found: NotFound }
+
 pub type Report {
   year: Year,
   revision: Int,
   can_publish: Bool,
   last_runs: List<LastRun>,
   apprentices: List<Finding>,
+  programs_without_plan: List<ProgramFinding>,
 }
 
 pub Report is Json
 
 // Which courses someone is stuck on, or planned for, shows what they've passed. So only a reader
-// who may see the records is told.
-pub fn Report.new(role: Int, revision: Int, candidates: [Candidate], proposal: Proposal) -> Report {
+// who may see the records is told. What a newcomer is stuck on comes from nobody's record.
+pub fn Report.new(
+  role: Int,
+  revision: Int,
+  candidates: [Candidate],
+  proposal: Proposal,
+  stuck: [StuckProgram],
+) -> Report {
   sees_records = role >= roles.coordinator
   findings = List.filled_by(candidates.size, at => {
     finding_for(candidates[at], proposal.outcomes[at], sees_records)
@@ -47,9 +57,13 @@ pub fn Report.new(role: Int, revision: Int, candidates: [Candidate], proposal: P
   Report {
     year: proposal.edition.year,
     revision,
-    can_publish: findings.all(finding => finding.standing is not :unresolved),
+    can_publish: stuck.is_empty() and findings.all(finding => finding.standing is not :unresolved),
     last_runs,
     apprentices: findings,
+    programs_without_plan: stuck.map(each => ProgramFinding {
+      program: each.program,
+      not_found: NotFound(each.stuck_on),
+    }),
   }
 }
 
@@ -85,6 +99,7 @@ pub proof fn instructor_sees_no_records(
   those: [Candidate],
   one: Proposal,
   other: Proposal,
+  stuck: [StuckProgram],
 ) {
   require one.edition.year == other.edition.year
   require identical(one.edition.last_runs, other.edition.last_runs)
@@ -97,7 +112,7 @@ pub proof fn instructor_sees_no_records(
         == standing(other.outcomes[i], those[i].has_exception)
   }
 
-  claim if Report(roles.instructor, revision, these, one) returns first {
-    if Report(roles.instructor, revision, those, other) returns second { first == second }
+  claim if Report(roles.instructor, revision, these, one, stuck) returns first {
+    if Report(roles.instructor, revision, those, other, stuck) returns second { first == second }
   }
 }

@@ -13,6 +13,8 @@ pub type Term = distinct Int where 2000 * terms_per_year <= it < 2200 * terms_pe
 
 pub fn term_of(year: Year, place: TermOfYear) -> Term { Term(year * terms_per_year + place - 1) }
 
+pub const end_of_calendar = term_of(2199, terms_per_year)
+
 pub fn Term.year(self) -> Year {
   claim term_of(result, 1) <= self <= term_of(result, 3)
 
