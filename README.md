@@ -7,7 +7,7 @@ An HTTP service that publishes a trade school's yearly catalog, once it has chec
     stet build
     COORDINATOR_NAME=cora COORDINATOR_PASSWORD='a long password' tmp/main
 
-It listens on `HOST` and `PORT` (127.0.0.1:8080), and keeps its data in `DATA` (data/). This session publishes an edition, enrolls Ann, and then retires a course that she still needs. A term is written as its school year and its place in that year, from `2026-1` to `2026-3`.
+It listens on `HOST` and `PORT` (127.0.0.1:8080), and keeps its data in `DATA` (data/). This session publishes an edition, enrolls Ann, and then replaces a course that she still needs. A term is written as its school year and its place in that year, from `2026-1` to `2026-3`.
 
 ```sh
 call() { curl -s -X "$1" "127.0.0.1:8080$2" -H "Authorization: Bearer $TOKEN" ${3:+--json "$3"}; }
@@ -28,7 +28,9 @@ CODE=$(call POST /apprentices '{"name": "ann", "program": "WELD", "first_term": 
 call PUT /term '{"term": "2026-3"}'
 call POST /draft '{"year": 2027}'
 call PUT /draft/courses/GAS '{"title": "Gas welding", "credits": 4, "retired": true, "prerequisites": ["SAFE"]}'
-call GET /draft/check    # GAS needs a last run, in 2027-1
+call PUT /draft/courses/TIG '{"title": "TIG welding", "credits": 4, "terms": [2], "prerequisites": ["SAFE"]}'
+call PUT /draft/programs/WELD '{"title": "Welding", "requirements": [{"name": "Core", "courses": ["SAFE", "TIG"]}]}'
+call GET /draft/check    # Newcomers will take TIG, and Ann needs a last run of GAS, in 2027-1
 publish
 
 curl -s 127.0.0.1:8080/join --json "{\"code\": \"$CODE\", \"password\": \"her own password\"}"
@@ -60,7 +62,7 @@ Bodies are JSON. A refusal has an `error` code and a `message`. The coordinator 
 | Coordinator | `PUT /term` `{term}` | Sets the current term, which is the first that plans may use |
 | | `POST /draft` `{year}`, `DELETE /draft` | Opens a draft as a copy of the latest edition, or discards it |
 | | `PUT`, `DELETE /draft/exceptions/:id` `{reason}`, `GET /exceptions/:year` | Exceptions, by apprentice |
-| | `POST /editions` `{revision}` | Publishes what that check showed. It's refused if anyone is unresolved, or anything has changed since |
+| | `POST /editions` `{revision, despite}` | Publishes what that check showed. It's refused if anything has changed since, if anyone is unresolved, or if a program without a plan isn't among the codes in `despite`, which is optional |
 | | `POST /apprentices` `{name, program, first_term, last_term, max_credits_per_term}` | Enrolls someone, and returns their invitation's `code` |
 | | `GET /apprentices?from=&limit=`, `GET /apprentices/:id`, `GET /apprentices/:id/plan` | Records and plans |
 | | `PATCH /apprentices/:id` `{last_term, max_credits_per_term, status}`, `DELETE /apprentices/:id` | `status` is `current`, `completed` or `withdrawn` |

@@ -22,14 +22,16 @@ def course(number):
     return {"title": "t" * 200, "credits": 3, "terms": [1, 2, 3], "prerequisites": [code(n) for n in needs]}
 
 
-def release(least_planned):
+def release(least_planned, programs_without_plan):
     report = school.check()
     planned = sum(each["standing"] == "planned" for each in report["apprentices"])
     print(f"{planned} planned, {len(report['last_runs'])} last runs")
     assert planned >= least_planned
+    stuck = [each["program"] for each in report["programs_without_plan"]]
+    assert len(stuck) == programs_without_plan, stuck
     while school.excuse_unresolved(report):
         report = school.check()
-    school.publish(report)
+    school.publish(report, stuck)
     for id in ids[:2]:
         school.timed("GET", f"/apprentices/{id}/plan")
 
@@ -46,7 +48,12 @@ with School() as school:
     # Everyone has a plan of 200 courses to find.
     ids = school.for_each(range(5000), lambda n: school.enroll(f"a{n}", f"P{n % 200}", "2026-1", "2035-3", 30))
     school.open_draft(2027)
-    release(5000)
+    release(5000, 0)
+
+    # A pass that follows one of those plans has to look for a shorter one first.
+    path = f"/apprentices/{ids[1]}/passes/{code(0)}"
+    school.timed("PUT", path, {"term": "2027-1"})
+    school.call("DELETE", path)
 
     # Each of those courses needs a last run.
     school.open_draft(2028)
@@ -54,7 +61,7 @@ with School() as school:
         school.call("PUT", f"/draft/courses/{code(number)}", course(number) | {"retired": True})
     school.for_each(ids, lambda id: school.call("PATCH", f"/apprentices/{id}", {"max_credits_per_term": 60}))
     school.call("PUT", "/term", {"term": "2028-2"})
-    release(5000)
+    release(5000, 200)
 
     # Each has nine equivalents, and only one apprentice has the room to finish.
     school.open_draft(2029)
@@ -67,13 +74,20 @@ with School() as school:
     spare = [code(layer + n) for layer in range(200, 2000, 200) for n in range(10)][:41]
     program = {"title": "Too tight", "requirements": [{"name": "All", "courses": spare}]}
     school.call("PUT", "/draft/programs/P0", program)
-    release(1)
+    release(1, 0)
 
     # 41 courses don't fit two to a term in 20 terms, but no search sees that before it runs out.
     school.for_each(ids, lambda id: school.call("PATCH", f"/apprentices/{id}", {"status": "withdrawn"}))
     ids = school.for_each(range(5000), lambda n: school.enroll(f"b{n}", "P0", "2030-1", "2036-2", 8))
     school.open_draft(2030)
-    release(0)
+
+    # Nor do 61 fit two to a term in a newcomer's 30.
+    for number in range(1900, 1961):
+        school.call("PUT", f"/draft/courses/{code(number)}", course(number) | {"credits": 21, "prerequisites": []})
+    program = {"title": "Too tight", "requirements": [{"name": "All", "courses": [code(n) for n in range(1900, 1961)]}]}
+    for number in range(1, 200):
+        school.call("PUT", f"/draft/programs/P{number}", program)
+    release(0, 199)
 
     for path in ["/editions/2029", "/exceptions/2029", "/apprentices?limit=200"]:
         school.timed("GET", path)

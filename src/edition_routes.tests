@@ -42,13 +42,13 @@ test "a last run is announced by hand, and later drafts keep it until it has hap
     expect cora.put(path, `{"term":"2027-1"}`).status() == 204
     expect cora.delete(path).status() == 204
     expect cora.put(path, `{"term":"2028-2"}`).status() == 204
-    expect scenes.publish(cora).status() == 201
+    expect scenes.publish(cora, despite: ["WELD"]).status() == 201
     expect scenes.steps_of(ann) == "2027-1 SAFE, 2028-2 GAS, 2028-3 PIPE"
     expect ann.get("/me/plan").json_at("plan.terms.1.courses.0.last_run") == "true"
 
     open_draft(cora, 2028)
     expect cora.get("/draft").json_at("last_runs") == `{"GAS":"2028-2"}`
-    expect scenes.publish(cora).status() == 201
+    expect scenes.publish(cora, despite: ["WELD"]).status() == 201
     open_draft(cora, 2029)
     expect cora.get("/draft").json_at("last_runs") == "\{}"
   })

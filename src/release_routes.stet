@@ -66,7 +66,8 @@ fn check(by: Instructor, request: Request) -> Response {
   }))
 }
 
-data Approval is Json { revision: Int }
+// `despite` has the programs that may go out though no plan was found for a newcomer.
+data Approval is Json { revision: Int, despite: List<Code> = [] }
 data Published is Json { year: Year, last_runs: Map<Code, Term> }
 
 // The same revision always leads to the same proposal, so this publishes the one that the
@@ -88,6 +89,7 @@ fn publish(by: Coordinator, request: Request, approval: Approval) -> Response {
     state.draft.discard()
     state.editions.insert(year, edition)
     hand_out_plans(edit state, state.school(), year, checked)
+    refuse_stuck_programs(checked, approval.despite)
     Created(Published { year, last_runs: edition.last_runs }).respond()
   })
 }
@@ -131,6 +133,15 @@ fn hand_out_plans(edit state: State, school: School, year: Year, checked: Checke
         )
       }
     }
+  }
+}
+
+fn refuse_stuck_programs(checked: Checked, despite: [Code]) {
+  if not checked.stuck.all(each => despite.has(each.program)) {
+    fail error.conflict(
+      "no plan was found for a newcomer in some programs, and `despite` doesn't name them all",
+      code: "program_without_plan",
+    )
   }
 }
 

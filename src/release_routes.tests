@@ -60,7 +60,7 @@ test "a check goes stale when anything that it looked at changes, but not at a l
       expect cora.post("/editions", checked).text_at("error") == "stale_check"
     }
 
-    checked = approval(cora.get("/draft/check"))
+    checked = approval(cora.get("/draft/check"), despite: ["FIT"])
     expect log_in("cora").post("/editions", checked).status() == 201
   })
 }
@@ -125,7 +125,8 @@ test "the check names a retired course that needs one last run, and the release 
         invitation.text_at("id"),
       )
     expect cora.get("/draft").json_at("last_runs") == "\{}"
-    expect cora.post("/editions", approval(report)).text_at("last_runs.GAS") == "2027-2"
+    released = cora.post("/editions", approval(report, despite: ["WELD"]))
+    expect released.text_at("last_runs.GAS") == "2027-2"
     expect anonymous().get("/editions/2027").json_at("last_runs") == `{"GAS":"2027-2"}`
     expect scenes.steps_of(scenes.join(invitation)) == "2027-1 SAFE, 2027-2 GAS, 2027-3 PIPE"
   })
@@ -185,5 +186,58 @@ test "a last run doesn't give a newcomer a plan, but an equivalent does" {
     expect report.json_at("programs_without_plan") == "[]"
     expect report.json_at("can_publish") == "true"
     expect cora.post("/editions", approval(report)).status() == 201
+  })
+}
+
+test "a program without a plan is published only by a release that names it" {
+  with_server(() => {
+    cora = log_in("cora")
+    retire_safe(cora)
+    report = cora.get("/draft/check")
+    for body in [approval(report), approval(report, despite: ["OTHER"])] {
+      refusal = cora.post("/editions", body)
+      expect refusal.status() == 409 and refusal.text_at("error") == "program_without_plan"
+    }
+
+    expect anonymous().get("/editions/2027").status() == 404
+    expect cora.post("/editions", approval(report, despite: ["WELD", "OTHER"])).status() == 201
+
+    // The next release has to name it again, along with any other.
+    open_draft(cora, 2028)
+    _ = cora.put("/draft/programs/TWICE", tig_twice)
+    for despite in [List<Text>(), ["WELD"], ["TWICE"]] {
+      expect scenes.publish(cora, despite).text_at("error") == "program_without_plan"
+    }
+
+    expect scenes.publish(cora, despite: ["WELD", "TWICE"]).status() == 201
+  })
+}
+
+const tig_twice = `{"title":"Twice","requirements":[{"name":"One","courses":["TIG"]},`
+  + `{"name":"Two","courses":["TIG"]}]}`
+
+test "a stale check and an unresolved apprentice are refused first, and can't be overruled" {
+  with_server(() => {
+    cora = log_in("cora")
+    scenes.publish_shop(cora)
+    expect cora.post("/draft", `{"year":2027}`).status() == 201
+    expect cora.put("/draft/programs/TWICE", tig_twice).status() == 204
+    id = enroll(cora, "cy", "2026-1", "2026-1", max_credits: 2).text_at("id")
+    report = cora.get("/draft/check")
+    expect report.int_at("programs_without_plan.size") == 1
+    expect report.text_at("programs_without_plan.0.program") == "TWICE"
+    expect report.text_at("apprentices.0.standing") == "unresolved"
+    bodies = [approval(report), approval(report, despite: ["TWICE"])]
+    for body in bodies {
+      expect cora.post("/editions", body).text_at("error") == "unresolved"
+    }
+
+    expect cora.put("/draft/exceptions/{id}", `{"reason":"Leaving"}`).status() == 204
+    for body in bodies {
+      expect cora.post("/editions", body).text_at("error") == "stale_check"
+    }
+
+    expect scenes.publish(cora).text_at("error") == "program_without_plan"
+    expect scenes.publish(cora, despite: ["TWICE"]).status() == 201
   })
 }

@@ -42,12 +42,14 @@ pub fn open_draft(cora: TestClient, year: Int) {
 }
 
 // The body of a request to publish what a check showed.
-pub fn approval(report: Reply) -> Text {
-  json.object().put("revision", report.int_at("revision")).finish()
+pub fn approval(report: Reply, despite: [Text] = []) -> Text {
+  var body = json.object().put("revision", report.int_at("revision"))
+  if not despite.is_empty() { body = body.put("despite", despite) }
+  body.finish()
 }
 
-pub fn publish(cora: TestClient) -> Reply {
-  cora.post("/editions", approval(cora.get("/draft/check")))
+pub fn publish(cora: TestClient, despite: [Text] = []) -> Reply {
+  cora.post("/editions", approval(cora.get("/draft/check"), despite))
 }
 
 // Publishes a first edition, whose welding program is SAFE, then GAS, and then PIPE.

@@ -90,6 +90,10 @@ with School() as school:
     report = school.check()
     assert [each for each in report["apprentices"] if each["standing"] != "planned"] == []
 
+    # The programs still require the retired courses, so nobody new could finish them.
+    stuck = [f"P{program}" for program in range(PROGRAMS)]
+    assert [each["program"] for each in report["programs_without_plan"]] == stuck
+
     # One check takes about a quarter of this memory. Sixteen at once all get their answer, and the
     # coordinator's doesn't wait for the instructors'.
     school.kill()
@@ -109,14 +113,15 @@ with School() as school:
         # So are a removed coordinator's checks, and the release that's waiting behind them.
         dana = school.call("POST", "/login", LOGIN | {"name": "dana"})
         checks = start_checks(pool, dana["token"])
-        release = pool.submit(school.call, "POST", "/editions", {"revision": report["revision"]}, dana["token"])
+        approval = {"revision": report["revision"], "despite": stuck}
+        release = pool.submit(school.call, "POST", "/editions", approval, dana["token"])
         wait([check for check in checks if not check.done()], return_when=FIRST_COMPLETED)
         school.call("DELETE", f"/coordinators/{dana['id']}")
         assert {check.exception().args[0][2] for check in checks if check.exception()} == {403}
         assert release.exception().args[0][2] == 403
         assert school.call("GET", "/editions")["years"] == [2026]
 
-    last_runs = school.publish(report)["last_runs"]
+    last_runs = school.publish(report, stuck)["last_runs"]
     assert last_runs == {run["course"]: run["term"] for run in report["last_runs"]}
     assert sorted(last_runs) == sorted(retired)
 

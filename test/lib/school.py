@@ -68,8 +68,8 @@ class School:
     def check(self):
         return self.timed("GET", "/draft/check")
 
-    def publish(self, report):
-        return self.timed("POST", "/editions", {"revision": report["revision"]})
+    def publish(self, report, despite=()):
+        return self.timed("POST", "/editions", {"revision": report["revision"], "despite": list(despite)})
 
     def enroll(self, name, program, first_term, last_term, max_credits):
         body = {"name": name, "program": program, "first_term": first_term, "last_term": last_term}
