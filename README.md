@@ -75,7 +75,9 @@ Bodies are JSON. A refusal has an `error` code and a `message`. The coordinator 
 **Proved of plans** (src/promises.stet says what a plan promises)
 - The plan checker accepts a plan exactly when all of these hold. Each course is one that the apprentice hasn't passed, runs in its term, and is within their term limits. Every prerequisite is in an earlier term. No course is spent twice, and no listed course is counted twice by way of an equivalent. The requirements of the apprentice's own edition are met.
 - A term has the year and place that it was made from, and the edition in force is the newest whose year has begun.
-- The planner hands out only plans that the checker accepts, and always has one if what's left of the earlier plan that it's given still works.
+- The planner hands out only plans that the checker accepts, and always has one, with no more courses, if what's left of an earlier plan that it's given still works.
+- Passing a plan's course in its term leaves the rest of the plan working, and so does moving on from a term in which it has nothing left. For a pass that the shown plan has in the current term, the plans to keep include that one, and every earlier one that still works. That the route saves them, and that a plan isn't swapped for another with as many courses, is only tested.
+- When a release adds an edition, each of its programs is in `despite`, or has a valid plan with no retired course for a newcomer who has no passes and at most 30 terms of 60 credits. This is proved of the function that adds an edition, and not of every route.
 - A proposed edition is the draft with nothing changed but last runs. One that's still ahead stays where it is, and a new one is for a retired course, in a term that's still ahead. Each plan in a proposal holds for its own apprentice under that edition.
 - The plan that's shown has each course of the verified plan once, in its term, and no others. It lists the requirements of the apprentice's own edition, each with just the courses that are spent on it.
 - A new edition that keeps the last one's equivalents can't stop the same courses from meeting an apprentice's requirements.
@@ -101,6 +103,9 @@ The proofs are about calls that return, so they don't rule out a panic. They ass
 
 **Only tested**
 - That the search finds plans, and chooses few last runs in good terms. It's compared with trying everything in 4,000 schools of four courses, and in 300 that have five editions, two programs, up to eight courses, apprentices under four editions at once, and last runs that carry over. In those 300, and in 3,000 where six apprentices compete for the terms of last runs, no run is missing or needless. Whether other terms for the last runs would serve everyone is only tried in the smaller schools.
+- That the check lists only the programs that a newcomer can't finish. It's compared with taking every course in those 300 schools. A miss is what `despite` is for.
+- That someone who follows a plan next sees the rest of it, or one with fewer courses. 1,920 apprentices follow theirs through the server for three years, with failed courses, restarts and passes in any order. A plan that has nothing in the current term isn't kept until a pass follows it, and may change before then.
+- That a removed coordinator's sessions, login and waiting checks and releases end, and that one of two who remove each other at once remains.
 - That the search copes with requirements that list the same courses. With up to five such lists, it misses about 1 in 1,000 apprentices who have just enough room left, and fewer of those who have finished, who may then be shown courses that they don't need.
 - That a failed search is never presented as proof. The search has a limit on its effort and can miss a plan, so its only other answer is "not found", which says that one may still exist.
 - That valid requests are accepted, that the routes for plans give the planner the right records, the titles, credits and flags that are shown beside a plan's courses, how replies are written as JSON, and who may call each route.

@@ -2,19 +2,41 @@
 // the newcomer can't cause a last run or use up a real apprentice's share of the effort.
 import ./apprentice { Apprentice }
 import ./catalog { Catalog, Code }
+import ./plan { Plan }
 import ./planner
+import ./promises
 import ./school { School }
 import ./terms { Term }
 
 pub data StuckProgram { program: Code, stuck_on: List<Code> }
 
+pub spec fn has_plan(edition: Catalog, now: Term, program: Code) -> Bool {
+  any plan: Plan {
+    promises.are_kept(without_last_runs(edition, now), newcomer(edition, now, program), plan)
+      and every code, _ in plan.terms { edition.courses.get(code)?.retired == false }
+  }
+}
+
 // Returns the programs for which no plan was found, in order of code.
 pub fn programs_without_plan(edition: Catalog, now: Term) -> List<StuckProgram> {
+  claim every program, _ in edition.programs {
+    has_plan(edition, now, program) or any each in result { each.program == program }
+  }
+
   school = without_last_runs(edition, now)
   var stuck = List<StuckProgram>()
-  for program in edition.programs.keys().sorted() {
-    if planner.shown(school, newcomer(edition, now, program), []) is :not_found(stuck_on) {
-      stuck.push(StuckProgram { program, stuck_on })
+  programs = edition.programs.keys().sorted()
+  for at, program in programs {
+    invariant every i in 0..at {
+      has_plan(edition, now, programs[i]) or any each in stuck { each.program == programs[i] }
+    }
+
+    match planner.shown(school, newcomer(edition, now, program), []) {
+      :planned(found) => {
+        prove every code, _ in found.terms { edition.courses.get(code)?.retired == false }
+        prove has_plan(edition, now, program)
+      }
+      :not_found(stuck_on) => stuck.push(StuckProgram { program, stuck_on })
     }
   }
 
@@ -27,6 +49,10 @@ fn without_last_runs(edition: Catalog, now: Term) -> School {
 }
 
 fn newcomer(edition: Catalog, now: Term, program: Code) -> Apprentice {
+  claim result.program == program and result.edition == edition.year
+  claim result.passes.is_empty() and result.max_credits_per_term == 60
+  claim result.first_term >= now and result.first_term.year() >= edition.year
+
   first_term = max(now, terms.term_of(edition.year, 1))
   Apprentice {
     name: "a newcomer",

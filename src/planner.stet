@@ -42,6 +42,8 @@ pub fn plan_for(
 
 // The plan that the apprentice sees. The same records always give the same one.
 pub fn shown(school: School, who: Apprentice, earlier: [Frozen<Plan>]) -> Outcome {
+  claim if result is :planned(found) { promises.are_kept(school, who, found) }
+
   var effort = Effort(steps_per_search)
   plan_for(school, who, earlier, edit effort)
 }
@@ -58,6 +60,18 @@ pub fn plans_to_keep(
   passed: Code,
   term: Term,
 ) -> List<Frozen<Plan>>? {
+  claim if shown(school, who, earlier) returns :planned(seen) {
+    if term == school.term and seen.terms.get(passed) == term {
+      result is some(plans) and any given in plans { given.remainder(who) == seen }
+    }
+  }
+
+  claim if result is some(plans) {
+    every given in earlier {
+      if promises.are_kept(school, who, given.remainder(who)) { plans.has(given) }
+    }
+  }
+
   if term != school.term { return none }
   :planned(followed) = shown(school, who, earlier) else return none
   if followed.terms.get(passed) != term { return none }

@@ -1,6 +1,6 @@
 // What a plan promises an apprentice, for claims. This is kept apart from the check in plan.stet,
 // so that one slip can't change both.
-import ./apprentice { Apprentice }
+import ./apprentice { Apprentice, Pass }
 import ./catalog { Catalog, Code, Course, Requirement }
 import ./plan { Plan }
 import ./school { School }
@@ -51,13 +51,13 @@ pub spec fn has_prerequisites_first(school: School, who: Apprentice, plan: Plan)
   }
 }
 
-pub spec fn workload(school: School, who: Apprentice, plan: Plan, term: Term) -> Int {
-  planned = plan.terms.entry_list().sum(step => if step.value == term {
-    taught(school, step.key, term)?.credits else 0
-  } else {
-    0
-  })
+// What one of a plan's courses adds to a term's workload.
+spec fn load(school: School, step: MapEntry<Code, Term>, term: Term) -> Int {
+  if step.value == term { taught(school, step.key, term)?.credits else 0 } else { 0 }
+}
 
+pub spec fn workload(school: School, who: Apprentice, plan: Plan, term: Term) -> Int {
+  planned = plan.terms.entry_list().sum(step => load(school, step, term))
   planned + who.passes.values().sum(pass => if pass.term == term { pass.credits } else { 0 })
 }
 
@@ -129,6 +129,66 @@ pub proof fn new_edition_takes_nothing_away(
     and new.year > who.edition
     and new.can_follow(latest)
   claim if meets_requirements(before, who, plan) { meets_requirements(after, who, plan) }
+}
+
+// Passing one of a plan's courses, in its term, leaves the rest of the plan working.
+pub proof fn passing_breaks_no_plan(
+  school: School,
+  before: Apprentice,
+  after: Apprentice,
+  plan: Plan,
+  code: Code,
+) {
+  require are_kept(school, before, plan)
+  require identical(after, Apprentice { ..before, passes: after.passes })
+  require plan.terms.get(code) is some(term)
+    and taught(school, code, term) is some(course)
+    and after.passes.entry_list()
+      == before.passes.entry_list()
+        + [MapEntry { key: code, value: Pass { term, credits: course.credits } }]
+  claim are_kept(school, after, plan.remainder(after))
+
+  rest = plan.remainder(after)
+  prove every other: Code {
+    other == code or after.passes.get(other) == before.passes.get(other)
+  }
+
+  prove after.passes.get(code)?.term == plan.terms.get(code)
+  prove every other: Code {
+    other == code or rest.terms.get(other) == plan.terms.get(other)
+  }
+
+  prove can_be_taken(school, after, rest)
+  prove every taken, pass in before.passes { after.passes.get(taken) == pass }
+  prove every taken, term in plan.terms {
+    rest.terms.get(taken) == term or after.passes.get(taken)?.term == term
+  }
+
+  prove every taken, term in rest.terms { plan.terms.get(taken) == term }
+  prove has_prerequisites_first(school, after, rest)
+  prove meets_requirements(school, after, rest)
+  steps = plan.terms.entry_list()
+  at = map_index(steps, code)
+  prove at >= 0 and steps[at].value == plan.terms.get(code)
+  prove every i, step in steps { after.passes.has(step.key) == (i == at) }
+  prove rest.terms.entry_list() == steps.filter(step => not after.passes.has(step.key))
+  prove every _, term in rest.terms {
+    workload(school, after, rest, term) == workload(school, before, plan, term)
+  } by {
+    filter_sum(steps, step => not after.passes.has(step.key), step => load(school, step, term))
+    sum_differs_at(
+      steps,
+      at,
+      step => load(school, step, term),
+      step => if not after.passes.has(step.key) { load(school, step, term) } else { 0 },
+    )
+  }
+}
+
+// So does moving on from a term in which it has nothing left.
+pub proof fn moving_on_breaks_no_plan(school: School, who: Apprentice, plan: Plan, next: Term) {
+  require are_kept(school, who, plan) and every _, term in plan.terms { term >= next }
+  claim are_kept(School { ..school, term: next }, who, plan)
 }
 
 pub spec fn teaches_all_of(after: School, before: School) -> Bool {

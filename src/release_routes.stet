@@ -34,6 +34,10 @@ type Checked {
   claim every at, outcome in @proposal.outcomes {
     if outcome is :planned(found) { promises.are_kept(@school, @candidates[at].who, found) }
   }
+  claim every program, _ in @proposal.edition.programs {
+    newcomer.has_plan(@proposal.edition, @school.term, program)
+      or any each in @stuck { each.program == program }
+  }
 
 fn check_draft(state: State) -> Checked {
   (draft, published) = (state.whole_draft(), state.school())
@@ -87,11 +91,28 @@ fn publish(by: Coordinator, request: Request, approval: Approval) -> Response {
     if not edition.is_edition_of(state.whole_draft()) { fail stale_check() }
 
     state.draft.discard()
-    state.editions.insert(year, edition)
-    hand_out_plans(edit state, state.school(), year, checked)
-    refuse_stuck_programs(checked, approval.despite)
+    add_edition(edit state, year, checked, approval.despite)
     Created(Published { year, last_runs: edition.last_runs }).respond()
   })
+}
+
+fn add_edition(edit state: State, year: Year, checked: Checked, despite: [Code]) {
+  claim if succeeds {
+    state.term is some(now)
+      and state.editions.row(year) is some(edition)
+      and every program, _ in edition.programs {
+        newcomer.has_plan(edition, now, program) or despite.has(program)
+      }
+  }
+
+  state.editions.insert(year, checked.proposal.edition)
+  hand_out_plans(edit state, state.school(), year, checked)
+  if not checked.stuck.all(each => despite.has(each.program)) {
+    fail error.conflict(
+      "no plan was found for a newcomer in some programs, and `despite` doesn't name them all",
+      code: "program_without_plan",
+    )
+  }
 }
 
 // The revision should already show that the check is up to date. Comparing what it was worked out
@@ -133,15 +154,6 @@ fn hand_out_plans(edit state: State, school: School, year: Year, checked: Checke
         )
       }
     }
-  }
-}
-
-fn refuse_stuck_programs(checked: Checked, despite: [Code]) {
-  if not checked.stuck.all(each => despite.has(each.program)) {
-    fail error.conflict(
-      "no plan was found for a newcomer in some programs, and `despite` doesn't name them all",
-      code: "program_without_plan",
-    )
   }
 }
 
