@@ -207,6 +207,10 @@ fn play(seed: Int, edit seen: Map<Text, Int>) {
     editions.push(proposal.edition.value)
     judge("seed {seed} in {year}", editions, draft, candidates, proposal.outcomes, now, edit seen)
     judge_programs("seed {seed} in {year}", editions, now, edit seen)
+    for at, outcome in proposal.outcomes {
+      candidates[at].earlier = if outcome is :planned(found) { [Frozen.of(found)] } else { [] }
+      if not candidates[at].who.passes.is_empty() { seen.increment("passes") }
+    }
   }
 }
 
@@ -285,6 +289,7 @@ test "over five editions, each apprentice has a plan exactly when trying everyth
   var seen = Map<Text, Int>()
   for seed in 0..300 { play(seed, edit seen) }
   for kind in [
+    "passes",
     "no plan",
     "carried run",
     "new run",
