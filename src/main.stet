@@ -15,6 +15,7 @@ import ./apprentice_routes
 import ./draft_routes
 import ./edition_routes
 import ./exception_routes
+import ./extra_run_routes
 import ./plan_routes
 import ./release
 import ./release_routes
@@ -31,6 +32,7 @@ fn add_routes(edit router: http.Router<Text>) {
   draft_routes.add_routes(edit router)
   edition_routes.add_routes(edit router)
   exception_routes.add_routes(edit router)
+  extra_run_routes.add_routes(edit router)
   plan_routes.add_routes(edit router)
   release_routes.add_routes(edit router)
   router.health("/healthz", () => true)

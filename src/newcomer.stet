@@ -12,7 +12,7 @@ pub data StuckProgram { program: Code, stuck_on: List<Code> }
 
 pub spec fn has_plan(edition: Catalog, now: Term, program: Code) -> Bool {
   any plan: Plan {
-    promises.are_kept(without_last_runs(edition, now), newcomer(edition, now, program), plan)
+    promises.are_kept(regular_school(edition, now), newcomer(edition, now, program), plan)
       and every code, _ in plan.terms { edition.courses.get(code)?.retired == false }
   }
 }
@@ -23,7 +23,7 @@ pub fn programs_without_plan(edition: Catalog, now: Term) -> List<StuckProgram> 
     has_plan(edition, now, program) or any each in result { each.program == program }
   }
 
-  school = without_last_runs(edition, now)
+  school = regular_school(edition, now)
   var stuck = List<StuckProgram>()
   programs = edition.programs.keys().sorted()
   for at, program in programs {
@@ -43,9 +43,12 @@ pub fn programs_without_plan(edition: Catalog, now: Term) -> List<StuckProgram> 
   stuck
 }
 
-// No earlier edition is in force in a newcomer's terms.
-fn without_last_runs(edition: Catalog, now: Term) -> School {
-  School { editions: [Frozen.of(Catalog { ..edition, last_runs: Map() })], term: now }
+// A newcomer takes no last run or extra run, and no earlier edition is in force in their terms.
+fn regular_school(edition: Catalog, now: Term) -> School {
+  claim result.extra_runs.is_empty()
+
+  regular = Catalog { ..edition, last_runs: Map() }
+  School { editions: [Frozen.of(regular)], term: now, extra_runs: Map() }
 }
 
 fn newcomer(edition: Catalog, now: Term, program: Code) -> Apprentice {

@@ -36,7 +36,7 @@ data PlanReply is Json {
 
 data PlanView { terms: List<TermView>, requirements: List<RequirementView> }
 data TermView { term: Term, courses: List<CourseView> }
-data CourseView { code: Code, title: Title, credits: Credits, last_run: Bool }
+data CourseView { code: Code, title: Title, credits: Credits, last_run: Bool, extra_run: Bool }
 data RequirementView { name: Title, credits: Int, met_by: List<UseView> }
 data UseView { course: Code, counts_as: Code, credits: Credits, passed: Bool }
 
@@ -134,7 +134,9 @@ fn courses_in(term: Term, school: School, found: Plan) -> List<CourseView> {
 
   codes_in(term, found).map(code => {
     course = school.offering(code, term) else panic("a valid plan's courses run")
-    CourseView { code, title: course.title, credits: course.credits, last_run: course.retired }
+    extra_run = not school.edition_runs(code, term)
+    last_run = course.retired and not extra_run
+    CourseView { code, title: course.title, credits: course.credits, last_run, extra_run }
   })
 }
 

@@ -154,13 +154,16 @@ fn Problem.describe(
     return
   }
 
+  var extra: TermSet = 0
+  for term in school.extra_terms(code) { extra |= @just(term) }
+
   for span in spans {
     course = span.edition.courses.get(code) else continue
-    var on_offer: TermSet = 0
+    var on_offer = extra & span.all_terms()
     if not course.retired {
       for place in course.terms { on_offer |= span.terms_at[place - 1] }
     } else if span.edition.last_runs.get(code) is some(term) {
-      on_offer = @just(term) & span.all_terms()
+      on_offer |= @just(term) & span.all_terms()
     }
 
     (on_trial, surcharge) = if trial is some(runs) {

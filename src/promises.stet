@@ -19,6 +19,7 @@ spec fn taught(school: School, code: Code, term: Term) -> Course? {
   edition = try school.edition_in(term)
   course = try edition.courses.get(code)
   if edition.last_runs.get(code) is some(last) and last == term { return course }
+  if school.extra_runs.get(code) is some(extra) and extra.has(term) { return course }
   if course.retired { return none }
   if any place in course.terms { place == term.place() } { course } else { none }
 }
@@ -205,6 +206,7 @@ pub spec fn teaches_all_of(after: School, before: School) -> Bool {
 // are.
 pub proof fn more_runs_break_no_plan(before: School, after: School, who: Apprentice, plan: Plan) {
   require after.term == before.term and after.editions.size == before.editions.size
+  require identical(after.extra_runs, before.extra_runs)
   require every i in 0..before.editions.size - 1 {
     identical(after.editions[i], before.editions[i])
   }

@@ -120,7 +120,7 @@ test "with too little effort, nobody is given a plan that doesn't hold" {
 // The school with these last runs, and no others, in its newest edition.
 fn with_runs(school: School, runs: Map<Code, terms.Term>) -> School {
   newest = Catalog { ..school.editions[1].value, last_runs: runs }
-  School { editions: [school.editions[0], Frozen.of(newest)], term: school.term }
+  School { ..school, editions: [school.editions[0], Frozen.of(newest)] }
 }
 
 // Every way to give each of these courses one run in 2027.
@@ -149,7 +149,7 @@ test "in a small school, everyone is served if any last runs would do, and each 
     drafted = school_of([school.editions[0].value, draft], "{school.term}")
     everyone = [first, welder("2027-3", [small_codes[seed / 16 % 4]], 3), welder("2027-2", [], 6)]
 
-    published = School { editions: [school.editions[0]], term: school.term }
+    published = School { ..school, editions: [school.editions[0]] }
     proposal = propose(published, draft, everyone.map(who => candidate(who)), steps_per_proposal)
     runs = proposal.edition.last_runs
     served = List.filled_by(3, at => at).filter(at => proposal.outcomes[at] is :planned(_))

@@ -33,7 +33,7 @@ pub fn next_edition(earlier: Catalog, retired: [Code] = []) -> Catalog {
 }
 
 pub fn school_of(editions: [Catalog], now: Str = "2027-1") -> School {
-  School { editions: editions.map(each => Frozen.of(each)), term: term(now) }
+  School { editions: editions.map(each => Frozen.of(each)), term: term(now), extra_runs: Map() }
 }
 
 // An apprentice under the 2026 edition, who passed these courses in its first term.

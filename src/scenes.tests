@@ -94,6 +94,51 @@ pub fn publish_shop(cora: TestClient) {
   expect publish(cora).status() == 201
 }
 
+// Publishes 2026, where WELD is SAFE and then GAS, and FIT is SAFE and then PIPE, which only runs
+// in third terms. Then 2027 drops WELD and retires GAS, whose last run is in the current term,
+// 2027-1.
+pub fn retire_gas(cora: TestClient) {
+  open_draft(cora, 2026)
+  for (path, body) in [
+    ("courses/SAFE", `{"title":"Shop safety","credits":2,"terms":[1,2,3]}`),
+    ("courses/GAS", `{"title":"Gas welding","credits":4,"terms":[1,2,3],"prerequisites":["SAFE"]}`),
+    ("courses/PIPE", `{"title":"Pipework","credits":4,"terms":[3],"prerequisites":["SAFE"]}`),
+    ("programs/WELD", needs_safe_and("GAS")),
+    ("programs/FIT", needs_safe_and("PIPE")),
+  ] {
+    expect cora.put("/draft/{path}", body).status() == 204
+  }
+
+  expect publish(cora).status() == 201
+  expect cora.post("/draft", `{"year":2027}`).status() == 201
+  gas = `{"title":"Gas welding","credits":4,"retired":true,"prerequisites":["SAFE"]}`
+  expect cora.put("/draft/courses/GAS", gas).status() == 204
+  expect cora.put("/draft/last-runs/GAS", `{"term":"2027-1"}`).status() == 204
+  expect cora.delete("/draft/programs/WELD").status() == 204
+  expect publish(cora).status() == 201
+  set_term(cora, "2027-1")
+}
+
+pub fn needs_safe_and(code: Str) -> Text {
+  `{"title":"A program","requirements":[{"name":"Core","courses":["SAFE","?"]}]}`.replace("?", code)
+}
+
+// `run` is as in "GAS/2027-2".
+pub fn schedule_run(cora: TestClient, run: Str) {
+  expect cora.put("/extra-runs/{run}", "").status() == 204
+}
+
+// Schedules this many extra runs of courses that nobody needs, after `retire_gas`.
+pub fn schedule_far_runs(cora: TestClient, count: Int) {
+  expect cora.post("/draft", `{"year":2028}`).status() == 201
+  for number in 0..10 {
+    _ = cora.put("/draft/courses/OLD{number}", `{"title":"Old","credits":1,"retired":true}`)
+  }
+
+  expect publish(cora).status() == 201
+  for at in 0..count { schedule_run(cora, "OLD{at % 10}/{2050 + at / 10}-1") }
+}
+
 // The reply is the apprentice's invitation.
 pub fn enroll(
   cora: TestClient,
@@ -110,6 +155,11 @@ pub fn enroll(
     .put("last_term", last_term)
     .put("max_credits_per_term", max_credits)
   cora.post("/apprentices", body.finish())
+}
+
+// Returns the apprentice's id.
+pub fn enroll_from_2026(cora: TestClient, name: Str, program: Str, last_term: Str) -> Text {
+  enroll(cora, name, "2026-1", last_term, program: program).text_at("id")
 }
 
 pub fn record_pass(cora: TestClient, id: Str, code: Str, term: Str) -> Reply {
@@ -129,4 +179,26 @@ pub fn steps_in(reply: Reply) -> List<Text> {
   }
 
   steps
+}
+
+// An apprentice's plan with its flags, as in "2027-1 SAFE, 2027-2 GAS (extra_run)", if they have
+// one.
+pub fn plan_of(cora: TestClient, id: Str) -> Text? {
+  reply = cora.get("/apprentices/{id}/plan")
+  if reply.contains("not_found") { return none }
+
+  var steps = List<Text>()
+  for term in 0..reply.int_at("plan.terms.size") {
+    for course in 0..reply.int_at("plan.terms.{term}.courses.size") {
+      at = "plan.terms.{term}.courses.{course}"
+      var step = "{reply.text_at("plan.terms.{term}.term")} {reply.text_at("{at}.code")}"
+      for flag in ["last_run", "extra_run"] {
+        if reply.json_at("{at}.{flag}") == "true" { step += " ({flag})" }
+      }
+
+      steps.push(step)
+    }
+  }
+
+  steps.join(", ")
 }

@@ -1,9 +1,14 @@
-// The editions, and what they offer in a term.
+// The editions and the extra runs, and what they offer in a term.
 import ./catalog { Catalog, Code, Course }
 import ./terms { Term, Year }
 
-// `term` is the current one.
-pub data School { editions: List<Frozen<Catalog>>, term: Term } where are_in_order(editions)
+const max_extra_runs = 1_000  // that aren't past
+
+pub data Run { course: Code, term: Term }
+
+// `term` is the current one. `extra_runs` has the terms of each course's, leaving out past ones.
+pub data School { editions: List<Frozen<Catalog>>, term: Term, extra_runs: Map<Code, List<Term>> }
+  where are_in_order(editions)
 
 pub fn are_in_order(editions: [Frozen<Catalog>]) -> Bool {
   every j in 0..editions.size {
@@ -12,7 +17,7 @@ pub fn are_in_order(editions: [Frozen<Catalog>]) -> Bool {
 }
 
 pub fn School.with_edition(self, newest: Frozen<Catalog>) -> School {
-  School { editions: @editions + [newest], term: @term }
+  School { editions: @editions + [newest], term: @term, extra_runs: @extra_runs }
 }
 
 pub fn School.edition(self, year: Year) -> read Frozen<Catalog>? {
@@ -47,8 +52,25 @@ pub fn School.edition_in(self, term: Term) -> read Frozen<Catalog>? {
 pub fn School.offering(self, code: Code, term: Term) -> read Course? {
   edition = try @edition_in(term)
   course = try edition.courses.get(code)
+  if runs_in(edition, code, course, term) or @extra_terms(code).has(term) { course } else { none }
+}
+
+fn runs_in(edition: Catalog, code: Code, course: Course, term: Term) -> Bool {
   is_regular = not course.retired and course.terms.has(term.place())
-  if is_regular or edition.last_runs.get(code) == term { course } else { none }
+  is_regular or edition.last_runs.get(code) == term
+}
+
+// Whether a course runs in a term without an extra run.
+pub fn School.edition_runs(self, code: Code, term: Term) -> Bool {
+  edition = @edition_in(term) else return false
+  edition.courses.get(code) is some(course) and runs_in(edition, code, course, term)
+}
+
+pub fn School.extra_terms(self, code: Code) -> [Term] { @extra_runs.get(code) else return [] }
+
+// How many more extra runs can be scheduled. Putting the term back can leave more than the limit.
+pub fn School.room_for_runs(self) -> Size {
+  max(max_extra_runs - @extra_runs.values().sum(terms => terms.size), 0)
 }
 
 // No equivalence is ever withdrawn, so the newest edition has them all.

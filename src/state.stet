@@ -5,13 +5,13 @@ import server/saved_state { Tx }
 import server/store
 import server/verbs
 import ./apprentice { Apprentice, Exception }
-import ./catalog { Catalog }
+import ./catalog { Catalog, Code }
 import ./draft { Draft }
 import ./plan { Plan }
 import ./promises
 import ./roles
-import ./school { School }
-import ./terms { Term, Year }
+import ./school { Run, School }
+import ./terms { Term, TermOfYear, Year }
 
 data ApprenticeIndexes { status: store.Index<Text> }
 
@@ -28,6 +28,14 @@ pub GivenPlans is store.Row {
   fn upgrade(take released: Plan) -> GivenPlans { GivenPlans { plans: [Frozen.of(released)] } }
 }
 
+// An extra run is all in its key, which puts them in order of term and then code.
+pub type RunKey = (Year, TermOfYear, Code)
+pub data Scheduled {}
+
+pub fn key_of(run: Run) -> RunKey { (run.term.year(), run.term.place(), run.course) }
+
+pub fn run_of(key: RunKey) -> Run { Run { course: key.2, term: terms.term_of(key.0, key.1) } }
+
 pub type State {
   // This goes up with every change, so that a check can tell if it's out of date.
   pub readonly revision: Int = 0,
@@ -42,6 +50,8 @@ pub type State {
 
   // A release leaves each apprentice just its own plan, and a pass keeps the one that it follows.
   pub plans: store.Table<Text, GivenPlans> = store.Table(),
+
+  pub extra_runs: store.Table<RunKey, Scheduled> = store.Table(),
 }
 
 pub State is store.Tables
@@ -114,8 +124,16 @@ fn State.latest_year(self) -> Year? {
 
 pub fn State.latest_edition(self) -> Frozen<Catalog>? { @editions.get(try @latest_year()) }
 
-pub fn State.school(self) -> School {
-  School { editions: @editions.all().values(), term: @current_term() }
+pub fn State.school(self) -> School { @school_in(@current_term()) }
+
+fn State.school_in(self, now: Term) -> School {
+  var extra_runs = Map<Code, List<Term>>()
+  for key in @extra_runs.all().from((now.year(), now.place())).keys() {
+    run = run_of(key)
+    extra_runs.get_or_insert(run.course, []).push(run.term)
+  }
+
+  School { editions: @editions.all().values(), term: now, extra_runs }
 }
 
 pub fn State.apprentice(self, id: Str) -> Apprentice { error.found(@apprentices.get(id)) }
@@ -138,12 +156,9 @@ pub spec fn State.provides_for_everyone(self, school: School, year: Year) -> Boo
 
 // Whether the edition of this year may be released, with the plans and exceptions that are here.
 fn State.covers_everyone(self, year: Year) -> Bool {
-  claim result
-    == (@term is some(now)
-      and @provides_for_everyone(School { editions: @editions.all().values(), term: now }, year))
+  claim result == (@term is some(now) and @provides_for_everyone(@school_in(now), year))
 
-  term = @term else return false
-  school = School { editions: @editions.all().values(), term }
+  school = @school_in(@term else return false)
   for id in @current_ids() {
     if @exceptions.has((year, id)) { continue }
     who = @apprentices.get(id) else return false
@@ -156,12 +171,13 @@ fn State.covers_everyone(self, year: Year) -> Bool {
 
 inline fn State.differs_only_in_draft(self, before: State) -> Bool {
   // A new table won't compile until it's listed here.
-  State { revision: _, term, draft: _, editions, apprentices, exceptions, plans } = self
+  State { revision: _, term, draft: _, editions, apprentices, exceptions, plans, extra_runs } = self
   term == before.term
     and editions.all_changes(before.editions, (_, _, _) => false)
     and apprentices.all_changes(before.apprentices, (_, _, _) => false)
     and exceptions.all_changes(before.exceptions, (_, _, _) => false)
     and plans.all_changes(before.plans, (_, _, _) => false)
+    and extra_runs.all_changes(before.extra_runs, (_, _, _) => false)
 }
 
 pub State is saved_state.Stored {
@@ -174,7 +190,16 @@ pub State is saved_state.Stored {
 
   fn rules(before: State, after: State, edit tx: Tx) {
     // A new table won't compile until it's listed here.
-    State { revision: _, term: _, draft: _, editions, apprentices, exceptions, plans: _ } = after
+    State {
+      revision: _,
+      term: _,
+      draft: _,
+      editions,
+      apprentices,
+      exceptions,
+      plans: _,
+      extra_runs,
+    } = after
 
     stays_as_published = editions.all_old_rows(before.editions, _ => false)
     kept_stays_as_published = tx.keeps_rule("a published edition never changes", stays_as_published)
@@ -207,6 +232,13 @@ pub State is saved_state.Stored {
       exceptions.all_changes(before.exceptions, ((year, _), _, _) => before.draft.year() == year)
     kept_is_for_draft = tx.keeps_rule("only the draft's exceptions can change", is_for_draft)
     proved require kept_is_for_draft
+
+    is_ahead = extra_runs.all_changes(before.extra_runs, (key, _, _) => {
+      before.term is some(now) and run_of(key).term >= now
+    })
+
+    kept_is_ahead = tx.keeps_rule("the extra runs of past terms never change", is_ahead)
+    proved require kept_is_ahead
 
     // A request may break these two, so they have a message and get 409.
     tx.guard_rule(

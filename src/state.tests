@@ -168,3 +168,19 @@ test "a release gives each current apprentice a verified plan or an exception" {
   before.apprentices.insert("cy", welder())
   expect broken_by_release(before, none) == rule
 }
+
+fn add_run(edit state: State, place: terms.TermOfYear) {
+  state.extra_runs.put((2027, place, "GAS"), Scheduled {})
+}
+
+test "only the coordinator changes extra runs, and only those that aren't past" {
+  var before = State { term: terms.term_of(2027, 2) }
+  (role, rule) = (roles.coordinator, "the extra runs of past terms never change")
+  expect broken_rule(before, role, state => add_run(edit state, 2)) is none
+  expect broken_rule(before, role, state => add_run(edit state, 1)) == rule
+  expect broken_rule(before, roles.instructor, state => add_run(edit state, 2))
+    == "only the coordinator changes anything but the draft"
+
+  add_run(edit before, 1)
+  expect broken_rule(before, role, state => state.extra_runs.clear()) == rule
+}
