@@ -7,6 +7,7 @@ import ./newcomer
 import ./planner { Outcome }
 import ./release { Candidate }
 import ./samples { course, next_edition, requirement, school_of }
+import ./school { Run }
 import ./terms { Term, TermOfYear, Year, term_of }
 
 const all_codes: List<Code> = ["A", "B", "C", "D", "E", "F", "G", "H"]
@@ -67,7 +68,7 @@ fn recruit(edit rng: random.Rng, program: Code, edition: Year) -> Candidate {
 }
 
 // The model numbers terms from 0 for 2026-1, and has an edition for each year from then on.
-data Model { editions: [Catalog], who: read Apprentice }
+data Model { editions: [Catalog], extra_runs: [Run], who: read Apprentice }
 
 fn number_of(term: Term) -> Int { Int(term) - Int(term_of(2026, 1)) }
 
@@ -80,7 +81,8 @@ fn Model.taught(self, code: Code, term: Int) -> Course? {
     found.terms.has(term % 3 + 1)
   }
 
-  if is_running { found } else { none }
+  is_extra = @extra_runs.any(run => run.course == code and number_of(run.term) == term)
+  if is_running or is_extra { found } else { none }
 }
 
 fn Model.stands_for(self, taken: Code, wanted: Code) -> Bool {
@@ -155,7 +157,7 @@ fn Model.can_finish_with_more_runs(self, now: Term) -> Bool {
     }
   }
 
-  Model { editions, who: @who }.can_finish(now)
+  Model { ..self, editions }.can_finish(now)
 }
 
 // A newcomer has room for all of these courses in any term, so they take each as soon as they can.
@@ -177,35 +179,68 @@ fn Model.can_newcomer_finish(self) -> Bool {
 }
 
 // The apprentice passes half of the planned courses whose terms are over.
-fn study(edit student: Candidate, editions: [Catalog], now: Term, edit rng: random.Rng) {
+fn study(
+  edit student: Candidate,
+  editions: [Catalog],
+  extra_runs: [Run],
+  now: Term,
+  edit rng: random.Rng,
+) {
   given = copy student.earlier.first() else return
   for code, term in given.terms {
     if term >= now or rng.below(2) == 0 { continue }
-    taken = Model { editions, who: student.who }.taught(code, number_of(term))
+    taken = Model { editions, extra_runs, who: student.who }.taught(code, number_of(term))
       else panic("a planned course runs")
     student.who.passes[code] = Pass { term, credits: taken.credits }
   }
 }
 
+// Adds this many runs of the newest edition's courses, in the four terms from `now`.
+fn schedule_runs(
+  edit runs: List<Run>,
+  count: Int,
+  newest: Catalog,
+  now: Term,
+  edit rng: random.Rng,
+) {
+  codes = newest.courses.keys()
+  for _ in 0..count {
+    runs.push_unique(Run {
+      course: codes[rng.below(codes.size)],
+      term: Term(Int(now) + rng.below(4)),
+    })
+  }
+}
+
 // Plays one school's years, and counts in `seen` the kinds of case that came up.
-fn play(seed: Int, edit seen: Map<Text, Int>) {
+fn play(seed: Int, runs_per_year: Int, edit seen: Map<Text, Int>) {
   var rng = random.new(seed), first = Catalog { year: 2026 }, candidates = List<Candidate>()
   revise(edit first, edit rng)
-  var editions: List<Catalog> = [first]
+  var editions: List<Catalog> = [first], extra_runs = List<Run>()
   for year in 2027..=2030 {
     now = Term(Int(term_of(year, 1)) - 1 + rng.below(3))  // The release is early, on time or late.
     for program in programs { candidates.push(recruit(edit rng, program, year - 1)) }
     for edit student in candidates {
-      study(edit student, editions, now, edit rng)
+      study(edit student, editions, extra_runs, now, edit rng)
       student.has_exception = rng.below(10) == 0
     }
 
     var draft = editions[editions.size - 1].draft_for(year)
     revise(edit draft, edit rng)
-    proposal =
-      release.propose(school_of(editions, "{now}"), draft, candidates, release.steps_per_proposal)
+    schedule_runs(edit extra_runs, runs_per_year, editions[editions.size - 1], now, edit rng)
+    published = school_of(editions, "{now}", extra_runs)
+    proposal = release.propose(published, draft, candidates, release.steps_per_proposal)
     editions.push(proposal.edition.value)
-    judge("seed {seed} in {year}", editions, draft, candidates, proposal.outcomes, now, edit seen)
+    judge(
+      "seed {seed} in {year}",
+      editions,
+      extra_runs,
+      draft,
+      candidates,
+      proposal.outcomes,
+      now,
+      edit seen,
+    )
     judge_programs("seed {seed} in {year}", editions, now, edit seen)
     for at, outcome in proposal.outcomes {
       candidates[at].earlier = if outcome is :planned(found) { [Frozen.of(found)] } else { [] }
@@ -228,7 +263,7 @@ fn judge_programs(case: Str, editions: [Catalog], now: Term, edit seen: Map<Text
       max_credits_per_term: 60,
     }
 
-    not Model { editions, who }.can_newcomer_finish()
+    not Model { editions, extra_runs: [], who }.can_newcomer_finish()
   })
 
   listed = newcomer.programs_without_plan(newest, now).map(each => copy each.program)
@@ -240,6 +275,7 @@ fn judge_programs(case: Str, editions: [Catalog], now: Term, edit seen: Map<Text
 fn judge(
   case: Str,
   editions: [Catalog],
+  extra_runs: [Run],
   draft: Catalog,
   candidates: [Candidate],
   outcomes: [Outcome],
@@ -247,7 +283,7 @@ fn judge(
   edit seen: Map<Text, Int>,
 ) {
   for at, student in candidates {
-    model = Model { editions, who: student.who }
+    model = Model { editions, extra_runs, who: student.who }
     expect (case, student.id, outcomes[at] is :planned(_))
       == (case, student.id, model.can_finish(now))
     :planned(found) = outcomes[at] else {
@@ -276,8 +312,8 @@ fn judge(
     _ = fewer[fewer.size - 1].last_runs.swap_remove(code)
     is_needed = candidates.any(student => {
       not student.has_exception
-        and not Model { editions: fewer, who: student.who }.can_finish(now)
-        and Model { editions, who: student.who }.can_finish(now)
+        and not Model { editions: fewer, extra_runs, who: student.who }.can_finish(now)
+        and Model { editions, extra_runs, who: student.who }.can_finish(now)
     })
 
     expect (case, code, is_needed) == (case, code, true)
@@ -287,7 +323,8 @@ fn judge(
 test "over five editions, each apprentice has a plan exactly when trying everything finds one" {
   set_time_limit(5m)
   var seen = Map<Text, Int>()
-  for seed in 0..300 { play(seed, edit seen) }
+  runs_per_year = each(0, 3)
+  for seed in 0..300 { play(seed, runs_per_year, edit seen) }
   for kind in [
     "passes",
     "no plan",
@@ -320,14 +357,18 @@ fn brief_recruit(edit rng: random.Rng, id: Str) -> Candidate {
 test "where apprentices compete for the terms of last runs, none is missing and none is needless" {
   set_time_limit(5m)
   var seen = Map<Text, Int>()
+  run_count = each(0, 2)
   for seed in 0..3_000 {
     var rng = random.new(seed), own = Catalog { year: 2026 }
     revise(edit own, edit rng)
     (draft, now) = (next_edition(own, retired: own.courses.keys()), term_of(2027, 1))
     candidates = List.filled_by(6, at => brief_recruit(edit rng, "{at}"))
-    proposal = release.propose(school_of([own]), draft, candidates, release.steps_per_proposal)
+    var extra_runs = List<Run>()
+    schedule_runs(edit extra_runs, run_count, own, now, edit rng)
+    published = school_of([own], "{now}", extra_runs)
+    proposal = release.propose(published, draft, candidates, release.steps_per_proposal)
     editions = [own, proposal.edition.value]
-    judge("seed {seed}", editions, draft, candidates, proposal.outcomes, now, edit seen)
+    judge("seed {seed}", editions, extra_runs, draft, candidates, proposal.outcomes, now, edit seen)
   }
 
   for kind in ["no plan", "new run"] {

@@ -57,23 +57,26 @@ fn Demand.search(self, who: Apprentice, runs: TrialRuns, edit budget: Budget) ->
 fn Trial.served(self) -> Size { @plans.count(each => each is not none) }
 
 // The apprentices whose plans have a trial run of this course, and the term that each has it in.
-fn Trial.users_of(self, code: Code, edit budget: Budget) -> List<(Size, Term)> {
+// Those who take a run that it already has aren't among them.
+fn Trial.users_of(self, school: School, code: Code, edit budget: Budget) -> List<(Size, Term)> {
   var users = List<(Size, Term)>()
   for at, each in @plans {
-    if each?.terms.get(code) is some(term) and term >= @runs.from { users.push((at, term)) }
+    if each?.terms.get(code) is some(term) and school.is_dormant(code, term) {
+      users.push((at, term))
+    }
   }
 
   budget.spend(10 * @plans.size + 200 * users.size)
   users
 }
 
-// The open courses that some plan has, from the most wanted.
-fn Trial.wanted(self, edit budget: Budget) -> List<Code> {
+// The open courses that some plan has a trial run of, from the most wanted.
+fn Trial.wanted(self, school: School, edit budget: Budget) -> List<Code> {
   var counts = Map<Code, Int>()
   for each in @plans {
     for code, term in (each else continue).terms {
       budget.spend(10)
-      if term >= @runs.from and @runs.open.has(code) { counts.increment(code) }
+      if @runs.open.has(code) and school.is_dormant(code, term) { counts.increment(code) }
     }
   }
 
@@ -93,7 +96,7 @@ fn Trial.pin_all(edit self, demand: Demand, urgent: [Code], edit budget: Budget)
     }
 
     // A plan that had to change may want a course that no plan wanted before.
-    queue = @wanted(edit budget)
+    queue = @wanted(demand.school, edit budget)
     if queue.is_empty() { break }
   }
 
@@ -105,11 +108,11 @@ fn Trial.pin_all(edit self, demand: Demand, urgent: [Code], edit budget: Budget)
 fn Trial.pin(edit self, demand: Demand, code: Code, edit budget: Budget) {
   claim @runs.narrows(old @runs)
 
-  users = @users_of(code, edit budget)
+  users = @users_of(demand.school, code, edit budget)
   if users.is_empty() or not @runs.open.swap_remove(code) { return }
 
   var best: (Term, Replans)? = none
-  for term in terms_to_try(demand, users, @runs.from) {
+  for term in terms_to_try(demand, code, users, @runs.from) {
     invariant @runs.narrows(old @runs)
     invariant if best is some((chosen, _)) { chosen >= @runs.from }
 
@@ -128,8 +131,9 @@ fn Trial.pin(edit self, demand: Demand, code: Code, edit budget: Budget) {
   @adopt(replans)
 }
 
-// Every term that one of the users has left, from the one that most of them have the course in.
-fn terms_to_try(demand: Demand, users: [(Size, Term)], from: Term) -> List<Term> {
+// Every term that one of the users has left and that the course could be given a run in, from the
+// one that most of them have it in.
+fn terms_to_try(demand: Demand, code: Code, users: [(Size, Term)], from: Term) -> List<Term> {
   claim every term in result { term >= from }
 
   var votes = Map<Term, Int>()
@@ -140,6 +144,7 @@ fn terms_to_try(demand: Demand, users: [(Size, Term)], from: Term) -> List<Term>
     }
   }
 
+  votes.retain((term, _) => demand.school.is_dormant(code, term))
   votes.keys().sorted_by(term => (-votes[term], term))
 }
 
@@ -148,7 +153,7 @@ fn Trial.drop_needless_runs(edit self, demand: Demand, edit budget: Budget) {
   claim @runs.narrows(old @runs)
 
   for code in @runs.pinned.keys().reversed() {
-    users = @users_of(code, edit budget).map(user => user.0)
+    users = @users_of(demand.school, code, edit budget).map(user => user.0)
     var without = copy @runs
     _ = without.pinned.swap_remove(code)
     replans = replan(demand, users, without, 0, edit budget) else continue

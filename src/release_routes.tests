@@ -241,3 +241,39 @@ test "a stale check and an unresolved apprentice are refused first, and can't be
     expect scenes.publish(cora, despite: ["TWICE"]).status() == 201
   })
 }
+
+test "scheduling an extra run makes a check stale, and the next one has no last run that it replaces" {
+  with_server(() => {
+    cora = log_in("cora")
+    scenes.retire_gas(cora)
+    di = scenes.enroll_from_2026(cora, "di", "WELD", "2028-1")
+    expect cora.post("/draft", `{"year":2028}`).status() == 201
+    stale = cora.get("/draft/check")
+    expect stale.text_at("last_runs.0.course") == "GAS"
+    expect stale.text_at("last_runs.0.term") == "2028-1"
+
+    scenes.schedule_run(cora, "GAS/2028-1")
+    refusal = cora.post("/editions", approval(stale))
+    expect refusal.status() == 409 and refusal.text_at("error") == "stale_check"
+
+    report = cora.get("/draft/check")
+    expect report.text_at("apprentices.0.standing") == "planned"
+    expect report.json_at("last_runs") == "[]"
+
+    // Repeating it changes nothing.
+    scenes.schedule_run(cora, "GAS/2028-1")
+    expect cora.post("/editions", approval(report)).status() == 201
+    expect scenes.plan_of(cora, di) == "2027-1 SAFE, 2028-1 GAS (extra_run)"
+  })
+}
+
+test "an extra run doesn't give a newcomer a plan" {
+  with_server(() => {
+    cora = log_in("cora")
+    scenes.retire_gas(cora)
+    scenes.schedule_run(cora, "GAS/2028-2")
+    expect cora.post("/draft", `{"year":2028}`).status() == 201
+    expect cora.put("/draft/programs/OLD", scenes.needs_safe_and("GAS")).status() == 204
+    expect cora.get("/draft/check").text_at("programs_without_plan.0.program") == "OLD"
+  })
+}

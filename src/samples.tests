@@ -2,7 +2,7 @@
 import ./apprentice { Apprentice, Pass }
 import ./catalog { Catalog, Code, Course, Credits, Listed, Prerequisites, Program, Requirement }
 import ./catalog { RequiredCredits, Terms }
-import ./school { School }
+import ./school { Run, School }
 import ./terms { Term, Year }
 
 pub fn term(text: Str) -> Term { Term.read(text) else panic("that isn't a term") }
@@ -32,8 +32,9 @@ pub fn next_edition(earlier: Catalog, retired: [Code] = []) -> Catalog {
   next
 }
 
-pub fn school_of(editions: [Catalog], now: Str = "2027-1") -> School {
-  School { editions: editions.map(each => Frozen.of(each)), term: term(now), extra_runs: Map() }
+pub fn school_of(editions: [Catalog], now: Str = "2027-1", extra_runs: [Run] = []) -> School {
+  frozen = editions.map(each => Frozen.of(each))
+  School { editions: frozen, term: term(now), extra_runs: Map() }.with_runs(extra_runs)
 }
 
 // An apprentice under the 2026 edition, who passed these courses in its first term.

@@ -20,6 +20,15 @@ pub fn School.with_edition(self, newest: Frozen<Catalog>) -> School {
   School { editions: @editions + [newest], term: @term, extra_runs: @extra_runs }
 }
 
+pub fn School.with_runs(self, runs: [Run]) -> School {
+  var school = copy self
+  for run in runs {
+    school.extra_runs.get_or_insert(run.course, []).push(run.term)
+  }
+
+  school
+}
+
 pub fn School.edition(self, year: Year) -> read Frozen<Catalog>? {
   claim if result is some(found) { found.year == year }
   claim every edition in @editions {
@@ -64,6 +73,11 @@ fn runs_in(edition: Catalog, code: Code, course: Course, term: Term) -> Bool {
 pub fn School.edition_runs(self, code: Code, term: Term) -> Bool {
   edition = @edition_in(term) else return false
   edition.courses.get(code) is some(course) and runs_in(edition, code, course, term)
+}
+
+// Whether a course is retired in a term, and has no run in it.
+pub fn School.is_dormant(self, code: Code, term: Term) -> Bool {
+  @edition_in(term)?.courses.get(code)?.retired == true and @offering(code, term) is none
 }
 
 pub fn School.extra_terms(self, code: Code) -> [Term] { @extra_runs.get(code) else return [] }

@@ -127,13 +127,8 @@ pub fn State.latest_edition(self) -> Frozen<Catalog>? { @editions.get(try @lates
 pub fn State.school(self) -> School { @school_in(@current_term()) }
 
 fn State.school_in(self, now: Term) -> School {
-  var extra_runs = Map<Code, List<Term>>()
-  for key in @extra_runs.all().from((now.year(), now.place())).keys() {
-    run = run_of(key)
-    extra_runs.get_or_insert(run.course, []).push(run.term)
-  }
-
-  School { editions: @editions.all().values(), term: now, extra_runs }
+  runs = @extra_runs.all().from((now.year(), now.place())).keys().map(key => run_of(key))
+  School { editions: @editions.all().values(), term: now, extra_runs: Map() }.with_runs(runs)
 }
 
 pub fn State.apprentice(self, id: Str) -> Apprentice { error.found(@apprentices.get(id)) }
