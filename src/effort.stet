@@ -25,7 +25,7 @@ pub const steps_per_search = 5_000_000
 // that a few hard cases can't leave nothing for the easy ones after them.
 pub type Budget { effort: Effort, rationed_below: Int, ration: Int }
 
-pub fn Budget.new(steps: Int, apprentices: Size) -> Budget {
+pub fn Budget.new(steps: Int, apprentices: Size = 1) -> Budget {
   ration = min(steps / (3 * max(apprentices, 1)), steps_per_search)
   Budget { effort: Effort(steps), rationed_below: steps - steps / 4, ration }
 }

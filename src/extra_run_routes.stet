@@ -3,15 +3,20 @@ import error
 import json { Json }
 import server/http { Anyone, Request, Response }
 import server/verbs { Verbs }
+import ./cancellation
 import ./catalog { Code }
+import ./effort { Budget }
+import ./release { Candidate }
 import ./roles { Coordinator }
-import ./school { Run }
-import ./state { database, key_of, run_of, Scheduled, write_as }
+import ./school { Run, School }
+import ./state { database, key_of, run_of, Scheduled, State, write_as }
 import ./terms { Term }
+import ./turns { in_turn }
 
 pub fn add_routes(edit router: http.Router<Text>) {
   router.read("GET /extra-runs", list)
   router.write("PUT /extra-runs/:code/:term", schedule)
+  router.with(turns.limits, group => group.write("DELETE /extra-runs/:code/:term", cancel))
 }
 
 data ExtraRuns is Json { extra_runs: List<Run> }
@@ -45,4 +50,85 @@ fn schedule(by: Coordinator, request: Request, code: Code, term: Term) -> Respon
     state.extra_runs.insert(key, Scheduled {})
     http.empty(204)
   })
+}
+
+// Other writers wait for a change, so it only has the effort for a few apprentices.
+const steps_in_change = 20 * effort.steps_per_search
+
+// Trying everyone can take as long as a check, so it's done before the change, and records may
+// change meanwhile. Each later round, and then the change itself, tries just those that have.
+fn cancel(by: Coordinator, request: Request, code: Code, term: Term) -> Response {
+  run = Run { course: code, term }
+  in_turn(by.caller, () => {
+    var cleared: Frozen<Cleared>? =
+      Frozen.of(Cleared { budget: Budget(release.steps_per_proposal) })
+    for _ in 0..3 {
+      so_far = cleared else break
+      cleared = database.read(request, state => catch_up(so_far, state, run))
+    }
+
+    // Refusals are left to the change, so that a repeat of a request gets its first response.
+    write_as(by, request, (state, _) => {
+      if refusal_to_cancel(state, run) is some(refusal) { fail refusal }
+      so_far = cleared else fail run_needed()
+      if so_far.revision != state.revision {
+        var budget = Budget(steps_in_change)
+        if not so_far.extends_to(state.school(), run, turns.candidates(state, none), edit budget) {
+          fail run_needed()
+        }
+      }
+
+      state.extra_runs.remove(key_of(run))
+      http.empty(204)
+    })
+  })
+}
+
+fn refusal_to_cancel(state: State, run: Run) -> error.Error? {
+  if not state.extra_runs.has(key_of(run)) { return error.not_found() }
+  if state.term is some(now) and run.term >= now { none } else { past_term() }
+}
+
+fn run_needed() -> error.Error {
+  error.conflict(
+    "without that run, no plan was found for some current apprentices who may have one now",
+    code: "run_needed",
+  )
+}
+
+// The apprentices who would lose no plan with the run, as of one revision, and the effort left.
+data Cleared {
+  revision: Int? = none,
+  school: School? = none,
+  candidates: Map<Text, Candidate> = Map(),
+  budget: Budget,
+}
+
+// Whether the rest of these apprentices would lose no plan either.
+fn Cleared.extends_to(
+  self,
+  school: School,
+  run: Run,
+  candidates: [Candidate],
+  edit budget: Budget,
+) -> Bool {
+  if @school != school {
+    return cancellation.is_harmless(school, run, candidates, edit budget)
+  }
+
+  changed = candidates.filter(each => @candidates.get(each.id) != each)
+  cancellation.is_harmless(school, run, changed, edit budget)
+}
+
+// Returns none if the run is needed.
+fn catch_up(so_far: Frozen<Cleared>, state: State, run: Run) -> Frozen<Cleared>? {
+  if so_far.revision == state.revision or refusal_to_cancel(state, run) is not none {
+    return so_far
+  }
+
+  (school, candidates) = (state.school(), turns.candidates(state, none))
+  var budget = so_far.budget
+  if not so_far.extends_to(school, run, candidates, edit budget) { return none }
+  by_id = Map.of(candidates, each => (each.id, each))
+  Frozen.of(Cleared { revision: state.revision, school, candidates: by_id, budget })
 }

@@ -1,4 +1,6 @@
+import tasks
 import server/scenarios { TestClient, anonymous }
+import ./samples
 import ./scenes { enroll_from_2026, log_in, plan_of, retire_gas, schedule_run, set_term }
 import ./scenes { with_server }
 
@@ -112,4 +114,128 @@ test "at most 1,000 extra runs aren't past" {
     set_term(cora, "2027-1")
     expect refusal(cora, "PUT", "GAS/2027-3") == "409 too_many_runs"
   })
+}
+
+// Returns the id of Ann, who can take GAS in either of its two extra runs.
+fn with_two_runs(cora: TestClient) -> Text {
+  retire_gas(cora)
+  for run in ["GAS/2027-2", "GAS/2027-3"] { schedule_run(cora, run) }
+  enroll_from_2026(cora, "ann", "WELD", "2027-3")
+}
+
+test "a run can be cancelled unless a current apprentice would lose their plan" {
+  with_server(() => {
+    cora = log_in("cora")
+    ann = with_two_runs(cora)
+
+    // It makes no difference whether a release gave her the plan.
+    if each(false, true) {
+      expect cora.post("/draft", `{"year":2028}`).status() == 201
+      expect scenes.publish(cora).status() == 201
+    }
+
+    _ = enroll_from_2026(cora, "ed", "WELD", "2027-1")
+    expect plan_of(cora, ann) == "2027-1 SAFE, 2027-2 GAS (extra_run)"
+    expect cora.delete("/extra-runs/GAS/2027-2").status() == 204
+    expect plan_of(cora, ann) == "2027-1 SAFE, 2027-3 GAS (extra_run)"
+    expect refusal(cora, "DELETE", "GAS/2027-3") == "409 run_needed"
+    expect listed() == ["2027-3 GAS"]
+
+    expect cora.patch("/apprentices/{ann}", `{"status":"withdrawn"}`).status() == 200
+    expect cora.delete("/extra-runs/GAS/2027-3").status() == 204
+    expect refusal(cora, "DELETE", "GAS/2027-3") == "404 not_found"
+    expect listed() == []
+  })
+}
+
+test "only the coordinator changes extra runs, and one that's past stays" {
+  with_server(() => {
+    cora = log_in("cora")
+    expect refusal(cora, "DELETE", "PIPE/2027-1") == "404 not_found"
+    retire_gas(cora)
+    schedule_run(cora, "PIPE/2027-1")
+    ann = scenes.join(scenes.enroll(cora, "ann", "2026-1", "2027-3"))
+    for other in [scenes.hire(cora, "ivan"), ann] {
+      expect other.put("/extra-runs/GAS/2027-2", "").status() == 403
+      expect other.delete("/extra-runs/PIPE/2027-1").status() == 403
+    }
+
+    set_term(cora, "2027-2")
+    expect refusal(cora, "DELETE", "PIPE/2027-1") == "409 past_term"
+    expect refusal(cora, "DELETE", "GAS/2027-1") == "404 not_found"
+    expect listed() == ["2027-1 PIPE"]
+  })
+}
+
+test "cancelling a run makes a check stale" {
+  with_server(() => {
+    cora = log_in("cora")
+    _ = with_two_runs(cora)
+    expect cora.post("/draft", `{"year":2028}`).status() == 201
+    checked = scenes.approval(cora.get("/draft/check"))
+    expect cora.delete("/extra-runs/GAS/2027-3").status() == 204
+    expect cora.post("/editions", checked).text_at("error") == "stale_check"
+  })
+}
+
+test "of two runs that are cancelled at once, one goes if either will do, and both if neither is needed" {
+  with_server(() => {
+    cora = log_in("cora")
+    ann = with_two_runs(cora)
+    has_passed = each(false, true)
+    if has_passed { _ = scenes.record_pass(cora, ann, "GAS", "2026-3") }
+    statuses = simulate(only: [], () => tasks.map_index(2, at => {
+      cora.delete("/extra-runs/GAS/2027-{2 + at}").status()
+    }))
+
+    expect statuses.sorted() == if has_passed { [204, 204] } else { [204, 409] }
+    expect plan_of(cora, ann) is not none
+  })
+}
+
+test "a cancellation goes by the records as they are when it's saved" {
+  with_server(() => {
+    cora = log_in("cora")
+    ann = with_two_runs(cora)
+    (last_term, is_needed) = each(("2027-2", true), ("2028-1", false))
+    replies = simulate(only: [], () => tasks.map_index(2, at => {
+      if at == 0 {
+        return (cora.delete("/extra-runs/GAS/2027-2").status() == 204)
+      }
+
+      _ = cora.patch("/apprentices/{ann}", `{"last_term":"?"}`.replace("?", last_term))
+      plan_of(cora, ann) is not none
+    }))
+
+    // If she had a plan once her last term was changed, she still has.
+    (is_cancelled, had_plan) = (replies[0], replies[1])
+    expect (plan_of(cora, ann) is not none) == had_plan
+    expect is_cancelled == not (is_needed and had_plan)
+  })
+}
+
+test "whatever fails, an acknowledged cancellation is kept, and a retry completes it" {
+  with_server(() => {
+    cora = log_in("cora")
+    _ = with_two_runs(cora)
+    retrying = cora.with_header("idempotency-key", "cancel-gas")
+    reply = simulate(() => retrying.delete("/extra-runs/GAS/2027-2"))
+    expect listed() == ["2027-3 GAS"] or reply.end is not :status(204)
+    expect retrying.delete("/extra-runs/GAS/2027-2").status() == 204
+    expect listed() == ["2027-3 GAS"]
+  })
+}
+
+test "what was cleared is tried again once a record or the school has changed" {
+  own = samples.edition([("GAS", samples.course([1]))], [samples.requirement(["GAS"])])
+  runs = ["2027-2", "2027-3"].map(when => Run { course: "GAS", term: samples.term(when) })
+  school = samples.school_of([own], "2027-2", runs)
+  ann = Candidate { id: "ann", who: samples.welder("2027-3"), earlier: [], has_exception: false }
+  cleared = Cleared { school, candidates: Map.of_pairs([("ann", ann)]), budget: Budget(0) }
+
+  var no_effort = Budget(0), budget = Budget(steps_in_change)
+  expect cleared.extends_to(school, runs[0], [ann], edit no_effort)
+  hurried = Candidate { ..ann, id: each("ann", "bo"), who: samples.welder("2027-2") }
+  expect not cleared.extends_to(school, runs[0], [hurried], edit budget)
+  expect not cleared.extends_to(school.without_run(runs[1]), runs[0], [ann], edit budget)
 }

@@ -30,7 +30,7 @@ const coordinator_routes: List<Text> = [
   "POST DELETE /draft",
   "PUT /term",
   "POST /editions",
-  "PUT /extra-runs/*",
+  "PUT DELETE /extra-runs/*",
 ]
 
 // Each apprentice is a customer, whom the server keeps apart from the others.
@@ -58,6 +58,7 @@ fn set_up(name: Str) -> Customer {
   // These come after Ivan's last request, or the test couldn't try them as him.
   _ = cora.delete("/coordinators/{cora.get("/coordinators").text_at("coordinators.1.id")}")
   _ = cora.put("/extra-runs/PIPE/2027-1", "")
+  _ = cora.delete("/extra-runs/PIPE/2027-1")
   _ = cora.delete("/draft")
   open_draft(cora, 2027)
   _ = cora.put("/draft/courses/GAS", gas)

@@ -1,7 +1,7 @@
 // Finds a verified plan for one apprentice.
 import ./apprentice { Apprentice }
 import ./catalog { Code }
-import ./effort { Effort, steps_per_search }
+import ./effort { Budget, Effort, steps_per_search }
 import ./plan { Plan }
 import ./problem
 import ./promises
@@ -47,6 +47,35 @@ pub fn shown(school: School, who: Apprentice, earlier: [Frozen<Plan>]) -> Outcom
   var effort = Effort(steps_per_search)
   plan_for(school, who, earlier, edit effort)
 }
+
+// The same as `shown`, but paid for from a budget, and none if that's spent. A search with less
+// effort could take another path, so neither its plan nor its failure says what would be shown.
+pub fn shown_within(
+  school: School,
+  who: Apprentice,
+  earlier: [Frozen<Plan>],
+  edit budget: Budget,
+) -> Outcome? {
+  if budget.is_spent() { return none }
+  var effort = Effort(steps_per_search)
+  outcome = plan_for(school, who, earlier, edit effort)
+  budget.spend(steps_per_search - effort.left + earlier.sum(given => steps_to_check(given)))
+  if outcome is :planned(found) { budget.spend(steps_to_check(found)) }
+  outcome
+}
+
+// Whether one of the earlier plans still works, which shows without a search that there is a plan.
+pub fn has_working_plan(
+  school: School,
+  who: Apprentice,
+  earlier: [Frozen<Plan>],
+  edit budget: Budget,
+) -> Bool {
+  budget.spend(earlier.sum(given => steps_to_check(given)))
+  earlier.any(given => given.remainder(who).is_valid(school, who))
+}
+
+fn steps_to_check(plan: Plan) -> Int { 500 * (plan.terms.size + plan.uses.size) }
 
 // Returns the plans to keep in place of `earlier` when this pass is added to the record, or none if
 // it isn't one that the apprentice's plan shows for the current term.

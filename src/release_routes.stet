@@ -1,8 +1,7 @@
 // The routes that check the draft and publish it.
 import error
 import json { Json }
-import server/http { Created, Reply, Request, Response, SignedIn }
-import server/slots
+import server/http { Created, Reply, Request, Response }
 import server/verbs { Verbs }
 import ./catalog { Code }
 import ./newcomer { StuckProgram }
@@ -13,11 +12,10 @@ import ./roles { Coordinator, Instructor }
 import ./school { School }
 import ./state { database, GivenPlans, State, write_as }
 import ./terms { Term, Year }
+import ./turns { in_turn }
 
 pub fn add_routes(edit router: http.Router<Text>) {
-  // These plan for every current apprentice. Work that holds a slot may use 40 times `cpu` in all,
-  // so this lets it have the whole of its time. It still shares its core as it goes.
-  router.with(http.Options { time_limit: 600s, cpu: 15s, memory: 2 << 30 }, group => {
+  router.with(turns.limits, group => {
     group.read("GET /draft/check", check)
     group.write("POST /editions", publish)
   })
@@ -41,26 +39,10 @@ type Checked {
 
 fn check_draft(state: State) -> Checked {
   (draft, published) = (state.whole_draft(), state.school())
-  candidates = state.current_ids().map(id => Candidate {
-    id,
-    who: state.apprentice(id),
-    earlier: state.plans_of(id),
-    has_exception: state.exceptions.has((draft.year, id)),
-  })
-
+  candidates = turns.candidates(state, draft.year)
   proposal = release.propose(published, draft, candidates, release.steps_per_proposal)
   stuck = newcomer.programs_without_plan(proposal.edition, published.term)
   Checked { school: published.with_edition(proposal.edition), candidates, proposal, stuck }
-}
-
-// A check can take most of a gigabyte, so each role makes one at a time. Instructors have a queue
-// of their own, so they can't hold up a release.
-fn in_turn<T>(caller: SignedIn<Text>, work: fn() -> T fails error.Error) -> T {
-  slots.run_when_free("checks by role {caller.role}", () => 1, 5m, () => {
-    // The caller may have been removed while they waited.
-    if database.members().get(caller.id) is none { fail error.forbidden() }
-    work()
-  }) else fail error.new(429, "too many checks are waiting, so try again later", code: "busy")
 }
 
 fn check(by: Instructor, request: Request) -> Response {

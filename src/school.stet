@@ -29,6 +29,15 @@ pub fn School.with_runs(self, runs: [Run]) -> School {
   school
 }
 
+pub fn School.without_run(self, run: Run) -> School {
+  var school = copy self
+  if edit school.extra_runs.get(run.course) is some(terms) {
+    terms.retain(term => term != run.term)
+  }
+
+  school
+}
+
 pub fn School.edition(self, year: Year) -> read Frozen<Catalog>? {
   claim if result is some(found) { found.year == year }
   claim every edition in @editions {

@@ -1,0 +1,31 @@
+// What the routes that plan for every current apprentice have in common.
+import error
+import server/http { SignedIn }
+import server/slots
+import ./release { Candidate }
+import ./state { database, State }
+import ./terms { Year }
+
+// Work that holds a slot may use 40 times `cpu` in all, so this lets it have the whole of its time.
+// It still shares its core as it goes.
+pub const limits = http.Options { time_limit: 600s, cpu: 15s, memory: 2 << 30 }
+
+// A check can take most of a gigabyte, so each role makes one at a time. Instructors have a queue
+// of their own, so they can't hold up a release.
+pub fn in_turn<T>(caller: SignedIn<Text>, work: fn() -> T fails error.Error) -> T {
+  slots.run_when_free("checks by role {caller.role}", () => 1, 5m, () => {
+    // The caller may have been removed while they waited.
+    if database.members().get(caller.id) is none { fail error.forbidden() }
+    work()
+  }) else fail error.new(429, "too many checks are waiting, so try again later", code: "busy")
+}
+
+// The current apprentices, and whether each has an exception for this year's edition.
+pub fn candidates(state: State, year: Year?) -> List<Candidate> {
+  state.current_ids().map(id => Candidate {
+    id,
+    who: state.apprentice(id),
+    earlier: state.plans_of(id),
+    has_exception: year is some(excused) and state.exceptions.has((excused, id)),
+  })
+}
