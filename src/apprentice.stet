@@ -25,6 +25,10 @@ pub data Apprentice {
 
 pub fn is_span(first: Term, last: Term) -> Bool { 0 <= Int(last) - Int(first) < max_terms }
 
+pub fn latest_last_term(first: Term) -> Term {
+  Term.of(Int(first) + max_terms - 1) else terms.end_of_calendar
+}
+
 pub type Reason = Text
   where it.size <= 2_000 and not unicode.trim(it).is_empty(),
     "must be given, in at most 2,000 bytes"

@@ -32,10 +32,31 @@ pub fn Budget.new(steps: Int, apprentices: Size = 1) -> Budget {
 
 pub fn Budget.spend(edit self, steps: Int) { @effort.spend(steps) }
 
+// Spends steps that bring the rationing no nearer, for a search that has to be made in full anyway.
+pub fn Budget.spend_unrationed(edit self, steps: Int) {
+  @spend(steps)
+  @rationed_below -= steps
+}
+
+pub fn Budget.left(self) -> Int { max(@effort.left, 0) }
+
 pub fn Budget.is_spent(self) -> Bool { @effort.is_spent() }
 
 pub fn Budget.is_rationed(self) -> Bool { @effort.left < @rationed_below }
 
 pub fn Budget.lend<R: Owned>(edit self, search: fn(edit Effort) -> R) -> R {
   @effort.lend(if @is_rationed() { @ration } else { steps_per_search }, search)
+}
+
+// Runs one stage of the work with a budget of its own, which is rationed afresh.
+pub fn Budget.share<R: Owned>(
+  edit self,
+  steps: Int,
+  apprentices: Size,
+  stage: fn(edit Budget) -> R,
+) -> R {
+  var share = Budget(steps, apprentices)
+  outcome = stage(edit share)
+  @spend(steps - share.effort.left)
+  outcome
 }

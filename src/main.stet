@@ -19,12 +19,15 @@ import ./extra_run_routes
 import ./plan_routes
 import ./release
 import ./release_routes
+import ./review
+import ./review_routes
 import ./roles
 import ./state { database }
 
 // A proposal holds every current apprentice's record and plan, so no route makes one without
-// waiting for its turn.
+// waiting for its turn. The same goes for a review.
 claim before release.propose(_, _, _, _) inside slots.run_when_free { true }
+claim before review.review(_, _, _) inside slots.run_when_free { true }
 
 fn add_routes(edit router: http.Router<Text>) {
   accounts.add_routes(edit router)
@@ -35,6 +38,7 @@ fn add_routes(edit router: http.Router<Text>) {
   extra_run_routes.add_routes(edit router)
   plan_routes.add_routes(edit router)
   release_routes.add_routes(edit router)
+  review_routes.add_routes(edit router)
   router.health("/healthz", () => true)
 }
 

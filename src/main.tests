@@ -31,6 +31,7 @@ const coordinator_routes: List<Text> = [
   "PUT /term",
   "POST /editions",
   "PUT DELETE /extra-runs/*",
+  "/review",
 ]
 
 // Each apprentice is a customer, whom the server keeps apart from the others.

@@ -62,7 +62,7 @@ fn newcomer(edition: Catalog, now: Term, program: Code) -> Apprentice {
     program,
     edition: edition.year,
     first_term,
-    last_term: Term.of(Int(first_term) + apprentice.max_terms - 1) else terms.end_of_calendar,
+    last_term: apprentice.latest_last_term(first_term),
     max_credits_per_term: 60,
   }
 }

@@ -59,9 +59,29 @@ pub fn shown_within(
   if budget.is_spent() { return none }
   var effort = Effort(steps_per_search)
   outcome = plan_for(school, who, earlier, edit effort)
-  budget.spend(steps_per_search - effort.left + earlier.sum(given => steps_to_check(given)))
-  if outcome is :planned(found) { budget.spend(steps_to_check(found)) }
+  steps = steps_per_search - effort.left + earlier.sum(given => steps_to_check(given))
+  match outcome {
+    :planned(found) => budget.spend_unrationed(steps + steps_to_check(found))
+    :not_found(_) => budget.spend(steps)
+  }
+
   outcome
+}
+
+// A plan that this returns is the one that would be shown, but it may miss one. Once failed
+// searches have brought on the rationing, a full search is only made where a rationed one succeeds.
+pub fn foresee(
+  school: School,
+  who: Apprentice,
+  earlier: [Frozen<Plan>],
+  edit budget: Budget,
+) -> Outcome {
+  if budget.is_rationed()
+      and budget.lend(share => plan_for(school, who, earlier, edit share)) is :not_found(stuck_on) {
+    return :not_found(stuck_on)
+  }
+
+  shown_within(school, who, earlier, edit budget) else :not_found([])
 }
 
 // Whether one of the earlier plans still works, which shows without a search that there is a plan.
@@ -71,7 +91,7 @@ pub fn has_working_plan(
   earlier: [Frozen<Plan>],
   edit budget: Budget,
 ) -> Bool {
-  budget.spend(earlier.sum(given => steps_to_check(given)))
+  budget.spend_unrationed(earlier.sum(given => steps_to_check(given)))
   earlier.any(given => given.remainder(who).is_valid(school, who))
 }
 

@@ -1,0 +1,53 @@
+// Finds the current apprentices who have no plan, and what would give them one.
+import ./apprentice { Apprentice }
+import ./catalog { Code }
+import ./effort { Budget }
+import ./planner
+import ./release { Candidate }
+import ./school { School }
+import ./terms { Term }
+
+// An apprentice for whom no plan was found.
+pub data Stranded { candidate: Candidate, stuck_on: List<Code> }
+
+// `last_terms` has one for each of `stranded`.
+pub data Review { stranded: List<Stranded>, last_terms: List<Term?> }
+
+pub fn review(school: School, candidates: [Candidate], steps: Int) -> Review {
+  var budget = Budget(steps, candidates.size)
+  stranded = find_stranded(school, candidates, edit budget)
+  last_terms = budget.share(budget.left(), stranded.size, share => {
+    stranded.map(each => later_last_term(school, each.candidate, edit share))
+  })
+
+  Review { stranded, last_terms }
+}
+
+fn find_stranded(school: School, candidates: [Candidate], edit budget: Budget) -> List<Stranded> {
+  var stranded = List<Stranded>()
+  for candidate in candidates {
+    Candidate { who, earlier, .. } = candidate
+    if planner.has_working_plan(school, who, earlier, edit budget) { continue }
+    if planner.foresee(school, who, earlier, edit budget) is :not_found(stuck_on) {
+      stranded.push(Stranded { candidate, stuck_on })
+    }
+  }
+
+  stranded
+}
+
+// The earliest later last term that gives them a plan, if the latest does.
+fn later_last_term(school: School, each: Candidate, edit budget: Budget) -> Term? {
+  latest = apprentice.latest_last_term(each.who.first_term)
+  if latest == each.who.last_term { return none }
+  var who = Apprentice { ..each.who, last_term: latest }
+  if planner.foresee(school, who, each.earlier, edit budget) is :not_found(_) { return none }
+
+  for term in max(Int(each.who.last_term) + 1, Int(school.term))..Int(latest) {
+    who = Apprentice { ..who, last_term: Term(term) }
+    outcome = try planner.shown_within(school, who, each.earlier, edit budget)
+    if outcome is :planned(_) { return Term(term) }
+  }
+
+  latest
+}

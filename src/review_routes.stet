@@ -1,0 +1,56 @@
+// The route that shows the coordinator who has no plan, and what would give them one.
+import json { Json }
+import unicode
+import server/http { Request, Response }
+import server/verbs { Verbs }
+import ./apprentice { Exception }
+import ./plan_routes { NotFound }
+import ./release
+import ./review
+import ./roles { Coordinator }
+import ./state { database, State }
+import ./terms { Term, Year }
+import ./turns { in_turn }
+
+pub fn add_routes(edit router: http.Router<Text>) {
+  router.with(turns.limits, group => group.read("GET /review", show))
+}
+
+fn show(by: Coordinator, request: Request) -> Response {
+  in_turn(by.caller, () => database.read(request, state => http.json_of(200, reply_for(state))))
+}
+
+data ReviewReply is Json { term: Term, apprentices: List<Entry> }
+
+data Entry {
+  id: Text,
+  name: Text,
+  edition: Year,
+  not_found: NotFound,
+  exception: Exception?,
+  with_last_term: Term?,
+}
+
+fn reply_for(state: State) -> ReviewReply {
+  (school, year) = (state.school(), state.latest_edition()?.year)
+  var candidates = turns.candidates(state, year)
+  candidates.sort_by(each => unicode.name_key(each.who.name))
+  found = review.review(school, candidates, release.steps_per_proposal)
+  apprentices = List.filled_by(found.stranded.size, at => {
+    review.Stranded { candidate, stuck_on } = found.stranded[at]
+    Entry {
+      id: candidate.id,
+      name: candidate.who.name,
+      edition: candidate.who.edition,
+      not_found: NotFound(stuck_on),
+      exception: if year is some(latest) {
+        state.exceptions.get((latest, candidate.id))
+      } else {
+        none
+      },
+      with_last_term: found.last_terms[at],
+    }
+  })
+
+  ReviewReply { term: school.term, apprentices }
+}

@@ -1,0 +1,90 @@
+import server/scenarios { Reply, TestClient, anonymous }
+import ./scenes { enroll_from_2026, log_in, plan_of, retire_gas, with_server }
+
+with scenarios
+
+fn names_in(review: Reply) -> List<Text> {
+  List.filled_by(review.int_at("apprentices.size"), at => review.text_at("apprentices.{at}.name"))
+}
+
+fn amend(cora: TestClient, id: Str, body: Str) {
+  expect cora.patch("/apprentices/{id}", body).status() == 200
+}
+
+test "the review lists the current apprentices who have no plan, in order of name" {
+  with_server(() => {
+    cora = log_in("cora")
+    retire_gas(cora)
+    ed = enroll_from_2026(cora, "Ed", "WELD", "2027-1")
+    _ = enroll_from_2026(cora, "di", "WELD", "2028-1")
+    ann = enroll_from_2026(cora, "ann", "WELD", "2027-2")
+    _ = scenes.record_pass(cora, enroll_from_2026(cora, "bo", "WELD", "2027-1"), "SAFE", "2026-3")
+
+    review = cora.get("/review")
+    expect review.text_at("term") == "2027-1" and names_in(review) == ["ann", "di", "Ed"]
+    expect review.text_at("apprentices.0.id") == ann
+    expect review.int_at("apprentices.0.edition") == 2026
+    expect review.json_at("apprentices.0.not_found.stuck_on") == `["GAS"]`
+    expect review.json_at("apprentices.0.not_found")
+      == cora.get("/apprentices/{ann}/plan").json_at("not_found")
+    expect not review.contains("with_last_term")
+
+    amend(cora, ed, each(`{"status":"withdrawn"}`, `{"status":"completed"}`))
+    expect names_in(cora.get("/review")) == ["ann", "di"]
+  })
+}
+
+test "the review gives the earliest later last term that would do" {
+  with_server(() => {
+    cora = log_in("cora")
+    retire_gas(cora)
+    cy = enroll_from_2026(cora, "cy", "FIT", each("2026-1", "2027-2"))
+    expect cora.get("/review").text_at("apprentices.0.with_last_term") == "2027-3"
+
+    amend(cora, cy, `{"last_term":"2027-3"}`)
+    expect plan_of(cora, cy) == "2027-1 SAFE, 2027-3 PIPE"
+    expect names_in(cora.get("/review")) == []
+  })
+}
+
+test "a later last term is within an apprentice's 30, and within the calendar" {
+  with_server(() => {
+    cora = log_in("cora")
+    retire_gas(cora)
+    year = each(2035, 2199)
+    _ = scenes.enroll(
+      cora,
+      "cy",
+      "{if year == 2035 { 2026 } else { year }}-1",
+      "{year}-1",
+      program: "FIT",
+    )
+    scenes.set_term(cora, "{year}-2")
+    expect cora.get("/review").text_at("apprentices.0.with_last_term") == "{year}-3"
+
+    scenes.set_term(cora, "{year}-3")
+    review = cora.get("/review")
+    expect names_in(review) == ["cy"] and not review.contains("with_last_term")
+  })
+}
+
+test "only the coordinator sees the review, which ignores the draft and changes nothing" {
+  with_server(() => {
+    cora = log_in("cora")
+    expect cora.get("/review").text_at("error") == "no_term"
+    scenes.set_term(cora, "2026-1")
+    expect names_in(cora.get("/review")) == []
+
+    retire_gas(cora)
+    ann = scenes.join(scenes.enroll(cora, "ann", "2026-1", "2028-3"))
+    for other in [scenes.hire(cora, "ivan"), ann] { expect other.get("/review").status() == 403 }
+    expect anonymous().get("/review").status() == 401
+
+    before = cora.get("/review").body
+    expect cora.post("/draft", `{"year":2028}`).status() == 201
+    _ = cora.put("/draft/courses/GAS", `{"title":"Gas welding","credits":4,"terms":[1]}`)
+    revision = cora.get("/draft/check").int_at("revision")
+    expect cora.get("/review").body == before
+    expect cora.get("/draft/check").int_at("revision") == revision
+  })
+}
