@@ -20,6 +20,18 @@ pub fn choose(school: School, needy: [Apprentice], edit budget: Budget) -> Trial
   draft = school.editions.last() else panic("there is a draft")
   from = max(school.term, terms.term_of(draft.year, 1))
   runs = TrialRuns { from, open: Set.of(draft.retired_without_run(from)) }
+  pin_runs(school, runs, needy, edit budget)
+}
+
+// Gives each of the open courses one run, or none, in a term in which it's retired.
+pub fn pin_runs(
+  school: School,
+  runs: TrialRuns,
+  needy: [Apprentice],
+  edit budget: Budget,
+) -> Trial {
+  claim result.runs.narrows(runs)
+
   demand = Demand { school, needy }
   start = Trial { runs, plans: needy.map(who => demand.search(who, runs, edit budget)) }
 

@@ -7,8 +7,8 @@ import ./schedule { TermSet, only }
 import ./school { School }
 import ./terms { Term }
 
-// Last runs that are being tried out, in terms that are `from` on. A course that's open isn't
-// pinned to a term yet, and so can be taken in any.
+// Runs of retired courses that are being tried out, in terms that are `from` on. A course that's
+// open isn't pinned to a term yet, and so can be taken in any in which it's retired.
 pub data TrialRuns { from: Term, open: Set<Code>, pinned: Map<Code, Term> = Map() }
 
 // Since `earlier`, runs have only been dropped, or pinned for open courses in terms that are
@@ -166,7 +166,7 @@ fn Problem.describe(
       on_offer |= @just(term) & span.all_terms()
     }
 
-    (on_trial, surcharge) = if trial is some(runs) {
+    (on_trial, surcharge) = if trial is some(runs) and course.retired {
       @trial_terms(runs, code, span)
     } else {
       (0, 0)

@@ -5,22 +5,29 @@ import ./effort { Budget }
 import ./planner
 import ./release { Candidate }
 import ./school { School }
+import ./suggested_runs { Suggestion }
 import ./terms { Term }
 
 // An apprentice for whom no plan was found.
 pub data Stranded { candidate: Candidate, stuck_on: List<Code> }
 
-// `last_terms` has one for each of `stranded`.
-pub data Review { stranded: List<Stranded>, last_terms: List<Term?> }
+// The suggestion's plans and `last_terms` have one for each of `stranded`.
+pub data Review { stranded: List<Stranded>, suggestion: Suggestion, last_terms: List<Term?> }
 
 pub fn review(school: School, candidates: [Candidate], steps: Int) -> Review {
   var budget = Budget(steps, candidates.size)
   stranded = find_stranded(school, candidates, edit budget)
+
+  // The runs may take most of the effort that's left, and the last terms get the rest.
+  suggestion = budget.share(budget.left() - budget.left() / 8, stranded.size, share => {
+    suggested_runs.suggest(school, stranded.map(each => each.candidate), edit share)
+  })
+
   last_terms = budget.share(budget.left(), stranded.size, share => {
     stranded.map(each => later_last_term(school, each.candidate, edit share))
   })
 
-  Review { stranded, last_terms }
+  Review { stranded, suggestion, last_terms }
 }
 
 fn find_stranded(school: School, candidates: [Candidate], edit budget: Budget) -> List<Stranded> {

@@ -4,10 +4,12 @@ import unicode
 import server/http { Request, Response }
 import server/verbs { Verbs }
 import ./apprentice { Exception }
+import ./catalog { Code }
 import ./plan_routes { NotFound }
 import ./release
-import ./review
+import ./review { Review }
 import ./roles { Coordinator }
+import ./school { Run }
 import ./state { database, State }
 import ./terms { Term, Year }
 import ./turns { in_turn }
@@ -20,7 +22,14 @@ fn show(by: Coordinator, request: Request) -> Response {
   in_turn(by.caller, () => database.read(request, state => http.json_of(200, reply_for(state))))
 }
 
-data ReviewReply is Json { term: Term, apprentices: List<Entry> }
+data ReviewReply is Json {
+  term: Term,
+  suggested_runs: List<SuggestedRun>,
+  apprentices: List<Entry>,
+}
+
+// `planned_for` has the ids of the listed apprentices whose plans would have it.
+data SuggestedRun { course: Code, term: Term, planned_for: List<Text> }
 
 data Entry {
   id: Text,
@@ -28,6 +37,7 @@ data Entry {
   edition: Year,
   not_found: NotFound,
   exception: Exception?,
+  with_runs: Bool,
   with_last_term: Term?,
 }
 
@@ -48,9 +58,23 @@ fn reply_for(state: State) -> ReviewReply {
       } else {
         none
       },
+      with_runs: found.suggestion.plans[at] is not none,
       with_last_term: found.last_terms[at],
     }
   })
 
-  ReviewReply { term: school.term, apprentices }
+  suggested_runs = found.suggestion.runs.map(run => {
+    SuggestedRun { course: run.course, term: run.term, planned_for: takers_of(run, found) }
+  })
+
+  ReviewReply { term: school.term, suggested_runs, apprentices }
+}
+
+fn takers_of(run: Run, found: Review) -> List<Text> {
+  var ids = List<Text>()
+  for at, plan in found.suggestion.plans {
+    if plan?.terms.get(run.course) == run.term { ids.push(found.stranded[at].candidate.id) }
+  }
+
+  ids
 }

@@ -1,10 +1,28 @@
 import server/scenarios { Reply, TestClient, anonymous }
-import ./scenes { enroll_from_2026, log_in, plan_of, retire_gas, with_server }
+import ./scenes { enroll_from_2026, log_in, plan_of, retire_gas, schedule_run, with_server }
 
 with scenarios
 
 fn names_in(review: Reply) -> List<Text> {
   List.filled_by(review.int_at("apprentices.size"), at => review.text_at("apprentices.{at}.name"))
+}
+
+fn with_runs_in(review: Reply) -> List<Bool> {
+  List.filled_by(review.int_at("apprentices.size"), at => {
+    review.json_at("apprentices.{at}.with_runs") == "true"
+  })
+}
+
+// Each suggested run, as in "GAS/2027-2", with the ids that it's planned for.
+fn suggested_in(review: Reply) -> List<(Text, List<Text>)> {
+  List.filled_by(review.int_at("suggested_runs.size"), number => {
+    at = "suggested_runs.{number}"
+    ids = List.filled_by(review.int_at("{at}.planned_for.size"), each => {
+      review.text_at("{at}.planned_for.{each}")
+    })
+
+    ("{review.text_at("{at}.course")}/{review.text_at("{at}.term")}", ids)
+  })
 }
 
 fn amend(cora: TestClient, id: Str, body: Str) {
@@ -39,7 +57,11 @@ test "the review gives the earliest later last term that would do" {
     cora = log_in("cora")
     retire_gas(cora)
     cy = enroll_from_2026(cora, "cy", "FIT", each("2026-1", "2027-2"))
-    expect cora.get("/review").text_at("apprentices.0.with_last_term") == "2027-3"
+    review = cora.get("/review")
+    expect review.text_at("apprentices.0.with_last_term") == "2027-3"
+
+    // PIPE isn't retired.
+    expect suggested_in(review) == [] and with_runs_in(review) == [false]
 
     amend(cora, cy, `{"last_term":"2027-3"}`)
     expect plan_of(cora, cy) == "2027-1 SAFE, 2027-3 PIPE"
@@ -86,5 +108,96 @@ test "only the coordinator sees the review, which ignores the draft and changes 
     revision = cora.get("/draft/check").int_at("revision")
     expect cora.get("/review").body == before
     expect cora.get("/draft/check").int_at("revision") == revision
+  })
+}
+
+fn restart() {
+  scenarios.kill()
+  scenarios.start([])
+}
+
+test "the review suggests a run of a course whose last run comes too soon, and that run works" {
+  with_server(() => {
+    cora = log_in("cora")
+    retire_gas(cora)
+    ann = enroll_from_2026(cora, "ann", "WELD", "2027-2")
+    _ = scenes.record_pass(cora, enroll_from_2026(cora, "bo", "WELD", "2027-1"), "SAFE", "2026-3")
+    review = cora.get("/review")
+    expect names_in(review) == ["ann"] and with_runs_in(review) == [true]
+    expect suggested_in(review) == [("GAS/2027-2", [ann])]
+    expect plan_of(cora, ann) is none
+    restart()
+    expect cora.get("/review").body == review.body
+
+    schedule_run(cora, "GAS/2027-2")
+    restart()
+    expect plan_of(cora, ann) == "2027-1 SAFE, 2027-2 GAS (extra_run)"
+    expect cora.get("/review").body == `{"term":"2027-1","suggested_runs":[],"apprentices":[]}`
+  })
+}
+
+test "a course is suggested once, in the term that serves the most" {
+  with_server(() => {
+    cora = log_in("cora")
+    retire_gas(cora)
+    _ = enroll_from_2026(cora, "ed", "WELD", "2027-1")
+    di = enroll_from_2026(cora, "di", "WELD", "2028-1")
+    ann = enroll_from_2026(cora, "ann", "WELD", "2027-2")
+
+    // A run that's too late for any of them is no bar to another.
+    if each(false, true) { schedule_run(cora, "GAS/2028-2") }
+    review = cora.get("/review")
+    expect suggested_in(review) == [("GAS/2027-2", [ann, di])]
+    expect names_in(review) == ["ann", "di", "ed"] and with_runs_in(review) == [true, true, false]
+  })
+}
+
+test "no run is suggested for someone with a published exception, but they may use another's" {
+  with_server(() => {
+    cora = log_in("cora")
+    retire_gas(cora)
+    ann = enroll_from_2026(cora, "ann", "WELD", "2027-2")
+    expect cora.post("/draft", `{"year":2028}`).status() == 201
+    expect cora.put("/draft/exceptions/{ann}", `{"reason":"On leave"}`).status() == 204
+    drafted = cora.get("/review")
+    expect suggested_in(drafted) == [("GAS/2027-2", [ann])] and not drafted.contains("exception")
+
+    expect scenes.publish(cora).status() == 201
+    excepted = cora.get("/review")
+    expect excepted.json_at("apprentices.0.exception")
+      == cora.get("/apprentices/{ann}/plan").json_at("exception")
+    expect suggested_in(excepted) == [] and with_runs_in(excepted) == [false]
+
+    fay = enroll_from_2026(cora, "fay", "WELD", "2027-2")
+    shared = cora.get("/review")
+    expect suggested_in(shared) == [("GAS/2027-2", [ann, fay])]
+    expect with_runs_in(shared) == [true, true]
+  })
+}
+
+test "someone who needs both time and a run is offered the run once they have the time" {
+  with_server(() => {
+    cora = log_in("cora")
+    retire_gas(cora)
+    ed = enroll_from_2026(cora, "ed", "WELD", "2027-1")
+    expect suggested_in(cora.get("/review")) == []
+    amend(cora, ed, `{"last_term":"2027-2"}`)
+    expect suggested_in(cora.get("/review")) == [("GAS/2027-2", [ed])]
+  })
+}
+
+test "no run is suggested that couldn't be scheduled" {
+  set_time_limit(2m)
+  with_server(() => {
+    cora = log_in("cora")
+    retire_gas(cora)
+    scenes.schedule_far_runs(cora, 999)
+    ann = enroll_from_2026(cora, "ann", "WELD", "2027-2")
+    expect suggested_in(cora.get("/review")) == [("GAS/2027-2", [ann])]
+
+    schedule_run(cora, "GAS/2030-1")
+    review = cora.get("/review")
+    expect suggested_in(review) == [] and with_runs_in(review) == [false]
+    expect review.text_at("apprentices.0.with_last_term") == "2030-1"
   })
 }

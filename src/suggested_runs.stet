@@ -1,0 +1,134 @@
+// Chooses extra runs for apprentices who have no plan. The trial that chooses last runs proposes
+// them. But its plans aren't saved, so each run is then judged by the plans that would be shown.
+import ./catalog { Code }
+import ./effort { Budget }
+import ./last_runs
+import ./plan { Plan }
+import ./planner
+import ./problem { TrialRuns }
+import ./release { Candidate }
+import ./school { Run, School }
+
+// `plans` has one for each apprentice who would be shown it once all of `runs` are scheduled.
+pub data Suggestion { runs: List<Run>, plans: List<Plan?> }
+
+pub fn suggest(school: School, stranded: [Candidate], edit budget: Budget) -> Suggestion {
+  // An exception is how the coordinator says that no course is to be run for someone's sake.
+  needy = stranded.filter(each => not each.has_exception)
+  var trial =
+    budget.share(budget.left() / 2, needy.size, share => propose(school, needy, edit share))
+  reasons = budget.share(budget.left() / 2, needy.size, share => {
+    trial.drop_needless_runs(school, needy, edit share)
+  })
+
+  if trial.runs.is_empty() {
+    return Suggestion { runs: [], plans: List.filled(stranded.size, none) }
+  }
+
+  plans = budget.share(budget.left(), stranded.size, share => {
+    plans_in(school.with_runs(trial.runs), stranded, reasons, edit share)
+  })
+
+  Suggestion { runs: trial.runs, plans }
+}
+
+// Those whom the runs are kept for go `first`, so that no lack of effort leaves a run with no
+// taker.
+fn plans_in(
+  school: School,
+  stranded: [Candidate],
+  first: Set<Text>,
+  edit budget: Budget,
+) -> List<Plan?> {
+  var plans: List<Plan?> = List.filled(stranded.size, none)
+  positions = List.filled_by<Size>(stranded.size, at => at)
+  for at in positions.sorted_by(at => not first.has(stranded[at].id)) {
+    outcome = planner.foresee(school, stranded[at].who, stranded[at].earlier, edit budget)
+    if outcome is :planned(found) { plans[at] = found }
+  }
+
+  plans
+}
+
+// The runs so far, by term and then code, and the ones that each apprentice is expected to take.
+data Shortlist { runs: List<Run>, taken: List<List<Run>> }
+
+fn propose(school: School, needy: [Candidate], edit budget: Budget) -> Shortlist {
+  var retired = Set<Code>()
+  for edition in school.editions {
+    for code, course in edition.courses {
+      if course.retired { retired.add(code) }
+    }
+  }
+
+  open = TrialRuns { from: school.term, open: retired }
+  trial = last_runs.pin_runs(school, open, needy.map(each => each.who), edit budget)
+  taken = trial.plans.map(each => if each is some(tried) { new_runs_in(school, tried) } else { [] })
+  Shortlist { runs: best_within(school.room_for_runs(), taken), taken }
+}
+
+fn new_runs_in(school: School, plan: Plan) -> List<Run> {
+  runs = plan.terms.map((course, term) => Run { course, term })
+  in_order(runs.filter(run => school.is_dormant(run.course, run.term)))
+}
+
+fn in_order(runs: [Run]) -> List<Run> { runs.sorted_by(run => (run.term, run.course[..])) }
+
+// Someone is served only by all of the runs that they take. If there isn't room for everyone's, it
+// goes first to those who take the fewest runs a head.
+fn best_within(room: Size, taken: [List<Run>]) -> List<Run> {
+  var heads = Map<List<Run>, Int>(), chosen = Set<Run>()
+  for runs in taken { heads.increment(runs) }
+  for runs in heads.keys().sorted_by(runs => F64(runs.size) / F64(heads[runs])) {
+    if chosen.size + runs.count(run => not chosen.has(run)) <= room { chosen.extend(runs) }
+  }
+
+  in_order(chosen.keys())
+}
+
+// Returns the ids of some apprentices, one of whom needs each run that's left. Dropping a run can
+// change anyone's plan, so that takes a round in which none is dropped.
+fn Shortlist.drop_needless_runs(
+  edit self,
+  school: School,
+  needy: [Candidate],
+  edit budget: Budget,
+) -> Set<Text> {
+  loop {
+    var reasons = Set<Text>()
+    before = copy @runs
+    for run in reverse before {
+      match @someone_who_needs(run, school, needy, edit budget) {
+        some(at) => reasons.add(needy[at].id)
+        none => @runs.retain(other => other != run)
+      }
+    }
+
+    if @runs.size == before.size { return reasons }
+  }
+}
+
+// Finds someone whose plan would have this run, and who would have none with just the others. Those
+// who turn out to manage without it are expected to do so from then on.
+fn Shortlist.someone_who_needs(
+  edit self,
+  run: Run,
+  school: School,
+  needy: [Candidate],
+  edit budget: Budget,
+) -> Size? {
+  with_run = school.with_runs(@runs)
+  without = with_run.without_run(run)
+  for at, each in needy {
+    if not @taken[at].has(run) { continue }
+    if (try planner.shown_within(without, each.who, each.earlier, edit budget)) is :planned(other) {
+      @taken[at] = new_runs_in(school, other)
+      continue
+    }
+
+    outcome = try planner.shown_within(with_run, each.who, each.earlier, edit budget)
+    if outcome is :planned(found) and found.terms.get(run.course) == run.term { return at }
+  }
+
+  none
+}
