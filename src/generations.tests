@@ -1,11 +1,15 @@
 // Compares proposals with trying everything, in random schools that go through four releases and in
-// ones that retire every course at once. The model shares no code with the planner.
+// ones that retire every course at once, and does the same for reviews and cancellations. The model
+// shares no code with the planner.
 import random
 import ./apprentice { Apprentice, Pass }
 import ./catalog { Catalog, Code, Course, Program, Requirement }
+import ./cancellation
+import ./effort { Budget }
 import ./newcomer
 import ./planner { Outcome }
 import ./release { Candidate }
+import ./review { Review }
 import ./samples { course, next_edition, requirement, school_of }
 import ./school { Run }
 import ./terms { Term, TermOfYear, Year, term_of }
@@ -374,4 +378,195 @@ test "where apprentices compete for the terms of last runs, none is missing and 
   for kind in ["no plan", "new run"] {
     expect (kind, min(seen.get(kind) else 0, 1_000)) == (kind, 1_000)
   }
+}
+
+// A school between releases, where the 2028 edition may not be in force yet.
+data Interim {
+  editions: List<Catalog>,
+  extra_runs: List<Run>,
+  now: Term,
+  candidates: List<Candidate>,
+}
+
+fn draw_interim(seed: Int) -> Interim {
+  var rng = random.new(seed), editions: List<Catalog> = [Catalog { year: 2026 }]
+  revise(edit editions[0], edit rng)
+  for year in 2027..=2028 {
+    var next = editions[editions.size - 1].draft_for(year)
+    for code in next.courses.keys() {
+      if rng.below(3) == 0 { next.courses[code].retired = not next.courses[code].retired }
+    }
+
+    next.last_runs.clear()
+    revise(edit next, edit rng)
+    for code in next.courses.keys() {
+      if next.courses[code].retired and rng.below(2) == 0 {
+        next.last_runs[code] = term_of(year, 1 + rng.below(3))
+      }
+    }
+
+    editions.push(next)
+  }
+
+  now = term_of(2027, 1 + rng.below(3))
+  var extra_runs = List<Run>()
+  schedule_runs(edit extra_runs, rng.below(4), editions[1], now, edit rng)
+  candidates = List.filled_by(6, at => {
+    var student = brief_recruit(edit rng, "{at}")
+    student.who = Apprentice {
+      ..student.who,
+      last_term: Term(Int(student.who.last_term) + rng.below(3)),
+    }
+
+    student.has_exception = rng.below(6) == 0
+    if rng.below(2) == 0 {
+      student.who.passes[all_codes[rng.below(4)]] = Pass { term: term_of(2026, 1), credits: 1 }
+    }
+
+    student
+  })
+
+  Interim { editions, extra_runs, now, candidates }
+}
+
+fn Interim.school(self) -> school.School { school_of(@editions, "{@now}", @extra_runs) }
+
+fn Interim.can_finish(self, who: Apprentice, more_runs: [Run] = []) -> Bool {
+  Model { editions: @editions, extra_runs: @extra_runs + more_runs, who }.can_finish(@now)
+}
+
+fn Interim.earliest_last_term(self, who: Apprentice) -> Term? {
+  for term in Int(who.last_term) + 1..Int(who.first_term) + 30 {
+    if @can_finish(Apprentice { ..copy who, last_term: Term(term) }) { return Term(term) }
+  }
+
+  none
+}
+
+// Every run that could be suggested, up to the end of 2029.
+fn Interim.possible_runs(self) -> List<Run> {
+  model = Model { editions: @editions, extra_runs: @extra_runs, who: @candidates[0].who }
+  var runs = List<Run>()
+  for term in Int(@now)..=Int(term_of(2029, 3)) {
+    number = number_of(Term(term))
+    for code, offered in @editions[min(number / 3, 2)].courses {
+      if offered.retired and model.taught(code, number) is none {
+        runs.push(Run { course: code, term: Term(term) })
+      }
+    }
+  }
+
+  runs
+}
+
+// What has to hold of a review however little effort it had.
+fn Interim.judge_remedies(self, case: Str, found: Review) {
+  Review { stranded, suggestion, last_terms } = found
+  for student in @candidates {
+    is_listed = stranded.any(each => each.candidate.id == student.id)
+    expect (case, is_listed or @can_finish(student.who)) == (case, true)
+  }
+
+  runs = suggestion.runs
+  for at, each in stranded {
+    who = each.candidate.who
+    if suggestion.plans[at] is some(promised) {
+      expect planner.shown(@school().with_runs(runs), who, []) == :planned(promised)
+      expect (case, @can_finish(who, runs)) == (case, true)
+    }
+
+    if last_terms[at] is not none {
+      expect (case, last_terms[at]) == (case, @earliest_last_term(who))
+    }
+  }
+
+  expect runs == runs.sorted_by(run => (run.term, run.course[..]))
+  expect Set.of(runs.map(run => run.course)).size == runs.size
+  for run in runs {
+    others = runs.filter(other => other != run)
+    is_needed = List.filled_by(stranded.size, at => at).any(at => {
+      student = stranded[at].candidate
+      not student.has_exception
+        and suggestion.plans[at]?.terms.get(run.course) == run.term
+        and not @can_finish(student.who, others)
+    })
+
+    expect (case, @possible_runs().has(run), is_needed) == (case, true, true)
+  }
+}
+
+test "a review lists just those who can't finish, and misses no remedy that trying everything finds" {
+  set_time_limit(5m)
+  var seen = Map<Text, Int>()
+  for seed in 0..1_000 {
+    (interim, case) = (draw_interim(seed), "seed {seed}")
+    found = review.review(interim.school(), interim.candidates, release.steps_per_proposal)
+    interim.judge_remedies(case, found)
+
+    runs = found.suggestion.runs
+    unused = interim.possible_runs().filter(run => runs.all(other => other.course != run.course))
+    for at, each in found.stranded {
+      Candidate { who, has_exception, .. } = each.candidate
+      is_served = found.suggestion.plans[at] is not none
+      expect (case, interim.can_finish(who)) == (case, false)
+      expect (case, is_served) == (case, interim.can_finish(who, runs))
+      expect (case, found.last_terms[at]) == (case, interim.earliest_last_term(who))
+
+      // Nobody is left out for want of runs of courses that it doesn't suggest.
+      if not (is_served or has_exception) {
+        expect (case, interim.can_finish(who, runs + unused)) == (case, false)
+      }
+
+      if is_served and has_exception { seen.increment("shared run") }
+      if found.last_terms[at] is not none { seen.increment("more time") }
+    }
+
+    if runs.size > 1 { seen.increment("several runs") }
+    if runs.any(run => interim.extra_runs.any(other => other.course == run.course)) {
+      seen.increment("second run")
+    }
+  }
+
+  for kind in ["shared run", "more time", "several runs", "second run"] {
+    expect (kind, min(seen.get(kind) else 0, 30)) == (kind, 30)
+  }
+}
+
+test "with too little effort, a review misses nobody, and offers nothing that's false or needless" {
+  set_time_limit(5m)
+  var with_runs = 0
+  for seed in 0..40 {
+    interim = draw_interim(seed)
+    for steps in 0..400_000 by 10_000 {
+      found = review.review(interim.school(), interim.candidates, steps)
+      interim.judge_remedies("seed {seed} with {steps}", found)
+      if not found.suggestion.runs.is_empty() { with_runs += 1 }
+    }
+  }
+
+  expect with_runs > 200
+}
+
+test "a run can be cancelled exactly when trying everything finds that nobody would lose a plan" {
+  set_time_limit(5m)
+  var refused = 0
+  for seed in 0..1_000 {
+    interim = draw_interim(seed)
+    for run in interim.extra_runs {
+      after = Interim {
+        ..copy interim,
+        extra_runs: interim.extra_runs.filter(other => other != run),
+      }
+
+      is_needed = interim.candidates.any(
+        each => interim.can_finish(each.who) and not after.can_finish(each.who)
+      )
+      var budget = Budget(release.steps_per_proposal)
+      is_harmless = cancellation.is_harmless(interim.school(), run, interim.candidates, edit budget)
+      expect (seed, is_harmless) == (seed, not is_needed)
+      if is_needed { refused += 1 }
+    }
+  }
+
+  expect refused > 100
 }

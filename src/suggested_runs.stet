@@ -13,47 +13,28 @@ import ./school { Run, School }
 pub data Suggestion { runs: List<Run>, plans: List<Plan?> }
 
 pub fn suggest(school: School, stranded: [Candidate], edit budget: Budget) -> Suggestion {
-  // An exception is how the coordinator says that no course is to be run for someone's sake.
-  needy = stranded.filter(each => not each.has_exception)
-  var trial =
-    budget.share(budget.left() / 2, needy.size, share => propose(school, needy, edit share))
-  reasons = budget.share(budget.left() / 2, needy.size, share => {
-    trial.drop_needless_runs(school, needy, edit share)
+  var shortlist =
+    budget.share(budget.left() / 2, stranded.size, share => propose(school, stranded, edit share))
+  var suggestion = shortlist.drop_needless_runs(school, stranded, edit budget)
+  if suggestion.runs.is_empty() { return suggestion }
+
+  with_runs = school.with_runs(suggestion.runs)
+  budget.share(budget.left(), stranded.size, share => {
+    for at, each in stranded {
+      if suggestion.plans[at] is none
+          and planner.foresee(with_runs, each.who, each.earlier, edit share) is :planned(found) {
+        suggestion.plans[at] = found
+      }
+    }
   })
 
-  if trial.runs.is_empty() {
-    return Suggestion { runs: [], plans: List.filled(stranded.size, none) }
-  }
-
-  plans = budget.share(budget.left(), stranded.size, share => {
-    plans_in(school.with_runs(trial.runs), stranded, reasons, edit share)
-  })
-
-  Suggestion { runs: trial.runs, plans }
-}
-
-// Those whom the runs are kept for go `first`, so that no lack of effort leaves a run with no
-// taker.
-fn plans_in(
-  school: School,
-  stranded: [Candidate],
-  first: Set<Text>,
-  edit budget: Budget,
-) -> List<Plan?> {
-  var plans: List<Plan?> = List.filled(stranded.size, none)
-  positions = List.filled_by<Size>(stranded.size, at => at)
-  for at in positions.sorted_by(at => not first.has(stranded[at].id)) {
-    outcome = planner.foresee(school, stranded[at].who, stranded[at].earlier, edit budget)
-    if outcome is :planned(found) { plans[at] = found }
-  }
-
-  plans
+  suggestion
 }
 
 // The runs so far, by term and then code, and the ones that each apprentice is expected to take.
 data Shortlist { runs: List<Run>, taken: List<List<Run>> }
 
-fn propose(school: School, needy: [Candidate], edit budget: Budget) -> Shortlist {
+fn propose(school: School, stranded: [Candidate], edit budget: Budget) -> Shortlist {
   var retired = Set<Code>()
   for edition in school.editions {
     for code, course in edition.courses {
@@ -61,9 +42,15 @@ fn propose(school: School, needy: [Candidate], edit budget: Budget) -> Shortlist
     }
   }
 
+  // An exception is how the coordinator says that no course is to be run for someone's sake.
+  needy = List.filled_by<Size>(stranded.size, at => at).filter(at => not stranded[at].has_exception)
   open = TrialRuns { from: school.term, open: retired }
-  trial = last_runs.pin_runs(school, open, needy.map(each => each.who), edit budget)
-  taken = trial.plans.map(each => if each is some(tried) { new_runs_in(school, tried) } else { [] })
+  trial = last_runs.pin_runs(school, open, needy.map(at => stranded[at].who), edit budget)
+  var taken = List.filled(stranded.size, List<Run>())
+  for position, at in needy {
+    if trial.plans[position] is some(tried) { taken[at] = new_runs_in(school, tried) }
+  }
+
   Shortlist { runs: best_within(school.room_for_runs(), taken), taken }
 }
 
@@ -86,25 +73,25 @@ fn best_within(room: Size, taken: [List<Run>]) -> List<Run> {
   in_order(chosen.keys())
 }
 
-// Returns the ids of some apprentices, one of whom needs each run that's left. Dropping a run can
+// Returns the runs that are left, with the plan of someone who needs each. Dropping a run can
 // change anyone's plan, so that takes a round in which none is dropped.
 fn Shortlist.drop_needless_runs(
   edit self,
   school: School,
-  needy: [Candidate],
+  stranded: [Candidate],
   edit budget: Budget,
-) -> Set<Text> {
+) -> Suggestion {
   loop {
-    var reasons = Set<Text>()
-    before = copy @runs
-    for run in reverse before {
-      match @someone_who_needs(run, school, needy, edit budget) {
-        some(at) => reasons.add(needy[at].id)
+    var plans: List<Plan?> = List.filled(stranded.size, none)
+    runs = copy @runs
+    for run in reverse runs {
+      match @someone_who_needs(run, school, stranded, edit budget) {
+        some((at, found)) => plans[at] = found
         none => @runs.retain(other => other != run)
       }
     }
 
-    if @runs.size == before.size { return reasons }
+    if @runs == runs { return Suggestion { runs, plans } }
   }
 }
 
@@ -114,12 +101,12 @@ fn Shortlist.someone_who_needs(
   edit self,
   run: Run,
   school: School,
-  needy: [Candidate],
+  stranded: [Candidate],
   edit budget: Budget,
-) -> Size? {
+) -> (Size, Plan)? {
   with_run = school.with_runs(@runs)
   without = with_run.without_run(run)
-  for at, each in needy {
+  for at, each in stranded {
     if not @taken[at].has(run) { continue }
     if (try planner.shown_within(without, each.who, each.earlier, edit budget)) is :planned(other) {
       @taken[at] = new_runs_in(school, other)
@@ -127,7 +114,7 @@ fn Shortlist.someone_who_needs(
     }
 
     outcome = try planner.shown_within(with_run, each.who, each.earlier, edit budget)
-    if outcome is :planned(found) and found.terms.get(run.course) == run.term { return at }
+    if outcome is :planned(found) and found.terms.get(run.course) == run.term { return (at, found) }
   }
 
   none

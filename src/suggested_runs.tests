@@ -62,6 +62,5 @@ test "a run that the trial left in for want of effort is dropped" {
   needy = [candidate("ann", "2027-1", []), candidate("bo", "2027-1", [])]
   var shortlist = Shortlist { runs, taken: [[runs[0]], [runs[1]]] }
   var budget = Budget(release.steps_per_proposal)
-  expect shortlist.drop_needless_runs(school, needy, edit budget) == Set.of(["ann"])
-  expect shortlist.runs == [runs[0]]
+  expect shortlist.drop_needless_runs(school, needy, edit budget).runs == [runs[0]]
 }
