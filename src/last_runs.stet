@@ -4,7 +4,7 @@ import ./apprentice { Apprentice }
 import ./catalog { Code }
 import ./effort { Budget }
 import ./plan { Plan }
-import ./problem { TrialRuns }
+import ./problem { Problem, TrialRuns }
 import ./school { School }
 import ./search
 import ./terms { Term }
@@ -63,7 +63,17 @@ pub fn pin_runs(
 data Demand { school: read School, needy: [Apprentice] }
 
 fn Demand.search(self, who: Apprentice, runs: TrialRuns, edit budget: Budget) -> Plan? {
-  budget.lend(share => search.find(try problem.pose(@school, who, runs, edit share), edit share))
+  var posed: Problem? = none
+  found = budget.lend(share => {
+    posed = problem.pose(@school, who, runs, edit share)
+    search.find(try posed, edit share)
+  })
+
+  if found is none and edit posed is some(loose) and loose.loosen() {
+    return budget.lend(share => search.find(loose, edit share))
+  }
+
+  found
 }
 
 fn Trial.served(self) -> Size { @plans.count(each => each is not none) }

@@ -92,6 +92,27 @@ pub fn Problem.stuck_on(self) -> List<Code> {
   Set.of(@goals.flat_map(goal => goal.stuck_on)).keys()
 }
 
+// A retired course that has both a run and a trial run has an offer for the first, and then one for
+// either. That spares runs, but doubles the search for each such course. This leaves just the
+// second, and returns whether there was any.
+pub fn Problem.loosen(edit self) -> Bool {
+  var is_looser = false
+  for edit node in @courses {
+    offers = copy node.offers
+    node.offers.retain(offer => not offers.any(other => other.widens(offer)))
+    if node.offers.size < offers.size { is_looser = true }
+  }
+
+  is_looser
+}
+
+fn Offer.widens(self, other: Offer) -> Bool {
+  @surcharge > other.surcharge
+    and @credits == other.credits
+    and @needs == other.needs
+    and (other.terms & ~@terms) == 0
+}
+
 fn Node.weight(self) -> Int { @stand_ins.size + @offers.sum(offer => 1 + offer.needs.size) }
 
 fn room_from(start: Term, who: Apprentice) -> List<Int> {
@@ -176,7 +197,9 @@ fn Problem.describe(
 
     needs = course.prerequisites.map(needed => @position_of(needed))
     @courses[at].add_offer(Offer { credits: course.credits, needs, terms: on_offer })
-    @courses[at].add_offer(Offer { credits: course.credits, needs, terms: on_trial, surcharge })
+    if on_trial == 0 { continue }
+    either = on_offer | on_trial
+    @courses[at].add_offer(Offer { credits: course.credits, needs, terms: either, surcharge })
   }
 }
 

@@ -1,4 +1,5 @@
-import ./catalog { Catalog }
+import random
+import ./catalog { Catalog, Course }
 import ./samples { course, edition, next_edition, requirement, school_of, term, welder }
 import ./terms
 
@@ -63,4 +64,60 @@ test "a run that the trial left in for want of effort is dropped" {
   var shortlist = Shortlist { runs, taken: [[runs[0]], [runs[1]]] }
   var budget = Budget(release.steps_per_proposal)
   expect shortlist.drop_needless_runs(school, needy, edit budget).runs == [runs[0]]
+}
+
+// Thirty courses that are meant to be taken five to a term. The 2027 edition retires half of them,
+// and gives each of those a last run in its usual term.
+fn school_with_many_last_runs(edit rng: random.Rng) -> List<Catalog> {
+  courses = List.filled_by<(Code, Course)>(30, at => {
+    var places: catalog.Terms = [at / 5 % 3 + 1], needs: catalog.Prerequisites = []
+    places.push_unique(1 + rng.below(3))
+    for _ in 0..if at < 5 { 0 } else { rng.below(3) } {
+      needs.push_unique("C{rng.below(at / 5 * 5)}")
+    }
+
+    ("C{at}", course(places, needs, 2 + rng.below(3)))
+  })
+
+  var codes = courses.map(each => copy each.0)
+  rng.shuffle(edit codes)
+  own = edition(courses, [requirement(copy codes[..22]), requirement(copy codes[22..], 12)])
+  var next = next_edition(own)
+  for at, (code, _) in courses {
+    if rng.below(2) == 0 { continue }
+    next.courses[code].retired = true
+    next.last_runs[code] = terms.Term(Int(term("2027-1")) + at / 5)
+  }
+
+  [own, next]
+}
+
+test "someone who has fallen behind many last runs is served if running those courses always would do" {
+  set_time_limit(5m)
+  var missed = List<Int>(), served = 0
+  for seed in 0..1_000 {
+    var rng = random.new(seed)
+    editions = school_with_many_last_runs(edit rng)
+    school = school_of(editions, "2027-2")
+    passed = List.filled_by<Code>(5, at => "C{at}").filter(_ => rng.below(3) > 0)
+    who = welder(["2028-3", "2029-1"][rng.below(2)], passed, 12 + rng.below(8))
+    if planner.shown(school, who, []) is :planned(_) { continue }
+
+    var revived = copy editions[1]
+    for _, edit each in revived.courses {
+      if each.retired { each = Course { ..each, retired: false, terms: [1, 2, 3] } }
+    }
+
+    if planner.shown(school_of([editions[0], revived], "2027-2"), who, []) is :not_found(_) {
+      continue
+    }
+
+    if suggested(school, [Candidate { id: "ann", who, earlier: [], has_exception: false }]).1[0] {
+      served += 1
+    } else {
+      missed.push(seed)
+    }
+  }
+
+  expect missed == [] and served > 400
 }
