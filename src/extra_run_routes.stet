@@ -52,6 +52,9 @@ fn schedule(by: Coordinator, request: Request, code: Code, term: Term) -> Respon
   })
 }
 
+// Unlike a check's, these searches are never rationed, so it takes as long with less effort.
+const steps_before_change = release.steps_per_proposal / 4 * 3
+
 // Other writers wait for a change, so it only has the effort for a few apprentices.
 const steps_in_change = 20 * effort.steps_per_search
 
@@ -60,8 +63,7 @@ const steps_in_change = 20 * effort.steps_per_search
 fn cancel(by: Coordinator, request: Request, code: Code, term: Term) -> Response {
   run = Run { course: code, term }
   in_turn(by.caller, () => {
-    var cleared: Frozen<Cleared>? =
-      Frozen.of(Cleared { budget: Budget(release.steps_per_proposal) })
+    var cleared: Frozen<Cleared>? = Frozen.of(Cleared { budget: Budget(steps_before_change) })
     for _ in 0..3 {
       so_far = cleared else break
       cleared = database.read(request, state => catch_up(so_far, state, run))
