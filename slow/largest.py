@@ -6,6 +6,7 @@ minutes, and prints how long each route took.
 """
 import os
 import sys
+import time
 
 sys.path.insert(0, os.path.join(os.path.dirname(os.path.abspath(__file__)), "..", "test", "lib"))
 from school import School
@@ -20,6 +21,32 @@ def course(number):
     layer = number // 10 * 10
     needs = range(layer - 10, layer) if number % 200 >= 10 else []
     return {"title": "t" * 200, "credits": 3, "terms": [1, 2, 3], "prerequisites": [code(n) for n in needs]}
+
+
+def has_plan(id):
+    return "plan" in school.call("GET", f"/apprentices/{id}/plan")
+
+
+def review():
+    """Returns the review, once a sample has shown that it leaves out nobody who has no plan."""
+    reply = school.timed("GET", "/review")
+    listed = reply["apprentices"]
+    print(
+        f"{len(listed)} listed, {sum(each['with_runs'] for each in listed)} served by",
+        f"{len(reply['suggested_runs'])} runs, {sum('with_last_term' in each for each in listed)} by more time",
+    )
+    assert all(school.for_each(set(ids[::50]) - {each["id"] for each in listed}, has_plan))
+    return reply
+
+
+def cancel_spare_run():
+    """Nobody could take this run, but each apprentice has to be tried without it."""
+    path = f"/extra-runs/{code(1999)}/2150-2"
+    school.call("PUT", path)
+    began = time.monotonic()
+    is_cancelled = school.cancel(path)
+    print(f"DELETE {path}: {time.monotonic() - began:.2f} s, {'done' if is_cancelled else 'refused'}")
+    return is_cancelled
 
 
 def release(least_planned, programs_without_plan):
@@ -40,6 +67,7 @@ with School() as school:
     school.open_draft(2026)
     for number in range(2000):
         school.call("PUT", f"/draft/courses/{code(number)}", course(number))
+    school.call("PUT", f"/draft/courses/{code(1999)}", course(1999) | {"terms": [1]})
     for number in range(200):
         listed = [{"name": "n" * 200, "courses": [code(n)]} for n in range(200)]
         school.call("PUT", f"/draft/programs/P{number}", {"title": "t" * 200, "requirements": listed})
@@ -48,7 +76,15 @@ with School() as school:
     # Everyone has a plan of 200 courses to find.
     ids = school.for_each(range(5000), lambda n: school.enroll(f"a{n}", f"P{n % 200}", "2026-1", "2035-3", 30))
     school.open_draft(2027)
+    assert review()["apprentices"] == [] and cancel_spare_run()
     release(5000, 0)
+    assert review()["apprentices"] == [] and cancel_spare_run()
+
+    # With too few terms, everyone needs eleven more.
+    school.for_each(ids, lambda id: school.call("PATCH", f"/apprentices/{id}", {"last_term": "2029-3"}))
+    listed = review()["apprentices"]
+    assert len(listed) == 5000 and {each.get("with_last_term") for each in listed} - {None} == {"2033-2"}
+    school.for_each(ids, lambda id: school.call("PATCH", f"/apprentices/{id}", {"last_term": "2035-3"}))
 
     # A pass that follows one of those plans has to look for a shorter one first.
     path = f"/apprentices/{ids[1]}/passes/{code(0)}"
@@ -63,6 +99,20 @@ with School() as school:
     school.call("PUT", "/term", {"term": "2028-2"})
     release(5000, 200)
 
+    # Everyone misses the first of those last runs, and so needs another run of every course.
+    school.call("PUT", "/term", {"term": "2028-3"})
+    reply = review()
+    assert len(reply["apprentices"]) == 5000 and len(reply["suggested_runs"]) == 200
+    runs = [f"/extra-runs/{run['course']}/{run['term']}" for run in reply["suggested_runs"]]
+    school.for_each(runs, lambda path: school.call("PUT", path))
+    assert all(school.for_each([each["id"] for each in reply["apprentices"] if each["with_runs"]][::50], has_plan))
+
+    # With all the extra runs that there can be, each plan is found afresh.
+    spare = [f"/extra-runs/{code(n % 200)}/{2100 + n // 200}-1" for n in range(799)]
+    school.for_each(spare, lambda path: school.call("PUT", path))
+    assert review()["apprentices"] == [] and cancel_spare_run()
+    assert not school.cancel(runs[0])
+
     # Each has nine equivalents, and only one apprentice has the room to finish.
     school.open_draft(2029)
     for number in range(200):
@@ -75,6 +125,8 @@ with School() as school:
     program = {"title": "Too tight", "requirements": [{"name": "All", "courses": spare}]}
     school.call("PUT", "/draft/programs/P0", program)
     release(1, 0)
+    review()
+    cancel_spare_run()
 
     # 41 courses don't fit two to a term in 20 terms, but no search sees that before it runs out.
     school.for_each(ids, lambda id: school.call("PATCH", f"/apprentices/{id}", {"status": "withdrawn"}))
@@ -88,6 +140,8 @@ with School() as school:
     for number in range(1, 200):
         school.call("PUT", f"/draft/programs/P{number}", program)
     release(0, 199)
+    assert len(review()["apprentices"]) == 5000
+    cancel_spare_run()
 
     for path in ["/editions/2029", "/exceptions/2029", "/apprentices?limit=200"]:
         school.timed("GET", path)

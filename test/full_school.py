@@ -1,5 +1,6 @@
 #!/usr/bin/env python3
-"""Takes the most apprentices that are allowed through a release that retires 20 of their courses."""
+"""Takes the most apprentices that are allowed through a release that retires 20 of their courses,
+and then rescues those who miss the last runs."""
 import os
 import random
 import sys
@@ -52,7 +53,9 @@ def check_plan(id):
         assert sum(courses[code]["credits"] for code in codes) <= record["max_credits_per_term"]
         for code in codes:
             assert done.issuperset(courses[code]["prerequisites"])
-            if code in retired:
+            if (code, term["term"]) in extra_runs:
+                assert code in retired and last_runs[code] != term["term"]
+            elif code in retired:
                 assert last_runs[code] == term["term"]
             else:
                 assert int(term["term"][-1]) in courses[code]["terms"]
@@ -98,7 +101,7 @@ with School() as school:
     # coordinator's doesn't wait for the instructors'.
     school.kill()
     school.start(STET_MEMORY="256M", COORDINATOR_NAME="dana")
-    with ThreadPoolExecutor(16) as pool:
+    with ThreadPoolExecutor(18) as pool:
         checks = start_checks(pool, ivan)
         assert school.check() == report
         is_ahead = not all(check.done() for check in checks)
@@ -110,15 +113,16 @@ with School() as school:
         school.call("DELETE", f"/instructors/{invitation['id']}")
         assert {check.exception().args[0][2] for check in checks if check.exception()} == {403}
 
-        # So are a removed coordinator's checks, and the release that's waiting behind them.
+        # So are a removed coordinator's checks, and the release and review that are waiting behind them.
         dana = school.call("POST", "/login", LOGIN | {"name": "dana"})
         checks = start_checks(pool, dana["token"])
         approval = {"revision": report["revision"], "despite": stuck}
         release = pool.submit(school.call, "POST", "/editions", approval, dana["token"])
+        review = pool.submit(school.call, "GET", "/review", None, dana["token"])
         wait([check for check in checks if not check.done()], return_when=FIRST_COMPLETED)
         school.call("DELETE", f"/coordinators/{dana['id']}")
         assert {check.exception().args[0][2] for check in checks if check.exception()} == {403}
-        assert release.exception().args[0][2] == 403
+        assert release.exception().args[0][2] == review.exception().args[0][2] == 403
         assert school.call("GET", "/editions")["years"] == [2026]
 
     last_runs = school.publish(report, stuck)["last_runs"]
@@ -126,6 +130,36 @@ with School() as school:
     assert sorted(last_runs) == sorted(retired)
 
     # The release is really on the disk.
+    extra_runs = set()
     school.kill()
     school.start()
     school.for_each(ids[::7], check_plan)
+
+    # Two terms go by in which nobody passes anything.
+    school.call("PUT", "/term", {"term": "2027-3"})
+    review = school.timed("GET", "/review")
+    listed = {each["id"]: each for each in review["apprentices"]}
+    has_plan = lambda id: "plan" in school.call("GET", f"/apprentices/{id}/plan")
+    assert school.for_each(ids, has_plan) == [id not in listed for id in ids]
+
+    extra_runs = {(run["course"], run["term"]) for run in review["suggested_runs"]}
+    for course, term in extra_runs:
+        school.call("PUT", f"/extra-runs/{course}/{term}")
+    served = [id for id, each in listed.items() if each["with_runs"]]
+    print(f"{len(listed)} listed, {len(served)} served by {len(extra_runs)} runs")
+    assert len(served) > 1000 and school.for_each(listed, has_plan) == [each["with_runs"] for each in listed.values()]
+    school.for_each(served[::7], check_plan)
+    assert not school.cancel("/extra-runs/{}/{}".format(*min(extra_runs)))
+
+    # A spare run can be cancelled though records and other runs change while everyone is tried.
+    spare = f"/extra-runs/{retired[0]}/2040-1"
+    school.call("PUT", spare)
+    with ThreadPoolExecutor(1) as pool:
+        cancellation = pool.submit(school.cancel, spare)
+        for number, id in enumerate(served):
+            if cancellation.done():
+                break
+            school.call("PATCH", f"/apprentices/{id}", {"last_term": "2030-1"})
+            if number == 3:
+                school.call("PUT", f"/extra-runs/{retired[0]}/2040-2")
+        assert cancellation.result()

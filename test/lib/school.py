@@ -71,6 +71,15 @@ class School:
     def publish(self, report, despite=()):
         return self.timed("POST", "/editions", {"revision": report["revision"], "despite": list(despite)})
 
+    def cancel(self, path):
+        """Returns whether an extra run was cancelled. The only refusal allowed is that it's needed."""
+        try:
+            self.call("DELETE", path)
+        except AssertionError as refusal:
+            assert json.loads(refusal.args[0][3])["error"] == "run_needed", refusal
+            return False
+        return True
+
     def enroll(self, name, program, first_term, last_term, max_credits):
         body = {"name": name, "program": program, "first_term": first_term, "last_term": last_term}
         return self.call("POST", "/apprentices", body | {"max_credits_per_term": max_credits})["id"]
