@@ -166,8 +166,9 @@ fn terms_to_try(demand: Demand, code: Code, users: [(Size, Term)], from: Term) -
     }
   }
 
-  votes.retain((term, _) => demand.school.is_dormant(code, term))
-  votes.keys().sorted_by(term => (-votes[term], term))
+  votes.keys()
+    .filter(term => demand.school.is_dormant(code, term))
+    .sorted_by(term => (-votes[term], term))
 }
 
 // A run goes if everyone who has it can do without, given the other runs.

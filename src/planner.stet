@@ -56,6 +56,10 @@ pub fn shown_within(
   earlier: [Frozen<Plan>],
   edit budget: Budget,
 ) -> Outcome? {
+  claim if result is some(outcome) {
+    if shown(school, who, earlier) returns seen { identical(seen, outcome) }
+  }
+
   if budget.is_spent() { return none }
   var effort = Effort(steps_per_search)
   outcome = plan_for(school, who, earlier, edit effort)
@@ -76,6 +80,10 @@ pub fn foresee(
   earlier: [Frozen<Plan>],
   edit budget: Budget,
 ) -> Outcome {
+  claim if result is :planned(_) {
+    if shown(school, who, earlier) returns seen { identical(seen, result) }
+  }
+
   if budget.is_rationed()
       and budget.lend(share => plan_for(school, who, earlier, edit share)) is :not_found(stuck_on) {
     return :not_found(stuck_on)
@@ -91,6 +99,10 @@ pub fn has_working_plan(
   earlier: [Frozen<Plan>],
   edit budget: Budget,
 ) -> Bool {
+  claim if result {
+    if shown(school, who, earlier) returns seen { seen is :planned(_) }
+  }
+
   budget.spend_unrationed(earlier.sum(given => steps_to_check(given)))
   earlier.any(given => given.remainder(who).is_valid(school, who))
 }

@@ -15,6 +15,27 @@ pub data Stranded { candidate: Candidate, stuck_on: List<Code> }
 pub data Review { stranded: List<Stranded>, suggestion: Suggestion, last_terms: List<Term?> }
 
 pub fn review(school: School, candidates: [Candidate], steps: Int) -> Review {
+  // However little effort there is, it lists everyone who would be shown no plan.
+  claim every each in candidates {
+    if planner.shown(school, each.who, each.earlier) returns :not_found(_) {
+      any listed in result.stranded { listed.candidate.id == each.id }
+    }
+  }
+
+  // Each remedy that it offers gives a plan.
+  claim result.suggestion.plans.size == result.last_terms.size == result.stranded.size
+  claim every at, each in result.stranded {
+    if result.suggestion.plans[at] is some(promised) {
+      suggested_runs.is_shown(school.with_runs(result.suggestion.runs), each.candidate, promised)
+    }
+  }
+
+  claim every at, each in result.stranded {
+    if result.last_terms[at] is some(last_term) {
+      has_plan_until(school, each.candidate, last_term)
+    }
+  }
+
   var budget = Budget(steps, candidates.size)
   stranded = find_stranded(school, candidates, edit budget)
 
@@ -30,7 +51,22 @@ pub fn review(school: School, candidates: [Candidate], steps: Int) -> Review {
   Review { stranded, suggestion, last_terms }
 }
 
+// This is a later last term that they may have, and with it they'd be shown a plan.
+spec fn has_plan_until(school: School, each: Candidate, last_term: Term) -> Bool {
+  last_term > each.who.last_term
+    and apprentice.is_span(each.who.first_term, last_term)
+    and if planner.shown(school, Apprentice { ..each.who, last_term }, each.earlier) returns seen {
+      seen is :planned(_)
+    }
+}
+
 fn find_stranded(school: School, candidates: [Candidate], edit budget: Budget) -> List<Stranded> {
+  claim every each in candidates {
+    if planner.shown(school, each.who, each.earlier) returns :not_found(_) {
+      any listed in result { listed.candidate.id == each.id }
+    }
+  }
+
   var stranded = List<Stranded>()
   for candidate in candidates {
     Candidate { who, earlier, .. } = candidate
@@ -45,12 +81,16 @@ fn find_stranded(school: School, candidates: [Candidate], edit budget: Budget) -
 
 // The earliest later last term that gives them a plan, if the latest does.
 fn later_last_term(school: School, each: Candidate, edit budget: Budget) -> Term? {
+  claim if result is some(last_term) { has_plan_until(school, each, last_term) }
+
   latest = apprentice.latest_last_term(each.who.first_term)
   if latest == each.who.last_term { return none }
   var who = Apprentice { ..each.who, last_term: latest }
   if planner.foresee(school, who, each.earlier, edit budget) is :not_found(_) { return none }
 
   for term in max(Int(each.who.last_term) + 1, Int(school.term))..Int(latest) {
+    invariant identical(who, Apprentice { ..each.who, last_term: who.last_term })
+
     who = Apprentice { ..who, last_term: Term(term) }
     outcome = try planner.shown_within(school, who, each.earlier, edit budget)
     if outcome is :planned(_) { return Term(term) }

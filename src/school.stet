@@ -20,7 +20,14 @@ pub fn School.with_edition(self, newest: Frozen<Catalog>) -> School {
   School { editions: @editions + [newest], term: @term, extra_runs: @extra_runs }
 }
 
+spec fn School.has_extra(self, run: Run) -> Bool {
+  @extra_runs.get(run.course) is some(terms) and terms.has(run.term)
+}
+
 pub fn School.with_runs(self, runs: [Run]) -> School {
+  claim identical(result, School { ..self, extra_runs: result.extra_runs })
+  claim every run: Run { result.has_extra(run) == (@has_extra(run) or runs.has(run)) }
+
   var school = copy self
   for run in runs {
     school.extra_runs.get_or_insert(run.course, []).push(run.term)
@@ -30,6 +37,11 @@ pub fn School.with_runs(self, runs: [Run]) -> School {
 }
 
 pub fn School.without_run(self, run: Run) -> School {
+  claim identical(result, School { ..self, extra_runs: result.extra_runs })
+  claim every other: Run {
+    result.has_extra(other) == (@has_extra(other) and other != run)
+  }
+
   var school = copy self
   if edit school.extra_runs.get(run.course) is some(terms) {
     terms.retain(term => term != run.term)

@@ -12,7 +12,21 @@ import ./school { Run, School }
 // `plans` has one for each apprentice who would be shown it once all of `runs` are scheduled.
 pub data Suggestion { runs: List<Run>, plans: List<Plan?> }
 
+pub spec fn is_shown(school: School, each: Candidate, plan: Plan) -> Bool {
+  if planner.shown(school, each.who, each.earlier) returns seen {
+    seen is :planned(found) and identical(found, plan)
+  }
+}
+
+pub spec fn Suggestion.holds(self, school: School, stranded: [Candidate]) -> Bool {
+  @plans.size == stranded.size and every at, each in @plans {
+    if each is some(plan) { is_shown(school.with_runs(@runs), stranded[at], plan) }
+  }
+}
+
 pub fn suggest(school: School, stranded: [Candidate], edit budget: Budget) -> Suggestion {
+  claim result.holds(school, stranded)
+
   var shortlist =
     budget.share(budget.left() / 2, stranded.size, share => propose(school, stranded, edit share))
   var suggestion = shortlist.drop_needless_runs(school, stranded, edit budget)
@@ -81,6 +95,8 @@ fn Shortlist.drop_needless_runs(
   stranded: [Candidate],
   edit budget: Budget,
 ) -> Suggestion {
+  claim result.holds(school, stranded)
+
   loop {
     var plans: List<Plan?> = List.filled(stranded.size, none)
     runs = copy @runs
@@ -104,6 +120,11 @@ fn Shortlist.someone_who_needs(
   stranded: [Candidate],
   edit budget: Budget,
 ) -> (Size, Plan)? {
+  claim identical(@runs, old @runs)
+  claim if result is some((at, found)) {
+    at < stranded.size and is_shown(school.with_runs(@runs), stranded[at], found)
+  }
+
   with_run = school.with_runs(@runs)
   without = with_run.without_run(run)
   for at, each in stranded {
