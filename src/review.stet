@@ -23,6 +23,7 @@ pub fn review(school: School, candidates: [Candidate], steps: Int) -> Review {
   }
 
   // Each remedy that it offers gives a plan.
+  claim suggested_runs.are_allowed(school, result.suggestion.runs)
   claim result.suggestion.plans.size == result.last_terms.size == result.stranded.size
   claim every at, each in result.stranded {
     if result.suggestion.plans[at] is some(promised) {

@@ -24,8 +24,14 @@ pub spec fn Suggestion.holds(self, school: School, stranded: [Candidate]) -> Boo
   }
 }
 
+// There's room for these runs, and each is of a course that's retired and has no run in its term.
+pub spec fn are_allowed(school: School, runs: [Run]) -> Bool {
+  runs.size <= school.room_for_runs()
+    and every run in runs { school.is_dormant(run.course, run.term) }
+}
+
 pub fn suggest(school: School, stranded: [Candidate], edit budget: Budget) -> Suggestion {
-  claim result.holds(school, stranded)
+  claim result.holds(school, stranded) and are_allowed(school, result.runs)
 
   var shortlist =
     budget.share(budget.left() / 2, stranded.size, share => propose(school, stranded, edit share))
@@ -49,6 +55,8 @@ pub fn suggest(school: School, stranded: [Candidate], edit budget: Budget) -> Su
 data Shortlist { runs: List<Run>, taken: List<List<Run>> }
 
 fn propose(school: School, stranded: [Candidate], edit budget: Budget) -> Shortlist {
+  claim are_allowed(school, result.runs)
+
   var retired = Set<Code>()
   for edition in school.editions {
     for code, course in edition.courses {
@@ -62,6 +70,10 @@ fn propose(school: School, stranded: [Candidate], edit budget: Budget) -> Shortl
   trial = last_runs.pin_runs(school, open, needy.map(at => stranded[at].who), edit budget)
   var taken = List.filled(stranded.size, List<Run>())
   for position, at in needy {
+    invariant every runs in taken {
+      every run in runs { school.is_dormant(run.course, run.term) }
+    }
+
     if trial.plans[position] is some(tried) { taken[at] = new_runs_in(school, tried) }
   }
 
@@ -69,6 +81,8 @@ fn propose(school: School, stranded: [Candidate], edit budget: Budget) -> Shortl
 }
 
 fn new_runs_in(school: School, plan: Plan) -> List<Run> {
+  claim every run in result { school.is_dormant(run.course, run.term) }
+
   runs = plan.terms.map((course, term) => Run { course, term })
   in_order(runs.filter(run => school.is_dormant(run.course, run.term)))
 }
@@ -78,10 +92,26 @@ fn in_order(runs: [Run]) -> List<Run> { runs.sorted_by(run => (run.term, run.cou
 // Someone is served only by all of the runs that they take. If there isn't room for everyone's, it
 // goes first to those who take the fewest runs a head.
 fn best_within(room: Size, taken: [List<Run>]) -> List<Run> {
+  claim result.size <= room
+  claim every run in result {
+    any runs in taken { runs.has(run) }
+  }
+
   var heads = Map<List<Run>, Int>(), chosen = Set<Run>()
-  for runs in taken { heads.increment(runs) }
+  for runs in taken {
+    invariant every counted, _ in heads { taken.has(counted) }
+
+    heads.increment(runs)
+  }
+
   for runs in heads.keys().sorted_by(runs => F64(runs.size) / F64(heads[runs])) {
-    if chosen.size + runs.count(run => not chosen.has(run)) <= room { chosen.extend(runs) }
+    invariant chosen.size <= room
+    invariant every run in chosen {
+      any some_runs in taken { some_runs.has(run) }
+    }
+
+    more = chosen.union(Set.of(runs))
+    if more.size <= room { chosen = more }
   }
 
   in_order(chosen.keys())
@@ -96,6 +126,7 @@ fn Shortlist.drop_needless_runs(
   edit budget: Budget,
 ) -> Suggestion {
   claim result.holds(school, stranded)
+  claim if are_allowed(school, old @runs) { are_allowed(school, result.runs) }
 
   loop {
     var plans: List<Plan?> = List.filled(stranded.size, none)
