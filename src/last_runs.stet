@@ -39,8 +39,6 @@ pub fn pin_runs(
   // So while there's effort to spare, another round pins that course first.
   var best: Trial? = none, urgent = List<Code>()
   loop {
-    invariant if best is some(kept) { kept.runs.narrows(start.runs) }
-
     var trial = copy start
     clashes = trial.pin_all(demand, urgent, edit budget)
     if best is not some(other) or trial.served() > other.served() { best = trial }

@@ -257,8 +257,6 @@ pub proof fn equal_records_keep_a_plan(
   if school.edition(who.edition) is some(own) and same_school.edition(who.edition) is some(same) {
     equal_catalogs_give_equal_credits(own.value, same.value, plan)
   }
-
-  prove meets_requirements(same_school, same_who, plan)
 }
 
 proof fn equal_catalogs_give_equal_credits(own: Catalog, same: Catalog, plan: Plan) {

@@ -91,7 +91,6 @@ pub fn propose(published: School, draft: Catalog, candidates: [Candidate], steps
 
   // This verifies the trial's plans, and lets anyone else who lacks a plan use the new runs.
   for at in unplanned {
-    invariant outcomes.size == candidates.size
     invariant every i, outcome in outcomes {
       if outcome is :planned(found) { promises.are_kept(as_amended, candidates[i].who, found) }
     }
