@@ -1,6 +1,6 @@
 # A Catalog Apprentices Can Finish
 
-An HTTP service that publishes a trade school's yearly catalog, once it has checked that apprentices admitted under older editions can still finish. Instructors draft the next edition. The service looks for a plan for each current apprentice, and works out which retired courses need one last run. The coordinator publishes the catalog with those runs, and each apprentice sees a plan under their own edition.
+An HTTP service that publishes a trade school's yearly catalog, once it has checked that apprentices admitted under older editions can still finish. Instructors draft the next edition. The service looks for a plan for each current apprentice, and works out which retired courses need one last run. The coordinator publishes the catalog with those runs, and each apprentice sees a plan under their own edition. Between releases, a review finds those who have lost their plan, and suggests extra runs or more time.
 
 ## Running it
 
@@ -38,6 +38,32 @@ TOKEN=$(log_in ann 'her own password')
 call GET /me/plan        # SAFE in 2026-3, and then GAS
 ```
 
+## Rescuing someone between releases
+Call `GET /review` whenever a term's passes are in and the term has moved on. It lists each current apprentice who has no plan, and two remedies:
+- `with_runs` is true if they'll have a plan once all of the `suggested_runs` are scheduled.
+- `with_last_term` is the earliest later last term that gives them a plan without those runs.
+
+A remedy works if you apply it before anything else changes. One that isn't offered may still exist. **Give someone who needs both time and a run the time first.** The review tries each remedy alone, so it offers them neither, but it can suggest the run once they have the time.
+
+To go on from the session above, Ann fails SAFE, and so can't take GAS in its last run. Neither can Ed, whose time is also nearly up.
+
+```sh
+TOKEN=$(log_in cora 'a long password')
+ED=$(call POST /apprentices '{"name": "ed", "program": "WELD", "first_term": "2026-3",
+  "last_term": "2027-1", "max_credits_per_term": 12}' | field id)
+call PUT /term '{"term": "2027-1"}'
+call GET /review         # Both are stuck on GAS. A run in 2027-2 would serve Ann, but not Ed
+
+call PATCH /apprentices/$ED '{"last_term": "2027-2"}'
+call GET /review         # Now that run would serve both
+call PUT /extra-runs/GAS/2027-2
+call GET /review         # Nobody is listed
+call GET /apprentices/$ED/plan       # SAFE in 2027-1, and then GAS as an extra run
+call DELETE /extra-runs/GAS/2027-2   # 409 run_needed
+```
+
+The review only suggests retired courses, but you can schedule an extra run of any.
+
 ## Handing over to a successor
 1. Start the server with the successor's `COORDINATOR_NAME` and `COORDINATOR_PASSWORD`, which adds a second coordinator. The name has to be one that nobody has, and that the server hasn't been started with before.
 2. The successor logs in, and changes that password with `PUT /me/password`.
@@ -50,9 +76,10 @@ Bodies are JSON. A refusal has an `error` code and a `message`. The coordinator 
 | Who | Route | What it does |
 |-|-|-|
 | Anyone | `GET /editions`, `GET /editions/:year`, `GET /term` | The published catalogs, and the current term |
+| | `GET /extra-runs` | Every extra run, including past ones, by term and then code |
 | | `POST /join` `{code, password}`, `POST /login` `{name, password}` | Accepts an invitation, and logs in |
 | Signed in | `POST /logout`, `PUT /me/password` `{old_password, password}` | |
-| Apprentice | `GET /me`, `GET /me/plan` | Their record, and their `plan` or else `not_found`, with any `exception` |
+| Apprentice | `GET /me`, `GET /me/plan` | Their record, and their `plan` or else `not_found`, with any `exception`. A planned course says whether it's an edition's `last_run`, or only runs then as an `extra_run` |
 | Instructor | `GET /draft` | The draft |
 | | `PUT`, `DELETE /draft/courses/:code` `{title, credits, terms, prerequisites, retired}` | Drafts or retires a course |
 | | `PUT`, `DELETE /draft/equivalents/:code/:other` | Lets either course count as the other. List only one of the two in a program, or both will earn credit |
@@ -63,6 +90,9 @@ Bodies are JSON. A refusal has an `error` code and a `message`. The coordinator 
 | | `POST /draft` `{year}`, `DELETE /draft` | Opens a draft as a copy of the latest edition, or discards it |
 | | `PUT`, `DELETE /draft/exceptions/:id` `{reason}`, `GET /exceptions/:year` | Exceptions, by apprentice |
 | | `POST /editions` `{revision, despite}` | Publishes what that check showed. It's refused if anything has changed since, if anyone is unresolved, or if a program without a plan isn't among the codes in `despite`, which is optional |
+| | `GET /review` | The current `term`, the `suggested_runs` with whom each is `planned_for`, and the `apprentices` who have no plan, in order of name. It ignores any draft, and takes its turn with the coordinator's checks |
+| | `PUT /extra-runs/:code/:term` | Offers a course in one more term, as the edition in force then describes it. Its refusals are `past_term`, 404 if that edition lacks the course, `already_runs` and `too_many_runs` |
+| | `DELETE /extra-runs/:code/:term` | Cancels one, in its turn with the coordinator's checks. Its refusals are 404, `past_term`, and `run_needed` if a current apprentice who has a plan would be left with none found |
 | | `POST /apprentices` `{name, program, first_term, last_term, max_credits_per_term}` | Enrolls someone, and returns their invitation's `code` |
 | | `GET /apprentices?from=&limit=`, `GET /apprentices/:id`, `GET /apprentices/:id/plan` | Records and plans |
 | | `PATCH /apprentices/:id` `{last_term, max_credits_per_term, status}`, `DELETE /apprentices/:id` | `status` is `current`, `completed` or `withdrawn` |
@@ -73,21 +103,28 @@ Bodies are JSON. A refusal has an `error` code and a `message`. The coordinator 
 
 ## How sure it is
 **Proved of plans** (src/promises.stet says what a plan promises)
-- The plan checker accepts a plan exactly when all of these hold. Each course is one that the apprentice hasn't passed, runs in its term, and is within their term limits. Every prerequisite is in an earlier term. No course is spent twice, and no listed course is counted twice by way of an equivalent. The requirements of the apprentice's own edition are met.
+- The plan checker accepts a plan exactly when all of these hold. Each course is one that the apprentice hasn't passed, runs in its term by the edition or as an extra run, and is within their term limits. Every prerequisite is in an earlier term. No course is spent twice, and no listed course is counted twice by way of an equivalent. The requirements of the apprentice's own edition are met.
 - A term has the year and place that it was made from, and the edition in force is the newest whose year has begun.
 - The planner hands out only plans that the checker accepts, and always has one, with no more courses, if what's left of an earlier plan that it's given still works.
 - Passing a plan's course in its term leaves the rest of the plan working, and so does moving on from a term in which it has nothing left. For a pass that the shown plan has in the current term, the plans to keep include that one, and every earlier one that still works. That the route saves them, and that a plan isn't swapped for another with as many courses, is only tested.
-- When a release adds an edition, each of its programs is in `despite`, or has a valid plan with no retired course for a newcomer who has no passes and at most 30 terms of 60 credits. This is proved of the function that adds an edition, and not of every route.
+- When a release adds an edition, each of its programs is in `despite`, or has a valid plan with no retired course or extra run for a newcomer who has no passes and at most 30 terms of 60 credits. This is proved of the function that adds an edition, and not of every route.
 - A proposed edition is the draft with nothing changed but last runs. One that's still ahead stays where it is, and a new one is for a retired course, in a term that's still ahead. Each plan in a proposal holds for its own apprentice under that edition.
 - The plan that's shown has each course of the verified plan once, in its term, and no others. It lists the requirements of the apprentice's own edition, each with just the courses that are spent on it.
 - A new edition that keeps the last one's equivalents can't stop the same courses from meeting an apprentice's requirements.
 
+**Proved of reviews and cancellations,** however little effort there is
+- Of the apprentices that it's given, the review lists each one who would be shown no plan.
+- Someone with `with_runs` would be shown a plan in the school with the suggested runs added. Someone with a `with_last_term` would be shown one with that last term, which is later than their own and within their 30.
+- Each suggested run is of a course that's retired in that term and has no run in it, and there's room to schedule them all.
+- When a cancellation is found harmless for some apprentices, each of them who would be shown a plan with the run would be shown one without it.
+- These are proved of the functions that work it out. That the routes give them every current apprentice, and that scheduling or cancelling then leads to the plans that they foresaw, is only tested.
+
 **Proved of every route** (src/state.stet)
 - No edition is released unless each current apprentice has an exception or a valid plan.
-- A published edition never changes, and only the exceptions for the draft's year can.
-- Only the staff change the draft. Only the coordinator opens or discards one, or changes the term, the editions, the records, the plans or the exceptions. This trusts the role that signing in gives, and doesn't cover accounts.
+- A published edition never changes, and only the exceptions for the draft's year can. No extra run is added or removed in a term before the current one.
+- Only the staff change the draft. Only the coordinator opens or discards one, or changes the term, the editions, the records, the plans, the exceptions or the extra runs. This trusts the role that signing in gives, and doesn't cover accounts.
 - Editions are in order of year, each keeps the earlier ones' courses and equivalents, and each pair of equivalents is stored in both directions. An apprentice is enrolled in a published program, and keeps that program and edition. These proofs start from an empty store, so they take it on trust that what an earlier version saved obeys them.
-- A check or a release is only worked out while it holds a slot. That each role has just one slot is only tested.
+- A check, a release or a review is only worked out while it holds a slot. That each role has just one slot is only tested.
 
 **Proved of privacy**
 - Of the apprentices, an instructor's check shows nothing but their ids, names, editions and standings, and the last runs. Standings and last runs do follow from the passes (see Checks in NOTES.md).
@@ -102,12 +139,14 @@ The proofs are about calls that return, so they don't rule out a panic. They ass
 - The store also tests each change against the rules above, except that pairs go both ways. The limits of 5,000 current apprentices and 200 passes are only checked there, and a catalog's limits and cycles of prerequisites only when the draft is edited.
 
 **Only tested**
-- That the search finds plans, and chooses few last runs in good terms. It's compared with trying everything in 4,000 schools of four courses, and in 300 that have five editions, two programs, up to eight courses, apprentices under four editions at once, and last runs that carry over. In those 300, and in 3,000 where six apprentices compete for the terms of last runs, no run is missing or needless. Whether other terms for the last runs would serve everyone is only tried in the smaller schools.
+- That the search finds plans, and chooses few last runs in good terms. It's compared with trying everything in 4,000 schools of four courses, and in 300 that have five editions, two programs, up to eight courses, apprentices under four editions at once, and last runs that carry over. In those 300, and in 3,000 where six apprentices compete for the terms of last runs, no run is missing or needless, with or without extra runs. Whether other terms for the last runs would serve everyone is only tried in the smaller schools.
 - That the check lists only the programs that a newcomer can't finish. It's compared with taking every course in those 300 schools. A miss is what `despite` is for.
+- That the review lists nobody who has a plan, gives the earliest last term, and misses no remedy, and that no suggested run is needless or for someone with an exception. It's compared with trying everything in 1,000 small schools, as is cancelling. Whether other terms for the runs would serve more people isn't tried. If effort runs short, the review may list too many people, with an empty `stuck_on`, or offer fewer remedies, and cancelling may refuse.
+- That a cancellation goes by the records as they are when it's saved, even if they change, or another run is cancelled, at the same moment. That at most 1,000 extra runs can be scheduled ahead.
 - That someone who follows a plan next sees the rest of it, or one with fewer courses. 1,920 apprentices follow theirs through the server for three years, with failed courses, restarts and passes in any order. A plan that has nothing in the current term isn't kept until a pass follows it, and may change before then.
-- That a removed coordinator's sessions, login and waiting checks and releases end, and that one of two who remove each other at once remains.
+- That a removed coordinator's sessions, login and waiting checks, releases and reviews end, and that one of two who remove each other at once remains.
 - That the search copes with requirements that list the same courses. With up to five such lists, it misses about 1 in 1,000 apprentices who have just enough room left, and fewer of those who have finished, who may then be shown courses that they don't need.
 - That a failed search is never presented as proof. The search has a limit on its effort and can miss a plan, so its only other answer is "not found", which says that one may still exist.
 - That valid requests are accepted, that the routes for plans give the planner the right records, the titles, credits and flags that are shown beside a plan's courses, how replies are written as JSON, and who may call each route.
 - That no route tells an instructor or another apprentice which course someone passed, where the standings and last runs are the same, or the reason for an exception.
-- Races, crashes and sizes. With 5,000 apprentices, a check takes from about a second to three (test/full_school.py). With the largest catalog and 5,000 of the longest or hardest plans, the slower checks have taken 11 to 30 seconds, and the server 1 GB of memory (slow/largest.py), or 2 GB if an instructor and the coordinator check at once. Its effort is limited in steps and not in time, so a slow or busy machine takes longer.
+- Races, crashes and sizes. With 5,000 apprentices, a check takes from about a second to three (test/full_school.py). With the largest catalog and 5,000 of the longest or hardest plans, the slower checks have taken 11 to 30 seconds, and the server 1 GB of memory (slow/largest.py), or 2 GB if an instructor and the coordinator check at once. A review or a cancellation has taken about as long as the slowest of those at most. Their effort is limited in steps and not in time, so a slow or busy machine takes longer.
