@@ -7,6 +7,7 @@ minutes, and prints how long each route took.
 import os
 import sys
 import time
+from concurrent.futures import ThreadPoolExecutor
 
 sys.path.insert(0, os.path.join(os.path.dirname(os.path.abspath(__file__)), "..", "test", "lib"))
 from school import School
@@ -78,7 +79,15 @@ with School() as school:
     school.open_draft(2027)
     assert review()["apprentices"] == [] and cancel_spare_run()
     release(5000, 0)
-    assert review()["apprentices"] == [] and cancel_spare_run()
+    assert review()["apprentices"] == []
+
+    # While records keep changing, a cancellation has to compare everyone's inside its own change.
+    with ThreadPoolExecutor(1) as pool:
+        cancellation = pool.submit(cancel_spare_run)
+        while not cancellation.done():
+            for credits in (31, 30):
+                school.call("PATCH", f"/apprentices/{ids[0]}", {"max_credits_per_term": credits})
+        assert cancellation.result()
 
     # With too few terms, everyone needs eleven more.
     school.for_each(ids, lambda id: school.call("PATCH", f"/apprentices/{id}", {"last_term": "2029-3"}))
