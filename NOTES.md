@@ -1,11 +1,11 @@
 # Notes
 
 ## Open questions
-None.
+**May someone transfer to a program that their own edition doesn't have?** The ticket for transfers allows any program that has been published. But one that was added after their edition, or dropped before it, has requirements only in other editions, and rule 2 promises them their own. So the rule is kept, and that transfer gets 409 `no_program`. Such a person still has to be enrolled again, with a first term under an edition that has the program. To allow it, rule 2 needs an exception that says whose requirements and credits they get, and whether transferring back restores their old edition.
 
 ## Rules that must always hold
 1. No catalog is released while a current apprentice has neither a verified plan nor a recorded exception.
-2. I finish under the requirements of the edition that I enrolled under, and a published edition never changes, whatever extra runs there are.
+2. I finish under the requirements of the edition that I enrolled under, even after a transfer, and a published edition never changes, whatever extra runs there are.
 3. My plan puts every prerequisite in an earlier term than the course that needs it.
 4. My plan never spends one course's credits twice, even by way of an equivalent.
 5. My plan has only courses that really run in those terms, and stays within my term limits.
@@ -20,6 +20,9 @@ None.
 14. A removed coordinator can do nothing, and at least one coordinator always remains, even if two remove each other at the same moment.
 15. Every current apprentice without a plan is in the review, and any remedy that it offers works if it's applied before anything else changes.
 16. Cancelling an extra run never leaves a current apprentice who had a plan without one.
+17. A transfer never loses or changes a pass.
+18. Any plan that I'm shown after a transfer meets the requirements of my new program.
+19. A request that's refused changes nothing, whatever other fields it has.
 
 ## Other rules
 **Editions**
@@ -44,6 +47,11 @@ None.
 - A pass can be recorded for the current term or an earlier one. A course that's under way isn't assumed to be passed, so record a term's passes before moving on to the next.
 - Only the coordinator marks someone as completed or withdrawn. Until then they're current, even after their last term. Someone who is made current again isn't checked until the next release.
 - An enrollment can be deleted only while it has no passes.
+
+**Transfers**
+- Anyone who's enrolled can be transferred, whatever their status, to any program of their own edition, even one that has since been dropped.
+- A bad field gets its 400 before an unknown program gets `no_program`.
+- Kept and released plans stay through a transfer, and one is shown only if it meets the new program's requirements. So undoing a transfer, before anything else changes, brings back the plan that they had.
 
 **Accounts**
 - An invitation's code works once, within a week. The coordinator can issue a new one, and so could sign in as that person.
