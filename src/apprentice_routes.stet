@@ -6,7 +6,7 @@ import server/members
 import server/verbs { Verbs }
 import ./accounts
 import ./apprentice { Apprentice, Pass, Status }
-import ./catalog { Code, Credits }
+import ./catalog { Catalog, Code, Credits }
 import ./planner
 import ./roles { Coordinator }
 import ./state { database, GivenPlans, write_as }
@@ -76,6 +76,10 @@ fn bad_span() -> error.Error {
   )
 }
 
+fn no_program(edition: Catalog) -> error.Error {
+  error.conflict("the {edition.year} edition has no such program", code: "no_program")
+}
+
 data Enrollment is Json {
   name: Text,
   program: Code,
@@ -92,9 +96,7 @@ fn enroll(by: Coordinator, request: Request, new: Enrollment) -> Response {
     school = state.school()
     edition = school.edition_in(first_term)
       else fail error.conflict("no edition is in force in that term", code: "no_edition")
-    if not edition.programs.has(program) {
-      fail error.conflict("the {edition.year} edition has no such program", code: "no_program")
-    }
+    if not edition.programs.has(program) { fail no_program(edition) }
 
     (id, response) = accounts.invite(edit tx, name)
     state.apprentices.insert(id, Apprentice {
@@ -110,20 +112,30 @@ fn enroll(by: Coordinator, request: Request, new: Enrollment) -> Response {
   })
 }
 
-// The program and the edition aren't here, since they're what the apprentice was promised.
-data Amendable is Json { last_term: Term, max_credits_per_term: Credits, status: Status }
+// The edition isn't here, since it's what the apprentice was promised. So a transfer is to another
+// of that edition's programs.
+data Amendable is Json {
+  program: Code,
+  last_term: Term,
+  max_credits_per_term: Credits,
+  status: Status,
+}
 
 fn amend(by: Coordinator, request: Request, id: Str, patch: http.Patch<Amendable>) -> Response {
   write_as(by, request, (state, _) => {
     who = state.apprentice(id)
-    Amendable { last_term, max_credits_per_term, status } = patch.applied_to(Amendable {
+    Amendable { program, last_term, max_credits_per_term, status } = patch.applied_to(Amendable {
+      program: who.program,
       last_term: who.last_term,
       max_credits_per_term: who.max_credits_per_term,
       status: who.status,
     })
 
     if not apprentice.is_span(who.first_term, last_term) { fail bad_span() }
-    amended = Apprentice { ..who, last_term, max_credits_per_term, status }
+    own = state.editions.get(who.edition) else panic("an apprentice's edition is published")
+    if not own.programs.has(program) { fail no_program(own) }
+
+    amended = Apprentice { ..who, program, last_term, max_credits_per_term, status }
     state.apprentices.put(id, amended)
     http.json_of(200, record_of(id, amended))
   })

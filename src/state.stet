@@ -133,6 +133,10 @@ fn State.school_in(self, now: Term) -> School {
 
 pub fn State.apprentice(self, id: Str) -> Apprentice { error.found(@apprentices.get(id)) }
 
+fn State.has_program_of(self, who: Apprentice) -> Bool {
+  @editions.get(who.edition) is some(own) and own.programs.has(who.program)
+}
+
 pub fn State.plans_of(self, id: Str) -> List<Frozen<Plan>> { @plans.get(id)?.plans else [] }
 
 pub inline fn State.current_ids(self) -> List<Text> {
@@ -216,12 +220,13 @@ pub State is saved_state.Stored {
     proved require kept_is_covered
 
     keeps_promise = apprentices.all_changes(before.apprentices, (_, was, now) => match (was, now) {
-      (some(a), some(b)) => a.edition == b.edition and a.program == b.program
-      (none, some(new)) => editions.get(new.edition) is some(own) and own.programs.has(new.program)
+      (some(a), some(b)) =>
+        a.edition == b.edition and (a.program == b.program or after.has_program_of(b))
+      (none, some(new)) => after.has_program_of(new)
       (_, none) => true
     })
 
-    tx.guard_rule("an apprentice keeps the published program that they enrolled in", keeps_promise)
+    tx.guard_rule("an apprentice keeps their edition, and is in one of its programs", keeps_promise)
 
     is_for_draft =
       exceptions.all_changes(before.exceptions, ((year, _), _, _) => before.draft.year() == year)

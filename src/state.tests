@@ -65,14 +65,15 @@ fn welder(edition: Year = 2026) -> Apprentice {
   }
 }
 
-// Ann is enrolled under the 2026 edition, whose one program needs one course.
+// Ann is enrolled under the 2026 edition, whose two programs need the same one course.
 fn with_ann() -> State {
   course = catalog.Course { title: "Gas welding", credits: 3, terms: [1] }
   core = catalog.Requirement { name: "Core", courses: ["GAS"] }
+  program = catalog.Program { title: "A program", requirements: [core] }
   edition = Catalog {
     year: 2026,
     courses: Map.of_pairs([("GAS", course)]),
-    programs: Map.of_pairs([("WELD", catalog.Program { title: "Welding", requirements: [core] })]),
+    programs: Map.of_pairs([("WELD", program), ("FIT", program)]),
   }
 
   var state = State { term: terms.term_of(2027, 1) }
@@ -90,19 +91,23 @@ fn broken_by_saving(
   broken_rule(before, role, state => state.apprentices.put(id, who))
 }
 
-test "an apprentice keeps the published program that they enrolled in" {
+test "an apprentice keeps their edition, and is in one of its programs" {
   var before = with_ann()
-  before.editions.insert(2027, Frozen.of(Catalog {
-    ..before.school().editions[0].value,
-    year: 2027,
-  }))
+  var next = Catalog { ..before.school().editions[0].value, year: 2027 }
+  next.programs["NEW"] = next.programs["WELD"]
+  before.editions.insert(2027, Frozen.of(next))
 
-  rule = "an apprentice keeps the published program that they enrolled in"
+  rule = "an apprentice keeps their edition, and is in one of its programs"
   expect broken_by_saving(before, "bo", welder(2027)) is none
   expect broken_by_saving(before, "bo", welder(2028)) == rule
   expect broken_by_saving(before, "ann", welder(2027)) == rule
-  expect broken_by_saving(before, each("ann", "bo"), Apprentice { ..welder(), program: "X" })
-    == rule
+  expect broken_by_saving(before, "ann", Apprentice { ..welder(), program: "FIT" }) is none
+  expect broken_by_saving(before, "ann", Apprentice { ..welder(2027), program: "NEW" }) == rule
+  expect broken_by_saving(before, each("ann", "bo"), Apprentice {
+    ..welder(),
+    program: each("X", "NEW"),
+  }) == rule
+
   expect broken_by_saving(before, "bo", welder(), roles.instructor)
     == "only the coordinator changes anything but the draft"
 }
