@@ -1,8 +1,9 @@
 // Apprentices transfer between programs, through the real server.
 import json
+import tasks
 import server/scenarios { Reply, TestClient }
 import ./scenes { enroll, join, log_in, needs_safe_and, plan_of, record_pass, retire_gas, steps_of }
-import ./scenes { with_server }
+import ./scenes { approval, with_server }
 
 with scenarios
 
@@ -144,5 +145,165 @@ test "a transfer is to a program as the apprentice's own edition has it" {
     expect_pipe_to_finish_fit(ann)
     expect transfer(cora, gil, "NEW").status() == 200
     expect plan_of(cora, gil) == "2028-1 SAFE, 2028-1 TIG"
+  })
+}
+
+test "a transfer that leaves no plan goes through, and the review lists them" {
+  with_server(() => {
+    cora = log_in("cora")
+    retire_gas(cora)
+    (bo, id) = second_year(cora, "bo", "WELD", "2027-2")
+    expect transfer(cora, id, "FIT").status() == 200
+    expect bo.get("/me/plan").json_at("not_found.stuck_on") == `["PIPE"]`
+
+    review = cora.get("/review")
+    expect review.int_at("apprentices.size") == 1 and review.text_at("apprentices.0.id") == id
+    expect review.text_at("apprentices.0.with_last_term") == "2027-3"
+  })
+}
+
+test "a transfer makes a check stale, and the next one goes by the new program" {
+  with_server(() => {
+    cora = log_in("cora")
+    retire_gas(cora)
+    di = scenes.enroll_from_2026(cora, "di", "FIT", "2028-1")
+    expect cora.post("/draft", `{"year":2028}`).status() == 201
+    earlier = cora.get("/draft/check")
+    expect earlier.text_at("apprentices.0.standing") == "planned"
+    expect earlier.json_at("last_runs") == "[]"
+
+    expect transfer(cora, di, "WELD").status() == 200
+    refusal = cora.post("/editions", approval(earlier))
+    expect refusal.status() == 409 and refusal.text_at("error") == "stale_check"
+
+    check = cora.get("/draft/check")
+    expect check.json_at("last_runs")
+      == `[{"course":"GAS","term":"2028-1","planned_for":["ID"]}]`.replace("ID", di)
+    expect cora.post("/editions", approval(check)).status() == 201
+    expect plan_of(cora, di) == "2027-1 SAFE, 2028-1 GAS (last_run)"
+  })
+}
+
+test "naming the program that they're in makes no check stale" {
+  with_server(() => {
+    cora = log_in("cora")
+    retire_gas(cora)
+    (_, id) = second_year(cora, "ann", "WELD", "2027-3")
+    expect cora.post("/draft", `{"year":2028}`).status() == 201
+    checked = approval(cora.get("/draft/check"))
+    expect transfer(cora, id, "WELD").status() == 200
+    expect cora.post("/editions", checked).status() == 201
+  })
+}
+
+test "a cancellation goes by the new program" {
+  with_server(() => {
+    cora = log_in("cora")
+    retire_gas(cora)
+    (ed, id) = second_year(cora, "ed", "FIT", "2027-2")
+    scenes.schedule_run(cora, "PIPE/2027-2")
+    refusal = cora.delete("/extra-runs/PIPE/2027-2")
+    expect refusal.status() == 409 and refusal.text_at("error") == "run_needed"
+
+    expect transfer(cora, id, "WELD").status() == 200
+    expect cora.delete("/extra-runs/PIPE/2027-2").status() == 204
+    expect steps_of(ed) == "2027-1 GAS"
+  })
+}
+
+test "exceptions stay through a transfer, for the published edition and for the draft" {
+  with_server(() => {
+    cora = log_in("cora")
+    retire_gas(cora)
+    (bo, id) = second_year(cora, "bo", "WELD", "2027-2")
+    expect cora.post("/draft", `{"year":2028}`).status() == 201
+    expect cora.put("/draft/exceptions/{id}", `{"reason":"On leave"}`).status() == 204
+    expect scenes.publish(cora).status() == 201
+    scenes.open_draft(cora, 2029)
+    expect cora.put("/draft/exceptions/{id}", `{"reason":"Still away"}`).status() == 204
+
+    expect transfer(cora, id, "FIT").status() == 200
+    expect bo.get("/me/plan").text_at("exception.reason") == "On leave"
+    expect cora.get("/draft/check").text_at("apprentices.0.standing") == "excepted"
+  })
+}
+
+test "a kept or released plan isn't shown for a program that it doesn't meet, until that's undone" {
+  with_server(() => {
+    cora = log_in("cora")
+    scenes.draft_shop(cora)
+    expect cora.put("/draft/programs/CUTTER", needs_safe_and("CUT")).status() == 204
+    expect scenes.publish(cora).status() == 201
+    invitation = enroll(cora, "ann", "2026-1", "2027-3", max_credits: 4)
+    (ann, id) = (join(invitation), invitation.text_at("id"))
+    if each(false, true) {
+      expect cora.post("/draft", `{"year":2027}`).status() == 201
+      expect scenes.publish(cora).status() == 201
+    }
+
+    expect record_pass(cora, id, "SAFE", "2026-1").status() == 204
+    scenes.set_term(cora, "2026-2")
+    followed = ann.get("/me/plan").body
+    expect steps_of(ann) == "2026-2 TIG"
+
+    expect transfer(cora, id, "CUTTER").status() == 200
+    expect steps_of(ann) == "2026-2 CUT"
+    expect transfer(cora, id, "WELD").status() == 200
+    expect ann.get("/me/plan").body == followed
+  })
+}
+
+test "a transfer loses no pass or other change that's made at the same time" {
+  with_server(() => {
+    cora = log_in("cora")
+    retire_gas(cora)
+    (bo, id) = second_year(cora, "bo", "WELD", "2027-2")
+    statuses = simulate(only: [], () => tasks.map_index(3, at => match at {
+      0 => transfer(cora, id, "FIT").status()
+      1 => record_pass(cora, id, "GAS", "2027-1").status()
+      else => amend(cora, id, `{"last_term":"2027-3"}`).status()
+    }))
+
+    expect statuses == [200, 204, 200]
+    expect bo.get("/me").text_at("passes.GAS.term") == "2027-1"
+    expect_pipe_to_finish_fit(bo)
+  })
+}
+
+test "a cancellation that races with a transfer takes away no plan that it gave" {
+  with_server(() => {
+    cora = log_in("cora")
+    retire_gas(cora)
+    (_, id) = second_year(cora, "ed", "WELD", "2027-2")
+    scenes.schedule_run(cora, "PIPE/2027-2")
+    replies = simulate(only: [], () => tasks.map_index(2, at => {
+      if at == 0 {
+        return (cora.delete("/extra-runs/PIPE/2027-2").status() == 204)
+      }
+
+      expect transfer(cora, id, "FIT").status() == 200
+      plan_of(cora, id) is not none
+    }))
+
+    (is_cancelled, had_plan) = (replies[0], replies[1])
+    expect (plan_of(cora, id) is not none) == had_plan and is_cancelled == not had_plan
+  })
+}
+
+test "a release that races with a transfer never goes out with that transfer unchecked" {
+  with_server(() => {
+    cora = log_in("cora")
+    retire_gas(cora)
+    di = scenes.enroll_from_2026(cora, "di", "FIT", "2028-1")
+    expect cora.post("/draft", `{"year":2028}`).status() == 201
+    checked = approval(cora.get("/draft/check"))
+    is_out = simulate(only: [], () => tasks.map_index(2, at => {
+      if at == 0 { return (cora.post("/editions", checked).status() == 201) }
+      expect transfer(cora, di, "WELD").status() == 200
+      cora.get("/editions/2028").status() == 200
+    }))
+
+    // It's released only if that was before the transfer, which then leaves her without a plan.
+    expect is_out[0] == is_out[1] and plan_of(cora, di) is none
   })
 }
