@@ -98,6 +98,11 @@ fn enroll(by: Coordinator, request: Request, new: Enrollment) -> Response {
       else fail error.conflict("no edition is in force in that term", code: "no_edition")
     if not edition.programs.has(program) { fail no_program(edition) }
 
+    // `State.rules` finds this same edition by its year.
+    prove if state.is_valid() {
+      state.editions.row(edition.year) is some(own) and identical(own, edition)
+    }
+
     (id, response) = accounts.invite(edit tx, name)
     state.apprentices.insert(id, Apprentice {
       name,

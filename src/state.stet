@@ -57,7 +57,7 @@ pub type State {
 pub State is store.Tables
 
 // What the promises rely on in the stored catalogs. `State.rules` proves that each change keeps it.
-spec fn State.is_valid(self) -> Bool {
+pub spec fn State.is_valid(self) -> Bool {
   @draft.is_valid() and every year: Year {
     if @editions.row(year) is some(edition) {
       edition.year == year
@@ -227,6 +227,14 @@ pub State is saved_state.Stored {
     })
 
     tx.guard_rule("an apprentice keeps their edition, and is in one of its programs", keeps_promise)
+
+    keeps_passes = apprentices.all_changes(before.apprentices, (_, was, now) => match (was, now) {
+      (some(a), some(b)) => a.program == b.program or a.passes == b.passes
+      else => true
+    })
+
+    kept_passes = tx.keeps_rule("a transfer never loses or changes a pass", keeps_passes)
+    proved require kept_passes
 
     is_for_draft =
       exceptions.all_changes(before.exceptions, ((year, _), _, _) => before.draft.year() == year)

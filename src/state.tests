@@ -112,6 +112,18 @@ test "an apprentice keeps their edition, and is in one of its programs" {
     == "only the coordinator changes anything but the draft"
 }
 
+test "a transfer never loses or changes a pass" {
+  var before = with_ann(), who = welder()
+  who.passes["GAS"] = apprentice.Pass { term: who.first_term, credits: 3 }
+  before.apprentices.put("ann", who)
+  expect broken_by_saving(before, "ann", Apprentice { ..who, program: "FIT" }) is none
+
+  if each(false, true) { who.passes.clear() } else { who.passes["GAS"].term = who.last_term }
+  expect broken_by_saving(before, "ann", who) is none
+  expect broken_by_saving(before, "ann", Apprentice { ..who, program: "FIT" })
+    == "a transfer never loses or changes a pass"
+}
+
 test "current apprentices and their passes are limited" {
   var before = with_ann(), who = welder()
   for number in 0..200 {
