@@ -95,6 +95,10 @@ with School() as school:
     assert len(listed) == 5000 and {each.get("with_last_term") for each in listed} - {None} == {"2033-2"}
     school.for_each(ids, lambda id: school.call("PATCH", f"/apprentices/{id}", {"last_term": "2035-3"}))
 
+    # Everyone moves to the next program, where their released plans still work.
+    school.for_each(range(5000), lambda n: school.call("PATCH", f"/apprentices/{ids[n]}", {"program": f"P{(n + 1) % 200}"}))
+    assert review()["apprentices"] == []
+
     # A pass that follows one of those plans has to look for a shorter one first.
     path = f"/apprentices/{ids[1]}/passes/{code(0)}"
     school.timed("PUT", path, {"term": "2027-1"})
@@ -129,6 +133,7 @@ with School() as school:
             school.call("PUT", f"/draft/equivalents/{code(number)}/{code(number + other)}")
     for number in range(200):
         school.call("PUT", f"/apprentices/{ids[0]}/passes/{code(number)}", {"term": "2026-1"})
+    assert len(school.timed("PATCH", f"/apprentices/{ids[0]}", {"program": "P199"})["passes"]) == 200
     school.for_each(ids, lambda id: school.call("PATCH", f"/apprentices/{id}", {"max_credits_per_term": 29}))
     spare = [code(layer + n) for layer in range(200, 2000, 200) for n in range(10)][:41]
     program = {"title": "Too tight", "requirements": [{"name": "All", "courses": spare}]}

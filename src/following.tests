@@ -2,7 +2,8 @@
 import json
 import random
 import server/scenarios { TestClient }
-import ./catalog { Code, Prerequisites, Program, Terms }
+import ./apprentice { Pass }
+import ./catalog { Catalog, Code, Prerequisites, Program, Terms }
 import ./samples { course, requirement }
 import ./scenes { enroll, log_in, record_pass, set_term, with_server }
 import ./terms { Term, term_of }
@@ -94,5 +95,60 @@ test "whoever passes just what a plan shows next sees the rest of it, or a plan 
     }
 
     expect followers.count(follower => follower.rest is some([])) > followers.size / 2
+  })
+}
+
+// Holds the plan that they're shown against the program in the catalog, which has no equivalents.
+fn expect_plan_to_meet(program: Code, edition: Catalog, cora: TestClient, id: Str) {
+  reply = cora.get("/apprentices/{id}/plan")
+  passes = json.decode<Map<Code, Pass>>(cora.get("/apprentices/{id}").json_at("passes"))
+  var unspent = Set.of(passes.keys())
+  for step in scenes.steps_in(reply) {
+    unspent.add(step.cut(' ').1 else panic("a step has a course"))
+  }
+
+  for position, required in edition.programs[program].requirements {
+    at = "plan.requirements.{position}.met_by"
+    var earned = 0
+    for use in 0..reply.int_at("{at}.size") {
+      code: Code = reply.text_at("{at}.{use}.course")
+      expect required.courses.has(code) and unspent.swap_remove(code)
+      earned += edition.courses[code].credits
+    }
+
+    expect earned
+      >= (required.credits else required.courses.sum(code => edition.courses[code].credits))
+  }
+}
+
+test "whoever transfers keeps their passes, and is shown only plans that meet the new program" {
+  set_time_limit(5m)
+  seed = each(0..20)
+  with_server(() => {
+    var rng = random.new(seed), plans_seen = 0
+    cora = log_in("cora")
+    publish_random_edition(cora, edit rng)
+    edition = json.decode<Catalog>(cora.get("/editions/2026").body)
+    ids = List.filled_by(programs, at => {
+      enroll(cora, "a{at}", "2026-1", "2031-3", 4 + rng.below(6), "P{at}").text_at("id")
+    })
+
+    for offset in 0..6 {
+      term = Term(Int(term_of(2026, 1)) + offset)
+      set_term(cora, "{term}")
+      for id in ids {
+        var follower = Follower { id }
+        follower.study(cora, term, edit rng)
+        passes = cora.get("/apprentices/{id}").json_at("passes")
+        program: Code = "P{rng.below(programs)}"
+        reply = cora.patch("/apprentices/{id}", json.object().put("program", program).finish())
+        expect reply.json_at("passes") == passes
+        if scenes.plan_of(cora, id) is none { continue }
+        expect_plan_to_meet(program, edition, cora, id)
+        plans_seen += 1
+      }
+    }
+
+    expect plans_seen > 3 * ids.size
   })
 }

@@ -1,6 +1,6 @@
 #!/usr/bin/env python3
 """Takes the most apprentices that are allowed through a release that retires 20 of their courses,
-and then rescues those who miss the last runs."""
+rescues those who miss the last runs, and then transfers everyone."""
 import os
 import random
 import sys
@@ -163,3 +163,13 @@ with School() as school:
             if number == 3:
                 school.call("PUT", f"/extra-runs/{retired[0]}/2040-2")
         assert cancellation.result()
+
+    # Everyone moves to the next program, which has no use for their passes or their released plans.
+    def transfer(id):
+        record = school.call("GET", f"/apprentices/{id}")
+        change = {"program": f"P{(int(record['program'][1:]) + 1) % PROGRAMS}", "last_term": "2031-3"}
+        assert school.call("PATCH", f"/apprentices/{id}", change) == record | change
+
+    school.for_each(ids, transfer)
+    assert school.timed("GET", "/review")["apprentices"] == []
+    school.for_each(ids[::7], check_plan)
