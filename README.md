@@ -21,6 +21,8 @@ call POST /draft '{"year": 2026}'
 call PUT /draft/courses/SAFE '{"title": "Shop safety", "credits": 2, "terms": [1, 2, 3]}'
 call PUT /draft/courses/GAS '{"title": "Gas welding", "credits": 4, "terms": [2], "prerequisites": ["SAFE"]}'
 call PUT /draft/programs/WELD '{"title": "Welding", "requirements": [{"name": "Core", "courses": ["SAFE", "GAS"]}]}'
+call PUT /draft/courses/PIPE '{"title": "Pipework", "credits": 4, "terms": [3], "prerequisites": ["SAFE"]}'
+call PUT /draft/programs/FIT '{"title": "Fitting", "requirements": [{"name": "Core", "courses": ["SAFE", "PIPE"]}]}'
 publish
 CODE=$(call POST /apprentices '{"name": "ann", "program": "WELD", "first_term": "2026-3",
   "last_term": "2027-3", "max_credits_per_term": 12}' | field code)
@@ -64,6 +66,20 @@ call DELETE /extra-runs/GAS/2027-2   # 409 run_needed
 
 The review only suggests retired courses, but you can schedule an extra run of any.
 
+## Transferring someone to another program
+Send `program` to `PATCH /apprentices/:id`, alone or with the other fields. They keep their login, passes, exceptions and the rest of their record, and their plan goes by the new program from then on. To go on from above, Ed takes up fitting.
+
+```sh
+call PATCH /apprentices/$ED '{"program": "FIT"}'
+call GET /review                     # He's stuck on PIPE, but has a plan with a last term of 2027-3
+call PATCH /apprentices/$ED '{"last_term": "2027-3"}'
+call GET /apprentices/$ED/plan       # SAFE in 2027-1, and PIPE in 2027-3
+```
+
+- **They keep their edition, so the program has to be one of that edition's,** and they get its requirements as that edition has them. Any other gets 409 `no_program`, even if another edition has it (see the open question in NOTES.md).
+- It may have been dropped since, so you can undo a mistake by transferring them back.
+- A transfer isn't refused for want of a plan, so look at their plan or the review afterward. It also makes an earlier check stale, unless they were in that program already.
+
 ## Handing over to a successor
 1. Start the server with the successor's `COORDINATOR_NAME` and `COORDINATOR_PASSWORD`, which adds a second coordinator. The name has to be one that nobody has, and that the server hasn't been started with before.
 2. The successor logs in, and changes that password with `PUT /me/password`.
@@ -95,7 +111,7 @@ Bodies are JSON. A refusal has an `error` code and a `message`. The coordinator 
 | | `DELETE /extra-runs/:code/:term` | Cancels one, in its turn with the coordinator's checks. Its refusals are 404, `past_term`, and `run_needed` if a current apprentice who has a plan would be left with none found |
 | | `POST /apprentices` `{name, program, first_term, last_term, max_credits_per_term}` | Enrolls someone, and returns their invitation's `code` |
 | | `GET /apprentices?from=&limit=`, `GET /apprentices/:id`, `GET /apprentices/:id/plan` | Records and plans |
-| | `PATCH /apprentices/:id` `{last_term, max_credits_per_term, status}`, `DELETE /apprentices/:id` | `status` is `current`, `completed` or `withdrawn` |
+| | `PATCH /apprentices/:id` `{program, last_term, max_credits_per_term, status}`, `DELETE /apprentices/:id` | A new `program` transfers them. `status` is `current`, `completed` or `withdrawn` |
 | | `PUT`, `DELETE /apprentices/:id/passes/:code` `{term}` | Records a passed course |
 | | `POST /instructors` `{name}`, `GET /instructors`, `DELETE /instructors/:id` | Instructors' accounts |
 | | `GET /coordinators`, `DELETE /coordinators/:id` | Coordinators' accounts. Nobody can remove their own |
@@ -103,7 +119,7 @@ Bodies are JSON. A refusal has an `error` code and a `message`. The coordinator 
 
 ## How sure it is
 **Proved of plans** (src/promises.stet says what a plan promises)
-- The plan checker accepts a plan exactly when all of these hold. Each course is one that the apprentice hasn't passed, runs in its term by the edition or as an extra run, and is within their term limits. Every prerequisite is in an earlier term. No course is spent twice, and no listed course is counted twice by way of an equivalent. The requirements of the apprentice's own edition are met.
+- The plan checker accepts a plan exactly when all of these hold. Each course is one that the apprentice hasn't passed, runs in its term by the edition or as an extra run, and is within their term limits. Every prerequisite is in an earlier term. No course is spent twice, and no listed course is counted twice by way of an equivalent. The requirements of the program in their record are met, as their own edition has them.
 - A term has the year and place that it was made from, and the edition in force is the newest whose year has begun.
 - The planner hands out only plans that the checker accepts, and always has one, with no more courses, if what's left of an earlier plan that it's given still works.
 - Passing a plan's course in its term leaves the rest of the plan working, and so does moving on from a term in which it has nothing left. For a pass that the shown plan has in the current term, the plans to keep include that one, and every earlier one that still works. That the route saves them, and that a plan isn't swapped for another with as many courses, is only tested.
@@ -123,7 +139,8 @@ Bodies are JSON. A refusal has an `error` code and a `message`. The coordinator 
 - No edition is released unless each current apprentice has an exception or a valid plan.
 - A published edition never changes, and only the exceptions for the draft's year can. No extra run is added or removed in a term before the current one.
 - Only the staff change the draft. Only the coordinator opens or discards one, or changes the term, the editions, the records, the plans, the exceptions or the extra runs. This trusts the role that signing in gives, and doesn't cover accounts.
-- Editions are in order of year, each keeps the earlier ones' courses and equivalents, and each pair of equivalents is stored in both directions. An apprentice is enrolled in a published program, and keeps that program and edition. These proofs start from an empty store, so they take it on trust that what an earlier version saved obeys them.
+- Editions are in order of year, each keeps the earlier ones' courses and equivalents, and each pair of equivalents is stored in both directions. An apprentice keeps their edition, and is only enrolled in or transferred to one of its programs. These proofs start from an empty store, so they take it on trust that what an earlier version saved obeys them.
+- A change that moves an apprentice to another program leaves their passes as they were.
 - A check, a release or a review is only worked out while it holds a slot. That each role has just one slot is only tested.
 
 **Proved of privacy**
@@ -144,6 +161,7 @@ The proofs are about calls that return, so they don't rule out a panic. They ass
 - That the review lists nobody who has a plan, gives the earliest last term, and misses no remedy, and that no suggested run is needless or for someone with an exception. It's compared with trying everything in 1,000 small schools, as is cancelling. Whether other terms for the runs would serve more people isn't tried. If effort runs short, the review may list too many people, with an empty `stuck_on`, or offer fewer remedies, and cancelling may refuse.
 - That a cancellation goes by the records as they are when it's saved, even if they change, or another run is cancelled, at the same moment. That at most 1,000 extra runs can be scheduled ahead.
 - That someone who follows a plan next sees the rest of it, or one with fewer courses. 1,920 apprentices follow theirs through the server for three years, with failed courses, restarts and passes in any order. A plan that has nothing in the current term isn't kept until a pass follows it, and may change before then.
+- That a transfer saves the program that was named and keeps the rest of the record, that one that's refused changes nothing, and that plans, checks, releases, reviews and cancellations then go by the new program, even in a race with it. The plans that are shown after 960 random transfers are held against the catalog, as is a sample after all 5,000 apprentices have moved.
 - That a removed coordinator's sessions, login and waiting checks, releases and reviews end, and that one of two who remove each other at once remains.
 - That the search copes with requirements that list the same courses. With up to five such lists, it misses about 1 in 1,000 apprentices who have just enough room left, and fewer of those who have finished, who may then be shown courses that they don't need.
 - That a failed search is never presented as proof. The search has a limit on its effort and can miss a plan, so its only other answer is "not found", which says that one may still exist.
