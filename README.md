@@ -119,36 +119,47 @@ Bodies are JSON. A refusal has an `error` code and a `message`. The coordinator 
 
 ## How sure it is
 **Proved of plans** (src/promises.stet says what a plan promises)
-- The plan checker accepts a plan exactly when all of these hold. Each course is one that the apprentice hasn't passed, runs in its term by the edition or as an extra run, and is within their term limits. Every prerequisite is in an earlier term. No course is spent twice, and no listed course is counted twice by way of an equivalent. The requirements of the program in their record are met, as their own edition has them.
-- A term has the year and place that it was made from, and the edition in force is the newest whose year has begun.
-- The planner hands out only plans that the checker accepts, and always has one, with no more courses, if what's left of an earlier plan that it's given still works.
-- Passing a plan's course in its term leaves the rest of the plan working, and so does moving on from a term in which it has nothing left. For a pass that the shown plan has in the current term, the plans to keep include that one, and every earlier one that still works. That the route saves them, and that a plan isn't swapped for another with as many courses, is only tested.
-- When a release adds an edition, each of its programs is in `despite`, or has a valid plan with no retired course or extra run for a newcomer who has no passes and at most 30 terms of 60 credits. This is proved of the function that adds an edition, and not of every route.
-- A proposed edition is the draft with nothing changed but last runs. One that's still ahead stays where it is, and a new one is for a retired course, in a term that's still ahead. Each plan in a proposal holds for its own apprentice under that edition.
-- The plan that's shown has each course of the verified plan once, in its term, and no others. It lists the requirements of the apprentice's own edition, each with just the courses that are spent on it.
-- A new edition that keeps the last one's equivalents can't stop the same courses from meeting an apprentice's requirements.
+- A plan is valid, and the plan checker accepts it, exactly when all of these hold:
+  - Each course is one that the apprentice hasn't passed, runs in its term by the edition in force or as an extra run, and is within their term limits.
+  - Every prerequisite, or an equivalent of it, is in an earlier term.
+  - The requirements of the program in their record are met, as their own edition has them.
+  - No course is spent twice, and no course that the program lists is counted twice. **If a program lists two equivalent courses, both can earn credit.**
+- The edition in force is the newest whose year has begun.
+- Only valid plans are handed out. If what's left of an apprentice's kept or released plan still works, they get a plan, and it has no more courses than that.
+- Passing a plan's course in its term leaves the rest of the plan working. So does moving on from a term in which it has nothing left.
+- When a pass follows the shown plan in the current term, that plan is chosen to be kept, with every earlier one that still works. That they're then saved, and that a plan isn't swapped for another with as many courses, is only tested.
+- The plan that's shown has each course of the valid plan once, in its term, and no others. It lists the requirements of the apprentice's own edition, each with just the courses that are spent on it.
+- A new edition can't stop the same courses from meeting an apprentice's requirements.
 
-**Proved of reviews and cancellations,** however little effort there is
-- Of the apprentices that it's given, the review lists each one who would be shown no plan.
-- Someone with `with_runs` would be shown a plan in the school with the suggested runs added. Someone with a `with_last_term` would be shown one with that last term, which is later than their own and within their 30.
-- Each suggested run is of a course that's retired in that term and has no run in it, and there's room to schedule them all.
-- When a cancellation is found harmless for some apprentices, each of them who would be shown a plan with the run would be shown one without it.
-- These are proved of the functions that work it out. That the routes give them every current apprentice, and that scheduling or cancelling then leads to the plans that they foresaw, is only tested.
+**Proved of checks and releases**
+- The edition that a check proposes is the draft with nothing changed but last runs. One that's still ahead stays where it is. A new one is for a retired course, in a term that's still ahead.
+- Each apprentice who is `planned` has a valid plan under that edition. It needn't be the plan that they're shown after the release, so a last run's `planned_for` can leave people out (see REVIEWS.md).
+- Each program that a release publishes is named in `despite`, or has a valid plan for a newcomer. The newcomer has no passes and up to 30 terms of 60 credits, and takes no retired course or extra run. That no other route publishes an edition isn't proved.
+
+**Proved of reviews and cancellations,** even when the search runs out of effort
+- The review lists each apprentice who would be shown no plan.
+- Someone with `with_runs` would be shown a plan once the suggested runs are added. Someone with a `with_last_term` would be shown one with that last term, which is later than their own and within their 30.
+- Each suggested run is of a course that's retired and has no run in that term, and there's room to schedule them all. Telling which courses those are, and counting the room, is only tested.
+- If a cancellation is allowed, each apprentice who would be shown a plan with the run would be shown one without it.
+- These cover the apprentices who were tried. That those are all of the current ones, and that scheduling or cancelling then leads to the plans that were foreseen, is only tested.
 
 **Proved of every route** (src/state.stet)
 - No edition is released unless each current apprentice has an exception or a valid plan.
-- A published edition never changes, and only the exceptions for the draft's year can. No extra run is added or removed in a term before the current one.
+- A published edition never changes, and neither do its exceptions. No extra run is added or removed in a term before the current one.
 - Only the staff change the draft. Only the coordinator opens or discards one, or changes the term, the editions, the records, the plans, the exceptions or the extra runs. This trusts the role that signing in gives, and doesn't cover accounts.
-- Editions are in order of year, each keeps the earlier ones' courses and equivalents, and each pair of equivalents is stored in both directions. An apprentice keeps their edition, and is only enrolled in or transferred to one of its programs. These proofs start from an empty store, so they take it on trust that what an earlier version saved obeys them.
-- A change that moves an apprentice to another program leaves their passes as they were.
-- A check, a release or a review is only worked out while it holds a slot. That each role has just one slot is only tested.
+- Editions are in order of year, each keeps the earlier ones' courses and equivalents, and each pair of equivalents works in both directions. An apprentice keeps their edition, and is only enrolled in or transferred to one of its programs. These proofs take it on trust that data saved by an earlier version obeys them.
+- A transfer leaves an apprentice's passes as they were.
+- A check, a release or a review always waits for its turn. That each role runs just one at a time is only tested.
 
 **Proved of privacy**
-- Of the apprentices, an instructor's check shows nothing but their ids, names, editions and standings, and the last runs. Standings and last runs do follow from the passes (see Checks in NOTES.md).
+- Of the apprentices, an instructor's check shows only their ids, names, editions and standings, the last runs, and a `revision` that counts changes. **That doesn't keep passes secret.** By editing the draft and watching the standings, an instructor can work out who has passed a course (see REVIEWS.md).
 - The reply with one apprentice's plan doesn't depend on another's stored record, plan or exception.
-- Both trust the route to pass the real caller, and neither covers how long a reply takes.
+- Both trust the route to say who is calling, and neither covers how long a reply takes.
 
-The proofs are about calls that return, so they don't rule out a panic. They assume that the store and the rest of the server library work as documented.
+**What the proofs leave out**
+- They judge a plan by the editions, the extra runs and the current term as the service gathers them from its store. That it gathers the right ones is only tested, even for a release.
+- They're about calls that return, so they don't rule out a panic.
+- They assume that the store and the rest of the server library work as documented.
 
 **Checked at run time**
 - The search itself isn't proved. Each plan that it proposes goes through the checker, and a plan is checked again each time that it's shown. The proofs that a plan holds rest on that check.
