@@ -1,7 +1,7 @@
 # Notes
 
 ## Open questions
-**May someone transfer to a program that their own edition doesn't have?** The ticket for transfers allows any program that has been published. But one that was added after their edition, or dropped before it, has requirements only in other editions, and rule 2 promises them their own. So the rule is kept, and that transfer gets 409 `no_program`. Such a person still has to be enrolled again, with a first term under an edition that has the program. To allow it, rule 2 needs an exception that says whose requirements and credits they get, and whether transferring back restores their old edition.
+None.
 
 ## Rules that must always hold
 1. No catalog is released while a current apprentice has neither a verified plan nor a recorded exception.

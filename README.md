@@ -76,7 +76,7 @@ call PATCH /apprentices/$ED '{"last_term": "2027-3"}'
 call GET /apprentices/$ED/plan       # SAFE in 2027-1, and PIPE in 2027-3
 ```
 
-- **They keep their edition, so the program has to be one of that edition's,** and they get its requirements as that edition has them. Any other gets 409 `no_program`, even if another edition has it (see the open question in NOTES.md).
+- **They keep their edition, so the program has to be one of that edition's,** and they get its requirements as that edition has them. Any other gets 409 `no_program`, even if another edition has it.
 - It may have been dropped since, so you can undo a mistake by transferring them back.
 - A transfer isn't refused for want of a plan, so look at their plan or the review afterward. It also makes an earlier check stale, unless they were in that program already.
 
