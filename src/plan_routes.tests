@@ -1,5 +1,6 @@
 import tasks
 import server/scenarios
+import ./samples { course, edition, requirement }
 import ./scenes { enroll, join, log_in, publish_2026, publish_shop, record_pass, set_term }
 import ./scenes { steps_of, with_server }
 
@@ -179,5 +180,29 @@ test "passes that are recorded at the same time keep the plan that they follow" 
     expect statuses == [204, 204]
     set_term(cora, "2026-2")
     expect steps_of(ann) == "2026-2 TIG"
+  })
+}
+
+test "someone whose passes meet overlapping requirements exactly has a plan with no terms left" {
+  // The courses are A, B and so on, and each requirement lists them all.
+  (credits, required, passed) = each<(List<Credits>, List<Int>, Size)>(
+    ([2, 3, 3, 3, 4, 4, 4, 4, 4, 4, 4, 5], [13, 11, 10, 10], 12),
+    ([2, 3, 3, 3, 4, 4, 4, 4, 4, 4, 4, 5, 4], [13, 11, 10, 10], 12),
+    ([2, 2, 2, 2, 3, 4, 4, 4, 4, 4, 4, 4, 4, 4, 4, 5, 5, 5], [22, 22, 22], 18),
+  )
+  codes = List.filled_by<Code>(credits.size, at => "ABCDEFGHIJKLMNOPQR"[at..at + 1])
+  courses = List.filled_by(codes.size, at => (copy codes[at], course(credits: credits[at])))
+  with_server(() => {
+    cora = log_in("cora")
+    scenes.publish_edition(cora, edition(courses, required.map(owed => requirement(codes, owed))))
+    set_term(cora, "2026-3")
+    cy = enroll(cora, "cy", "2026-1", "2027-3", max_credits: 60).text_at("id")
+    for code in codes[..passed] { expect record_pass(cora, cy, code, "2026-2").status() == 204 }
+
+    expect scenes.plan_of(cora, cy) == ""
+    expect not cora.get("/apprentices/{cy}/plan").contains(`"passed":false`)
+    expect cora.get("/review").json_at("apprentices") == "[]"
+    expect cora.post("/draft", `{"year":2027}`).status() == 201
+    expect cora.get("/draft/check").text_at("apprentices.0.standing") == "planned"
   })
 }

@@ -1,6 +1,7 @@
 // Steps that the scenes share. A scene runs the real server on a simulated network, disk and clock.
 import json
 import server/scenarios { Reply, TestClient, anonymous, as_user }
+import ./catalog { Catalog }
 import ./main
 
 pub fn with_server(scene: fn()) {
@@ -39,6 +40,27 @@ pub fn set_term(cora: TestClient, term: Str) {
 pub fn open_draft(cora: TestClient, year: Int) {
   set_term(cora, "{year}-1")
   expect cora.post("/draft", json.object().put("year", year).finish()).status() == 201
+}
+
+// Opens a draft for this edition's year, and puts all of the edition in it.
+pub fn draft_edition(cora: TestClient, edition: Catalog) {
+  open_draft(cora, edition.year)
+  var edits = edition.courses.map((code, course) => ("courses/{code}", json.encode(course)))
+  for code, others in edition.equivalents {
+    for other in others { edits.push(("equivalents/{code}/{other}", "")) }
+  }
+
+  for code, program in edition.programs { edits.push(("programs/{code}", json.encode(program))) }
+  for code, term in edition.last_runs {
+    edits.push(("last-runs/{code}", json.object().put("term", "{term}").finish()))
+  }
+
+  for (path, body) in edits { expect cora.put("/draft/{path}", body).status() == 204 }
+}
+
+pub fn publish_edition(cora: TestClient, edition: Catalog) {
+  draft_edition(cora, edition)
+  expect publish(cora, despite: ["WELD"]).status() == 201
 }
 
 // The body of a request to publish what a check showed.
