@@ -111,3 +111,59 @@ test "someone whose last term has just enough room for what's left nearly always
 
   expect missed.size <= 1
 }
+
+// Requirements that each list some of the same courses, and the most credits that a course has.
+data Overlap {
+  requirements: Int,
+  passes_each: Int,
+  listed: Int,
+  courses: Int,
+  most_credits: Int = 5,
+}
+
+// The apprentice's passes meet every requirement with no credit to spare. In some schools, a few of
+// them are of equivalents.
+fn school_with_exact_fit(shape: Overlap, seed: Int) -> (School, Apprentice) {
+  var rng = random.new(seed), required = List<catalog.Requirement>()
+  courses = List.filled_by<(Code, catalog.Course)>(shape.courses, at => {
+    ("C{at}", course(credits: rng.between(2, shape.most_credits)))
+  })
+
+  var pool = copy courses
+  rng.shuffle(edit pool)
+  pool.truncate(shape.requirements * shape.passes_each)
+  for spent in pool.chunks(shape.passes_each) {
+    var listed = spent.map(each => copy each.0)
+    while listed.size < shape.listed { listed.push_unique("C{rng.below(shape.courses)}") }
+    required.push(requirement(listed.sorted(), spent.sum(each => Int(each.1.credits))))
+  }
+
+  var own = edition(courses, required), passed = pool.map(each => copy each.0)
+  for at in 0..seed % 4 {
+    own.courses["E{at}"] = course()
+    own.pair(replace(edit passed[at], "E{at}"), "E{at}")
+  }
+
+  (school_of([own]), welder("2027-3", passed))
+}
+
+// How many of them are shown no plan, or one with courses to take.
+fn finishers_missed(shape: Overlap, schools: Int) -> Int {
+  List.filled_by(schools, seed => seed).count(seed => {
+    (school, who) = school_with_exact_fit(shape, seed)
+    courses_left(school, who) != 0
+  })
+}
+
+test "someone whose passes fit overlapping requirements exactly has nothing left to take" {
+  set_time_limit(2m)
+  missed = [
+    Overlap { requirements: 3, passes_each: 6, listed: 18, courses: 18 },
+    Overlap { requirements: 4, passes_each: 3, listed: 13, courses: 13 },
+    Overlap { requirements: 5, passes_each: 3, listed: 15, courses: 15 },
+    Overlap { requirements: 5, passes_each: 3, listed: 20, courses: 20 },
+    Overlap { requirements: 5, passes_each: 5, listed: 25, courses: 60 },
+    Overlap { requirements: 8, passes_each: 5, listed: 25, courses: 60 },
+  ].map(shape => finishers_missed(shape, 1_000))
+  expect missed == [0, 0, 0, 0, 0, 0]
+}
