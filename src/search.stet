@@ -2,6 +2,7 @@
 // choices that don't fit. It only proposes: `Plan.is_valid` decides.
 import ./catalog
 import ./effort { Effort }
+import ./passes
 import ./plan { Plan, Use }
 import ./problem { Choice, Problem }
 import ./schedule { Task }
@@ -12,9 +13,8 @@ const max_courses_in_plan = 200
 // Returns none if it found no plan, which doesn't show that there isn't one.
 pub fn find(problem: Problem, edit effort: Effort) -> Plan? {
   // With no course to add, a wasteful use of the passes shows much sooner.
-  no_courses = List.filled(problem.courses.size, false)
-  if effort.lend(effort.left / 4, share => attempt(problem, no_courses, edit share)) is some(done) {
-    return done.plan(problem)
+  if effort.lend(effort.left / 2, share => with_passes_alone(problem, edit share)) is some(uses) {
+    return Plan { uses: named(problem, uses) }
   }
 
   var best = try attempt(problem, List.filled(problem.courses.size, true), edit effort)
@@ -30,6 +30,18 @@ pub fn find(problem: Problem, edit effort: Effort) -> Plan? {
   }
 
   best.plan(problem)
+}
+
+// Trying every way in order shows soonest that passes are too few, which is the usual case. If that
+// runs out of effort, they're shared out at random.
+fn with_passes_alone(problem: Problem, edit effort: Effort) -> List<(Size, Choice)>? {
+  no_courses = List.filled(problem.courses.size, false)
+  (done, has_tried_all) = effort.lend(effort.left / 2, share => {
+    (attempt(problem, no_courses, edit share), not share.is_spent())
+  })
+
+  if done is some(search) { return search.uses }
+  if has_tried_all { none } else { passes.share_out(problem, edit effort) }
 }
 
 // The choices so far. A method that returns false leaves them as it found them.
@@ -280,15 +292,17 @@ fn Search.cost(self, problem: Problem, course: Size) -> (Bool, Bool, Int) {
 }
 
 fn Search.plan(self, problem: Problem) -> Plan {
-  var found = Plan {}
+  var found = Plan { uses: named(problem, @uses) }
   for task, course in @taken {
     found.terms[problem.courses[course].code] = Term(Int(problem.start) + @placed[task])
   }
 
-  for (requirement, choice) in @uses {
-    (course, counts_as) = (problem.courses[choice.course], problem.courses[choice.counts_as])
-    found.uses.push(Use { course: course.code, counts_as: counts_as.code, requirement })
-  }
-
   found
+}
+
+fn named(problem: Problem, uses: [(Size, Choice)]) -> List<Use> {
+  uses.map(((requirement, choice)) => {
+    (course, counts_as) = (problem.courses[choice.course], problem.courses[choice.counts_as])
+    Use { course: course.code, counts_as: counts_as.code, requirement }
+  })
 }
