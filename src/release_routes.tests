@@ -1,5 +1,7 @@
 import tasks
 import server/scenarios { TestClient, anonymous }
+import ./catalog { Code }
+import ./samples { course, edition, next_edition, requirement }
 import ./scenes { approval, enroll, hire, log_in, open_draft, publish_2026, with_server }
 
 with scenarios
@@ -275,5 +277,51 @@ test "an extra run doesn't give a newcomer a plan" {
     expect cora.post("/draft", `{"year":2028}`).status() == 201
     expect cora.put("/draft/programs/OLD", scenes.needs_safe_and("GAS")).status() == 204
     expect cora.get("/draft/check").text_at("programs_without_plan.0.program") == "OLD"
+  })
+}
+
+test "after a renumbering, the first check finds the last runs that serve everyone" {
+  // Each course's credits, and the terms of the course that replaces it, if one does.
+  courses: List<(catalog.Credits, catalog.Terms)> = [
+    (3, [1]),
+    (5, [1]),
+    (5, [1, 3]),
+    (2, [3]),
+    (5, [1, 3]),
+    (2, [2]),
+    (5, []),
+    (3, [1, 3]),
+    (5, [2, 3]),
+    (2, [1, 3]),
+    (2, [3]),
+    (4, [1, 3]),
+  ]
+  codes = List.filled_by<Code>(12, at => "C{at + 1}")
+  own = edition(List.filled_by(12, at => (copy codes[at], course(credits: courses[at].0))), [
+    requirement(codes),
+  ])
+  var draft = next_edition(own)
+  for at, (credits, terms) in courses {
+    if terms.is_empty() { continue }
+    draft.courses[codes[at]].retired = true
+    draft.courses["N{at + 1}"] = course(terms, [], credits)
+    draft.pair(codes[at], "N{at + 1}")
+  }
+
+  with_server(() => {
+    cora = log_in("cora")
+    scenes.publish_edition(cora, own)
+    scenes.draft_edition(cora, draft)
+    di = enroll(cora, "di", "2026-1", "2028-2", max_credits: 9).text_at("id")
+    ed = enroll(cora, "ed", "2026-1", "2028-2", max_credits: 10).text_at("id")
+    report = cora.get("/draft/check")
+    for at in 0..2 {
+      expect report.text_at("apprentices.{at}.standing") == "planned"
+    }
+
+    expect report.json_at("can_publish") == "true"
+
+    expect cora.post("/editions", approval(report)).status() == 201
+    for id in [di, ed] { expect scenes.plan_of(cora, id) is not none }
   })
 }
