@@ -1,3 +1,4 @@
+import random
 import ./catalog { Code, Course }
 import ./samples { course, edition, next_edition, requirement, school_of, term, welder }
 import ./small_schools { can_finish, small_codes }
@@ -172,4 +173,27 @@ test "in a small school, everyone is served if any last runs would do, and each 
   }
 
   expect with_new_runs > 200
+}
+
+test "setting a check's own last runs by hand, and checking again, gets nobody a plan" {
+  set_time_limit(5m)
+  var overlooked = List<Text>(), unresolved = 0
+  for (courses, people, schools) in [(12, 3, 200), (24, 30, 20)] {
+    for seed in 0..schools {
+      var rng = random.new(seed)
+      (own, draft) = samples.renumbered(courses, edit rng)
+      candidates = List.filled_by(people, _ => candidate(samples.hurried_welder(own, edit rng)))
+      first = propose(school_of([own]), draft, candidates, steps_per_proposal)
+      if first.outcomes.all(outcome => outcome is :planned(_)) { continue }
+
+      again = propose(school_of([own]), first.edition.value, candidates, steps_per_proposal)
+      for at, outcome in first.outcomes {
+        if outcome is :planned(_) { continue }
+        unresolved += 1
+        if again.outcomes[at] is :planned(_) { overlooked.push("{at} of {people} in {seed}") }
+      }
+    }
+  }
+
+  expect overlooked == [] and unresolved > 50
 }

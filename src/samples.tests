@@ -1,4 +1,5 @@
 // Small schools for tests of plans.
+import random
 import ./apprentice { Apprentice, Pass }
 import ./catalog { Catalog, Code, Course, Credits, Listed, Prerequisites, Program, Requirement }
 import ./catalog { RequiredCredits, Terms }
@@ -48,4 +49,34 @@ pub fn welder(last_term: Str, passed: [Code] = [], max_credits: Credits = 8) -> 
     max_credits_per_term: max_credits,
     passes: Map.of(passed, code => (code, Pass { term: term("2026-1"), credits: 4 })),
   }
+}
+
+// The 2026 edition, whose program takes all of its courses, and the next, which replaces nearly all
+// of them with equivalents that run in fewer terms.
+pub fn renumbered(count: Size, edit rng: random.Rng) -> (Catalog, Catalog) {
+  courses =
+    List.filled_by<(Code, Course)>(count, at => ("C{at}", course(credits: 2 + rng.below(4))))
+  own = edition(courses, [requirement(courses.map(each => copy each.0))])
+  var next = next_edition(own)
+  for (code, each) in courses {
+    if rng.below(10) == 0 { continue }
+    var places: Terms = [1 + rng.below(3)]
+    if rng.below(2) == 0 { places.push_unique(1 + rng.below(3)) }
+    next.courses[code].retired = true
+    next.courses["N{code}"] = course(places, [], each.credits)
+    next.pair(code, "N{code}")
+  }
+
+  (own, next)
+}
+
+// An apprentice with barely the room, from 2027-1 on, for the courses that they haven't passed. The
+// search often runs out of effort for them.
+pub fn hurried_welder(own: Catalog, edit rng: random.Rng) -> Apprentice {
+  passed = own.courses.keys().filter(_ => rng.below(6) == 0)
+  left =
+    own.courses.keys().sum(code => if passed.has(code) { 0 } else { Int(own.credits_of(code)) })
+  span = own.courses.size / 3 + rng.below(3)
+  last_term = Term(Int(term("2027-1")) + span - 1)
+  welder("{last_term}", passed, max(left.ceil_div(span), 5) + rng.below(2))
 }
