@@ -183,8 +183,8 @@ fn Trial.drop_needless_runs(edit self, demand: Demand, edit budget: Budget) {
   }
 }
 
-// Adds runs of the courses that have none, for those who had a plan at the `start` and have lost
-// it. Returns whether that served any of them.
+// Adds runs of the courses that have none, for those who have no plan. Returns whether that served
+// any of them. A search that failed at the `start` may well succeed with some runs pinned.
 fn Trial.serve_left_out(edit self, demand: Demand, start: Trial, edit budget: Budget) -> Bool {
   claim if (old @runs).narrows(start.runs) { @runs.narrows(start.runs) }
 
@@ -192,7 +192,7 @@ fn Trial.serve_left_out(edit self, demand: Demand, start: Trial, edit budget: Bu
   @runs.open = copy start.runs.open
   @runs.open.retain(code => not @runs.pinned.has(code))
   for at, who in demand.needy {
-    if @plans[at] is none and start.plans[at] is not none {
+    if @plans[at] is none and (start.plans[at] is not none or not @runs.pinned.is_empty()) {
       @plans[at] = demand.search(who, @runs, edit budget)
     }
   }

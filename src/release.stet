@@ -1,12 +1,13 @@
 // Works out what publishing a draft would mean for each current apprentice.
 import ./apprentice { Apprentice }
-import ./catalog { Catalog }
+import ./catalog { Catalog, Code }
 import ./effort { Budget }
 import ./last_runs
 import ./plan { Plan }
 import ./planner { Outcome }
 import ./promises
 import ./school { School }
+import ./terms { Term }
 
 // The most effort that goes into a whole proposal, which is some tens of seconds at worst.
 // It's enough for 5,000 plans of 200 courses, unless most of their prerequisites have equivalents.
@@ -17,93 +18,142 @@ pub data Candidate { id: Text, who: Apprentice, earlier: List<Frozen<Plan>>, has
 // `edition` is the draft with the last runs that it needs. `outcomes` has one for each candidate.
 pub data Proposal { edition: Frozen<Catalog>, outcomes: List<Outcome> }
 
-pub fn propose(published: School, draft: Catalog, candidates: [Candidate], steps: Int) -> Proposal {
-  // The edition is the draft, with nothing changed but its last runs.
-  claim identical(result.edition.value, Catalog { ..draft, last_runs: result.edition.last_runs })
+spec fn Proposal.holds(self, published: School, draft: Catalog, candidates: [Candidate]) -> Bool {
+  only_adds_runs(@edition.value, draft, published.term)
+    and @has_valid_plans(published, candidates)
+    and @loses_no_plan(published.with_edition(Frozen.of(draft)), candidates)
+}
 
-  // A last run that's still ahead stays where it is, and any new one is for a retired course.
-  claim every code, term in draft.last_runs {
-    if draft.is_ahead(term, published.term) { result.edition.last_runs.get(code) == term }
-  }
+// The edition is the draft, with nothing changed but its last runs. One that's still ahead stays
+// where it is, and any new one is for a retired course.
+spec fn only_adds_runs(edition: Catalog, draft: Catalog, now: Term) -> Bool {
+  identical(edition, Catalog { ..draft, last_runs: edition.last_runs })
+    and (every code, term in draft.last_runs {
+      if draft.is_ahead(term, now) { edition.last_runs.get(code) == term }
+    })
+    and every code, term in edition.last_runs {
+      draft.last_runs.get(code) == term or draft.may_add_run(code, term, now)
+    }
+}
 
-  claim every code, term in result.edition.last_runs {
-    draft.last_runs.get(code) == term or draft.may_add_run(code, term, published.term)
-  }
-
-  // Each plan holds for its own candidate, under the edition with its new last runs.
-  claim result.outcomes.size == candidates.size
-  claim every at, outcome in result.outcomes {
+// Each plan holds for its own candidate, under the edition with its new last runs.
+spec fn Proposal.has_valid_plans(self, published: School, candidates: [Candidate]) -> Bool {
+  @outcomes.size == candidates.size and every at, outcome in @outcomes {
     if outcome is :planned(found) {
-      promises.are_kept(published.with_edition(result.edition), candidates[at].who, found)
+      promises.are_kept(published.with_edition(@edition), candidates[at].who, found)
     }
   }
+}
 
-  // However little effort there is, nobody is left without a plan if an earlier one still works.
-  claim every at, each in candidates {
+// However little effort there is, nobody is left without a plan if an earlier one still works.
+spec fn Proposal.loses_no_plan(self, as_drafted: School, candidates: [Candidate]) -> Bool {
+  @outcomes.size == candidates.size and every at, each in candidates {
     every given in each.earlier {
-      if promises.are_kept(
-        published.with_edition(Frozen.of(draft)),
-        each.who,
-        given.remainder(each.who),
-      ) {
-        result.outcomes[at] is :planned(_)
+      if promises.are_kept(as_drafted, each.who, given.remainder(each.who)) {
+        @outcomes[at] is :planned(_)
       }
     }
   }
+}
+
+pub fn propose(published: School, draft: Catalog, candidates: [Candidate], steps: Int) -> Proposal {
+  claim result.holds(published, draft, candidates)
 
   var budget = Budget(steps, candidates.size)
-  as_drafted = published.with_edition(Frozen.of(draft))
-  var outcomes = candidates.map(each => {
+  plan_everyone(published, draft, candidates, edit budget)
+}
+
+// Last runs to add, and plans that take them, by the candidate's position. Those aren't verified.
+data Help { runs: Map<Code, Term> = Map(), plans: Map<Size, Plan> = Map() }
+
+fn plan_everyone(
+  published: School,
+  draft: Catalog,
+  candidates: [Candidate],
+  edit budget: Budget,
+) -> Proposal {
+  claim result.holds(published, draft, candidates)
+
+  edition = Frozen.of(draft)
+  as_drafted = published.with_edition(edition)
+  outcomes = candidates.map(each => {
     budget.lend(share => planner.plan_for(as_drafted, each.who, each.earlier, edit share))
   })
 
-  prove every at, outcome in outcomes {
-    if outcome is :planned(found) { promises.are_kept(as_drafted, candidates[at].who, found) }
-  }
+  var proposal = Proposal { edition, outcomes }
+  var help = first_help(as_drafted, candidates, proposal.needy(candidates), edit budget)
+  while not help.plans.is_empty() {
+    invariant proposal.holds(published, draft, candidates)
+    invariant proposal.may_add(help, published.term)
 
-  // An exception is how the coordinator says that no course is to be run for someone's sake.
-  unplanned = List.filled_by(candidates.size, at => at).filter(at => outcomes[at] is :not_found(_))
-  needy = unplanned.filter(at => not candidates[at].has_exception)
-  trial = last_runs.choose(as_drafted, needy.map(at => candidates[at].who), edit budget)
-
-  var amended = copy draft
-  for code in trial.runs.pinned.keys().sorted() {
-    invariant every course, term in draft.last_runs {
-      if draft.is_ahead(term, published.term) { amended.last_runs.get(course) == term }
+    proposal.add(help, published, candidates, edit budget)
+    needy = proposal.needy(candidates)
+    if needy.is_empty() or proposal.edition.last_runs == draft.last_runs or budget.is_rationed() {
+      break
     }
 
-    amended.last_runs[code] = trial.runs.pinned[code]
+    // Searches take other paths once these runs are in the draft. So this makes the very check that
+    // would follow if they were set by hand, and takes what that finds for the needy.
+    // allow(may-not-terminate): Each level's draft has more last runs.
+    again = plan_everyone(published, proposal.edition.value, candidates, edit budget)
+    help = again.help_for(needy, proposal.edition.value)
   }
 
-  edition = Frozen.of(amended)
-  as_amended = published.with_edition(edition)
-  prove every at, outcome in outcomes {
-    if outcome is :planned(found) { promises.are_kept(as_amended, candidates[at].who, found) }
-  } by {
-    if outcome is :planned(held) {
-      promises.more_runs_break_no_plan(as_drafted, as_amended, candidates[at].who, held)
-    }
+  proposal
+}
+
+// An exception is how the coordinator says that no course is to be run for someone's sake.
+fn Proposal.needy(self, candidates: [Candidate]) -> List<Size> {
+  List.filled_by<Size>(candidates.size, at => at)
+    .filter(at => @outcomes[at] is :not_found(_) and not candidates[at].has_exception)
+}
+
+spec fn Proposal.may_add(self, help: Help, now: Term) -> Bool {
+  every code, term in help.runs { @edition.may_add_run(code, term, now) }
+}
+
+fn first_help(school: School, candidates: [Candidate], needy: [Size], edit budget: Budget) -> Help {
+  trial = last_runs.choose(school, needy.map(at => candidates[at].who), edit budget)
+  var help = Help { runs: trial.runs.pinned }
+  for position, tried in take trial.plans { help.plans[needy[position]] = take tried else continue }
+
+  help
+}
+
+// The plans that this has for the needy, with just the last runs that those take and `draft` lacks.
+fn Proposal.help_for(self, needy: [Size], draft: Catalog) -> Help {
+  var help = Help { runs: @edition.last_runs }
+  for at in needy {
+    if @outcomes[at] is :planned(found) { help.plans[at] = found }
   }
 
-  if trial.runs.pinned.is_empty() and trial.plans.all(each => each is none) {
-    return Proposal { edition, outcomes }
-  }
+  help.runs.retain((code, term) => {
+    draft.last_runs.get(code) != term and help.plans.any((_, plan) => plan.terms.get(code) == term)
+  })
 
-  // This verifies the trial's plans, and lets anyone else who lacks a plan use the new runs.
-  for at in unplanned {
-    invariant every i, outcome in outcomes {
-      if outcome is :planned(found) { promises.are_kept(as_amended, candidates[i].who, found) }
-    }
+  help
+}
 
-    earlier: List<Frozen<Plan>> = if needy.find(at) is some(position) {
-      if trial.plans[position] is some(tried) { [Frozen.of(tried)] } else { [] }
+// Adds the runs, verifies the plans, and lets anyone else who lacks a plan use those runs.
+fn Proposal.add(
+  edit self,
+  take help: Help,
+  published: School,
+  candidates: [Candidate],
+  edit budget: Budget,
+) {
+  var amended = copy @edition.value
+  for code in help.runs.keys().sorted() { amended.last_runs[code] = help.runs[code] }
+  @edition = Frozen.of(amended)
+  school = published.with_edition(@edition)
+  for at, each in candidates {
+    if @outcomes[at] is :planned(_) { continue }
+    earlier = if help.plans.swap_remove(at) is some(tried) {
+      [Frozen.of(tried)]
     } else {
-      candidates[at].earlier
+      each.earlier
     }
 
-    outcomes[at] =
-      budget.lend(share => planner.plan_for(as_amended, candidates[at].who, earlier, edit share))
+    @outcomes[at] = budget.lend(share => planner.plan_for(school, each.who, earlier, edit share))
   }
-
-  Proposal { edition, outcomes }
 }
