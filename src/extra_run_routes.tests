@@ -1,6 +1,7 @@
 import tasks
 import server/scenarios { TestClient, anonymous }
-import ./samples
+import ./catalog { Catalog, Course }
+import ./samples { course, edition, next_edition, requirement }
 import ./scenes { enroll_from_2026, log_in, plan_of, retire_gas, schedule_run, set_term }
 import ./scenes { with_server }
 
@@ -116,6 +117,72 @@ test "at most 1,000 extra runs aren't past" {
   })
 }
 
+// WELD takes SAFE, GAS and twelve courses that each have an equivalent. The 2027 edition replaces
+// SAFE with SAFE2, and gives GAS a last run in 2027-2.
+fn day_and_evening() -> (Catalog, Catalog) {
+  var courses: List<(Code, Course)> = [("SAFE", course(credits: 2)), ("GAS", course())]
+  for kind in ["D", "E"] {
+    for number in 1..=12 { courses.push(("{kind}{number}", course(credits: 3))) }
+  }
+
+  var own = edition(courses, [requirement(courses[..14].map(each => copy each.0))])
+  for number in 1..=12 { own.pair("D{number}", "E{number}") }
+  var next = next_edition(own, retired: ["SAFE", "GAS"])
+  next.courses["SAFE2"] = course(credits: 3)
+  next.pair("SAFE", "SAFE2")
+  next.last_runs["GAS"] = samples.term("2027-2")
+  (own, next)
+}
+
+// She has room for one course a term.
+fn enroll_ann(cora: TestClient) -> Text {
+  scenes.enroll(cora, "ann", "2026-3", "2036-2", max_credits: 4).text_at("id")
+}
+
+fn expect_safe2_and_gas(cora: TestClient, id: Str) {
+  steps = scenes.steps_in(cora.get("/apprentices/{id}/plan"))
+  expect steps.size == 14 and steps.has("2027-2 GAS") and steps.any(step => step.ends_with("SAFE2"))
+}
+
+test "an extra run that clashes with a last run takes away no plan" {
+  (own, next) = day_and_evening()
+  with_server(() => {
+    cora = log_in("cora")
+    for published in [own, next] { scenes.publish_edition(cora, published) }
+    early: Text? = if each(true, false) { enroll_ann(cora) } else { none }
+    if early is some(id) { expect_safe2_and_gas(cora, id) }
+
+    schedule_run(cora, "SAFE/2027-2")
+    ann = early else enroll_ann(cora)
+    expect_safe2_and_gas(cora, ann)
+    scenarios.kill()
+    scenarios.start([])
+    expect_safe2_and_gas(cora, ann)
+    expect cora.get("/review").body == `{"term":"2027-1","suggested_runs":[],"apprentices":[]}`
+
+    expect cora.post("/draft", `{"year":2028}`).status() == 201
+    report = cora.get("/draft/check")
+    expect report.text_at("apprentices.0.standing") == "planned"
+    expect report.json_at("last_runs") == "[]"
+  })
+}
+
+test "nor does a last run that's set by hand" {
+  (own, next) = day_and_evening()
+  with_server(() => {
+    cora = log_in("cora")
+    scenes.publish_edition(cora, own)
+    ann = enroll_ann(cora)
+    scenes.draft_edition(cora, next)
+    expect cora.get("/draft/check").text_at("apprentices.0.standing") == "planned"
+
+    expect cora.put("/draft/last-runs/SAFE", `{"term":"2027-2"}`).status() == 204
+    report = cora.get("/draft/check")
+    expect report.text_at("apprentices.0.standing") == "planned"
+    expect scenes.runs_in(report, "last_runs") == [("GAS/2027-2", [ann]), ("SAFE/2027-2", [])]
+  })
+}
+
 // Returns the id of Ann, who can take GAS in either of its two extra runs.
 fn with_two_runs(cora: TestClient) -> Text {
   retire_gas(cora)
@@ -227,7 +294,7 @@ test "whatever fails, an acknowledged cancellation is kept, and a retry complete
 }
 
 test "what was cleared is tried again once a record or the school has changed" {
-  own = samples.edition([("GAS", samples.course([1]))], [samples.requirement(["GAS"])])
+  own = edition([("GAS", course([1]))], [requirement(["GAS"])])
   runs = ["2027-2", "2027-3"].map(when => Run { course: "GAS", term: samples.term(when) })
   school = samples.school_of([own], "2027-2", runs)
   ann = Candidate { id: "ann", who: samples.welder("2027-3"), earlier: [], has_exception: false }

@@ -13,16 +13,8 @@ fn with_runs_in(review: Reply) -> List<Bool> {
   })
 }
 
-// Each suggested run, as in "GAS/2027-2", with the ids that it's planned for.
 fn suggested_in(review: Reply) -> List<(Text, List<Text>)> {
-  List.filled_by(review.int_at("suggested_runs.size"), number => {
-    at = "suggested_runs.{number}"
-    ids = List.filled_by(review.int_at("{at}.planned_for.size"), each => {
-      review.text_at("{at}.planned_for.{each}")
-    })
-
-    ("{review.text_at("{at}.course")}/{review.text_at("{at}.term")}", ids)
-  })
+  scenes.runs_in(review, "suggested_runs")
 }
 
 fn amend(cora: TestClient, id: Str, body: Str) {

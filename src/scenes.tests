@@ -224,3 +224,16 @@ pub fn plan_of(cora: TestClient, id: Str) -> Text? {
 
   steps.join(", ")
 }
+
+// Each run in this field of a check or a review, as in "GAS/2027-2", with the ids that it's planned
+// for.
+pub fn runs_in(reply: Reply, field: Str) -> List<(Text, List<Text>)> {
+  List.filled_by(reply.int_at("{field}.size"), number => {
+    at = "{field}.{number}"
+    ids = List.filled_by(reply.int_at("{at}.planned_for.size"), each => {
+      reply.text_at("{at}.planned_for.{each}")
+    })
+
+    ("{reply.text_at("{at}.course")}/{reply.text_at("{at}.term")}", ids)
+  })
+}
