@@ -1,3 +1,4 @@
+import random
 import tasks
 import server/scenarios { TestClient, anonymous }
 import ./catalog { Catalog, Course }
@@ -180,6 +181,23 @@ test "nor does a last run that's set by hand" {
     report = cora.get("/draft/check")
     expect report.text_at("apprentices.0.standing") == "planned"
     expect scenes.runs_in(report, "last_runs") == [("GAS/2027-2", [ann]), ("SAFE/2027-2", [])]
+  })
+}
+
+test "whichever runs are scheduled, everyone who had a plan still has one" {
+  set_time_limit(5m)
+  var rng = random.new(each(0..6))
+  (own, next) = samples.renumbered(36, edit rng)
+  with_server(() => {
+    cora = log_in("cora")
+    for published in [own, next] { scenes.publish_edition(cora, published) }
+    ids = scenes.enroll_hurried(cora, own, 12, edit rng)
+    var planned = ids.filter(id => plan_of(cora, id) is not none)
+    for code in rng.sample(next.retired_without_run(samples.term("2027-1")), 8) {
+      schedule_run(cora, "{code}/2027-{1 + rng.below(3)}")
+      before = replace(edit planned, ids.filter(id => plan_of(cora, id) is not none))
+      expect before.filter(id => not planned.has(id)) == []
+    }
   })
 }
 

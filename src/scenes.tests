@@ -1,8 +1,10 @@
 // Steps that the scenes share. A scene runs the real server on a simulated network, disk and clock.
 import json
+import random
 import server/scenarios { Reply, TestClient, anonymous, as_user }
 import ./catalog { Catalog }
 import ./main
+import ./samples
 
 pub fn with_server(scene: fn()) {
   settings = ["COORDINATOR_NAME=cora", "COORDINATOR_PASSWORD=cora password"]
@@ -182,6 +184,21 @@ pub fn enroll(
 // Returns the apprentice's id.
 pub fn enroll_from_2026(cora: TestClient, name: Str, program: Str, last_term: Str) -> Text {
   enroll(cora, name, "2026-1", last_term, program: program).text_at("id")
+}
+
+// Enrolls this many apprentices who have barely room to finish, and returns their ids.
+pub fn enroll_hurried(
+  cora: TestClient,
+  own: Catalog,
+  count: Size,
+  edit rng: random.Rng,
+) -> List<Text> {
+  List.filled_by(count, at => {
+    who = samples.hurried_welder(own, edit rng)
+    id = enroll(cora, "a{at}", "2026-1", "{who.last_term}", who.max_credits_per_term).text_at("id")
+    for code, _ in who.passes { expect record_pass(cora, id, code, "2026-1").status() == 204 }
+    id
+  })
 }
 
 pub fn record_pass(cora: TestClient, id: Str, code: Str, term: Str) -> Reply {

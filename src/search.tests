@@ -2,8 +2,9 @@ import random
 import ./apprentice { Apprentice }
 import ./catalog { Catalog, Code }
 import ./samples { course, edition, next_edition, requirement, school_of, welder }
-import ./school { School }
+import ./school { Run, School }
 import ./small_schools
+import ./terms { Term }
 
 // The plan's courses in order, as in "2027-1 A, 2027-2 B", or none if no plan was found.
 fn found(school: School, who: Apprentice) -> Text? {
@@ -110,4 +111,44 @@ test "it finds a plan for a full three-year program with little room to spare" {
   })
 
   expect missed == []
+}
+
+// There's room for one course a term. Each G runs just once, and may be a prerequisite. The S with
+// its number runs just then too, but has an equivalent. So does each of many other courses.
+fn school_with_clashes(seed: Int) -> School {
+  var rng = random.new(seed)
+  var own = Catalog { year: 2026 }
+  var listed = List<Code>()
+  var runs = List<Run>()
+  for at in 0..10 + rng.below(12) {
+    for kind in ["D", "E"] { own.courses["{kind}{at}"] = course(credits: 3) }
+    own.pair("D{at}", "E{at}")
+    listed.push("D{at}")
+  }
+
+  for at in 0..=rng.below(3) {
+    for (code, credits) in [("S{at}", 2), ("G{at}", 4)] {
+      own.courses[code] = catalog.Course { ..course(credits: credits), retired: true }
+      runs.push(Run { course: code, term: Term(Int(samples.term("2027-2")) + 2 * at) })
+    }
+
+    own.courses["T{at}"] = course(credits: 3)
+    own.courses["P{at}"] = course(needs: ["G{at}"])
+    own.pair("S{at}", "T{at}")
+    listed.extend(["S{at}", if rng.below(2) == 0 { "G{at}" } else { "P{at}" }])
+  }
+
+  rng.shuffle(edit listed)
+  requirements = listed.chunks([1, 5, 100][rng.below(3)]).map(part => requirement(copy part))
+  own.programs["WELD"] = catalog.Program { title: "Welding", requirements }
+  school_of([own], "2027-1", runs)
+}
+
+test "an early choice never crowds out a course that has just one run" {
+  set_time_limit(2m)
+  (first_term, last_term) = (samples.term("2027-1"), samples.term("2036-3"))
+  who = Apprentice { ..welder("2027-1", max_credits: 4), first_term, last_term }
+  missed =
+    List.filled_by(300, seed => seed).count(seed => found(school_with_clashes(seed), who) is none)
+  expect missed == 0
 }
