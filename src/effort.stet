@@ -18,7 +18,7 @@ pub fn Effort.lend<R: Owned>(edit self, steps: Int, part: fn(edit Effort) -> R) 
   outcome
 }
 
-// The most effort that goes into one search, which is some milliseconds.
+// The effort that one search is given, which is some milliseconds.
 pub const steps_per_search = 5_000_000
 
 // The effort for many searches. Once a quarter of it has gone, each search gets only a ration, so

@@ -186,7 +186,7 @@ test "nor does a last run that's set by hand" {
 
 test "whichever runs are scheduled, everyone who had a plan still has one" {
   set_time_limit(5m)
-  var rng = random.new(each(0..6))
+  var rng = random.new(each(0..22))
   (own, next) = samples.renumbered(36, edit rng)
   with_server(() => {
     cora = log_in("cora")

@@ -93,7 +93,7 @@ test "someone who has passed enough for overlapping requirements has nothing lef
   expect misled == []
 }
 
-test "someone whose last term has just enough room for what's left nearly always gets a plan" {
+test "someone whose last term has just enough room for what's left gets a plan" {
   set_time_limit(2m)
   missed = List.filled_by(1_000, seed => seed).filter(seed => {
     (school, finisher) = school_with_finisher(seed)
@@ -102,14 +102,10 @@ test "someone whose last term has just enough room for what's left nearly always
     left = passed.split_off(passed.size - 1 - seed % 4)
     room = left.sum(code => Int(school.editions[0].credits_of(code)))
     who = welder("2027-1", passed, room)
-    if courses_left(school, who) is not none { return false }
-
-    // A miss is allowed only for want of effort.
-    expect courses_left(school, who, 100 * steps_per_search) is not none
-    true
+    courses_left(school, who) is none
   })
 
-  expect missed.size <= 1
+  expect missed == []
 }
 
 // Requirements that each list some of the same courses, and the most credits that a course has.

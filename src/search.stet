@@ -1,5 +1,6 @@
 // Looks for a plan, by choosing courses for one requirement after another and backing out of
 // choices that don't fit. It only proposes: `Plan.is_valid` decides.
+import random
 import ./catalog
 import ./effort { Effort }
 import ./passes
@@ -10,43 +11,104 @@ import ./terms { Term }
 
 const max_courses_in_plan = 200
 
-// Returns none if it found no plan, which doesn't show that there isn't one.
+// Returns none if it found no plan, which doesn't show that there isn't one. Where trying every way
+// in order runs out of effort, it tries at random, and may overspend by half for that.
 pub fn find(problem: Problem, edit effort: Effort) -> Plan? {
-  // With no course to add, a wasteful use of the passes shows much sooner.
-  if effort.lend(effort.left / 2, share => with_passes_alone(problem, edit share)) is some(uses) {
-    return Plan { uses: named(problem, uses) }
+  steps = effort.left / 2
+  var reserve = Effort(steps)
+  found = with_passes_alone(problem, edit effort, edit reserve)
+    else with_courses(problem, edit effort, edit reserve)
+  effort.spend(steps - reserve.left)
+  found
+}
+
+// With no course to add, a wasteful use of the passes shows much sooner.
+fn with_passes_alone(problem: Problem, edit effort: Effort, edit reserve: Effort) -> Plan? {
+  var search = Search(problem, List.filled(problem.courses.size, false), Order(problem))
+  (is_found, has_tried_all) = effort.lend(effort.left / 4, share => {
+    (search.run(problem, share.left, edit share), not share.is_spent())
+  })
+
+  if is_found { return search.plan(problem) }
+  if has_tried_all { return none }
+  uses = try reserve.lend(reserve.left / 2, share => passes.share_out(problem, edit share))
+  Plan { uses: named(problem, uses) }
+}
+
+fn with_courses(problem: Problem, edit effort: Effort, edit reserve: Effort) -> Plan? {
+  var search = Search(problem, List.filled(problem.courses.size, true), Order(problem))
+  if search.run(problem, effort.left, edit effort) { return trimmed(search, problem, edit effort) }
+
+  // An early choice can rule out a much later one, and backing out tries every mix of the choices
+  // between them first. So a search that stalls starts again, with what it was stuck on first.
+  patience = reserve.left / 50
+  var rng = random.new(0)
+  var has_stalled = effort.left < patience  // With so little left, courses that fit seem not to.
+  while has_stalled and not reserve.is_spent() {
+    search.order.start_with(try search.progress.stuck_on, edit rng)
+    reserve.spend(10 * problem.courses.size)
+    if search.run(problem, patience, edit reserve) { return trimmed(search, problem, edit reserve) }
+    has_stalled = search.progress.has_stalled(reserve)
   }
 
-  var best = try attempt(problem, List.filled(problem.courses.size, true), edit effort)
+  none
+}
 
-  // An early choice may turn out to be needless, as when a prerequisite also counts as an elective.
+// An early choice may turn out to be needless, as when a prerequisite also counts as an elective.
+fn trimmed(take best: Search, problem: Problem, edit effort: Effort) -> Plan {
   for course in copy best.taken {
     task = best.task_of[course] else continue
     if best.tasks.any(other => other.follows.has(task)) { continue }
     var others = best.task_of.map(each => each is not none)
     others[course] = false
-    best =
-      effort.lend(effort.left / 16, share => attempt(problem, others, edit share)) else continue
+    var search = Search(problem, others, best.order)
+    if effort.lend(effort.left / 16, share => search.run(problem, share.left, edit share)) {
+      best = search
+    }
   }
 
   best.plan(problem)
 }
 
-// Trying every way in order shows soonest that passes are too few, which is the usual case. If that
-// runs out of effort, they're shared out at random.
-fn with_passes_alone(problem: Problem, edit effort: Effort) -> List<(Size, Choice)>? {
-  no_courses = List.filled(problem.courses.size, false)
-  (done, has_tried_all) = effort.lend(effort.left / 2, share => {
-    (attempt(problem, no_courses, edit share), not share.is_spent())
-  })
+// Ranks, of which the lowest is tried first. `listed` goes by what a course counts as, and `lots`
+// by the course itself.
+type Order { goals: List<Int>, listed: List<Int>, lots: List<Int>, lowest: Int = 0 }
 
-  if done is some(search) { return search.uses }
-  if has_tried_all { none } else { passes.share_out(problem, edit effort) }
+fn Order.new(problem: Problem) -> Order {
+  level = List.filled(problem.courses.size, 0)
+  Order { goals: List.filled(problem.goals.size, 0), listed: level, lots: level }
 }
+
+// Puts this use first, and draws new lots.
+fn Order.start_with(edit self, use: (Size, Choice), edit rng: random.Rng) {
+  @lowest -= 1
+  @goals[use.0] = @lowest
+  @listed[use.1.counts_as] = @lowest
+  for edit lot in @lots { lot = rng.below(1_000) }
+}
+
+// How far a search has got. It stalls once it has spent `patience` steps without getting further.
+type Progress {
+  patience: Int = 0,
+  stalls_at: Int = 0,  // the effort that will be left then
+  depth: Int = -1,
+  stuck_on: (Size, Choice)? = none,  // the first use that was tried at that depth
+}
+
+fn Progress.note(edit self, depth: Int, use: (Size, Choice), effort: Effort) {
+  if depth <= @depth { return }
+  @depth = depth
+  @stuck_on = use
+  @stalls_at = max(effort.left - @patience, 0)
+}
+
+fn Progress.has_stalled(self, effort: Effort) -> Bool { effort.left <= @stalls_at }
 
 // The choices so far. A method that returns false leaves them as it found them.
 type Search {
   is_allowed: List<Bool>,  // for each course, whether it may be planned
+  order: Order,
+  progress: Progress = Progress {},
 
   // The planned courses. `placed` has their terms, except for those that were only just added.
   taken: List<Size> = [],
@@ -58,7 +120,7 @@ type Search {
   uses: List<(Size, Choice)> = [],  // each with the position of its goal
   is_spent: List<Bool>,
   is_counted: List<Bool>,
-  earnable: Int,  // the most credits that planned courses could still earn
+  earnable: Int = 0,  // the most credits that planned courses could still earn
 }
 
 // A prerequisite of a task, which nothing has been chosen for yet.
@@ -68,30 +130,39 @@ data Need { task: Size, course: Size }
 // goals.
 data Agenda { problem: read Problem, goal: Size, missing: Int, choices: [Choice], later: [Size] }
 
-fn attempt(problem: Problem, is_allowed: [Bool], edit effort: Effort) -> Search? {
+fn Search.new(problem: Problem, take is_allowed: List<Bool>, take order: Order) -> Search {
   count = problem.courses.size
-  effort.spend(100 + count)
-  var search = Search {
-    is_allowed: copy is_allowed,
+  Search {
+    is_allowed,
+    order,
     task_of: List.filled(count, none),
     is_spent: List.filled(count, false),
     is_counted: List.filled(count, false),
-    earnable: most_earnable(problem, is_allowed, edit effort),
   }
+}
+
+// Makes one attempt, and returns whether it met every goal.
+fn Search.run(edit self, problem: Problem, patience: Int, edit effort: Effort) -> Bool {
+  effort.spend(100 + problem.courses.size)
+  @earnable = most_earnable(problem, @is_allowed, edit effort)
+  @progress = Progress { patience }
 
   // The goals with the least to spare get first pick of the courses.
-  spare = problem.goals.map(goal => search.reach(problem, goal.choices, edit effort) - goal.credits)
-  order = List.filled_by<Size>(spare.size, goal => goal).sorted_by(goal => spare[goal])
-  if search.meet(problem, order, edit effort) { search } else { none }
+  spare = problem.goals.map(goal => @reach(problem, goal.choices, edit effort) - goal.credits)
+  goals = List.filled_by<Size>(spare.size, goal => goal)
+  @meet(problem, goals.sorted_by(goal => (@order.goals[goal], spare[goal])), edit effort)
 }
 
 fn Search.meet(edit self, problem: Problem, goals: [Size], edit effort: Effort) -> Bool {
   goal = goals.first() else return true
 
   // Of courses that cost the same, it spends those that other goals have the least use for.
-  choices = problem.goals[goal].choices.sorted_by(
-    choice => (@cost(problem, choice.course), problem.courses[choice.course].demand)
-  )
+  choices = problem.goals[goal].choices.sorted_by(choice => {
+    (is_unpassed, is_unplanned, cost) = @cost(problem, choice.course)
+    rank = (@order.listed[choice.counts_as], @order.lots[choice.course])
+    (is_unpassed, is_unplanned, rank, cost, problem.courses[choice.course].demand)
+  })
+
   effort.spend(10 * choices.size)
   missing = problem.goals[goal].credits
 
@@ -107,8 +178,11 @@ fn Search.earn(edit self, agenda: Agenda, edit effort: Effort) -> Bool {
 
   for at, choice in choices {
     if not @is_open(problem, choice) { continue }
-    if effort.is_spent() or @reach(problem, choices[at..], edit effort) < missing { return false }
+    if @progress.has_stalled(effort) or @reach(problem, choices[at..], edit effort) < missing {
+      return false
+    }
 
+    @progress.note(@uses.size, (goal, choice), effort)
     @mark(problem, choice, true)
     @uses.push((goal, choice))
     rest = Agenda { ..agenda, missing: missing - choice.credits, choices: choices[at + 1..] }
@@ -157,7 +231,7 @@ fn Search.prepare(edit self, agenda: Agenda, edit effort: Effort) -> Bool {
   // Trying each of several is only worth it while the courses so far could still fit.
   is_hopeful = candidates.size == 1 or schedule.may_fit(@tasks, problem.room, edit effort)
   for course in candidates {
-    if not is_hopeful or effort.is_spent() { break }
+    if not is_hopeful or @progress.has_stalled(effort) { break }
     terms = @tasks[need.task].terms
     if problem.courses[course].passed_in is some(passed) {
       @tasks[need.task].terms &= problem.terms_after(passed)
@@ -183,9 +257,9 @@ fn Search.prepare(edit self, agenda: Agenda, edit effort: Effort) -> Bool {
 }
 
 fn Search.place(edit self, agenda: Agenda, edit effort: Effort) -> Bool {
-  room = agenda.problem.room
-  placed = effort.lend(effort.left / 4, share => schedule.fit(@tasks, room, @placed, edit share))
-    else return false
+  (room, steps) = (agenda.problem.room, min(effort.left / 4, @progress.patience))
+  placed =
+    effort.lend(steps, share => schedule.fit(@tasks, room, @placed, edit share)) else return false
   before = replace(edit @placed, placed)
   if @earn(agenda, edit effort) { return true }
   @placed = before
