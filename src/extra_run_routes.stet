@@ -6,17 +6,21 @@ import server/verbs { Verbs }
 import ./cancellation
 import ./catalog { Code }
 import ./effort { Budget }
+import ./plan { Plan }
 import ./release { Candidate }
 import ./roles { Coordinator }
+import ./scheduling
 import ./school { Run, School }
-import ./state { database, key_of, run_of, Scheduled, State, write_as }
+import ./state { database, GivenPlans, key_of, run_of, Scheduled, State, write_as }
 import ./terms { Term }
 import ./turns { in_turn }
 
 pub fn add_routes(edit router: http.Router<Text>) {
   router.read("GET /extra-runs", list)
-  router.write("PUT /extra-runs/:code/:term", schedule)
-  router.with(turns.limits, group => group.write("DELETE /extra-runs/:code/:term", cancel))
+  router.with(turns.limits, group => {
+    group.write("PUT /extra-runs/:code/:term", schedule)
+    group.write("DELETE /extra-runs/:code/:term", cancel)
+  })
 }
 
 data ExtraRuns is Json { extra_runs: List<Run> }
@@ -29,27 +33,89 @@ fn list(_: Anyone, request: Request) -> ExtraRuns {
 
 fn past_term() -> error.Error { error.conflict("that term is over", code: "past_term") }
 
+// As for a cancellation, everyone is tried before the change, and then just those whose records
+// have changed. But this can't refuse, so it takes whatever effort that needs.
 fn schedule(by: Coordinator, request: Request, code: Code, term: Term) -> Response {
-  write_as(by, request, (state, _) => {
-    school = state.school()
-    if term < school.term { fail past_term() }
-    if school.edition_in(term)?.courses.get(code) is none {
-      fail error.not_found("the edition in force then has no such course")
+  run = Run { course: code, term }
+  turns.in_turn_to_schedule(by.caller, () => {
+    var tried = Frozen.of(Tried {})
+    for _ in 0..3 {
+      tried = database.read(request, state => try_the_rest(tried, state, run))
     }
 
-    if school.edition_runs(code, term) {
-      fail error.conflict("the edition in force runs that course then", code: "already_runs")
-    }
+    write_as(by, request, (state, _) => {
+      if not is_new_run(state, run) { return http.empty(204) }
+      for id, plans in try_the_rest(tried, state, run).to_keep {
+        state.plans.put(id, GivenPlans { plans })
+      }
 
-    key = key_of(Run { course: code, term })
-    if state.extra_runs.has(key) { return http.empty(204) }
-    if school.room_for_runs() == 0 {
-      fail error.conflict("there are too many extra runs that aren't past", code: "too_many_runs")
-    }
-
-    state.extra_runs.insert(key, Scheduled {})
-    http.empty(204)
+      state.extra_runs.insert(key_of(run), Scheduled {})
+      http.empty(204)
+    })
   })
+}
+
+// It's false for a run that's already scheduled, and fails for one that can't be.
+fn is_new_run(state: State, run: Run) -> Bool {
+  school = state.school()
+  if run.term < school.term { fail past_term() }
+  if school.edition_in(run.term)?.courses.get(run.course) is none {
+    fail error.not_found("the edition in force then has no such course")
+  }
+
+  if school.edition_runs(run.course, run.term) {
+    fail error.conflict("the edition in force runs that course then", code: "already_runs")
+  }
+
+  if state.extra_runs.has(key_of(run)) { return false }
+  if school.room_for_runs() == 0 {
+    fail error.conflict("there are too many extra runs that aren't past", code: "too_many_runs")
+  }
+
+  true
+}
+
+// The apprentices who were tried with a new run, as of one revision, and the plans to keep for
+// those who would otherwise lose theirs.
+data Tried {
+  revision: Int? = none,
+  school: School? = none,
+  candidates: Map<Text, Candidate> = Map(),
+  to_keep: Map<Text, List<Frozen<Plan>>> = Map(),
+}
+
+// What to keep for these apprentices in this school.
+fn Tried.to_keep_for(
+  self,
+  school: School,
+  run: Run,
+  candidates: [Candidate],
+) -> Map<Text, List<Frozen<Plan>>> {
+  (with_run, is_same_school) = (school.with_runs([run]), @school == school)
+  var to_keep = Map<Text, List<Frozen<Plan>>>(), uncounted = Budget(0)
+  for each in candidates {
+    plans = if is_same_school and @candidates.get(each.id) == each {
+      copy @to_keep.get(each.id)
+    } else {
+      scheduling.plans_to_keep(run, school, with_run, each, edit uncounted)
+    }
+
+    to_keep[each.id] = plans else continue
+  }
+
+  to_keep
+}
+
+fn try_the_rest(so_far: Frozen<Tried>, state: State, run: Run) -> Frozen<Tried> {
+  // Refusals are left to the change, so that a repeat of a request gets its first response.
+  if so_far.revision == state.revision or not (is_new_run(state, run) catch _ { false }) {
+    return so_far
+  }
+
+  (school, candidates) = (state.school(), turns.candidates(state, none))
+  to_keep = so_far.to_keep_for(school, run, candidates)
+  by_id = Map.of(candidates, each => (each.id, each))
+  Frozen.of(Tried { revision: state.revision, school, candidates: by_id, to_keep })
 }
 
 // Unlike a check's, these searches are never rationed, so it takes as long with less effort.

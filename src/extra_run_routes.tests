@@ -201,6 +201,48 @@ test "whichever runs are scheduled, everyone who had a plan still has one" {
   })
 }
 
+test "runs that are scheduled while a record changes take away no plan, even after a restart" {
+  set_time_limit(5m)
+  (own, next, who) = samples.only_just_planned()
+  with_server(() => {
+    cora = log_in("cora")
+    for published in [own, next] { scenes.publish_edition(cora, published) }
+    ann = scenes.enroll_welder(cora, "ann", who)
+    expect cora.patch("/apprentices/{ann}", `{"status":"withdrawn"}`).status() == 200
+    had_plan = simulate(only: [], () => tasks.map_index(3, at => {
+      if at < 2 {
+        schedule_run(cora, ["C0/2027-2", "C1/2050-1"][at])
+        return false
+      }
+
+      expect cora.patch("/apprentices/{ann}", `{"status":"current"}`).status() == 200
+      plan_of(cora, ann) is not none
+    }))[2]
+
+    scenarios.kill()
+    scenarios.start([])
+    expect listed() == ["2027-2 C0", "2050-1 C1"]
+    expect (plan_of(cora, ann) is not none) == had_plan
+  })
+}
+
+test "someone is tried with a new run again once their record or the school has changed" {
+  (own, next, who) = samples.only_just_planned()
+  school = samples.school_of([own, next])
+  run = Run { course: "C0", term: samples.term("2027-2") }
+  ann = Candidate { id: "ann", who, earlier: [], has_exception: false }
+  to_keep = Tried {}.to_keep_for(school, run, [ann])
+  expect to_keep.keys() == ["ann"]
+
+  tried = Tried { school, candidates: Map.of_pairs([("ann", ann)]), to_keep }
+  expect tried.to_keep_for(school, run, [ann]) == to_keep
+  expect tried.to_keep_for(school, run, []).is_empty()
+  expect tried.to_keep_for(school, run, [Candidate { ..ann, id: "bo" }]).keys() == ["bo"]
+  expect tried.to_keep_for(school, run, [Candidate { ..ann, who: samples.welder("2027-2") }])
+    .is_empty()
+  expect tried.to_keep_for(School { ..school, term: run.term }, run, [ann]).is_empty()
+}
+
 // Returns the id of Ann, who can take GAS in either of its two extra runs.
 fn with_two_runs(cora: TestClient) -> Text {
   retire_gas(cora)

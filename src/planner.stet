@@ -60,7 +60,18 @@ pub fn shown_within(
     if shown(school, who, earlier) returns seen { identical(seen, outcome) }
   }
 
-  if budget.is_spent() { return none }
+  if budget.is_spent() { none } else { shown_charged(school, who, earlier, edit budget) }
+}
+
+// The same as `shown`, and charged to the budget even if that's spent.
+pub fn shown_charged(
+  school: School,
+  who: Apprentice,
+  earlier: [Frozen<Plan>],
+  edit budget: Budget,
+) -> Outcome {
+  claim if shown(school, who, earlier) returns seen { identical(seen, result) }
+
   var effort = Effort(steps_per_search)
   outcome = plan_for(school, who, earlier, edit effort)
   steps = steps_per_search - effort.left + earlier.sum(given => steps_to_check(given))

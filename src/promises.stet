@@ -3,7 +3,7 @@
 import ./apprentice { Apprentice, Pass }
 import ./catalog { Catalog, Code, Course, Requirement }
 import ./plan { Plan }
-import ./school { School }
+import ./school { Run, School }
 import ./terms { Term }
 
 pub spec fn are_kept(school: School, who: Apprentice, plan: Plan) -> Bool {
@@ -220,6 +220,31 @@ pub proof fn more_runs_break_no_plan(before: School, after: School, who: Apprent
 
   require are_kept(before, who, plan)
   claim are_kept(after, who, plan)
+
+  prove teaches_all_of(after, before)
+  prove can_be_taken(after, who, plan)
+  prove has_prerequisites_first(after, who, plan)
+  prove every _, term in plan.terms {
+    workload(after, who, plan, term) == workload(before, who, plan, term)
+  }
+}
+
+pub spec fn only_adds_extra_runs(after: School, before: School) -> Bool {
+  identical(after, School { ..before, extra_runs: after.extra_runs }) and every run: Run {
+    if before.has_extra(run) { after.has_extra(run) }
+  }
+}
+
+// Nor does adding extra runs.
+pub proof fn extra_runs_break_no_plan(before: School, after: School, who: Apprentice, plan: Plan) {
+  require only_adds_extra_runs(after, before) and are_kept(before, who, plan)
+  claim are_kept(after, who, plan)
+
+  prove every course: Code {
+    every term: Term {
+      if before.has_extra(Run { course, term }) { after.has_extra(Run { course, term }) }
+    }
+  }
 
   prove teaches_all_of(after, before)
   prove can_be_taken(after, who, plan)

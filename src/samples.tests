@@ -80,3 +80,11 @@ pub fn hurried_welder(own: Catalog, edit rng: random.Rng) -> Apprentice {
   last_term = Term(Int(term("2027-1")) + span - 1)
   welder("{last_term}", passed, max(left.ceil_div(span), 5) + rng.below(2))
 }
+
+// The search only just finds this apprentice's plan, and misses it once C0 runs in 2027-2. If
+// a better search finds it then too, the tests that use this need another seed.
+pub fn only_just_planned() -> (Catalog, Catalog, Apprentice) {
+  var rng = random.new(948)
+  (own, next) = renumbered(36, edit rng)
+  (own, next, hurried_welder(own, edit rng))
+}

@@ -2,6 +2,7 @@
 import json
 import random
 import server/scenarios { Reply, TestClient, anonymous, as_user }
+import ./apprentice { Apprentice }
 import ./catalog { Catalog }
 import ./main
 import ./samples
@@ -193,12 +194,14 @@ pub fn enroll_hurried(
   count: Size,
   edit rng: random.Rng,
 ) -> List<Text> {
-  List.filled_by(count, at => {
-    who = samples.hurried_welder(own, edit rng)
-    id = enroll(cora, "a{at}", "2026-1", "{who.last_term}", who.max_credits_per_term).text_at("id")
-    for code, _ in who.passes { expect record_pass(cora, id, code, "2026-1").status() == 204 }
-    id
-  })
+  List.filled_by(count, at => enroll_welder(cora, "a{at}", samples.hurried_welder(own, edit rng)))
+}
+
+// Enrolls someone from `samples.welder`, records their passes, and returns their id.
+pub fn enroll_welder(cora: TestClient, name: Str, who: Apprentice) -> Text {
+  id = enroll(cora, name, "2026-1", "{who.last_term}", who.max_credits_per_term).text_at("id")
+  for code, _ in who.passes { expect record_pass(cora, id, code, "2026-1").status() == 204 }
+  id
 }
 
 pub fn record_pass(cora: TestClient, id: Str, code: Str, term: Str) -> Reply {

@@ -20,7 +20,7 @@ pub fn School.with_edition(self, newest: Frozen<Catalog>) -> School {
   School { editions: @editions + [newest], term: @term, extra_runs: @extra_runs }
 }
 
-spec fn School.has_extra(self, run: Run) -> Bool {
+pub spec fn School.has_extra(self, run: Run) -> Bool {
   @extra_runs.get(run.course) is some(terms) and terms.has(run.term)
 }
 

@@ -1,0 +1,47 @@
+// Works out whose plans have to be kept when an extra run is scheduled. One more run breaks no
+// plan, but it sends the search down other paths, and those may not lead to one.
+import ./apprentice { Apprentice }
+import ./effort { Budget, Effort, steps_per_search }
+import ./plan { Plan }
+import ./planner
+import ./problem
+import ./promises
+import ./release { Candidate }
+import ./school { Run, School }
+
+// Returns the plans to keep in place of their earlier ones, if they'd otherwise lose the plan that
+// they're shown `before` the run is added. It charges the budget, but doesn't stop when that's
+// spent.
+pub fn plans_to_keep(
+  run: Run,
+  before: School,
+  after: School,
+  each: Candidate,
+  edit budget: Budget,
+) -> List<Frozen<Plan>>? {
+  claim if promises.only_adds_extra_runs(after, before) and could_matter(run, after, each.who) {
+    if planner.shown(before, each.who, each.earlier) returns :planned(_) {
+      if planner.shown(after, each.who, result else each.earlier) returns seen {
+        seen is :planned(_)
+      }
+    }
+  }
+
+  Candidate { who, earlier, .. } = each
+  if not could_matter(run, after, who) { return none }
+  if planner.has_working_plan(after, who, earlier, edit budget) { return none }
+  :planned(current) = planner.shown_charged(before, who, earlier, edit budget) else return none
+  if planner.shown_charged(after, who, earlier, edit budget) is :planned(_) { return none }
+  earlier + [Frozen.of(current)]
+}
+
+// If this is false, their search is the same in this school as it would be without the run.
+fn could_matter(run: Run, school: School, who: Apprentice) -> Bool {
+  if not (who.first_term <= run.term <= who.last_term) or who.passes.has(run.course) {
+    return false
+  }
+
+  var effort = Effort(steps_per_search)
+  posed = problem.pose(school, who, none, edit effort) else return true
+  posed.courses.any(node => node.code == run.course)
+}
