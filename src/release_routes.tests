@@ -325,3 +325,20 @@ test "after a renumbering, the first check finds the last runs that serve everyo
     for id in [di, ed] { expect scenes.plan_of(cora, id) is not none }
   })
 }
+
+test "a last run is planned for those whom it draws, as well as those who need it" {
+  (own, draft) = scenes.gas_then_tig()
+  with_server(() => {
+    cora = log_in("cora")
+    scenes.publish_edition(cora, own)
+    scenes.draft_edition(cora, draft)
+    (ann, bo) = scenes.enroll_ann_bo_and_flo(cora)
+    expect hire(cora, "ivan").get("/draft/check").json_at("last_runs")
+      == `[{"course":"GAS","term":"2027-1"}]`
+
+    report = cora.get("/draft/check")
+    expect scenes.runs_in(report, "last_runs") == [("GAS/2027-1", [ann, bo].sorted())]
+    expect cora.post("/editions", approval(report)).status() == 201
+    for id in [ann, bo] { expect scenes.plan_of(cora, id) == "2027-1 GAS (last_run)" }
+  })
+}
