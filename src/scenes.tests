@@ -45,10 +45,12 @@ pub fn open_draft(cora: TestClient, year: Int) {
   expect cora.post("/draft", json.object().put("year", year).finish()).status() == 201
 }
 
-// Opens a draft for this edition's year, and puts all of the edition in it.
+// Opens a draft for this edition's year, and puts all of the edition in it. Courses with the fewest
+// prerequisites go in first.
 pub fn draft_edition(cora: TestClient, edition: Catalog) {
   open_draft(cora, edition.year)
-  var edits = edition.courses.map((code, course) => ("courses/{code}", json.encode(course)))
+  codes = edition.courses.keys().sorted_by(code => edition.courses[code].prerequisites.size)
+  var edits = codes.map(code => ("courses/{code}", json.encode(edition.courses[code])))
   for code, others in edition.equivalents {
     for other in others { edits.push(("equivalents/{code}/{other}", "")) }
   }

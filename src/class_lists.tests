@@ -1,0 +1,79 @@
+// Holds each run's `planned_for` against the plans that the real server then shows, in random
+// schools.
+import random
+import server/scenarios { TestClient }
+import ./catalog { Catalog }
+import ./samples { course }
+import ./scenes { log_in, runs_in, with_server }
+
+with scenarios
+
+// A renumbering in which some of the new courses need one more first, so the old ones draw people.
+fn draw_editions(edit rng: random.Rng) -> (Catalog, Catalog) {
+  (own, renumbered) = samples.renumbered(6 + rng.below(10), edit rng)
+  var next = renumbered
+  for code in own.courses.keys() {
+    if not next.courses.has("N{code}") or rng.below(2) == 0 { continue }
+    next.courses["P{code}"] = course(credits: 1)
+    next.courses["N{code}"].prerequisites = ["P{code}"]
+  }
+
+  (own, next)
+}
+
+// Some are hurried, some have years to spare, and one has withdrawn. Returns the current ones' ids.
+fn enroll_class(cora: TestClient, own: Catalog, edit rng: random.Rng) -> List<Text> {
+  var ids = scenes.enroll_hurried(cora, own, 12, edit rng)
+  for id in ids[6..] {
+    expect cora.patch("/apprentices/{id}", `{"last_term":"2033-1"}`).status() == 200
+  }
+
+  withdrawn = ids.pop() else panic("there are twelve")
+  expect cora.patch("/apprentices/{withdrawn}", `{"status":"withdrawn"}`).status() == 200
+  ids
+}
+
+fn excuse(cora: TestClient, id: Str) {
+  expect cora.put("/draft/exceptions/{id}", `{"reason":"On leave"}`).status() == 204
+}
+
+fn expect_class_lists(cora: TestClient, ids: [Text], runs: [(Text, List<Text>)]) {
+  var sent = Map<Text, List<Text>>()
+  for id in ids.sorted() {
+    reply = cora.get("/apprentices/{id}/plan")
+    if reply.contains("not_found") { continue }
+    for step in scenes.steps_in(reply) {
+      sent.get_or_insert("{step[7..]}/{step[..6]}", []).push(id)
+    }
+  }
+
+  for (run, named) in runs { expect (run, named.sorted()) == (run, sent.get(run) else []) }
+}
+
+test "a check's last runs are planned for just those whose plans have them after its release" {
+  set_time_limit(5m)
+  var rng = random.new(each(0..30))
+  (own, draft) = draw_editions(edit rng)
+  with_server(() => {
+    cora = log_in("cora")
+    scenes.publish_edition(cora, own)
+    scenes.draft_edition(cora, draft)
+    ids = enroll_class(cora, own, edit rng)
+    for id in [ids[0], ids[6]] { excuse(cora, id) }
+    if rng.below(2) == 0 { _ = cora.put("/draft/last-runs/C0", `{"term":"2027-3"}`) }
+
+    var report = cora.get("/draft/check")
+    while report.contains("unresolved") {
+      for at in 0..ids.size {
+        if report.text_at("apprentices.{at}.standing") == "unresolved" {
+          excuse(cora, report.text_at("apprentices.{at}.id"))
+        }
+      }
+
+      report = cora.get("/draft/check")
+    }
+
+    expect cora.post("/editions", scenes.approval(report)).status() == 201
+    expect_class_lists(cora, ids, runs_in(report, "last_runs"))
+  })
+}
