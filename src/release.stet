@@ -9,8 +9,9 @@ import ./promises
 import ./school { School }
 import ./terms { Term }
 
-// The most effort that goes into a whole proposal, which is some tens of seconds at worst.
-// It's enough for 5,000 plans of 200 courses, unless most of their prerequisites have equivalents.
+// The most effort that goes into a proposal's runs and plans, which is some tens of seconds at
+// worst. It's enough for 5,000 plans of 200 courses, unless most of their prerequisites have
+// equivalents.
 pub const steps_per_proposal = 20_000_000_000
 
 pub data Candidate { id: Text, who: Apprentice, earlier: List<Frozen<Plan>>, has_exception: Bool }
@@ -60,7 +61,32 @@ pub fn propose(published: School, draft: Catalog, candidates: [Candidate], steps
   claim result.holds(published, draft, candidates)
 
   var budget = Budget(steps, candidates.size)
-  plan_everyone(published, draft, candidates, edit budget)
+  var proposal = plan_everyone(published, draft, candidates, edit budget)
+
+  // Who takes a last run goes by the plans that are shown after the release. Those can differ from
+  // ones that were found without the new runs, or on a ration.
+  runs = proposal.edition.last_runs
+  if runs != draft.last_runs or (budget.is_rationed() and not runs.is_empty()) {
+    var for_lists = Budget(budget.left() + steps / 4)
+    proposal.use_shown_plans(published, candidates, edit for_lists)
+  }
+
+  proposal
+}
+
+// While the effort lasts, this swaps each plan for the one that would be shown once it's released.
+fn Proposal.use_shown_plans(
+  edit self,
+  published: School,
+  candidates: [Candidate],
+  edit budget: Budget,
+) {
+  school = published.with_edition(@edition)
+  for at, each in candidates {
+    :planned(found) = @outcomes[at] else continue
+    @outcomes[at] =
+      planner.shown_within(school, each.who, [Frozen.of(copy found)], edit budget) else break
+  }
 }
 
 // Last runs to add, and plans that take them, by the candidate's position. Those aren't verified.
@@ -148,12 +174,9 @@ fn Proposal.add(
   school = published.with_edition(@edition)
   for at, each in candidates {
     if @outcomes[at] is :planned(_) { continue }
-    earlier = if help.plans.swap_remove(at) is some(tried) {
-      [Frozen.of(tried)]
-    } else {
-      each.earlier
+    @outcomes[at] = match help.plans.swap_remove(at) {
+      some(tried) if tried.is_valid(school, each.who) => :planned(tried)
+      else => budget.lend(share => planner.plan_for(school, each.who, each.earlier, edit share))
     }
-
-    @outcomes[at] = budget.lend(share => planner.plan_for(school, each.who, earlier, edit share))
   }
 }
