@@ -193,3 +193,20 @@ test "no run is suggested that couldn't be scheduled" {
     expect review.text_at("apprentices.0.with_last_term") == "2030-1"
   })
 }
+
+test "a suggested run is planned for those whom it would draw, though they aren't listed" {
+  (own, next) = scenes.gas_then_tig()
+  with_server(() => {
+    cora = log_in("cora")
+    for published in [own, next] { scenes.publish_edition(cora, published) }
+    (ann, bo) = scenes.enroll_ann_bo_and_flo(cora)
+    expect plan_of(cora, ann) == "2027-1 ELEC, 2027-2 TIG"
+
+    review = cora.get("/review")
+    expect names_in(review) == ["bo"] and suggested_in(review) == [("GAS/2027-1", [ann, bo])]
+    expect plan_of(cora, ann) == "2027-1 ELEC, 2027-2 TIG"
+
+    schedule_run(cora, "GAS/2027-1")
+    for id in [ann, bo] { expect plan_of(cora, id) == "2027-1 GAS (extra_run)" }
+  })
+}
