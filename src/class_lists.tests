@@ -1,10 +1,12 @@
 // Holds each run's `planned_for` against the plans that the real server then shows, in random
 // schools.
+import json
 import random
-import server/scenarios { TestClient }
+import server/scenarios { Reply, TestClient }
 import ./catalog { Catalog }
 import ./samples { course }
 import ./scenes { log_in, runs_in, with_server }
+import ./terms { Term }
 
 with scenarios
 
@@ -50,30 +52,74 @@ fn expect_class_lists(cora: TestClient, ids: [Text], runs: [(Text, List<Text>)])
   for (run, named) in runs { expect (run, named.sorted()) == (run, sent.get(run) else []) }
 }
 
+// Enrolls a class, and releases a renumbering. Returns their ids, and the check that was published.
+fn release_to_class(cora: TestClient, edit rng: random.Rng) -> (List<Text>, Reply) {
+  (own, draft) = draw_editions(edit rng)
+  scenes.publish_edition(cora, own)
+  scenes.draft_edition(cora, draft)
+  ids = enroll_class(cora, own, edit rng)
+  for id in [ids[0], ids[6]] { excuse(cora, id) }
+  if rng.below(2) == 0 { _ = cora.put("/draft/last-runs/C0", `{"term":"2027-3"}`) }
+
+  var report = cora.get("/draft/check")
+  while report.contains("unresolved") {
+    for at in 0..ids.size {
+      if report.text_at("apprentices.{at}.standing") == "unresolved" {
+        excuse(cora, report.text_at("apprentices.{at}.id"))
+      }
+    }
+
+    report = cora.get("/draft/check")
+  }
+
+  expect cora.post("/editions", scenes.approval(report)).status() == 201
+  (ids, report)
+}
+
 test "a check's last runs are planned for just those whose plans have them after its release" {
   set_time_limit(5m)
   var rng = random.new(each(0..30))
-  (own, draft) = draw_editions(edit rng)
   with_server(() => {
     cora = log_in("cora")
-    scenes.publish_edition(cora, own)
-    scenes.draft_edition(cora, draft)
-    ids = enroll_class(cora, own, edit rng)
-    for id in [ids[0], ids[6]] { excuse(cora, id) }
-    if rng.below(2) == 0 { _ = cora.put("/draft/last-runs/C0", `{"term":"2027-3"}`) }
+    (ids, report) = release_to_class(cora, edit rng)
+    expect_class_lists(cora, ids, runs_in(report, "last_runs"))
+  })
+}
 
-    var report = cora.get("/draft/check")
-    while report.contains("unresolved") {
-      for at in 0..ids.size {
-        if report.text_at("apprentices.{at}.standing") == "unresolved" {
-          excuse(cora, report.text_at("apprentices.{at}.id"))
-        }
-      }
+fn expect_review_to_foresee(cora: TestClient, ids: [Text]) {
+  runs = runs_in(cora.get("/review"), "suggested_runs")
+  for (run, _) in runs { scenes.schedule_run(cora, run) }
+  expect_class_lists(cora, ids, runs)
+}
 
-      report = cora.get("/draft/check")
+test "suggested runs are planned for just those whose plans have them once they're scheduled" {
+  set_time_limit(5m)
+  var rng = random.new(each(0..30))
+  with_server(() => {
+    cora = log_in("cora")
+    (ids, _) = release_to_class(cora, edit rng)
+
+    // Everyone misses a term, and most get one more.
+    scenes.set_term(cora, "2027-2")
+    for id in ids[..5] {
+      last = samples.term(cora.get("/apprentices/{id}").text_at("last_term"))
+      body = json.object().put("last_term", "{Term(Int(last) + 1)}").finish()
+      expect cora.patch("/apprentices/{id}", body).status() == 200
     }
 
-    expect cora.post("/editions", scenes.approval(report)).status() == 201
-    expect_class_lists(cora, ids, runs_in(report, "last_runs"))
+    expect_review_to_foresee(cora, ids)
+  })
+}
+
+// In these schools, the search finds someone a plan with some of the runs, and misses it with
+// one more.
+test "that includes those whose plans have to be kept while the runs are scheduled" {
+  set_time_limit(5m)
+  var rng = random.new(each(8, 34))
+  (own, next) = samples.renumbered(36, edit rng)
+  with_server(() => {
+    cora = log_in("cora")
+    for published in [own, next] { scenes.publish_edition(cora, published) }
+    expect_review_to_foresee(cora, scenes.enroll_hurried(cora, own, 12, edit rng))
   })
 }
