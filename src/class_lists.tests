@@ -115,7 +115,7 @@ test "suggested runs are planned for just those whose plans have them once they'
 // one more.
 test "that includes those whose plans have to be kept while the runs are scheduled" {
   set_time_limit(5m)
-  var rng = random.new(each(8, 34))
+  var rng = random.new(each(8, 141))
   (own, next) = samples.renumbered(36, edit rng)
   with_server(() => {
     cora = log_in("cora")

@@ -461,7 +461,7 @@ fn Interim.possible_runs(self) -> List<Run> {
 
 // What has to hold of a review however little effort it had.
 fn Interim.judge_remedies(self, case: Str, found: Review) {
-  Review { stranded, suggestion, last_terms } = found
+  Review { stranded, suggestion, last_terms, .. } = found
   for student in @candidates {
     is_listed = stranded.any(each => each.candidate.id == student.id)
     expect (case, is_listed or @can_finish(student.who)) == (case, true)

@@ -1,6 +1,7 @@
 // Finds the current apprentices who have no plan, and what would give them one.
 import ./apprentice { Apprentice }
 import ./catalog { Code }
+import ./class_lists
 import ./effort { Budget }
 import ./planner
 import ./release { Candidate }
@@ -11,8 +12,14 @@ import ./terms { Term }
 // An apprentice for whom no plan was found.
 pub data Stranded { candidate: Candidate, stuck_on: List<Code> }
 
-// The suggestion's plans and `last_terms` have one for each of `stranded`.
-pub data Review { stranded: List<Stranded>, suggestion: Suggestion, last_terms: List<Term?> }
+// The suggestion's plans and `last_terms` have one for each of `stranded`. `planned_for` has a list
+// of ids for each suggested run.
+pub data Review {
+  stranded: List<Stranded>,
+  suggestion: Suggestion,
+  last_terms: List<Term?>,
+  planned_for: List<List<Text>>,
+}
 
 pub fn review(school: School, candidates: [Candidate], steps: Int) -> Review {
   // However little effort there is, it lists everyone who would be shown no plan.
@@ -49,7 +56,12 @@ pub fn review(school: School, candidates: [Candidate], steps: Int) -> Review {
     stranded.map(each => later_last_term(school, each.candidate, edit share))
   })
 
-  Review { stranded, suggestion, last_terms }
+  // The lists get effort of their own, so the remedies can't use it up.
+  foreseen = Map.of_pairs(
+    List.filled_by(stranded.size, at => (copy stranded[at].candidate.id, copy suggestion.plans[at]))
+  )
+  planned_for = class_lists.planned_for(school, suggestion.runs, candidates, foreseen, steps / 2)
+  Review { stranded, suggestion, last_terms, planned_for }
 }
 
 // This is a later last term that they may have, and with it they'd be shown a plan.

@@ -7,7 +7,7 @@ import ./apprentice { Exception }
 import ./catalog { Code }
 import ./plan_routes { NotFound }
 import ./release
-import ./review { Review }
+import ./review
 import ./roles { Coordinator }
 import ./school { Run }
 import ./state { database, State }
@@ -28,7 +28,7 @@ data ReviewReply is Json {
   apprentices: List<Entry>,
 }
 
-// `planned_for` has the ids of the listed apprentices whose plans would have it.
+// `planned_for` has the ids of the current apprentices whose plans would have it, listed or not.
 data SuggestedRun { course: Code, term: Term, planned_for: List<Text> }
 
 data Entry {
@@ -63,18 +63,10 @@ fn reply_for(state: State) -> ReviewReply {
     }
   })
 
-  suggested_runs = found.suggestion.runs.map(run => {
-    SuggestedRun { course: run.course, term: run.term, planned_for: takers_of(run, found) }
+  suggested_runs = List.filled_by(found.planned_for.size, at => {
+    Run { course, term } = found.suggestion.runs[at]
+    SuggestedRun { course, term, planned_for: found.planned_for[at] }
   })
 
   ReviewReply { term: school.term, suggested_runs, apprentices }
-}
-
-fn takers_of(run: Run, found: Review) -> List<Text> {
-  var ids = List<Text>()
-  for at, plan in found.suggestion.plans {
-    if plan?.terms.get(run.course) == run.term { ids.push(found.stranded[at].candidate.id) }
-  }
-
-  ids
 }

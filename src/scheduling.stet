@@ -35,13 +35,18 @@ pub fn plans_to_keep(
   earlier + [Frozen.of(current)]
 }
 
-// If this is false, their search is the same in this school as it would be without the run.
 fn could_matter(run: Run, school: School, who: Apprentice) -> Bool {
-  if not (who.first_term <= run.term <= who.last_term) or who.passes.has(run.course) {
-    return false
-  }
+  not runs_that_could_matter([run], school, who).is_empty()
+}
 
+// The school has all of these runs. Any that this leaves out makes no difference to their search.
+pub fn runs_that_could_matter(runs: [Run], school: School, who: Apprentice) -> List<Run> {
+  open = runs.filter(run => {
+    who.first_term <= run.term <= who.last_term and not who.passes.has(run.course)
+  })
+
+  if open.is_empty() { return open }
   var effort = Effort(steps_per_search)
-  posed = problem.pose(school, who, none, edit effort) else return true
-  posed.courses.any(node => node.code == run.course)
+  posed = problem.pose(school, who, none, edit effort) else return open
+  open.filter(run => posed.courses.any(node => node.code == run.course))
 }
