@@ -254,6 +254,17 @@ pub proof fn extra_runs_break_no_plan(before: School, after: School, who: Appren
   }
 }
 
+// A valid plan has no course that's been passed, so all of it is left.
+pub proof fn valid_plan_is_all_left(school: School, who: Apprentice, plan: Plan) {
+  require are_kept(school, who, plan)
+  claim are_kept(school, who, plan.remainder(who))
+
+  steps = plan.terms.entry_list()
+  prove every step in steps { not who.passes.has(step.key) }
+  prove plan.remainder(who).terms.entry_list() == steps.filter(step => not who.passes.has(step.key))
+  prove plan.remainder(who).terms.entry_list() == steps
+}
+
 // Maps that are equal may be in different orders, which makes no difference to a plan.
 pub proof fn equal_records_keep_a_plan(
   school: School,

@@ -57,6 +57,38 @@ spec fn Proposal.loses_no_plan(self, as_drafted: School, candidates: [Candidate]
   }
 }
 
+spec fn Proposal.plans_all_of(self, earlier: Proposal) -> Bool {
+  @outcomes.size == earlier.outcomes.size and every at, outcome in earlier.outcomes {
+    if outcome is :planned(_) { @outcomes[at] is :planned(_) }
+  }
+}
+
+spec fn Proposal.improves_on(
+  self,
+  earlier: Proposal,
+  published: School,
+  candidates: [Candidate],
+) -> Bool {
+  only_adds_runs(@edition.value, earlier.edition.value, published.term)
+    and @has_valid_plans(published, candidates)
+    and @plans_all_of(earlier)
+}
+
+proof fn improving_keeps_it(
+  before: Proposal,
+  after: Proposal,
+  published: School,
+  draft: Catalog,
+  candidates: [Candidate],
+) {
+  require before.holds(published, draft, candidates)
+  require after.improves_on(before, published, candidates)
+  claim after.holds(published, draft, candidates)
+
+  prove only_adds_runs(after.edition.value, draft, published.term)
+  prove after.loses_no_plan(published.with_edition(Frozen.of(draft)), candidates)
+}
+
 pub fn propose(published: School, draft: Catalog, candidates: [Candidate], steps: Int) -> Proposal {
   claim result.holds(published, draft, candidates)
 
@@ -68,7 +100,9 @@ pub fn propose(published: School, draft: Catalog, candidates: [Candidate], steps
   runs = proposal.edition.last_runs
   if runs != draft.last_runs or (budget.is_rationed() and not runs.is_empty()) {
     var for_lists = Budget(budget.left() + steps / 4)
+    spec before = proposal
     proposal.use_shown_plans(published, candidates, edit for_lists)
+    proof improving_keeps_it(before, proposal, published, draft, candidates)
   }
 
   proposal
@@ -81,8 +115,16 @@ fn Proposal.use_shown_plans(
   candidates: [Candidate],
   edit budget: Budget,
 ) {
+  proved require @has_valid_plans(published, candidates)
+  claim @improves_on(old self, published, candidates)
+
   school = published.with_edition(@edition)
   for at, each in candidates {
+    invariant @plans_all_of(old self)
+    invariant every i, outcome in @outcomes {
+      if outcome is :planned(found) { promises.are_kept(school, candidates[i].who, found) }
+    }
+
     :planned(found) = @outcomes[at] else continue
     @outcomes[at] =
       planner.shown_within(school, each.who, [Frozen.of(copy found)], edit budget) else break
@@ -100,19 +142,15 @@ fn plan_everyone(
 ) -> Proposal {
   claim result.holds(published, draft, candidates)
 
-  edition = Frozen.of(draft)
-  as_drafted = published.with_edition(edition)
-  outcomes = candidates.map(each => {
-    budget.lend(share => planner.plan_for(as_drafted, each.who, each.earlier, edit share))
-  })
-
-  var proposal = Proposal { edition, outcomes }
-  var help = first_help(as_drafted, candidates, proposal.needy(candidates), edit budget)
+  var proposal = as_drafted(published, draft, candidates, edit budget)
+  var help = proposal.first_help(published, candidates, edit budget)
   while not help.plans.is_empty() {
     invariant proposal.holds(published, draft, candidates)
     invariant proposal.may_add(help, published.term)
 
+    spec before = proposal
     proposal.add(help, published, candidates, edit budget)
+    proof improving_keeps_it(before, proposal, published, draft, candidates)
     needy = proposal.needy(candidates)
     if needy.is_empty() or proposal.edition.last_runs == draft.last_runs or budget.is_rationed() {
       break
@@ -128,6 +166,27 @@ fn plan_everyone(
   proposal
 }
 
+fn as_drafted(
+  published: School,
+  draft: Catalog,
+  candidates: [Candidate],
+  edit budget: Budget,
+) -> Proposal {
+  claim result.holds(published, draft, candidates)
+
+  edition = Frozen.of(draft)
+  school = published.with_edition(edition)
+  outcomes = candidates.map(each => {
+    budget.lend(share => planner.plan_for(school, each.who, each.earlier, edit share))
+  })
+
+  prove every at, outcome in outcomes {
+    if outcome is :planned(found) { promises.are_kept(school, candidates[at].who, found) }
+  }
+
+  Proposal { edition, outcomes }
+}
+
 // An exception is how the coordinator says that no course is to be run for someone's sake.
 fn Proposal.needy(self, candidates: [Candidate]) -> List<Size> {
   List.filled_by<Size>(candidates.size, at => at)
@@ -138,7 +197,15 @@ spec fn Proposal.may_add(self, help: Help, now: Term) -> Bool {
   every code, term in help.runs { @edition.may_add_run(code, term, now) }
 }
 
-fn first_help(school: School, candidates: [Candidate], needy: [Size], edit budget: Budget) -> Help {
+fn Proposal.first_help(
+  self,
+  published: School,
+  candidates: [Candidate],
+  edit budget: Budget,
+) -> Help {
+  claim @may_add(result, published.term)
+
+  (school, needy) = (published.with_edition(@edition), @needy(candidates))
   trial = last_runs.choose(school, needy.map(at => candidates[at].who), edit budget)
   var help = Help { runs: trial.runs.pinned }
   for position, tried in take trial.plans { help.plans[needy[position]] = take tried else continue }
@@ -148,6 +215,10 @@ fn first_help(school: School, candidates: [Candidate], needy: [Size], edit budge
 
 // The plans that this has for the needy, with just the last runs that those take and `draft` lacks.
 fn Proposal.help_for(self, needy: [Size], draft: Catalog) -> Help {
+  claim every code, term in result.runs {
+    @edition.last_runs.get(code) == term and draft.last_runs.get(code) != term
+  }
+
   var help = Help { runs: @edition.last_runs }
   for at in needy {
     if @outcomes[at] is :planned(found) { help.plans[at] = found }
@@ -168,15 +239,46 @@ fn Proposal.add(
   candidates: [Candidate],
   edit budget: Budget,
 ) {
-  var amended = copy @edition.value
-  for code in help.runs.keys().sorted() { amended.last_runs[code] = help.runs[code] }
-  @edition = Frozen.of(amended)
+  proved require @has_valid_plans(published, candidates) and @may_add(help, published.term)
+  claim @improves_on(old self, published, candidates)
+
+  spec before = published.with_edition(@edition)
+  @edition = Frozen.of(with_last_runs(@edition.value, help.runs))
   school = published.with_edition(@edition)
+  prove only_adds_runs(@edition.value, (old self).edition.value, published.term)
+  prove every at, outcome in @outcomes {
+    if outcome is :planned(found) { promises.are_kept(school, candidates[at].who, found) }
+  } by {
+    if outcome is :planned(held) {
+      promises.more_runs_break_no_plan(before, school, candidates[at].who, held)
+    }
+  }
+
   for at, each in candidates {
+    invariant @plans_all_of(old self)
+    invariant every i, outcome in @outcomes {
+      if outcome is :planned(found) { promises.are_kept(school, candidates[i].who, found) }
+    }
+
     if @outcomes[at] is :planned(_) { continue }
     @outcomes[at] = match help.plans.swap_remove(at) {
       some(tried) if tried.is_valid(school, each.who) => :planned(tried)
       else => budget.lend(share => planner.plan_for(school, each.who, each.earlier, edit share))
     }
   }
+}
+
+fn with_last_runs(edition: Catalog, runs: Map<Code, Term>) -> Catalog {
+  claim identical(result, Catalog { ..edition, last_runs: result.last_runs })
+  claim every code, term in edition.last_runs {
+    runs.has(code) or result.last_runs.get(code) == term
+  }
+
+  claim every code, term in result.last_runs {
+    edition.last_runs.get(code) == term or runs.get(code) == term
+  }
+
+  var amended = copy edition
+  for code in runs.keys().sorted() { amended.last_runs[code] = runs[code] }
+  amended
 }

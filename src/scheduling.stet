@@ -32,7 +32,20 @@ pub fn plans_to_keep(
   if planner.has_working_plan(after, who, earlier, edit budget) { return none }
   :planned(current) = planner.shown_charged(before, who, earlier, edit budget) else return none
   if planner.shown_charged(after, who, earlier, edit budget) is :planned(_) { return none }
-  earlier + [Frozen.of(current)]
+
+  prove if promises.only_adds_extra_runs(after, before) {
+    promises.are_kept(after, who, current.remainder(who))
+  } by {
+    promises.extra_runs_break_no_plan(before, after, who, current)
+    promises.valid_plan_is_all_left(after, who, current)
+  }
+
+  kept = earlier + [Frozen.of(current)]
+  prove if promises.only_adds_extra_runs(after, before) {
+    promises.are_kept(after, who, kept[earlier.size].remainder(who))
+  }
+
+  kept
 }
 
 fn could_matter(run: Run, school: School, who: Apprentice) -> Bool {
