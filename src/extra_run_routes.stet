@@ -92,12 +92,12 @@ fn Tried.to_keep_for(
   candidates: [Candidate],
 ) -> Map<Text, List<Frozen<Plan>>> {
   (with_run, is_same_school) = (school.with_runs([run]), @school == school)
-  var to_keep = Map<Text, List<Frozen<Plan>>>(), uncounted = Budget(0)
+  var to_keep = Map<Text, List<Frozen<Plan>>>(), budget = Budget(steps_before_change)
   for each in candidates {
     plans = if is_same_school and @candidates.get(each.id) == each {
       copy @to_keep.get(each.id)
     } else {
-      scheduling.plans_to_keep(run, school, with_run, each, edit uncounted)
+      scheduling.plans_to_keep(run, school, with_run, each, edit budget)
     }
 
     to_keep[each.id] = plans else continue

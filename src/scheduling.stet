@@ -30,8 +30,15 @@ pub fn plans_to_keep(
   Candidate { who, earlier, .. } = each
   if not could_matter(run, after, who) { return none }
   if planner.has_working_plan(after, who, earlier, edit budget) { return none }
-  :planned(current) = planner.shown_charged(before, who, earlier, edit budget) else return none
+
+  // One search settles it for most people. Once many have failed, this is the likelier one to.
+  if budget.is_rationed()
+      and planner.shown_charged(before, who, earlier, edit budget) is :not_found(_) {
+    return none
+  }
+
   if planner.shown_charged(after, who, earlier, edit budget) is :planned(_) { return none }
+  :planned(current) = planner.shown_charged(before, who, earlier, edit budget) else return none
 
   prove if promises.only_adds_extra_runs(after, before) {
     promises.are_kept(after, who, current.remainder(who))

@@ -17,7 +17,8 @@ test "a plan is kept only for someone who would otherwise lose it" {
     has_exception: each(false, true),
   }
 
-  var budget = Budget(0)
+  var budget = Budget(release.steps_per_proposal)
+  budget.spend(each(0, release.steps_per_proposal))
   kept = ann.earlier + [Frozen.of(current)]
   expect plans_to_keep(run, school, with_run, ann, edit budget) == kept
 
