@@ -163,3 +163,23 @@ test "someone whose passes fit overlapping requirements exactly has nothing left
   ].map(shape => finishers_missed(shape, 1_000))
   expect missed == [0, 0, 0, 0, 0, 0]
 }
+
+// README.md gives these limits.
+test "a finisher can be missed where there are many such requirements, or credits vary widely" {
+  set_time_limit(5m)
+  (shape, schools, most_missed) = each(
+    (Overlap { requirements: 8, passes_each: 3, listed: 24, courses: 24 }, 500, 1),
+    (Overlap { requirements: 20, passes_each: 3, listed: 10, courses: 60 }, 40, 24),
+    (
+      Overlap { requirements: 5, passes_each: 3, listed: 16, courses: 16, most_credits: 60 },
+      200,
+      10,
+    ),
+    (
+      Overlap { requirements: 8, passes_each: 3, listed: 24, courses: 24, most_credits: 60 },
+      40,
+      26,
+    ),
+  )
+  expect finishers_missed(shape, schools) <= most_missed
+}
