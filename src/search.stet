@@ -11,19 +11,19 @@ import ./terms { Term }
 
 const max_courses_in_plan = 200
 
-// Returns none if it found no plan, which doesn't show that there isn't one. Where trying every way
-// in order runs out of effort, it tries at random, and may overspend by half for that.
+// Returns none if it found no plan, which doesn't show that there isn't one.
+//
+// Where trying every way in order runs out of effort, it tries at random with a reserve of a
+// quarter as much. That isn't charged, so it takes nothing from the searches that share a budget
+// with this.
 pub fn find(problem: Problem, edit effort: Effort) -> Plan? {
-  steps = effort.left / 2
-  var reserve = Effort(steps)
-  found = with_passes_alone(problem, edit effort, edit reserve)
-    else with_courses(problem, edit effort, edit reserve)
-  effort.spend(steps - reserve.left)
-  found
+  in_reserve = effort.left / 4
+  with_passes_alone(problem, edit effort, in_reserve)
+    else with_courses(problem, edit effort, in_reserve)
 }
 
 // With no course to add, a wasteful use of the passes shows much sooner.
-fn with_passes_alone(problem: Problem, edit effort: Effort, edit reserve: Effort) -> Plan? {
+fn with_passes_alone(problem: Problem, edit effort: Effort, in_reserve: Int) -> Plan? {
   var search = Search(problem, List.filled(problem.courses.size, false), Order(problem))
   (is_found, has_tried_all) = effort.lend(effort.left / 4, share => {
     (search.run(problem, share.left, edit share), not share.is_spent())
@@ -31,18 +31,18 @@ fn with_passes_alone(problem: Problem, edit effort: Effort, edit reserve: Effort
 
   if is_found { return search.plan(problem) }
   if has_tried_all { return none }
-  uses = try reserve.lend(reserve.left / 2, share => passes.share_out(problem, edit share))
-  Plan { uses: named(problem, uses) }
+  var reserve = Effort(in_reserve)
+  Plan { uses: named(problem, try passes.share_out(problem, edit reserve)) }
 }
 
-fn with_courses(problem: Problem, edit effort: Effort, edit reserve: Effort) -> Plan? {
+fn with_courses(problem: Problem, edit effort: Effort, in_reserve: Int) -> Plan? {
   var search = Search(problem, List.filled(problem.courses.size, true), Order(problem))
   if search.run(problem, effort.left, edit effort) { return trimmed(search, problem, edit effort) }
 
   // An early choice can rule out a much later one, and backing out tries every mix of the choices
   // between them first. So a search that stalls starts again, with what it was stuck on first.
-  patience = reserve.left / 50
-  var rng = random.new(0)
+  patience = in_reserve / 25
+  var reserve = Effort(in_reserve), rng = random.new(0)
   var has_stalled = effort.left < patience  // With so little left, courses that fit seem not to.
   while has_stalled and not reserve.is_spent() {
     search.order.start_with(try search.progress.stuck_on, edit rng)
