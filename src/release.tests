@@ -197,3 +197,12 @@ test "setting a check's own last runs by hand, and checking again, gets nobody a
 
   expect overlooked == [] and unresolved > 50
 }
+
+// The third only gets a plan from the runs that a second check would add for one of the others.
+test "nor does it where the second check would choose runs that the first saw no need for" {
+  set_time_limit(2m)
+  var rng = random.new(11)
+  (own, draft) = samples.renumbered(30, edit rng)
+  drawn = List.filled_by(93, _ => candidate(samples.hurried_welder(own, edit rng)))
+  expect proposed(own, draft, [drawn[54], drawn[83], drawn[92]]).1 == [true, true, true]
+}
