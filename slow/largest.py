@@ -1,8 +1,8 @@
 #!/usr/bin/env python3
 """Runs a catalog at every size limit, and searches that can't succeed, through the built server.
 
-Run it in an empty folder, with the program's path in PROGRAM and a free port in PORT. It takes some
-minutes, and prints how long each route took.
+Run it in an empty folder, with the program's path in PROGRAM and a free port in PORT. It takes about
+twenty minutes, and prints how long each route took.
 """
 import os
 import sys
@@ -48,6 +48,13 @@ def cancel_spare_run():
     is_cancelled = school.cancel(path)
     print(f"DELETE {path}: {time.monotonic() - began:.2f} s, {'done' if is_cancelled else 'refused'}")
     return is_cancelled
+
+
+def schedule_run(number, term):
+    """Everyone could take this run, so each has to be tried with it and without."""
+    had_plan = school.for_each(ids[::50], has_plan)
+    school.timed("PUT", f"/extra-runs/{code(number)}/{term}")
+    assert all(has or not had for had, has in zip(had_plan, school.for_each(ids[::50], has_plan)))
 
 
 def release(least_planned, programs_without_plan):
@@ -116,13 +123,16 @@ with School() as school:
     school.call("PUT", "/term", {"term": "2028-3"})
     reply = review()
     assert len(reply["apprentices"]) == 5000 and len(reply["suggested_runs"]) == 200
+    assert {len(run["planned_for"]) for run in reply["suggested_runs"]} == {5000}
     runs = [f"/extra-runs/{run['course']}/{run['term']}" for run in reply["suggested_runs"]]
-    school.for_each(runs, lambda path: school.call("PUT", path))
+    for path in runs:
+        school.call("PUT", path)
     assert all(school.for_each([each["id"] for each in reply["apprentices"] if each["with_runs"]][::50], has_plan))
 
     # With all the extra runs that there can be, each plan is found afresh.
-    spare = [f"/extra-runs/{code(n % 200)}/{2100 + n // 200}-1" for n in range(799)]
+    spare = [f"/extra-runs/{code(n % 200)}/{2100 + n // 200}-1" for n in range(797)]
     school.for_each(spare, lambda path: school.call("PUT", path))
+    schedule_run(199, "2035-3")
     assert review()["apprentices"] == [] and cancel_spare_run()
     assert not school.cancel(runs[0])
 
@@ -141,6 +151,7 @@ with School() as school:
     release(1, 0)
     review()
     cancel_spare_run()
+    schedule_run(198, "2035-3")
 
     # 41 courses don't fit two to a term in 20 terms, but no search sees that before it runs out.
     school.for_each(ids, lambda id: school.call("PATCH", f"/apprentices/{id}", {"status": "withdrawn"}))

@@ -65,6 +65,17 @@ def check_plan(id):
     assert sum(courses[code]["credits"] for code in done.intersection(electives["courses"])) >= 12
 
 
+def check_class_lists(runs):
+    """Holds whom each run was planned for against everyone's plan."""
+    sent = {}
+    for id, reply in zip(ids, school.for_each(ids, lambda id: school.call("GET", f"/apprentices/{id}/plan"))):
+        for term in reply.get("plan", {"terms": []})["terms"]:
+            for course in term["courses"]:
+                sent.setdefault((course["code"], term["term"]), []).append(id)
+    for run in runs:
+        assert sorted(run["planned_for"]) == sorted(sent[run["course"], run["term"]]), run["course"]
+
+
 def start_checks(pool, token):
     """Asks for 16 checks at once, and returns when the first has ended."""
     checks = [pool.submit(school.call, "GET", "/draft/check", token=token) for _ in range(16)]
@@ -134,6 +145,7 @@ with School() as school:
     school.kill()
     school.start()
     school.for_each(ids[::7], check_plan)
+    check_class_lists(report["last_runs"])
 
     # Two terms go by in which nobody passes anything.
     school.call("PUT", "/term", {"term": "2027-3"})
@@ -143,8 +155,9 @@ with School() as school:
     assert school.for_each(ids, has_plan) == [id not in listed for id in ids]
 
     extra_runs = {(run["course"], run["term"]) for run in review["suggested_runs"]}
-    for course, term in extra_runs:
-        school.call("PUT", f"/extra-runs/{course}/{term}")
+    for run in review["suggested_runs"]:
+        school.timed("PUT", f"/extra-runs/{run['course']}/{run['term']}")
+    check_class_lists(review["suggested_runs"])
     served = [id for id, each in listed.items() if each["with_runs"]]
     print(f"{len(listed)} listed, {len(served)} served by {len(extra_runs)} runs")
     assert len(served) > 1000 and school.for_each(listed, has_plan) == [each["with_runs"] for each in listed.values()]
