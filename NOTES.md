@@ -23,6 +23,9 @@ None.
 17. A transfer never loses or changes a pass.
 18. Any plan that I'm shown after a transfer meets the requirements of my new program.
 19. A request that's refused changes nothing, whatever other fields it has.
+20. Scheduling an extra run never leaves a current apprentice who had a plan without one.
+21. Nobody is left unresolved while the search can find them a plan by adding runs of retired courses that have none. So unless effort ran short, setting a check's own last runs by hand and checking again gets nobody a plan.
+22. A run's `planned_for` names just the people who are then sent to it: the current apprentices whose plans have it once that check is published, or once all of the review's runs are scheduled in the order that it lists them. That's if nothing else changes, and unless effort ran short.
 
 ## Other rules
 **Editions**
@@ -55,7 +58,7 @@ None.
 
 **Accounts**
 - An invitation's code works once, within a week. The coordinator can issue a new one, and so could sign in as that person.
-- A coordinator can remove any coordinator but themselves. That ends the person's sessions and login at once, and a check, release, review or cancellation of theirs that's waiting gets 403 when its turn comes. Starting the server with their name doesn't undo it. What they published or recorded stays.
+- A coordinator can remove any coordinator but themselves. That ends the person's sessions and login at once, and a check, release, review, scheduling or cancellation of theirs that's waiting gets 403 when its turn comes. Starting the server with their name doesn't undo it. What they published or recorded stays.
 - Invitations outlive the coordinator who issued them.
 
 **Plans**
@@ -64,12 +67,12 @@ None.
 - A plan isn't always the one with the fewest courses.
 - A course can be a prerequisite and count toward a requirement too.
 - A plan is kept when a pass is recorded that it shows for the current term. No other pass keeps one, and looking at a plan changes nothing. If a shorter plan turns up between two passes of a term, the apprentice may follow either.
+- A plan is also kept when an extra run is scheduled, but only if the search would otherwise find that apprentice none.
 - An apprentice keeps seeing a kept or released plan while it works, unless one with fewer courses is found, and a release goes by the same rule. Otherwise they get a new one from the published offerings and the extra runs, which adds no last run.
 
 **Last runs and exceptions**
 - An edition gives a retired course one last run, even if no one term suits everybody. Whoever that leaves out needs an exception or new term limits.
 - A last run may be in a later year, and later drafts keep it unless an instructor moves or removes it by hand. Once it's past, or is before the draft's year, a later edition can give the course another.
-- Nobody is left unresolved while the search can find them a plan by adding runs of retired courses that have none.
 - No last run is added for someone with an exception. They still get a plan if one is found without.
 - Each check chooses the last runs afresh, so recording an exception can move one, and on rare occasions leave someone else out. Setting the runs by hand keeps them where they were.
 - An exception covers one edition, and has to be recorded again for the next.
@@ -84,12 +87,13 @@ None.
 **The review**
 - It ignores any draft, and changes nothing. Names are in order without regard to case.
 - Its runs are chosen as a check chooses last runs. Only a course that's retired in that term is suggested, and only once, but it may already have a last run or an extra run ahead.
-- No suggested run is needless, or for the sake of someone with an exception, though they may use one. It suggests no more than can still be scheduled.
+- No suggested run is needless, or for the sake of someone who has a plan or an exception, though they may use one, and are then in its `planned_for`. It suggests no more than can still be scheduled.
 - `with_last_term` is the earliest later last term that gives a plan without any suggested run. It's left out if none is found with all 30 terms.
 - If effort runs short, it may list too many people or offer fewer remedies.
 
 **Limits**
 - The instructors' checks run one at a time, and so do the coordinator's checks, releases, reviews and cancellations. One that has waited five minutes for its turn gets 429.
+- Extra runs are scheduled one at a time, in a queue of their own, where one can wait for all of its request's ten minutes.
 - A catalog has at most 2,000 courses and 200 programs. A course has 1 to 60 credits, and at most 10 prerequisites and 10 equivalents. A program lists at most 200 courses.
 - There are at most 5,000 current apprentices. Each has at most 30 terms, 200 passes and 200 planned courses.
 - An extra run can't be scheduled while there are 1,000 that aren't past.

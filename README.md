@@ -45,6 +45,8 @@ Call `GET /review` whenever a term's passes are in and the term has moved on. It
 - `with_runs` is true if they'll have a plan once all of the `suggested_runs` are scheduled.
 - `with_last_term` is the earliest later last term that gives them a plan without those runs.
 
+Each suggested run is `planned_for` everyone whose plan will have it, including those who aren't listed. Schedule the runs in the order that they're given, since in another order someone with barely room to finish may end up in different ones.
+
 A remedy works if you apply it before anything else changes. One that isn't offered may still exist. **Give someone who needs both time and a run the time first.** The review tries each remedy alone, so it offers them neither, but it can suggest the run once they have the time.
 
 To go on from the session above, Ann fails SAFE, and so can't take GAS in its last run. Neither can Ed, whose time is also nearly up.
@@ -107,7 +109,7 @@ Bodies are JSON. A refusal has an `error` code and a `message`. The coordinator 
 | | `PUT`, `DELETE /draft/exceptions/:id` `{reason}`, `GET /exceptions/:year` | Exceptions, by apprentice |
 | | `POST /editions` `{revision, despite}` | Publishes what that check showed. It's refused if anything has changed since, if anyone is unresolved, or if a program without a plan isn't among the codes in `despite`, which is optional |
 | | `GET /review` | The current `term`, the `suggested_runs` with whom each is `planned_for`, and the `apprentices` who have no plan, in order of name. It ignores any draft, and takes its turn with the coordinator's checks |
-| | `PUT /extra-runs/:code/:term` | Offers a course in one more term, as the edition in force then describes it. Its refusals are `past_term`, 404 if that edition lacks the course, `already_runs` and `too_many_runs` |
+| | `PUT /extra-runs/:code/:term` | Offers a course in one more term, as the edition in force then describes it. Its refusals are `past_term`, 404 if that edition lacks the course, `already_runs` and `too_many_runs`. Every current apprentice who had a plan still has one, and seeing to that can take as long as a check |
 | | `DELETE /extra-runs/:code/:term` | Cancels one, in its turn with the coordinator's checks. Its refusals are 404, `past_term`, and `run_needed` if a current apprentice who has a plan would be left with none found |
 | | `POST /apprentices` `{name, program, first_term, last_term, max_credits_per_term}` | Enrolls someone, and returns their invitation's `code` |
 | | `GET /apprentices?from=&limit=`, `GET /apprentices/:id`, `GET /apprentices/:id/plan` | Records and plans |
@@ -133,15 +135,16 @@ Bodies are JSON. A refusal has an `error` code and a `message`. The coordinator 
 
 **Proved of checks and releases**
 - The edition that a check proposes is the draft with nothing changed but last runs. One that's still ahead stays where it is. A new one is for a retired course, in a term that's still ahead.
-- Each apprentice who is `planned` has a valid plan under that edition. It needn't be the plan that they're shown after the release, so a last run's `planned_for` can leave people out (see REVIEWS.md).
+- Each apprentice who is `planned` has a valid plan under that edition. That it's the plan that they're shown after the release is only tested.
 - Each program that a release publishes is named in `despite`, or has a valid plan for a newcomer. The newcomer has no passes and up to 30 terms of 60 credits, and takes no retired course or extra run. That no other route publishes an edition isn't proved.
 
-**Proved of reviews and cancellations,** even when the search runs out of effort
+**Proved of reviews and extra runs,** even when the search runs out of effort
 - The review lists each apprentice who would be shown no plan.
 - Someone with `with_runs` would be shown a plan once the suggested runs are added. Someone with a `with_last_term` would be shown one with that last term, which is later than their own and within their 30.
 - Each suggested run is of a course that's retired and has no run in that term, and there's room to schedule them all. Telling which courses those are, and counting the room, is only tested.
 - If a cancellation is allowed, each apprentice who would be shown a plan with the run would be shown one without it.
-- These cover the apprentices who were tried. That those are all of the current ones, and that scheduling or cancelling then leads to the plans that were foreseen, is only tested.
+- An apprentice who would be shown a plan without a new run would be shown one with it, given the plans that are chosen to be kept. That leaves out those whom the run can't matter to, since it's outside their terms, they've passed it, or their program doesn't lead to it. That it makes no difference to them is only tested.
+- These cover the apprentices who were tried. That those are all of the current ones, and that scheduling or cancelling then saves what it should and leads to the plans that were foreseen, is only tested.
 
 **Proved of every route** (src/state.stet)
 - No edition is released unless each current apprentice has an exception or a valid plan.
@@ -168,14 +171,28 @@ Bodies are JSON. A refusal has an `error` code and a `message`. The coordinator 
 
 **Only tested**
 - That the search finds plans, and chooses few last runs in good terms. It's compared with trying everything in 4,000 schools of four courses, and in 300 that have five editions, two programs, up to eight courses, apprentices under four editions at once, and last runs that carry over. In those 300, and in 3,000 where six apprentices compete for the terms of last runs, no run is missing or needless, with or without extra runs. Whether other terms for the last runs would serve everyone is only tried in the smaller schools.
+- That setting a check's own last runs by hand and checking again gets nobody a plan. That's tried in 220 renumbered schools whose apprentices have barely room to finish. Where the search can't tell that someone could do without a run, the run stays.
+- That each run's `planned_for` names just those whose plans then have it. Checks and reviews are held against everyone's plan in 30 random schools, and in one of 5,000.
 - That the check lists only the programs that a newcomer can't finish. It's compared with taking every course in those 300 schools. A miss is what `despite` is for.
 - That the review lists nobody who has a plan, gives the earliest last term, and misses no remedy, and that no suggested run is needless or for someone with an exception. It's compared with trying everything in 1,000 small schools, as is cancelling. Whether other terms for the runs would serve more people isn't tried. If effort runs short, the review may list too many people, with an empty `stuck_on`, or offer fewer remedies, and cancelling may refuse.
-- That a cancellation goes by the records as they are when it's saved, even if they change, or another run is cancelled, at the same moment. That at most 1,000 extra runs can be scheduled ahead.
+- That a cancellation goes by the records as they are when it's saved, even if they change, or another run is cancelled, at the same moment, and that scheduling does too. That at most 1,000 extra runs can be scheduled ahead.
 - That someone who follows a plan next sees the rest of it, or one with fewer courses. 1,920 apprentices follow theirs through the server for three years, with failed courses, restarts and passes in any order. A plan that has nothing in the current term isn't kept until a pass follows it, and may change before then.
 - That a transfer saves the program that was named and keeps the rest of the record, that one that's refused changes nothing, and that plans, checks, releases, reviews and cancellations then go by the new program, even in a race with it. The plans that are shown after 960 random transfers are held against the catalog, as is a sample after all 5,000 apprentices have moved.
 - That a removed coordinator's sessions, login and waiting checks, releases and reviews end, and that one of two who remove each other at once remains.
-- That the search copes with requirements that list the same courses. With up to five such lists, it misses about 1 in 1,000 apprentices who have just enough room left, and fewer of those who have finished, who may then be shown courses that they don't need.
+- That the search copes with requirements that list the same courses. **It can still miss someone who has finished,** who is then shown no plan, or courses that they don't need. That takes passes with little or no credit to spare:
+  - With courses of 2 to 5 credits, it missed none of 6,000 who had up to five lists that were the same, or up to eight that overlapped in part. It misses about 1 in 1,000 with eight that are the same, and about half with twenty short ones that overlap.
+  - With courses of anything up to 60 credits, it misses up to 1 in 20 with five lists that are the same, and up to two in three with eight.
+  - With up to five lists, it also misses up to 1 in 500 who have a few courses left and just enough room for them.
+- That one more run of a course doesn't lead the search astray. For someone with barely room to finish, it still can. Scheduling an extra run keeps their plan, but setting a last run by hand doesn't, unless it's a kept or released one.
 - That a failed search is never presented as proof. The search has a limit on its effort and can miss a plan, so its only other answer is "not found", which says that one may still exist.
 - That valid requests are accepted, that the routes for plans give the planner the right records, the titles, credits and flags that are shown beside a plan's courses, how replies are written as JSON, and who may call each route.
 - That no route tells an instructor or another apprentice which course someone passed, where the standings and last runs are the same, or the reason for an exception.
 - Races, crashes and sizes. With 5,000 apprentices, a check takes from about a second to three (test/full_school.py). With the largest catalog and 5,000 of the longest or hardest plans, the slower checks have taken 11 to 30 seconds, and the server 1 GB of memory (slow/largest.py), or 2 GB if an instructor and the coordinator check at once. A review or a cancellation has taken about as long as the slowest of those at most. Their effort is limited in steps and not in time, so a slow or busy machine takes longer.
+
+**Where effort runs short**
+
+A check, a review and a cancellation each have a limit on their effort. It can run short with thousands of plans of some 200 courses, or with hundreds of apprentices for whom search after search fails.
+- A check may then leave someone `unresolved` who has a plan or could be given one, even someone who has finished. Setting its last runs by hand and checking again may help.
+- A check's `planned_for` may leave out people who are then sent to the run, or name someone who is then shown a shorter plan without it.
+- A review's `planned_for` may leave people out too, or be wrong about someone whose plan has to be kept while the runs are scheduled.
+- Scheduling has no such limit, and misses nobody. It takes longer instead.

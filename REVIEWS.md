@@ -1,4 +1,5 @@
 # Reviews
+The bugs below have since been fixed, and the questions settled. README.md and NOTES.md say what holds today.
 
 ## 2027-01-09, of 3efcd54
 One bug was found. It misleads the coordinator, but costs nobody a plan.
