@@ -109,7 +109,7 @@ Bodies are JSON. A refusal has an `error` code and a `message`. The coordinator 
 | | `PUT`, `DELETE /draft/exceptions/:id` `{reason}`, `GET /exceptions/:year` | Exceptions, by apprentice |
 | | `POST /editions` `{revision, despite}` | Publishes what that check showed. It's refused if anything has changed since, if anyone is unresolved, or if a program without a plan isn't among the codes in `despite`, which is optional |
 | | `GET /review` | The current `term`, the `suggested_runs` with whom each is `planned_for`, and the `apprentices` who have no plan, in order of name. It ignores any draft, and takes its turn with the coordinator's checks |
-| | `PUT /extra-runs/:code/:term` | Offers a course in one more term, as the edition in force then describes it. Its refusals are `past_term`, 404 if that edition lacks the course, `already_runs` and `too_many_runs`. Every current apprentice who had a plan still has one, and seeing to that can take as long as a check |
+| | `PUT /extra-runs/:code/:term` | Offers a course in one more term, as the edition in force then describes it. Its refusals are `past_term`, 404 if that edition lacks the course, `already_runs` and `too_many_runs`. Every current apprentice who had a plan still has one, and seeing to that can take as long as cancelling |
 | | `DELETE /extra-runs/:code/:term` | Cancels one, in its turn with the coordinator's checks. Its refusals are 404, `past_term`, and `run_needed` if a current apprentice who has a plan would be left with none found |
 | | `POST /apprentices` `{name, program, first_term, last_term, max_credits_per_term}` | Enrolls someone, and returns their invitation's `code` |
 | | `GET /apprentices?from=&limit=`, `GET /apprentices/:id`, `GET /apprentices/:id/plan` | Records and plans |
@@ -187,7 +187,7 @@ Bodies are JSON. A refusal has an `error` code and a `message`. The coordinator 
 - That a failed search is never presented as proof. The search has a limit on its effort and can miss a plan, so its only other answer is "not found", which says that one may still exist.
 - That valid requests are accepted, that the routes for plans give the planner the right records, the titles, credits and flags that are shown beside a plan's courses, how replies are written as JSON, and who may call each route.
 - That no route tells an instructor or another apprentice which course someone passed, where the standings and last runs are the same, or the reason for an exception.
-- Races, crashes and sizes. With 5,000 apprentices, a check takes from about a second to three (test/full_school.py). With the largest catalog and 5,000 of the longest or hardest plans, the slower checks have taken 11 to 30 seconds, and the server 1 GB of memory (slow/largest.py), or 2 GB if an instructor and the coordinator check at once. A review or a cancellation has taken about as long as the slowest of those at most. Their effort is limited in steps and not in time, so a slow or busy machine takes longer.
+- Races, crashes and sizes. With 5,000 apprentices, a check takes from about a second to three (test/full_school.py). With the largest catalog and 5,000 of the longest or hardest plans, the slower checks have taken 11 to 30 seconds, and the server 1 GB of memory (slow/largest.py), or 2 GB if an instructor and the coordinator check at once. A review or a cancellation has taken about as long as the slowest of those at most. Scheduling a run takes about as long as cancelling one, but has taken 45 seconds where a cancellation gave up after 20, since nearly all 5,000 searches failed. Their effort is limited in steps and not in time, so a slow or busy machine takes longer.
 
 **Where effort runs short**
 

@@ -2,7 +2,7 @@
 """Runs a catalog at every size limit, and searches that can't succeed, through the built server.
 
 Run it in an empty folder, with the program's path in PROGRAM and a free port in PORT. It takes about
-twenty minutes, and prints how long each route took.
+fifteen minutes, and prints how long each route took.
 """
 import os
 import sys
