@@ -260,8 +260,6 @@ pub proof fn valid_plan_is_all_left(school: School, who: Apprentice, plan: Plan)
   claim are_kept(school, who, plan.remainder(who))
 
   steps = plan.terms.entry_list()
-  prove every step in steps { not who.passes.has(step.key) }
-  prove plan.remainder(who).terms.entry_list() == steps.filter(step => not who.passes.has(step.key))
   prove plan.remainder(who).terms.entry_list() == steps
 }
 

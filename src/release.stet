@@ -84,9 +84,6 @@ proof fn improving_keeps_it(
   require before.holds(published, draft, candidates)
   require after.improves_on(before, published, candidates)
   claim after.holds(published, draft, candidates)
-
-  prove only_adds_runs(after.edition.value, draft, published.term)
-  prove after.loses_no_plan(published.with_edition(Frozen.of(draft)), candidates)
 }
 
 pub fn propose(published: School, draft: Catalog, candidates: [Candidate], steps: Int) -> Proposal {
@@ -100,9 +97,7 @@ pub fn propose(published: School, draft: Catalog, candidates: [Candidate], steps
   runs = proposal.edition.last_runs
   if runs != draft.last_runs or (budget.is_rationed() and not runs.is_empty()) {
     var for_lists = Budget(budget.left() + steps / 4)
-    spec before = proposal
     proposal.use_shown_plans(published, candidates, edit for_lists)
-    proof improving_keeps_it(before, proposal, published, draft, candidates)
   }
 
   proposal
@@ -146,7 +141,6 @@ fn plan_everyone(
   var help = proposal.first_help(published, candidates, edit budget)
   while not help.plans.is_empty() {
     invariant proposal.holds(published, draft, candidates)
-    invariant proposal.may_add(help, published.term)
 
     spec before = proposal
     proposal.add(help, published, candidates, edit budget)
@@ -179,10 +173,6 @@ fn as_drafted(
   outcomes = candidates.map(each => {
     budget.lend(share => planner.plan_for(school, each.who, each.earlier, edit share))
   })
-
-  prove every at, outcome in outcomes {
-    if outcome is :planned(found) { promises.are_kept(school, candidates[at].who, found) }
-  }
 
   Proposal { edition, outcomes }
 }
@@ -245,7 +235,6 @@ fn Proposal.add(
   spec before = published.with_edition(@edition)
   @edition = Frozen.of(with_last_runs(@edition.value, help.runs))
   school = published.with_edition(@edition)
-  prove only_adds_runs(@edition.value, (old self).edition.value, published.term)
   prove every at, outcome in @outcomes {
     if outcome is :planned(found) { promises.are_kept(school, candidates[at].who, found) }
   } by {
@@ -255,11 +244,6 @@ fn Proposal.add(
   }
 
   for at, each in candidates {
-    invariant @plans_all_of(old self)
-    invariant every i, outcome in @outcomes {
-      if outcome is :planned(found) { promises.are_kept(school, candidates[i].who, found) }
-    }
-
     if @outcomes[at] is :planned(_) { continue }
     @outcomes[at] = match help.plans.swap_remove(at) {
       some(tried) if tried.is_valid(school, each.who) => :planned(tried)

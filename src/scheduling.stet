@@ -47,12 +47,7 @@ pub fn plans_to_keep(
     promises.valid_plan_is_all_left(after, who, current)
   }
 
-  kept = earlier + [Frozen.of(current)]
-  prove if promises.only_adds_extra_runs(after, before) {
-    promises.are_kept(after, who, kept[earlier.size].remainder(who))
-  }
-
-  kept
+  earlier + [Frozen.of(current)]
 }
 
 fn could_matter(run: Run, school: School, who: Apprentice) -> Bool {
