@@ -174,7 +174,12 @@ fn as_drafted(
     budget.lend(share => planner.plan_for(school, each.who, each.earlier, edit share))
   })
 
-  Proposal { edition, outcomes }
+  // Without these, the proof takes a long search.
+  proposal = Proposal { edition, outcomes }
+  prove only_adds_runs(proposal.edition.value, draft, published.term)
+  prove proposal.has_valid_plans(published, candidates)
+  prove proposal.loses_no_plan(school, candidates)
+  proposal
 }
 
 // An exception is how the coordinator says that no course is to be run for someone's sake.
