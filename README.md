@@ -155,7 +155,7 @@ Bodies are JSON. A refusal has an `error` code and a `message`. The coordinator 
 - A check, a release or a review always waits for its turn. That each role runs just one at a time is only tested.
 
 **Proved of privacy**
-- Of the apprentices, an instructor's check shows only their ids, names, editions and standings, the last runs, and a `revision` that counts changes. **That doesn't keep passes secret.** By editing the draft and watching the standings, an instructor can work out who has passed a course (see REVIEWS.md).
+- Of the apprentices, an instructor's check shows only their ids, names, editions and standings, the last runs, and a `revision` that counts changes. **That doesn't keep passes secret.** By editing the draft and watching the standings, an instructor can work out who has passed a course.
 - The reply with one apprentice's plan doesn't depend on another's stored record, plan or exception.
 - Both trust the route to say who is calling, and neither covers how long a reply takes.
 
