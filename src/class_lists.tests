@@ -123,3 +123,28 @@ test "that includes those whose plans have to be kept while the runs are schedul
     expect_review_to_foresee(cora, scenes.enroll_hurried(cora, own, 12, edit rng))
   })
 }
+
+test "a suggested run is planned for people in order of name, including one with an exception" {
+  var own = samples.edition(
+    [("GAS", course()), ("ELEC", course(credits: 2)), ("TIG", course(needs: ["ELEC"]))],
+    [samples.requirement(["GAS"])],
+  )
+  own.pair("TIG", "GAS")
+  with_server(() => {
+    cora = log_in("cora")
+    scenes.publish_edition(cora, own)
+    scenes.set_term(cora, "2027-1")
+    cy = scenes.enroll_from_2026(cora, "Cy", "WELD", "2027-3")
+    ann = scenes.enroll_from_2026(cora, "ann", "WELD", "2027-3")
+    scenes.draft_edition(cora, samples.next_edition(own, retired: ["GAS"]))
+    excuse(cora, ann)
+    expect scenes.publish(cora).json_at("last_runs") == "\{}"
+    bo = scenes.enroll_from_2026(cora, "bo", "WELD", "2027-1")
+
+    review = cora.get("/review")
+    expect review.int_at("apprentices.size") == 1 and review.text_at("apprentices.0.id") == bo
+    expect runs_in(review, "suggested_runs") == [("GAS/2027-1", [ann, bo, cy])]
+    scenes.schedule_run(cora, "GAS/2027-1")
+    for id in [ann, bo, cy] { expect scenes.plan_of(cora, id) == "2027-1 GAS (extra_run)" }
+  })
+}

@@ -1,4 +1,5 @@
 import server/scenarios
+import ./samples { course, edition, requirement }
 import ./scenes { enroll, join, log_in, open_draft, publish, publish_2026, with_server }
 
 with scenarios
@@ -39,5 +40,23 @@ test "an exception can be withdrawn, and goes with a discarded draft" {
       expect cora.delete(undo).status() == 204
       expect cora.get("/exceptions/2027").int_at("exceptions.size") == 0
     }
+  })
+}
+
+test "deleting an enrollment removes the draft's exception for it, and leaves a published one" {
+  with_server(() => {
+    cora = log_in("cora")
+    scenes.publish_edition(cora, edition([("GAS", course([3]))], [requirement(["GAS"])]))
+    ann = enroll(cora, "ann", "2026-1", "2027-3").text_at("id")
+    expect cora.post("/draft", `{"year":2027}`).status() == 201
+    expect cora.put("/draft/exceptions/{ann}", transfer).status() == 204
+    expect publish(cora).status() == 201
+    scenes.set_term(cora, "2027-1")
+    expect cora.post("/draft", `{"year":2028}`).status() == 201
+    expect cora.put("/draft/exceptions/{ann}", transfer).status() == 204
+
+    expect cora.delete("/apprentices/{ann}").status() == 204
+    expect cora.get("/exceptions/2027").text_at("exceptions.0.id") == ann
+    expect cora.get("/exceptions/2028").json_at("exceptions") == "[]"
   })
 }

@@ -366,3 +366,79 @@ test "what was cleared is tried again once a record or the school has changed" {
   expect not cleared.extends_to(school, runs[0], [hurried], edit budget)
   expect not cleared.extends_to(school.without_run(runs[1]), runs[0], [ann], edit budget)
 }
+
+// Publishes a 2026 edition in which WELD is just GAS, which runs in third terms.
+fn publish_gas(cora: TestClient) {
+  scenes.publish_edition(cora, edition([("GAS", course([3]))], [requirement(["GAS"])]))
+}
+
+test "a new run draws someone whose plan is found afresh, but not someone with a released plan" {
+  with_server(() => {
+    cora = log_in("cora")
+    publish_gas(cora)
+    ann = enroll_from_2026(cora, "ann", "WELD", "2027-3")
+    expect cora.post("/draft", `{"year":2027}`).status() == 201
+    expect scenes.publish(cora).status() == 201
+    bo = enroll_from_2026(cora, "bo", "WELD", "2027-3")
+    for id in [ann, bo] { expect plan_of(cora, id) == "2026-3 GAS" }
+
+    schedule_run(cora, "GAS/2026-2")
+    expect plan_of(cora, ann) == "2026-3 GAS"
+    expect plan_of(cora, bo) == "2026-2 GAS (extra_run)"
+
+    expect cora.delete("/extra-runs/GAS/2026-2").status() == 204
+    for id in [ann, bo] { expect plan_of(cora, id) == "2026-3 GAS" }
+  })
+}
+
+test "a repeated request to schedule a run gets its first response, once it's cancelled or past" {
+  with_server(() => {
+    cora = log_in("cora")
+    publish_gas(cora)
+    retrying = cora.with_header("idempotency-key", "schedule-gas")
+    schedule_run(retrying, "GAS/2026-2")
+    expect cora.delete("/extra-runs/GAS/2026-2").status() == 204
+    schedule_run(retrying, "GAS/2026-2")
+    expect listed() == []
+
+    set_term(cora, "2026-3")
+    schedule_run(retrying, "GAS/2026-2")
+    expect refusal(cora, "PUT", "GAS/2026-2") == "409 past_term"
+    expect listed() == []
+  })
+}
+
+test "a run that's past can't be cancelled, and is needed again once the term is put back" {
+  with_server(() => {
+    cora = log_in("cora")
+    publish_gas(cora)
+    ann = enroll_from_2026(cora, "ann", "WELD", "2026-2")
+    schedule_run(cora, "GAS/2026-2")
+    set_term(cora, "2026-3")
+    expect cora.get("/apprentices/{ann}/plan").json_at("not_found.stuck_on") == `["GAS"]`
+    expect refusal(cora, "DELETE", "GAS/2026-2") == "409 past_term"
+
+    set_term(cora, "2026-2")
+    expect plan_of(cora, ann) == "2026-2 GAS (extra_run)"
+    expect refusal(cora, "DELETE", "GAS/2026-2") == "409 run_needed"
+  })
+}
+
+test "someone who has completed holds up no cancellation, and is reviewed once they're current" {
+  with_server(() => {
+    cora = log_in("cora")
+    publish_gas(cora)
+    ann = enroll_from_2026(cora, "ann", "WELD", "2026-2")
+    schedule_run(cora, "GAS/2026-2")
+    expect cora.patch("/apprentices/{ann}", `{"status":"completed"}`).status() == 200
+    expect cora.delete("/extra-runs/GAS/2026-2").status() == 204
+    expect cora.get("/review").json_at("apprentices") == "[]"
+
+    expect cora.patch("/apprentices/{ann}", `{"status":"current"}`).status() == 200
+    review = cora.get("/review")
+    expect review.json_at("suggested_runs") == "[]"
+    expect review.int_at("apprentices.size") == 1 and review.text_at("apprentices.0.id") == ann
+    expect review.json_at("apprentices.0.with_runs") == "false"
+    expect review.text_at("apprentices.0.with_last_term") == "2026-3"
+  })
+}

@@ -206,3 +206,15 @@ test "someone whose passes meet overlapping requirements exactly has a plan with
     expect cora.get("/draft/check").text_at("apprentices.0.standing") == "planned"
   })
 }
+
+test "a program that lists two equivalent courses takes both" {
+  var own = edition([("OLD", course()), ("NEW", course())], [requirement(["OLD", "NEW"])])
+  own.pair("OLD", "NEW")
+  with_server(() => {
+    cora = log_in("cora")
+    scenes.publish_edition(cora, own)
+    ann = enroll(cora, "ann", "2026-1", "2027-3").text_at("id")
+    expect record_pass(cora, ann, "OLD", "2026-1").status() == 204
+    expect scenes.plan_of(cora, ann) == "2026-1 NEW"
+  })
+}
