@@ -1,7 +1,7 @@
 // Works out whether an extra run can be cancelled.
+import ./candidate { Candidate }
 import ./effort { Budget }
 import ./planner
-import ./release { Candidate }
 import ./school { Run, School }
 
 // Whether each of these apprentices who has a plan would still have one without the run. It's also

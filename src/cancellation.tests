@@ -1,3 +1,4 @@
+import ./release
 import ./samples { course, edition, next_edition, requirement, school_of, term, welder }
 
 fn gas_in(when: Str) -> Run { Run { course: "GAS", term: term(when) } }

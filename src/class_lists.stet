@@ -1,8 +1,8 @@
 // Works out who would take each of a review's suggested runs.
+import ./candidate { Candidate }
 import ./effort { Budget }
 import ./plan { Plan }
 import ./planner
-import ./release { Candidate }
 import ./scheduling
 import ./school { Run, School }
 

@@ -4,10 +4,11 @@ import json { Json }
 import server/http { Anyone, Request, Response }
 import server/verbs { Verbs }
 import ./cancellation
+import ./candidate { Candidate }
 import ./catalog { Code }
 import ./effort { Budget }
 import ./plan { Plan }
-import ./release { Candidate }
+import ./release
 import ./roles { Coordinator }
 import ./scheduling
 import ./school { Run, School }
@@ -112,7 +113,7 @@ fn try_the_rest(so_far: Frozen<Tried>, state: State, run: Run) -> Frozen<Tried> 
     return so_far
   }
 
-  (school, candidates) = (state.school(), turns.candidates(state, none))
+  (school, candidates) = (state.school(), state.candidates(none))
   to_keep = so_far.to_keep_for(school, run, candidates)
   by_id = Map.of(candidates, each => (each.id, each))
   Frozen.of(Tried { revision: state.revision, school, candidates: by_id, to_keep })
@@ -141,7 +142,7 @@ fn cancel(by: Coordinator, request: Request, code: Code, term: Term) -> Response
       so_far = cleared else fail run_needed()
       if so_far.revision != state.revision {
         var budget = Budget(steps_in_change)
-        if not so_far.extends_to(state.school(), run, turns.candidates(state, none), edit budget) {
+        if not so_far.extends_to(state.school(), run, state.candidates(none), edit budget) {
           fail run_needed()
         }
       }
@@ -194,7 +195,7 @@ fn catch_up(so_far: Frozen<Cleared>, state: State, run: Run) -> Frozen<Cleared>?
     return so_far
   }
 
-  (school, candidates) = (state.school(), turns.candidates(state, none))
+  (school, candidates) = (state.school(), state.candidates(none))
   var budget = so_far.budget
   if not so_far.extends_to(school, run, candidates, edit budget) { return none }
   by_id = Map.of(candidates, each => (each.id, each))

@@ -3,12 +3,13 @@
 // shares no code with the planner.
 import random
 import ./apprentice { Apprentice, Pass }
+import ./candidate { Candidate }
 import ./catalog { Catalog, Code, Course, Program, Requirement }
 import ./cancellation
 import ./effort { Budget }
 import ./newcomer
 import ./planner { Outcome }
-import ./release { Candidate }
+import ./release
 import ./review { Review }
 import ./samples { course, next_edition, requirement, school_of }
 import ./school { Run }

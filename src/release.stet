@@ -1,5 +1,5 @@
 // Works out what publishing a draft would mean for each current apprentice.
-import ./apprentice { Apprentice }
+import ./candidate { Candidate }
 import ./catalog { Catalog, Code }
 import ./effort { Budget }
 import ./last_runs
@@ -13,8 +13,6 @@ import ./terms { Term }
 // worst. It's enough for 5,000 plans of 200 courses, unless most of their prerequisites have
 // equivalents.
 pub const steps_per_proposal = 20_000_000_000
-
-pub data Candidate { id: Text, who: Apprentice, earlier: List<Frozen<Plan>>, has_exception: Bool }
 
 // `edition` is the draft with the last runs that it needs. `outcomes` has one for each candidate.
 pub data Proposal { edition: Frozen<Catalog>, outcomes: List<Outcome> }

@@ -1,4 +1,5 @@
 import random
+import ./apprentice { Apprentice }
 import ./catalog { Code, Course }
 import ./samples { course, edition, next_edition, requirement, school_of, term, welder }
 import ./small_schools { can_finish, small_codes }

@@ -3,10 +3,11 @@ import error
 import json { Json }
 import server/http { Created, Reply, Request, Response }
 import server/verbs { Verbs }
+import ./candidate { Candidate }
 import ./catalog { Code }
 import ./newcomer { StuckProgram }
 import ./promises
-import ./release { Candidate, Proposal }
+import ./release { Proposal }
 import ./report { Report }
 import ./roles { Coordinator, Instructor }
 import ./school { School }
@@ -39,7 +40,7 @@ type Checked {
 
 fn check_draft(state: State) -> Checked {
   (draft, published) = (state.whole_draft(), state.school())
-  candidates = turns.candidates(state, draft.year)
+  candidates = state.candidates(draft.year)
   proposal = release.propose(published, draft, candidates, release.steps_per_proposal)
   stuck = newcomer.programs_without_plan(proposal.edition, published.term)
   Checked { school: published.with_edition(proposal.edition), candidates, proposal, stuck }

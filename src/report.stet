@@ -1,10 +1,11 @@
 // What a check of the draft tells its reader.
 import json { Json }
+import ./candidate { Candidate }
 import ./catalog { Code }
 import ./newcomer { StuckProgram }
 import ./plan_routes { NotFound }
 import ./planner { Outcome }
-import ./release { Candidate, Proposal }
+import ./release { Proposal }
 import ./roles
 import ./terms { Term, Year }
 

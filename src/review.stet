@@ -1,10 +1,10 @@
 // Finds the current apprentices who have no plan, and what would give them one.
 import ./apprentice { Apprentice }
+import ./candidate { Candidate }
 import ./catalog { Code }
 import ./class_lists
 import ./effort { Budget }
 import ./planner
-import ./release { Candidate }
 import ./school { School }
 import ./suggested_runs { Suggestion }
 import ./terms { Term }

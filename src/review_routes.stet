@@ -43,7 +43,7 @@ data Entry {
 
 fn reply_for(state: State) -> ReviewReply {
   (school, year) = (state.school(), state.latest_edition()?.year)
-  var candidates = turns.candidates(state, year)
+  var candidates = state.candidates(year)
   candidates.sort_by(each => unicode.name_key(each.who.name))
   found = review.review(school, candidates, release.steps_per_proposal)
   apprentices = List.filled_by(found.stranded.size, at => {

@@ -1,12 +1,12 @@
 // Works out whose plans have to be kept when an extra run is scheduled. One more run breaks no
 // plan, but it sends the search down other paths, and those may not lead to one.
 import ./apprentice { Apprentice }
+import ./candidate { Candidate }
 import ./effort { Budget, Effort, steps_per_search }
 import ./plan { Plan }
 import ./planner
 import ./problem
 import ./promises
-import ./release { Candidate }
 import ./school { Run, School }
 
 // Returns the plans to keep in place of their earlier ones, if they'd otherwise lose the plan that

@@ -1,3 +1,4 @@
+import ./release
 import ./samples { school_of, term }
 import ./small_schools { small_codes }
 import ./terms { Term }

@@ -5,6 +5,7 @@ import server/saved_state { Tx }
 import server/store
 import server/verbs
 import ./apprentice { Apprentice, Exception }
+import ./candidate { Candidate }
 import ./catalog { Catalog, Code }
 import ./draft { Draft }
 import ./plan { Plan }
@@ -141,6 +142,16 @@ pub fn State.plans_of(self, id: Str) -> List<Frozen<Plan>> { @plans.get(id)?.pla
 
 pub inline fn State.current_ids(self) -> List<Text> {
   @apprentices.all_with_key(it => it.status, "current").keys()
+}
+
+// The current apprentices, and whether each has an exception for this year's edition.
+pub fn State.candidates(self, year: Year?) -> List<Candidate> {
+  @current_ids().map(id => Candidate {
+    id,
+    who: @apprentice(id),
+    earlier: @plans_of(id),
+    has_exception: year is some(excused) and @exceptions.has((excused, id)),
+  })
 }
 
 // Each current apprentice has an exception for this year, or a plan that holds in this school.

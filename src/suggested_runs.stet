@@ -1,12 +1,12 @@
 // Chooses extra runs for apprentices who have no plan. The trial that chooses last runs proposes
 // them. But its plans aren't saved, so each run is then judged by the plans that would be shown.
+import ./candidate { Candidate }
 import ./catalog { Code }
 import ./effort { Budget }
 import ./last_runs
 import ./plan { Plan }
 import ./planner
 import ./problem { TrialRuns }
-import ./release { Candidate }
 import ./school { Run, School }
 
 // `plans` has one for each apprentice who would be shown it once all of `runs` are scheduled.

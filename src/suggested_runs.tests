@@ -1,5 +1,6 @@
 import random
 import ./catalog { Catalog, Course }
+import ./release
 import ./samples { course, edition, next_edition, requirement, school_of, term, welder }
 import ./terms
 

@@ -1,10 +1,8 @@
-// What the routes that plan for every current apprentice have in common.
+// The queues in which the routes that plan for every current apprentice wait for their turn.
 import error
 import server/http { SignedIn }
 import server/slots
-import ./release { Candidate }
-import ./state { database, State }
-import ./terms { Year }
+import ./state { database }
 
 const time_limit = 600s
 
@@ -35,14 +33,4 @@ fn in_queue<T>(
     if database.members().get(caller.id) is none { fail error.forbidden() }
     work()
   }) else fail error.new(429, "too many checks are waiting, so try again later", code: "busy")
-}
-
-// The current apprentices, and whether each has an exception for this year's edition.
-pub fn candidates(state: State, year: Year?) -> List<Candidate> {
-  state.current_ids().map(id => Candidate {
-    id,
-    who: state.apprentice(id),
-    earlier: state.plans_of(id),
-    has_exception: year is some(excused) and state.exceptions.has((excused, id)),
-  })
 }
