@@ -89,6 +89,7 @@ fn set_up_with_staff(name: Str) -> Customer {
 }
 
 test "no sequence of requests breaks a rule" (seed: request_search.Seed) {
+  set_time_limit(120s)
   request_search.run(with_school, seed, set_up_with_staff)
 }
 
