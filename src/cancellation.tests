@@ -1,10 +1,10 @@
-import ./release
+import ./allowance
 import ./samples { course, edition, next_edition, requirement, school_of, term, welder }
 
 fn gas_in(when: Str) -> Run { Run { course: "GAS", term: term(when) } }
 
 // GAS is retired, and has extra runs in 2027-2 and 2027-3.
-fn may_cancel(when: Str, last_terms: [Str], steps: Int = release.steps_per_proposal) -> Bool {
+fn may_cancel(when: Str, last_terms: [Str], steps: Int = allowance.planning_everyone) -> Bool {
   own = edition([("GAS", course())], [requirement(["GAS"])])
   editions = [own, next_edition(own, retired: ["GAS"])]
   school = school_of(editions, "2027-1", [gas_in("2027-2"), gas_in("2027-3")])

@@ -1,4 +1,5 @@
 // Works out who would take each of a review's suggested runs.
+import ./allowance
 import ./candidate { Candidate }
 import ./effort { Budget }
 import ./plan { Plan }
@@ -19,7 +20,8 @@ pub fn planned_for(
   if runs.is_empty() { return lists }
 
   stages = List.filled_by(runs.size + 1, count => school.with_runs(runs[..count]))
-  var for_keeping = Budget(steps / 3), for_plans = Budget(steps - steps / 3)
+  keeping_steps = allowance.foreseeing_kept_plans(steps)
+  var for_keeping = Budget(keeping_steps), for_plans = Budget(steps - keeping_steps)
   for each in candidates {
     kept = kept_on_the_way(runs, stages, each, edit for_keeping)
     plan = if kept is none and foreseen.get(each.id) is some(known) {

@@ -1,5 +1,6 @@
 // A limit on a search's work. It's counted in steps, and not in time, so the same records always
-// give the same answer. A step takes a nanosecond or so.
+// give the same answer. A step takes a nanosecond or so. src/allowance.stet has the amounts.
+import ./allowance
 
 pub type Effort { pub readonly left: Int }
 
@@ -18,16 +19,15 @@ pub fn Effort.lend<R: Owned>(edit self, steps: Int, part: fn(edit Effort) -> R) 
   outcome
 }
 
-// The effort that one search is given, which is some milliseconds.
-pub const steps_per_search = 5_000_000
-
-// The effort for many searches. Once a quarter of it has gone, each search gets only a ration, so
-// that a few hard cases can't leave nothing for the easy ones after them.
+// The effort for many searches. Once enough of it has gone, each search gets only a ration.
 pub type Budget { effort: Effort, rationed_below: Int, ration: Int }
 
 pub fn Budget.new(steps: Int, apprentices: Size = 1) -> Budget {
-  ration = min(steps / (3 * max(apprentices, 1)), steps_per_search)
-  Budget { effort: Effort(steps), rationed_below: steps - steps / 4, ration }
+  Budget {
+    effort: Effort(steps),
+    rationed_below: steps - allowance.before_rationing(steps),
+    ration: allowance.ration(steps, apprentices),
+  }
 }
 
 pub fn Budget.spend(edit self, steps: Int) { @effort.spend(steps) }
@@ -45,7 +45,7 @@ pub fn Budget.is_spent(self) -> Bool { @effort.is_spent() }
 pub fn Budget.is_rationed(self) -> Bool { @effort.left < @rationed_below }
 
 pub fn Budget.lend<R: Owned>(edit self, search: fn(edit Effort) -> R) -> R {
-  @effort.lend(if @is_rationed() { @ration } else { steps_per_search }, search)
+  @effort.lend(if @is_rationed() { @ration } else { allowance.search_before_retries }, search)
 }
 
 // Runs one stage of the work with a budget of its own, which is rationed afresh.

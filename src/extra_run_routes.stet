@@ -3,12 +3,12 @@ import error
 import json { Json }
 import server/http { Anyone, Request, Response }
 import server/verbs { Verbs }
+import ./allowance
 import ./cancellation
 import ./candidate { Candidate }
 import ./catalog { Code }
 import ./effort { Budget }
 import ./plan { Plan }
-import ./release
 import ./roles { Coordinator }
 import ./scheduling
 import ./school { Run, School }
@@ -93,7 +93,7 @@ fn Tried.to_keep_for(
   candidates: [Candidate],
 ) -> Map<Text, List<Frozen<Plan>>> {
   (with_run, is_same_school) = (school.with_runs([run]), @school == school)
-  var to_keep = Map<Text, List<Frozen<Plan>>>(), budget = Budget(steps_before_change)
+  var to_keep = Map<Text, List<Frozen<Plan>>>(), budget = Budget(allowance.scheduling_yardstick)
   for each in candidates {
     plans = if is_same_school and @candidates.get(each.id) == each {
       copy @to_keep.get(each.id)
@@ -119,18 +119,13 @@ fn try_the_rest(so_far: Frozen<Tried>, state: State, run: Run) -> Frozen<Tried> 
   Frozen.of(Tried { revision: state.revision, school, candidates: by_id, to_keep })
 }
 
-// Unlike a check's, these searches are never rationed, so it takes as long with less effort.
-const steps_before_change = release.steps_per_proposal / 4 * 3
-
-// Other writers wait for a change, so it only has the effort for a few apprentices.
-const steps_in_change = 20 * effort.steps_per_search
-
 // Trying everyone can take as long as a check, so it's done before the change, and records may
 // change meanwhile. Each later round, and then the change itself, tries just those that have.
 fn cancel(by: Coordinator, request: Request, code: Code, term: Term) -> Response {
   run = Run { course: code, term }
   in_turn(by.caller, () => {
-    var cleared: Frozen<Cleared>? = Frozen.of(Cleared { budget: Budget(steps_before_change) })
+    var cleared: Frozen<Cleared>? =
+      Frozen.of(Cleared { budget: Budget(allowance.cancelling_before_change) })
     for _ in 0..3 {
       so_far = cleared else break
       cleared = database.read(request, state => catch_up(so_far, state, run))
@@ -141,7 +136,7 @@ fn cancel(by: Coordinator, request: Request, code: Code, term: Term) -> Response
       if refusal_to_cancel(state, run) is some(refusal) { fail refusal }
       so_far = cleared else fail run_needed()
       if so_far.revision != state.revision {
-        var budget = Budget(steps_in_change)
+        var budget = Budget(allowance.cancelling_in_change)
         if not so_far.extends_to(state.school(), run, state.candidates(none), edit budget) {
           fail run_needed()
         }

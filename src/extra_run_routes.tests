@@ -360,7 +360,7 @@ test "what was cleared is tried again once a record or the school has changed" {
   ann = Candidate { id: "ann", who: samples.welder("2027-3"), earlier: [], has_exception: false }
   cleared = Cleared { school, candidates: Map.of_pairs([("ann", ann)]), budget: Budget(0) }
 
-  var no_effort = Budget(0), budget = Budget(steps_in_change)
+  var no_effort = Budget(0), budget = Budget(allowance.cancelling_in_change)
   expect cleared.extends_to(school, runs[0], [ann], edit no_effort)
   hurried = Candidate { ..ann, id: each("ann", "bo"), who: samples.welder("2027-2") }
   expect not cleared.extends_to(school, runs[0], [hurried], edit budget)

@@ -2,6 +2,7 @@
 // ones that retire every course at once, and does the same for reviews and cancellations. The model
 // shares no code with the planner.
 import random
+import ./allowance
 import ./apprentice { Apprentice, Pass }
 import ./candidate { Candidate }
 import ./catalog { Catalog, Code, Course, Program, Requirement }
@@ -234,7 +235,7 @@ fn play(seed: Int, runs_per_year: Int, edit seen: Map<Text, Int>) {
     revise(edit draft, edit rng)
     schedule_runs(edit extra_runs, runs_per_year, editions[editions.size - 1], now, edit rng)
     published = school_of(editions, "{now}", extra_runs)
-    proposal = release.propose(published, draft, candidates, release.steps_per_proposal)
+    proposal = release.propose(published, draft, candidates, allowance.planning_everyone)
     editions.push(proposal.edition.value)
     judge(
       "seed {seed} in {year}",
@@ -371,7 +372,7 @@ test "where apprentices compete for the terms of last runs, none is missing and 
     var extra_runs = List<Run>()
     schedule_runs(edit extra_runs, run_count, own, now, edit rng)
     published = school_of([own], "{now}", extra_runs)
-    proposal = release.propose(published, draft, candidates, release.steps_per_proposal)
+    proposal = release.propose(published, draft, candidates, allowance.planning_everyone)
     editions = [own, proposal.edition.value]
     judge("seed {seed}", editions, extra_runs, draft, candidates, proposal.outcomes, now, edit seen)
   }
@@ -501,7 +502,7 @@ test "a review lists just those who can't finish, and misses no remedy that tryi
   var seen = Map<Text, Int>()
   for seed in 0..1_000 {
     (interim, case) = (draw_interim(seed), "seed {seed}")
-    found = review.review(interim.school(), interim.candidates, release.steps_per_proposal)
+    found = review.review(interim.school(), interim.candidates, allowance.planning_everyone)
     interim.judge_remedies(case, found)
 
     runs = found.suggestion.runs
@@ -562,7 +563,7 @@ test "a run can be cancelled exactly when trying everything finds that nobody wo
       is_needed = interim.candidates.any(
         each => interim.can_finish(each.who) and not after.can_finish(each.who)
       )
-      var budget = Budget(release.steps_per_proposal)
+      var budget = Budget(allowance.planning_everyone)
       is_harmless = cancellation.is_harmless(interim.school(), run, interim.candidates, edit budget)
       expect (seed, is_harmless) == (seed, not is_needed)
       if is_needed { refused += 1 }

@@ -1,7 +1,8 @@
 // Finds a verified plan for one apprentice.
+import ./allowance
 import ./apprentice { Apprentice }
 import ./catalog { Code }
-import ./effort { Budget, Effort, steps_per_search }
+import ./effort { Budget, Effort }
 import ./plan { Plan }
 import ./problem
 import ./promises
@@ -44,7 +45,7 @@ pub fn plan_for(
 pub fn shown(school: School, who: Apprentice, earlier: [Frozen<Plan>]) -> Outcome {
   claim if result is :planned(found) { promises.are_kept(school, who, found) }
 
-  var effort = Effort(steps_per_search)
+  var effort = Effort(allowance.search_before_retries)
   plan_for(school, who, earlier, edit effort)
 }
 
@@ -72,9 +73,10 @@ pub fn shown_charged(
 ) -> Outcome {
   claim if shown(school, who, earlier) returns seen { identical(seen, result) }
 
-  var effort = Effort(steps_per_search)
+  var effort = Effort(allowance.search_before_retries)
   outcome = plan_for(school, who, earlier, edit effort)
-  steps = steps_per_search - effort.left + earlier.sum(given => steps_to_check(given))
+  steps =
+    allowance.search_before_retries - effort.left + earlier.sum(given => steps_to_check(given))
   match outcome {
     :planned(found) => budget.spend_unrationed(steps + steps_to_check(found))
     :not_found(_) => budget.spend(steps)

@@ -1,6 +1,5 @@
 import random
 import ./catalog
-import ./effort { steps_per_search }
 import ./plan { Use }
 import ./samples { course, edition, requirement, school_of, term, welder }
 
@@ -22,7 +21,7 @@ fn given() -> Plan {
   }
 }
 
-fn steps_left(now: Str, passed: [Code], steps: Int = steps_per_search) -> Text? {
+fn steps_left(now: Str, passed: [Code], steps: Int = allowance.search_before_retries) -> Text? {
   var effort = Effort(steps)
   outcome = plan_for(electives(now), welder("2027-3", passed), [Frozen.of(given())], edit effort)
   :planned(found) = outcome else return none
@@ -30,8 +29,8 @@ fn steps_left(now: Str, passed: [Code], steps: Int = steps_per_search) -> Text? 
 }
 
 test "a plan stays as it was given while it's followed, even with no effort for a search" {
-  expect steps_left("2026-1", [], each(0, steps_per_search)) == "2026-1 A, 2027-2 C"
-  expect steps_left("2027-1", ["A"], each(0, steps_per_search)) == "2027-2 C"
+  expect steps_left("2026-1", [], each(0, allowance.search_before_retries)) == "2026-1 A, 2027-2 C"
+  expect steps_left("2027-1", ["A"], each(0, allowance.search_before_retries)) == "2027-2 C"
 }
 
 test "a plan is replaced once it has been missed, or has a course that isn't needed" {
@@ -41,7 +40,11 @@ test "a plan is replaced once it has been missed, or has a course that isn't nee
 }
 
 // How many courses the plan has, for someone who wasn't given one before.
-fn courses_left(school: School, who: Apprentice, steps: Int = steps_per_search) -> Int? {
+fn courses_left(
+  school: School,
+  who: Apprentice,
+  steps: Int = allowance.search_before_retries,
+) -> Int? {
   var effort = Effort(steps)
   :planned(found) = plan_for(school, who, [], edit effort) else return none
   found.terms.size

@@ -1,4 +1,5 @@
 // Works out what publishing a draft would mean for each current apprentice.
+import ./allowance
 import ./candidate { Candidate }
 import ./catalog { Catalog, Code }
 import ./effort { Budget }
@@ -8,11 +9,6 @@ import ./planner { Outcome }
 import ./promises
 import ./school { School }
 import ./terms { Term }
-
-// The most effort that goes into a proposal's runs and plans, which is some tens of seconds at
-// worst. It's enough for 5,000 plans of 200 courses, unless most of their prerequisites have
-// equivalents.
-pub const steps_per_proposal = 20_000_000_000
 
 // `edition` is the draft with the last runs that it needs. `outcomes` has one for each candidate.
 pub data Proposal { edition: Frozen<Catalog>, outcomes: List<Outcome> }
@@ -94,7 +90,7 @@ pub fn propose(published: School, draft: Catalog, candidates: [Candidate], steps
   // ones that were found without the new runs, or on a ration.
   runs = proposal.edition.last_runs
   if runs != draft.last_runs or (budget.is_rationed() and not runs.is_empty()) {
-    var for_lists = Budget(budget.left() + steps / 4)
+    var for_lists = Budget(allowance.check_class_lists(steps, budget.left()))
     proposal.use_shown_plans(published, candidates, edit for_lists)
   }
 

@@ -17,7 +17,7 @@ fn proposed(
   now: Str = "2027-1",
 ) -> (List<Text>, List<Bool>) {
   published = school_of([own], now)
-  proposal = propose(published, draft, candidates, steps_per_proposal)
+  proposal = propose(published, draft, candidates, allowance.planning_everyone)
   for at, outcome in proposal.outcomes {
     :planned(found) = outcome else continue
     expect found.is_valid(published.with_edition(proposal.edition), candidates[at].who)
@@ -152,7 +152,8 @@ test "in a small school, everyone is served if any last runs would do, and each 
     everyone = [first, welder("2027-3", [small_codes[seed / 16 % 4]], 3), welder("2027-2", [], 6)]
 
     published = School { ..school, editions: [school.editions[0]] }
-    proposal = propose(published, draft, everyone.map(who => candidate(who)), steps_per_proposal)
+    proposal =
+      propose(published, draft, everyone.map(who => candidate(who)), allowance.planning_everyone)
     runs = proposal.edition.last_runs
     served = List.filled_by(3, at => at).filter(at => proposal.outcomes[at] is :planned(_))
     for at, who in everyone {
@@ -184,10 +185,11 @@ test "setting a check's own last runs by hand, and checking again, gets nobody a
       var rng = random.new(seed)
       (own, draft) = samples.renumbered(courses, edit rng)
       candidates = List.filled_by(people, _ => candidate(samples.hurried_welder(own, edit rng)))
-      first = propose(school_of([own]), draft, candidates, steps_per_proposal)
+      first = propose(school_of([own]), draft, candidates, allowance.planning_everyone)
       if first.outcomes.all(outcome => outcome is :planned(_)) { continue }
 
-      again = propose(school_of([own]), first.edition.value, candidates, steps_per_proposal)
+      again =
+        propose(school_of([own]), first.edition.value, candidates, allowance.planning_everyone)
       for at, outcome in first.outcomes {
         if outcome is :planned(_) { continue }
         unresolved += 1

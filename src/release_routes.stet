@@ -3,6 +3,7 @@ import error
 import json { Json }
 import server/http { Created, Reply, Request, Response }
 import server/verbs { Verbs }
+import ./allowance
 import ./candidate { Candidate }
 import ./catalog { Code }
 import ./newcomer { StuckProgram }
@@ -41,7 +42,7 @@ type Checked {
 fn check_draft(state: State) -> Checked {
   (draft, published) = (state.whole_draft(), state.school())
   candidates = state.candidates(draft.year)
-  proposal = release.propose(published, draft, candidates, release.steps_per_proposal)
+  proposal = release.propose(published, draft, candidates, allowance.planning_everyone)
   stuck = newcomer.programs_without_plan(proposal.edition, published.term)
   Checked { school: published.with_edition(proposal.edition), candidates, proposal, stuck }
 }

@@ -1,4 +1,5 @@
 // Finds the current apprentices who have no plan, and what would give them one.
+import ./allowance
 import ./apprentice { Apprentice }
 import ./candidate { Candidate }
 import ./catalog { Code }
@@ -47,8 +48,7 @@ pub fn review(school: School, candidates: [Candidate], steps: Int) -> Review {
   var budget = Budget(steps, candidates.size)
   stranded = find_stranded(school, candidates, edit budget)
 
-  // The runs may take most of the effort that's left, and the last terms get the rest.
-  suggestion = budget.share(budget.left() - budget.left() / 8, stranded.size, share => {
+  suggestion = budget.share(allowance.suggesting_runs(budget.left()), stranded.size, share => {
     suggested_runs.suggest(school, stranded.map(each => each.candidate), edit share)
   })
 
@@ -56,11 +56,11 @@ pub fn review(school: School, candidates: [Candidate], steps: Int) -> Review {
     stranded.map(each => later_last_term(school, each.candidate, edit share))
   })
 
-  // The lists get effort of their own, so the remedies can't use it up.
   foreseen = Map.of_pairs(
     List.filled_by(stranded.size, at => (copy stranded[at].candidate.id, copy suggestion.plans[at]))
   )
-  planned_for = class_lists.planned_for(school, suggestion.runs, candidates, foreseen, steps / 2)
+  for_lists = allowance.review_class_lists(steps)
+  planned_for = class_lists.planned_for(school, suggestion.runs, candidates, foreseen, for_lists)
   Review { stranded, suggestion, last_terms, planned_for }
 }
 

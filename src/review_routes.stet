@@ -3,10 +3,10 @@ import json { Json }
 import unicode
 import server/http { Request, Response }
 import server/verbs { Verbs }
+import ./allowance
 import ./apprentice { Exception }
 import ./catalog { Code }
 import ./plan_routes { NotFound }
-import ./release
 import ./review
 import ./roles { Coordinator }
 import ./school { Run }
@@ -45,7 +45,7 @@ fn reply_for(state: State) -> ReviewReply {
   (school, year) = (state.school(), state.latest_edition()?.year)
   var candidates = state.candidates(year)
   candidates.sort_by(each => unicode.name_key(each.who.name))
-  found = review.review(school, candidates, release.steps_per_proposal)
+  found = review.review(school, candidates, allowance.planning_everyone)
   apprentices = List.filled_by(found.stranded.size, at => {
     review.Stranded { candidate, stuck_on } = found.stranded[at]
     Entry {

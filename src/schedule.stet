@@ -1,5 +1,6 @@
 // Fits courses that have already been chosen into terms. Terms are numbered from 0 here, which is
 // the first one that the apprentice has left.
+import ./allowance
 import ./effort { Effort }
 
 // Bit n stands for term n.
@@ -26,7 +27,8 @@ pub fn fit(tasks: [Task], room: [Int], placed: [Int], edit effort: Effort) -> Li
   var around = copy open
   for at, term in placed { around[at] &= only(term) }
 
-  effort.lend(effort.left / 2, share => settle(tasks, room, around, edit share))
+  steps = allowance.fitting_around_placed(effort.left)
+  effort.lend(steps, share => settle(tasks, room, around, edit share))
     else settle(tasks, room, open, edit effort)
 }
 

@@ -1,8 +1,9 @@
 // Works out whose plans have to be kept when an extra run is scheduled. One more run breaks no
 // plan, but it sends the search down other paths, and those may not lead to one.
+import ./allowance
 import ./apprentice { Apprentice }
 import ./candidate { Candidate }
-import ./effort { Budget, Effort, steps_per_search }
+import ./effort { Budget, Effort }
 import ./plan { Plan }
 import ./planner
 import ./problem
@@ -61,7 +62,7 @@ pub fn runs_that_could_matter(runs: [Run], school: School, who: Apprentice) -> L
   })
 
   if open.is_empty() { return open }
-  var effort = Effort(steps_per_search)
+  var effort = Effort(allowance.search_before_retries)
   posed = problem.pose(school, who, none, edit effort) else return open
   open.filter(run => posed.courses.any(node => node.code == run.course))
 }

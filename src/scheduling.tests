@@ -1,4 +1,3 @@
-import ./release
 import ./samples { school_of, term }
 import ./small_schools { small_codes }
 import ./terms { Term }
@@ -18,8 +17,8 @@ test "a plan is kept only for someone who would otherwise lose it" {
     has_exception: each(false, true),
   }
 
-  var budget = Budget(release.steps_per_proposal)
-  budget.spend(each(0, release.steps_per_proposal))
+  var budget = Budget(allowance.planning_everyone)
+  budget.spend(each(0, allowance.planning_everyone))
   kept = ann.earlier + [Frozen.of(current)]
   expect plans_to_keep(run, school, with_run, ann, edit budget) == kept
 
@@ -34,7 +33,7 @@ test "a plan is kept only for someone who would otherwise lose it" {
 
 // What the search is given, and the effort that's left for it.
 fn posed(school: School, who: Apprentice) -> (problem.Problem?, Int) {
-  var effort = Effort(steps_per_search)
+  var effort = Effort(allowance.search_before_retries)
   (problem.pose(school, who, none, edit effort), effort.left)
 }
 

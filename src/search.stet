@@ -1,6 +1,7 @@
 // Looks for a plan, by choosing courses for one requirement after another and backing out of
 // choices that don't fit. It only proposes: `Plan.is_valid` decides.
 import random
+import ./allowance
 import ./catalog
 import ./effort { Effort }
 import ./passes
@@ -13,11 +14,10 @@ const max_courses_in_plan = 200
 
 // Returns none if it found no plan, which doesn't show that there isn't one.
 //
-// Where trying every way in order runs out of effort, it tries at random with a reserve of a
-// quarter as much. That isn't charged, so it takes nothing from the searches that share a budget
-// with this.
+// Where trying every way in order runs out of effort, it retries at random. That has a reserve of
+// its own, which isn't taken from `effort`.
 pub fn find(problem: Problem, edit effort: Effort) -> Plan? {
-  in_reserve = effort.left / 4
+  in_reserve = allowance.retry(effort.left)
   with_passes_alone(problem, edit effort, in_reserve)
     else with_courses(problem, edit effort, in_reserve)
 }
@@ -25,7 +25,7 @@ pub fn find(problem: Problem, edit effort: Effort) -> Plan? {
 // With no course to add, a wasteful use of the passes shows much sooner.
 fn with_passes_alone(problem: Problem, edit effort: Effort, in_reserve: Int) -> Plan? {
   var search = Search(problem, List.filled(problem.courses.size, false), Order(problem))
-  (is_found, has_tried_all) = effort.lend(effort.left / 4, share => {
+  (is_found, has_tried_all) = effort.lend(allowance.passes_alone(effort.left), share => {
     (search.run(problem, share.left, edit share), not share.is_spent())
   })
 
@@ -41,7 +41,7 @@ fn with_courses(problem: Problem, edit effort: Effort, in_reserve: Int) -> Plan?
 
   // An early choice can rule out a much later one, and backing out tries every mix of the choices
   // between them first. So a search that stalls starts again, with what it was stuck on first.
-  patience = in_reserve / 25
+  patience = allowance.restart_patience(in_reserve)
   var reserve = Effort(in_reserve), rng = random.new(0)
   var has_stalled = effort.left < patience  // With so little left, courses that fit seem not to.
   while has_stalled and not reserve.is_spent() {
@@ -62,9 +62,8 @@ fn trimmed(take best: Search, problem: Problem, edit effort: Effort) -> Plan {
     var others = best.task_of.map(each => each is not none)
     others[course] = false
     var search = Search(problem, others, best.order)
-    if effort.lend(effort.left / 16, share => search.run(problem, share.left, edit share)) {
-      best = search
-    }
+    steps = allowance.dropping_a_course(effort.left)
+    if effort.lend(steps, share => search.run(problem, share.left, edit share)) { best = search }
   }
 
   best.plan(problem)
@@ -257,7 +256,8 @@ fn Search.prepare(edit self, agenda: Agenda, edit effort: Effort) -> Bool {
 }
 
 fn Search.place(edit self, agenda: Agenda, edit effort: Effort) -> Bool {
-  (room, steps) = (agenda.problem.room, min(effort.left / 4, @progress.patience))
+  room = agenda.problem.room
+  steps = min(allowance.fitting_courses(effort.left), @progress.patience)
   placed =
     effort.lend(steps, share => schedule.fit(@tasks, room, @placed, edit share)) else return false
   before = replace(edit @placed, placed)

@@ -1,5 +1,6 @@
 // Chooses extra runs for apprentices who have no plan. The trial that chooses last runs proposes
 // them. But its plans aren't saved, so each run is then judged by the plans that would be shown.
+import ./allowance
 import ./candidate { Candidate }
 import ./catalog { Code }
 import ./effort { Budget }
@@ -33,8 +34,10 @@ pub spec fn are_allowed(school: School, runs: [Run]) -> Bool {
 pub fn suggest(school: School, stranded: [Candidate], edit budget: Budget) -> Suggestion {
   claim result.holds(school, stranded) and are_allowed(school, result.runs)
 
-  var shortlist =
-    budget.share(budget.left() / 2, stranded.size, share => propose(school, stranded, edit share))
+  var shortlist = budget.share(allowance.trial_of_runs(budget.left()), stranded.size, share => {
+    propose(school, stranded, edit share)
+  })
+
   var suggestion = shortlist.drop_needless_runs(school, stranded, edit budget)
   if suggestion.runs.is_empty() { return suggestion }
 

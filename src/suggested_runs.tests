@@ -1,6 +1,5 @@
 import random
 import ./catalog { Catalog, Course }
-import ./release
 import ./samples { course, edition, next_edition, requirement, school_of, term, welder }
 import ./terms
 
@@ -10,7 +9,7 @@ fn candidate(id: Str, last_term: Str, passed: [Code]) -> Candidate {
 
 // The runs, as in "A 2027-1", and whether each apprentice would have a plan.
 fn suggested(school: School, stranded: [Candidate]) -> (List<Text>, List<Bool>) {
-  var budget = Budget(release.steps_per_proposal, stranded.size)
+  var budget = Budget(allowance.planning_everyone, stranded.size)
   Suggestion { runs, plans } = suggest(school, stranded, edit budget)
   (runs.map(run => "{run.course} {run.term}"), plans.map(each => each is not none))
 }
@@ -63,7 +62,7 @@ test "a run that the trial left in for want of effort is dropped" {
   runs = [Run { course: "A", term: term("2027-1") }, Run { course: "B", term: term("2027-1") }]
   needy = [candidate("ann", "2027-1", []), candidate("bo", "2027-1", [])]
   var shortlist = Shortlist { runs, taken: [[runs[0]], [runs[1]]] }
-  var budget = Budget(release.steps_per_proposal)
+  var budget = Budget(allowance.planning_everyone)
   expect shortlist.drop_needless_runs(school, needy, edit budget).runs == [runs[0]]
 }
 
