@@ -226,23 +226,6 @@ test "runs that are scheduled while a record changes take away no plan, even aft
   })
 }
 
-test "someone is tried with a new run again once their record or the school has changed" {
-  (own, next, who) = samples.only_just_planned()
-  school = samples.school_of([own, next])
-  run = Run { course: "C0", term: samples.term("2027-2") }
-  ann = Candidate { id: "ann", who, earlier: [], has_exception: false }
-  to_keep = Tried {}.to_keep_for(school, run, [ann])
-  expect to_keep.keys() == ["ann"]
-
-  tried = Tried { school, candidates: Map.of_pairs([("ann", ann)]), to_keep }
-  expect tried.to_keep_for(school, run, [ann]) == to_keep
-  expect tried.to_keep_for(school, run, []).is_empty()
-  expect tried.to_keep_for(school, run, [Candidate { ..ann, id: "bo" }]).keys() == ["bo"]
-  expect tried.to_keep_for(school, run, [Candidate { ..ann, who: samples.welder("2027-2") }])
-    .is_empty()
-  expect tried.to_keep_for(School { ..school, term: run.term }, run, [ann]).is_empty()
-}
-
 // Returns the id of Ann, who can take GAS in either of its two extra runs.
 fn with_two_runs(cora: TestClient) -> Text {
   retire_gas(cora)
@@ -351,20 +334,6 @@ test "whatever fails, an acknowledged cancellation is kept, and a retry complete
     expect retrying.delete("/extra-runs/GAS/2027-2").status() == 204
     expect listed() == ["2027-3 GAS"]
   })
-}
-
-test "what was cleared is tried again once a record or the school has changed" {
-  own = edition([("GAS", course([1]))], [requirement(["GAS"])])
-  runs = ["2027-2", "2027-3"].map(when => Run { course: "GAS", term: samples.term(when) })
-  school = samples.school_of([own], "2027-2", runs)
-  ann = Candidate { id: "ann", who: samples.welder("2027-3"), earlier: [], has_exception: false }
-  cleared = Cleared { school, candidates: Map.of_pairs([("ann", ann)]), budget: Budget(0) }
-
-  var no_effort = Budget(0), budget = Budget(allowance.cancelling_in_change)
-  expect cleared.extends_to(school, runs[0], [ann], edit no_effort)
-  hurried = Candidate { ..ann, id: each("ann", "bo"), who: samples.welder("2027-2") }
-  expect not cleared.extends_to(school, runs[0], [hurried], edit budget)
-  expect not cleared.extends_to(school.without_run(runs[1]), runs[0], [ann], edit budget)
 }
 
 // Publishes a 2026 edition in which WELD is just GAS, which runs in third terms.

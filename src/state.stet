@@ -132,6 +132,8 @@ fn State.school_in(self, now: Term) -> School {
   School { editions: @editions.all().values(), term: now, extra_runs: Map() }.with_runs(runs)
 }
 
+pub fn State.is_scheduled(self, run: Run) -> Bool { @extra_runs.has(key_of(run)) }
+
 pub fn State.apprentice(self, id: Str) -> Apprentice { error.found(@apprentices.get(id)) }
 
 fn State.has_program_of(self, who: Apprentice) -> Bool {
