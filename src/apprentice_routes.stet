@@ -177,7 +177,8 @@ fn record_pass(by: Coordinator, request: Request, id: Str, code: Code, new: NewP
       else fail error.not_found("no such course has been published")
 
     // A search might choose other courses once this pass is in.
-    if planner.plans_to_keep(school, who, state.plans_of(id), code, new.term) is some(plans) {
+    if planner.plans_to_keep_for_pass(school, who, state.plans_of(id), code, new.term)
+        is some(plans) {
       state.plans.put(id, GivenPlans { plans })
     }
 

@@ -21,11 +21,12 @@ pub fn is_harmless(school: School, run: Run, candidates: [Candidate], edit budge
   for each in candidates {
     if budget.is_spent() { return false }
     if planner.has_working_plan(after, each.who, each.earlier, edit budget) { continue }
-    if planner.shown_within(after, each.who, each.earlier, edit budget) is some(:planned(_)) {
+    if planner.shown_if_affordable(after, each.who, each.earlier, edit budget)
+        is some(:planned(_)) {
       continue
     }
 
-    if planner.shown_within(school, each.who, each.earlier, edit budget)
+    if planner.shown_if_affordable(school, each.who, each.earlier, edit budget)
         is not some(:not_found(_)) {
       return false
     }

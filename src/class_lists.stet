@@ -1,15 +1,34 @@
-// Works out who would take each of a review's suggested runs.
+// Works out whom a run is `planned_for`, in a check or in a review.
 import ./allowance
 import ./candidate { Candidate }
+import ./catalog { Code }
 import ./effort { Budget }
 import ./plan { Plan }
-import ./planner
+import ./planner { Outcome }
 import ./scheduling
 import ./school { Run, School }
+import ./terms { Term }
+
+// The ids of those whose plans have this last run. `outcomes` has a check's for each candidate.
+pub fn of_last_run(
+  course: Code,
+  term: Term,
+  candidates: [Candidate],
+  outcomes: [Outcome],
+) -> List<Text> {
+  var ids = List<Text>()
+  for at, outcome in outcomes {
+    if outcome is :planned(found) and found.terms.get(course) == term {
+      ids.push(candidates[at].id)
+    }
+  }
+
+  ids
+}
 
 // For each run, the ids of those whose plans would have it once all are scheduled, in this order.
 // `foreseen` has the plans that were already worked out, by id, though as if scheduling kept none.
-pub fn planned_for(
+pub fn of_suggested_runs(
   school: School,
   runs: [Run],
   candidates: [Candidate],
@@ -27,8 +46,12 @@ pub fn planned_for(
     plan = if kept is none and foreseen.get(each.id) is some(known) {
       known else continue
     } else {
-      outcome =
-        planner.shown_within(stages[runs.size], each.who, kept else each.earlier, edit for_plans)
+      outcome = planner.shown_if_affordable(
+        stages[runs.size],
+        each.who,
+        kept else each.earlier,
+        edit for_plans,
+      )
       some(:planned(found)) = outcome else continue
       found
     }
@@ -56,7 +79,7 @@ fn kept_on_the_way(
   that_matter = scheduling.runs_that_could_matter(runs, stages[runs.size], each.who)
   for at, run in runs {
     if not that_matter.has(run) { continue }
-    kept = scheduling.plans_to_keep(run, stages[at], stages[at + 1], each, edit budget)
+    kept = scheduling.plans_to_keep_for_run(run, stages[at], stages[at + 1], each, edit budget)
     if kept is not none or budget.is_spent() { return kept }
   }
 

@@ -5,6 +5,7 @@ import server/http { Request, SignedIn }
 import server/verbs { Verbs }
 import ./apprentice { Apprentice, Exception }
 import ./catalog { Catalog, Code, Credits, Title }
+import ./not_found { NotFound }
 import ./plan { Plan, Use }
 import ./planner
 import ./roles { Coordinator }
@@ -39,14 +40,6 @@ data TermView { term: Term, courses: List<CourseView> }
 data CourseView { code: Code, title: Title, credits: Credits, last_run: Bool, extra_run: Bool }
 data RequirementView { name: Title, credits: Int, met_by: List<UseView> }
 data UseView { course: Code, counts_as: Code, credits: Credits, passed: Bool }
-
-// Every reply that reports a failed search does it with this, so it always has the message.
-pub type NotFound { message: Text, stuck_on: List<Code>? }
-pub NotFound is Json
-
-pub fn NotFound.new(take stuck_on: List<Code>?) -> NotFound {
-  NotFound { message: "No plan was found. That doesn't mean that none exists.", stuck_on }
-}
 
 // The plan is verified again for each request, so it follows passes, failures and the passing
 // terms.

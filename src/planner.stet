@@ -1,4 +1,11 @@
-// Finds a verified plan for one apprentice.
+// Finds a verified plan for one apprentice. Which function to call depends on the job:
+//
+//   shown                You need one apprentice's plan, and have no budget.
+//   shown_if_affordable  You need it exactly, but can stop once the budget is spent.
+//   shown_at_any_cost    You need it exactly, and can't stop.
+//   shown_or_missed      You're going through many people, and may wrongly find someone no plan.
+//   has_working_plan     You hope to learn without a search that there is one.
+//   plan_for             Any valid plan will do, and you choose the effort.
 import ./allowance
 import ./apprentice { Apprentice }
 import ./catalog { Code }
@@ -51,7 +58,7 @@ pub fn shown(school: School, who: Apprentice, earlier: [Frozen<Plan>]) -> Outcom
 
 // The same as `shown`, but paid for from a budget, and none if that's spent. A search with less
 // effort could take another path, so neither its plan nor its failure says what would be shown.
-pub fn shown_within(
+pub fn shown_if_affordable(
   school: School,
   who: Apprentice,
   earlier: [Frozen<Plan>],
@@ -61,11 +68,11 @@ pub fn shown_within(
     if shown(school, who, earlier) returns seen { identical(seen, outcome) }
   }
 
-  if budget.is_spent() { none } else { shown_charged(school, who, earlier, edit budget) }
+  if budget.is_spent() { none } else { shown_at_any_cost(school, who, earlier, edit budget) }
 }
 
 // The same as `shown`, and charged to the budget even if that's spent.
-pub fn shown_charged(
+pub fn shown_at_any_cost(
   school: School,
   who: Apprentice,
   earlier: [Frozen<Plan>],
@@ -87,7 +94,7 @@ pub fn shown_charged(
 
 // A plan that this returns is the one that would be shown, but it may miss one. Once failed
 // searches have brought on the rationing, a full search is only made where a rationed one succeeds.
-pub fn foresee(
+pub fn shown_or_missed(
   school: School,
   who: Apprentice,
   earlier: [Frozen<Plan>],
@@ -102,7 +109,7 @@ pub fn foresee(
     return :not_found(stuck_on)
   }
 
-  shown_within(school, who, earlier, edit budget) else :not_found([])
+  shown_if_affordable(school, who, earlier, edit budget) else :not_found([])
 }
 
 // Whether one of the earlier plans still works, which shows without a search that there is a plan.
@@ -127,7 +134,7 @@ fn steps_to_check(plan: Plan) -> Int { 500 * (plan.terms.size + plan.uses.size) 
 //
 // A shorter plan can turn up between two passes of one term. There's no telling yet which of the
 // two the apprentice is following, so the older one stays for as long as it works.
-pub fn plans_to_keep(
+pub fn plans_to_keep_for_pass(
   school: School,
   who: Apprentice,
   earlier: [Frozen<Plan>],

@@ -3,7 +3,7 @@
 import ./apprentice { Apprentice }
 import ./catalog { Catalog, Code }
 import ./effort { Effort }
-import ./schedule { TermSet, only }
+import ./timetable { TermSet, only }
 import ./school { School }
 import ./terms { Term }
 
@@ -85,7 +85,7 @@ pub fn pose(school: School, who: Apprentice, trial: TrialRuns?, edit effort: Eff
 }
 
 pub fn Problem.terms_after(self, term: Int) -> TermSet {
-  if term >= @room.size { 0 } else { schedule.after(max(term, -1)) }
+  if term >= @room.size { 0 } else { timetable.after(max(term, -1)) }
 }
 
 pub fn Problem.stuck_on(self) -> List<Code> {

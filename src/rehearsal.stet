@@ -104,8 +104,13 @@ fn Rehearsal.try_out(edit self, school: School, candidates: [Candidate]) {
       with_run = school.with_runs([@run])
       var yardstick = Budget(allowance.scheduling_yardstick)
       for each in candidates {
-        @found.to_keep[each.id] =
-          scheduling.plans_to_keep(@run, school, with_run, each, edit yardstick) else continue
+        @found.to_keep[each.id] = scheduling.plans_to_keep_for_run(
+          @run,
+          school,
+          with_run,
+          each,
+          edit yardstick,
+        ) else continue
       }
     }
     :cancel => {

@@ -208,6 +208,6 @@ fn Proposal.switch_to_shown_plans(
 
     :planned(found) = @outcomes[at] else continue
     @outcomes[at] =
-      planner.shown_within(school, each.who, [Frozen.of(copy found)], edit budget) else break
+      planner.shown_if_affordable(school, each.who, [Frozen.of(copy found)], edit budget) else break
   }
 }

@@ -2,8 +2,9 @@
 import json { Json }
 import ./candidate { Candidate }
 import ./catalog { Code }
+import ./class_lists
 import ./newcomer { StuckProgram }
-import ./plan_routes { NotFound }
+import ./not_found { NotFound }
 import ./planner { Outcome }
 import ./release { Proposal }
 import ./roles
@@ -52,7 +53,11 @@ pub fn Report.new(
   last_runs = proposal.edition.last_runs.map((course, term) => LastRun {
     course,
     term,
-    planned_for: if sees_records { takers_of(course, term, candidates, proposal) } else { none },
+    planned_for: if sees_records {
+      class_lists.of_last_run(course, term, candidates, proposal.outcomes)
+    } else {
+      none
+    },
   })
 
   Report {
@@ -79,17 +84,6 @@ fn finding_for(each: Candidate, outcome: Outcome, sees_records: Bool) -> Finding
       :not_found(stuck_on) => NotFound(if sees_records { stuck_on } else { none })
     },
   }
-}
-
-fn takers_of(course: Code, term: Term, candidates: [Candidate], proposal: Proposal) -> List<Text> {
-  var ids = List<Text>()
-  for at, outcome in proposal.outcomes {
-    if outcome is :planned(found) and found.terms.get(course) == term {
-      ids.push(candidates[at].id)
-    }
-  }
-
-  ids
 }
 
 // Of the apprentices, an instructor's report depends only on their ids, names, editions and

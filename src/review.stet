@@ -60,7 +60,8 @@ pub fn review(school: School, candidates: [Candidate], steps: Int) -> Review {
     List.filled_by(stranded.size, at => (copy stranded[at].candidate.id, copy suggestion.plans[at]))
   )
   for_lists = allowance.review_class_lists(steps)
-  planned_for = class_lists.planned_for(school, suggestion.runs, candidates, foreseen, for_lists)
+  planned_for =
+    class_lists.of_suggested_runs(school, suggestion.runs, candidates, foreseen, for_lists)
   Review { stranded, suggestion, last_terms, planned_for }
 }
 
@@ -84,7 +85,7 @@ fn find_stranded(school: School, candidates: [Candidate], edit budget: Budget) -
   for candidate in candidates {
     Candidate { who, earlier, .. } = candidate
     if planner.has_working_plan(school, who, earlier, edit budget) { continue }
-    if planner.foresee(school, who, earlier, edit budget) is :not_found(stuck_on) {
+    if planner.shown_or_missed(school, who, earlier, edit budget) is :not_found(stuck_on) {
       stranded.push(Stranded { candidate, stuck_on })
     }
   }
@@ -99,13 +100,15 @@ fn later_last_term(school: School, each: Candidate, edit budget: Budget) -> Term
   latest = apprentice.latest_last_term(each.who.first_term)
   if latest == each.who.last_term { return none }
   var who = Apprentice { ..each.who, last_term: latest }
-  if planner.foresee(school, who, each.earlier, edit budget) is :not_found(_) { return none }
+  if planner.shown_or_missed(school, who, each.earlier, edit budget) is :not_found(_) {
+    return none
+  }
 
   for term in max(Int(each.who.last_term) + 1, Int(school.term))..Int(latest) {
     invariant identical(who, Apprentice { ..each.who, last_term: who.last_term })
 
     who = Apprentice { ..who, last_term: Term(term) }
-    outcome = try planner.shown_within(school, who, each.earlier, edit budget)
+    outcome = try planner.shown_if_affordable(school, who, each.earlier, edit budget)
     if outcome is :planned(_) { return Term(term) }
   }
 

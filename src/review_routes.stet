@@ -6,7 +6,7 @@ import server/verbs { Verbs }
 import ./allowance
 import ./apprentice { Exception }
 import ./catalog { Code }
-import ./plan_routes { NotFound }
+import ./not_found { NotFound }
 import ./review
 import ./roles { Coordinator }
 import ./school { Run }

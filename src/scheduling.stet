@@ -13,7 +13,7 @@ import ./school { Run, School }
 // Returns the plans to keep in place of their earlier ones, if they'd otherwise lose the plan that
 // they're shown `before` the run is added. It charges the budget, but doesn't stop when that's
 // spent.
-pub fn plans_to_keep(
+pub fn plans_to_keep_for_run(
   run: Run,
   before: School,
   after: School,
@@ -34,12 +34,12 @@ pub fn plans_to_keep(
 
   // One search settles it for most people. Once many have failed, this is the likelier one to.
   if budget.is_rationed()
-      and planner.shown_charged(before, who, earlier, edit budget) is :not_found(_) {
+      and planner.shown_at_any_cost(before, who, earlier, edit budget) is :not_found(_) {
     return none
   }
 
-  if planner.shown_charged(after, who, earlier, edit budget) is :planned(_) { return none }
-  :planned(current) = planner.shown_charged(before, who, earlier, edit budget) else return none
+  if planner.shown_at_any_cost(after, who, earlier, edit budget) is :planned(_) { return none }
+  :planned(current) = planner.shown_at_any_cost(before, who, earlier, edit budget) else return none
 
   prove if promises.only_adds_extra_runs(after, before) {
     promises.are_kept(after, who, current.remainder(who))

@@ -20,14 +20,14 @@ test "a plan is kept only for someone who would otherwise lose it" {
   var budget = Budget(allowance.planning_everyone)
   budget.spend(each(0, allowance.planning_everyone))
   kept = ann.earlier + [Frozen.of(current)]
-  expect plans_to_keep(run, school, with_run, ann, edit budget) == kept
+  expect plans_to_keep_for_run(run, school, with_run, ann, edit budget) == kept
 
   for other in [
     Candidate { ..ann, earlier: kept },
     Candidate { ..ann, who: Apprentice { ..who, max_credits_per_term: 60 } },
     Candidate { ..ann, who: Apprentice { ..who, max_credits_per_term: 1 } },
   ] {
-    expect plans_to_keep(run, school, with_run, other, edit budget) is none
+    expect plans_to_keep_for_run(run, school, with_run, other, edit budget) is none
   }
 }
 

@@ -4,10 +4,10 @@ import random
 import ./allowance
 import ./catalog
 import ./effort { Effort }
-import ./passes
+import ./pass_search
 import ./plan { Plan, Use }
 import ./problem { Choice, Problem }
-import ./schedule { Task }
+import ./timetable { Task }
 import ./terms { Term }
 
 const max_courses_in_plan = 200
@@ -32,7 +32,7 @@ fn with_passes_alone(problem: Problem, edit effort: Effort, in_reserve: Int) -> 
   if is_found { return search.plan(problem) }
   if has_tried_all { return none }
   var reserve = Effort(in_reserve)
-  Plan { uses: named(problem, try passes.share_out(problem, edit reserve)) }
+  Plan { uses: named(problem, try pass_search.share_out(problem, edit reserve)) }
 }
 
 fn with_courses(problem: Problem, edit effort: Effort, in_reserve: Int) -> Plan? {
@@ -228,7 +228,7 @@ fn Search.prepare(edit self, agenda: Agenda, edit effort: Effort) -> Bool {
   effort.spend(20 * problem.courses[need.course].stand_ins.size)
 
   // Trying each of several is only worth it while the courses so far could still fit.
-  is_hopeful = candidates.size == 1 or schedule.may_fit(@tasks, problem.room, edit effort)
+  is_hopeful = candidates.size == 1 or timetable.may_fit(@tasks, problem.room, edit effort)
   for course in candidates {
     if not is_hopeful or @progress.has_stalled(effort) { break }
     terms = @tasks[need.task].terms
@@ -259,7 +259,7 @@ fn Search.place(edit self, agenda: Agenda, edit effort: Effort) -> Bool {
   room = agenda.problem.room
   steps = min(allowance.fitting_courses(effort.left), @progress.patience)
   placed =
-    effort.lend(steps, share => schedule.fit(@tasks, room, @placed, edit share)) else return false
+    effort.lend(steps, share => timetable.fit(@tasks, room, @placed, edit share)) else return false
   before = replace(edit @placed, placed)
   if @earn(agenda, edit effort) { return true }
   @placed = before

@@ -35,7 +35,7 @@ pub fn suggest(school: School, stranded: [Candidate], edit budget: Budget) -> Su
   claim result.holds(school, stranded) and are_allowed(school, result.runs)
 
   var shortlist = budget.share(allowance.trial_of_runs(budget.left()), stranded.size, share => {
-    propose(school, stranded, edit share)
+    shortlist_by_trial(school, stranded, edit share)
   })
 
   var suggestion = shortlist.drop_needless_runs(school, stranded, edit budget)
@@ -45,7 +45,8 @@ pub fn suggest(school: School, stranded: [Candidate], edit budget: Budget) -> Su
   budget.share(budget.left(), stranded.size, share => {
     for at, each in stranded {
       if suggestion.plans[at] is none
-          and planner.foresee(with_runs, each.who, each.earlier, edit share) is :planned(found) {
+          and planner.shown_or_missed(with_runs, each.who, each.earlier, edit share)
+            is :planned(found) {
         suggestion.plans[at] = found
       }
     }
@@ -57,7 +58,7 @@ pub fn suggest(school: School, stranded: [Candidate], edit budget: Budget) -> Su
 // The runs so far, by term and then code, and the ones that each apprentice is expected to take.
 data Shortlist { runs: List<Run>, taken: List<List<Run>> }
 
-fn propose(school: School, stranded: [Candidate], edit budget: Budget) -> Shortlist {
+fn shortlist_by_trial(school: School, stranded: [Candidate], edit budget: Budget) -> Shortlist {
   claim are_allowed(school, result.runs)
 
   var retired = Set<Code>()
@@ -163,12 +164,13 @@ fn Shortlist.someone_who_needs(
   without = with_run.without_run(run)
   for at, each in stranded {
     if not @taken[at].has(run) { continue }
-    if (try planner.shown_within(without, each.who, each.earlier, edit budget)) is :planned(other) {
+    if (try planner.shown_if_affordable(without, each.who, each.earlier, edit budget))
+        is :planned(other) {
       @taken[at] = new_runs_in(school, other)
       continue
     }
 
-    outcome = try planner.shown_within(with_run, each.who, each.earlier, edit budget)
+    outcome = try planner.shown_if_affordable(with_run, each.who, each.earlier, edit budget)
     if outcome is :planned(found) and found.terms.get(run.course) == run.term { return (at, found) }
   }
 

@@ -1,7 +1,9 @@
-// Shares out an apprentice's passes among requirements that compete for them. One that's short
-// takes a pass at random, whichever lost it takes another, and so on for a few moves, which are
-// undone if they leave more credits missing. That finds an exact fit far sooner than trying every
-// way in order does, but it never shows that there isn't one.
+// A second search, for when search.stet runs out of effort trying an apprentice's passes alone.
+//
+// It shares them out among the requirements that compete for them. One that's short takes a pass at
+// random, whichever lost it takes another, and so on for a few moves, which are undone if they
+// leave more credits missing. That finds an exact fit far sooner than trying every way in order
+// does, but it never shows that there isn't one.
 import random
 import ./effort { Effort }
 import ./problem { Choice, Problem }
