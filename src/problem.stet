@@ -3,9 +3,10 @@
 import ./apprentice { Apprentice }
 import ./catalog { Catalog, Code }
 import ./effort { Effort }
-import ./timetable { TermSet, only }
+import ./plan { Use }
 import ./school { School }
 import ./terms { Term }
+import ./timetable { TermSet, only }
 
 // Runs of retired courses that are being tried out, in terms that are `from` on. A course that's
 // open isn't pinned to a term yet, and so can be taken in any in which it's retired.
@@ -42,6 +43,9 @@ pub data Node {
 // A course that could be spent on a goal. The courses that the program lists have the first
 // positions, so `counts_as` is below `catalog.max_listed`.
 pub data Choice { course: Size, counts_as: Size, credits: Int }
+
+// A choice that a search has made, for the goal at this position. In a plan, it becomes a `Use`.
+pub data Pick { goal: Size, choice: Choice }
 
 // A requirement, in its place in the program. If its choices are too few even with nothing else to
 // take, `stuck_on` has the courses that it lists and that are out of reach.
@@ -86,6 +90,14 @@ pub fn pose(school: School, who: Apprentice, trial: TrialRuns?, edit effort: Eff
 
 pub fn Problem.terms_after(self, term: Int) -> TermSet {
   if term >= @room.size { 0 } else { timetable.after(max(term, -1)) }
+}
+
+pub fn Problem.uses_of(self, picks: [Pick]) -> List<Use> {
+  picks.map(pick => Use {
+    course: @courses[pick.choice.course].code,
+    counts_as: @courses[pick.choice.counts_as].code,
+    requirement: pick.goal,
+  })
 }
 
 pub fn Problem.stuck_on(self) -> List<Code> {

@@ -5,50 +5,63 @@ import ./allowance
 import ./catalog
 import ./effort { Effort }
 import ./pass_search
-import ./plan { Plan, Use }
-import ./problem { Choice, Problem }
-import ./timetable { Task }
+import ./plan { Plan }
+import ./problem { Choice, Pick, Problem }
+import ./restarts { Progress, Ranking }
 import ./terms { Term }
+import ./timetable { Task }
 
 const max_courses_in_plan = 200
 
 // Returns none if it found no plan, which doesn't show that there isn't one.
 //
-// Where trying every way in order runs out of effort, it retries at random. That has a reserve of
-// its own, which isn't taken from `effort`.
+// It tries the passes alone, and then adds courses. Each of those tries every way in order, and if
+// that runs out of effort, has a retry at random, whose steps aren't taken from `effort`.
 pub fn find(problem: Problem, edit effort: Effort) -> Plan? {
-  in_reserve = allowance.retry(effort.left)
-  with_passes_alone(problem, edit effort, in_reserve)
-    else with_courses(problem, edit effort, in_reserve)
+  retry_steps = allowance.retry(effort.left)
+  with_passes_alone(problem, edit effort, retry_steps)
+    else with_courses(problem, edit effort, retry_steps)
 }
 
 // With no course to add, a wasteful use of the passes shows much sooner.
-fn with_passes_alone(problem: Problem, edit effort: Effort, in_reserve: Int) -> Plan? {
-  var search = Search(problem, List.filled(problem.courses.size, false), Order(problem))
+fn with_passes_alone(problem: Problem, edit effort: Effort, retry_steps: Int) -> Plan? {
+  var search = Search(problem, List.filled(problem.courses.size, false), Ranking(problem))
   (is_found, has_tried_all) = effort.lend(allowance.passes_alone(effort.left), share => {
-    (search.run(problem, share.left, edit share), not share.is_spent())
+    (search.run(problem, edit share), not share.is_spent())
   })
 
   if is_found { return search.plan(problem) }
-  if has_tried_all { return none }
-  var reserve = Effort(in_reserve)
-  Plan { uses: named(problem, try pass_search.share_out(problem, edit reserve)) }
+  if has_tried_all { none } else { retry_by_sharing_passes(problem, retry_steps) }
 }
 
-fn with_courses(problem: Problem, edit effort: Effort, in_reserve: Int) -> Plan? {
-  var search = Search(problem, List.filled(problem.courses.size, true), Order(problem))
-  if search.run(problem, effort.left, edit effort) { return trimmed(search, problem, edit effort) }
+fn retry_by_sharing_passes(problem: Problem, steps: Int) -> Plan? {
+  var effort = Effort(steps)
+  Plan { uses: problem.uses_of(try pass_search.share_out(problem, edit effort)) }
+}
 
-  // An early choice can rule out a much later one, and backing out tries every mix of the choices
-  // between them first. So a search that stalls starts again, with what it was stuck on first.
-  patience = allowance.restart_patience(in_reserve)
-  var reserve = Effort(in_reserve), rng = random.new(0)
-  var has_stalled = effort.left < patience  // With so little left, courses that fit seem not to.
-  while has_stalled and not reserve.is_spent() {
-    search.order.start_with(try search.progress.stuck_on, edit rng)
-    reserve.spend(10 * problem.courses.size)
-    if search.run(problem, patience, edit reserve) { return trimmed(search, problem, edit reserve) }
-    has_stalled = search.progress.has_stalled(reserve)
+fn with_courses(problem: Problem, edit effort: Effort, retry_steps: Int) -> Plan? {
+  var search = Search(problem, List.filled(problem.courses.size, true), Ranking(problem))
+  if search.run(problem, edit effort) { return trimmed(search, problem, edit effort) }
+
+  // With very little effort left, courses that fit seem not to, so that counts as running out.
+  has_tried_all = effort.left >= allowance.restart_patience(retry_steps)
+  if has_tried_all { none } else { retry_by_restarting(search, problem, retry_steps) }
+}
+
+// An early choice can rule out a much later one, and backing out tries every mix of the choices
+// between them first. So this makes many short attempts, each of which starts with what the last
+// was stuck on.
+fn retry_by_restarting(take search: Search, problem: Problem, steps: Int) -> Plan? {
+  patience = allowance.restart_patience(steps)
+  var effort = Effort(steps)
+  var rng = random.new(0)  // The same records have to give the same plan.
+  while not effort.is_spent() {
+    search.ranking.promote(try search.progress.stuck_on, edit rng)
+    effort.spend(10 * problem.courses.size)
+    if search.run(problem, edit effort, patience) { return trimmed(search, problem, edit effort) }
+
+    has_tried_all = not search.progress.has_stalled(effort)
+    if has_tried_all { break }
   }
 
   none
@@ -61,53 +74,19 @@ fn trimmed(take best: Search, problem: Problem, edit effort: Effort) -> Plan {
     if best.tasks.any(other => other.follows.has(task)) { continue }
     var others = best.task_of.map(each => each is not none)
     others[course] = false
-    var search = Search(problem, others, best.order)
+    var search = Search(problem, others, best.ranking)
     steps = allowance.dropping_a_course(effort.left)
-    if effort.lend(steps, share => search.run(problem, share.left, edit share)) { best = search }
+    if effort.lend(steps, share => search.run(problem, edit share)) { best = search }
   }
 
   best.plan(problem)
 }
 
-// Ranks, of which the lowest is tried first. `listed` goes by what a course counts as, and `lots`
-// by the course itself.
-type Order { goals: List<Int>, listed: List<Int>, lots: List<Int>, lowest: Int = 0 }
-
-fn Order.new(problem: Problem) -> Order {
-  level = List.filled(problem.courses.size, 0)
-  Order { goals: List.filled(problem.goals.size, 0), listed: level, lots: level }
-}
-
-// Puts this use first, and draws new lots.
-fn Order.start_with(edit self, use: (Size, Choice), edit rng: random.Rng) {
-  @lowest -= 1
-  @goals[use.0] = @lowest
-  @listed[use.1.counts_as] = @lowest
-  for edit lot in @lots { lot = rng.below(1_000) }
-}
-
-// How far a search has got. It stalls once it has spent `patience` steps without getting further.
-type Progress {
-  patience: Int = 0,
-  stalls_at: Int = 0,  // the effort that will be left then
-  depth: Int = -1,
-  stuck_on: (Size, Choice)? = none,  // the first use that was tried at that depth
-}
-
-fn Progress.note(edit self, depth: Int, use: (Size, Choice), effort: Effort) {
-  if depth <= @depth { return }
-  @depth = depth
-  @stuck_on = use
-  @stalls_at = max(effort.left - @patience, 0)
-}
-
-fn Progress.has_stalled(self, effort: Effort) -> Bool { effort.left <= @stalls_at }
-
 // The choices so far. A method that returns false leaves them as it found them.
 type Search {
   is_allowed: List<Bool>,  // for each course, whether it may be planned
-  order: Order,
-  progress: Progress = Progress {},
+  ranking: Ranking,
+  progress: Progress = Progress(0),
 
   // The planned courses. `placed` has their terms, except for those that were only just added.
   taken: List<Size> = [],
@@ -116,7 +95,7 @@ type Search {
   task_of: List<Size?>,
   unmet: List<Need> = [],
 
-  uses: List<(Size, Choice)> = [],  // each with the position of its goal
+  picks: List<Pick> = [],
   is_spent: List<Bool>,
   is_counted: List<Bool>,
   earnable: Int = 0,  // the most credits that planned courses could still earn
@@ -129,27 +108,28 @@ data Need { task: Size, course: Size }
 // goals.
 data Agenda { problem: read Problem, goal: Size, missing: Int, choices: [Choice], later: [Size] }
 
-fn Search.new(problem: Problem, take is_allowed: List<Bool>, take order: Order) -> Search {
+fn Search.new(problem: Problem, take is_allowed: List<Bool>, take ranking: Ranking) -> Search {
   count = problem.courses.size
   Search {
     is_allowed,
-    order,
+    ranking,
     task_of: List.filled(count, none),
     is_spent: List.filled(count, false),
     is_counted: List.filled(count, false),
   }
 }
 
-// Makes one attempt, and returns whether it met every goal.
-fn Search.run(edit self, problem: Problem, patience: Int, edit effort: Effort) -> Bool {
+// Makes one attempt, and returns whether it met every goal. With no `patience`, it goes on until it
+// has tried every way or its effort is spent.
+fn Search.run(edit self, problem: Problem, edit effort: Effort, patience: Int? = none) -> Bool {
+  @progress = Progress(patience else effort.left)
   effort.spend(100 + problem.courses.size)
   @earnable = most_earnable(problem, @is_allowed, edit effort)
-  @progress = Progress { patience }
 
   // The goals with the least to spare get first pick of the courses.
   spare = problem.goals.map(goal => @reach(problem, goal.choices, edit effort) - goal.credits)
   goals = List.filled_by<Size>(spare.size, goal => goal)
-  @meet(problem, goals.sorted_by(goal => (@order.goals[goal], spare[goal])), edit effort)
+  @meet(problem, goals.sorted_by(goal => (@ranking.of_goal(goal), spare[goal])), edit effort)
 }
 
 fn Search.meet(edit self, problem: Problem, goals: [Size], edit effort: Effort) -> Bool {
@@ -158,7 +138,7 @@ fn Search.meet(edit self, problem: Problem, goals: [Size], edit effort: Effort) 
   // Of courses that cost the same, it spends those that other goals have the least use for.
   choices = problem.goals[goal].choices.sorted_by(choice => {
     (is_unpassed, is_unplanned, cost) = @cost(problem, choice.course)
-    rank = (@order.listed[choice.counts_as], @order.lots[choice.course])
+    rank = @ranking.of_choice(choice)
     (is_unpassed, is_unplanned, rank, cost, problem.courses[choice.course].demand)
   })
 
@@ -181,9 +161,10 @@ fn Search.earn(edit self, agenda: Agenda, edit effort: Effort) -> Bool {
       return false
     }
 
-    @progress.note(@uses.size, (goal, choice), effort)
+    pick = Pick { goal, choice }
+    @progress.note(pick, @picks.size, effort)
     @mark(problem, choice, true)
-    @uses.push((goal, choice))
+    @picks.push(pick)
     rest = Agenda { ..agenda, missing: missing - choice.credits, choices: choices[at + 1..] }
     is_found = if @is_held(problem, choice.course) {
       @earn(rest, edit effort)
@@ -192,7 +173,7 @@ fn Search.earn(edit self, agenda: Agenda, edit effort: Effort) -> Bool {
     }
 
     if is_found { return true }
-    _ = @uses.pop()
+    _ = @picks.pop()
     @mark(problem, choice, false)
   }
 
@@ -366,17 +347,10 @@ fn Search.cost(self, problem: Problem, course: Size) -> (Bool, Bool, Int) {
 }
 
 fn Search.plan(self, problem: Problem) -> Plan {
-  var found = Plan { uses: named(problem, @uses) }
+  var found = Plan { uses: problem.uses_of(@picks) }
   for task, course in @taken {
     found.terms[problem.courses[course].code] = Term(Int(problem.start) + @placed[task])
   }
 
   found
-}
-
-fn named(problem: Problem, uses: [(Size, Choice)]) -> List<Use> {
-  uses.map(((requirement, choice)) => {
-    (course, counts_as) = (problem.courses[choice.course], problem.courses[choice.counts_as])
-    Use { course: course.code, counts_as: counts_as.code, requirement }
-  })
 }
