@@ -8,10 +8,7 @@ fn may_cancel(when: Str, last_terms: [Str], steps: Int = allowance.planning_ever
   own = edition([("GAS", course())], [requirement(["GAS"])])
   editions = [own, next_edition(own, retired: ["GAS"])]
   school = school_of(editions, "2027-1", [gas_in("2027-2"), gas_in("2027-3")])
-  candidates = last_terms.map(last => {
-    Candidate { id: last, who: welder(last), earlier: [], has_exception: true }
-  })
-
+  candidates = last_terms.map(last => samples.candidate(welder(last), last, has_exception: true))
   var budget = Budget(steps, candidates.size)
   is_harmless(school, gas_in(when), candidates, edit budget)
 }

@@ -5,7 +5,7 @@ import random
 import server/scenarios { Reply, TestClient }
 import ./catalog { Catalog }
 import ./samples { course }
-import ./scenes { log_in, runs_in, with_server }
+import ./scenes { amend, log_in, runs_in, with_server }
 import ./terms { Term }
 
 with scenarios
@@ -27,11 +27,11 @@ fn draw_editions(edit rng: random.Rng) -> (Catalog, Catalog) {
 fn enroll_class(cora: TestClient, own: Catalog, edit rng: random.Rng) -> List<Text> {
   var ids = scenes.enroll_hurried(cora, own, 12, edit rng)
   for id in ids[6..] {
-    expect cora.patch("/apprentices/{id}", `{"last_term":"2033-1"}`).status() == 200
+    expect amend(cora, id, `{"last_term":"2033-1"}`).status() == 200
   }
 
   withdrawn = ids.pop() else panic("there are twelve")
-  expect cora.patch("/apprentices/{withdrawn}", `{"status":"withdrawn"}`).status() == 200
+  expect amend(cora, withdrawn, `{"status":"withdrawn"}`).status() == 200
   ids
 }
 
@@ -104,7 +104,7 @@ test "suggested runs are planned for just those whose plans have them once they'
     for id in ids[..5] {
       last = samples.term(cora.get("/apprentices/{id}").text_at("last_term"))
       body = json.object().put("last_term", "{Term(Int(last) + 1)}").finish()
-      expect cora.patch("/apprentices/{id}", body).status() == 200
+      expect amend(cora, id, body).status() == 200
     }
 
     expect_review_to_foresee(cora, ids)

@@ -1,6 +1,6 @@
 import tasks
-import server/scenarios { anonymous, kill, start }
-import ./scenes { hire, log_in, open_draft, set_term, with_server }
+import server/scenarios { anonymous }
+import ./scenes { hire, log_in, open_draft, restart, set_term, with_server }
 
 with scenarios
 
@@ -13,8 +13,7 @@ test "the coordinator opens one draft at a time, and it survives a crash" {
     expect cora.post("/draft", `{"year":2028}`).text_at("error") == "bad_year"
     expect cora.post("/draft", `{"year":2027}`).status() == 201
 
-    kill()
-    start([])
+    restart()
     expect cora.post("/draft", `{"year":2027}`).text_at("error") == "draft_open"
   })
 }

@@ -3,8 +3,8 @@ import tasks
 import server/scenarios { TestClient, anonymous }
 import ./catalog { Catalog, Course }
 import ./samples { course, edition, next_edition, requirement }
-import ./scenes { enroll_from_2026, log_in, plan_of, retire_gas, schedule_run, set_term }
-import ./scenes { with_server }
+import ./scenes { amend, enroll_from_2026, log_in, plan_of, restart, retire_gas, schedule_run }
+import ./scenes { set_term, with_server }
 
 with scenarios
 
@@ -61,8 +61,7 @@ test "a plan takes an extra run of a retired course or another, and no edition s
       expect plan_of(cora, bo) == "2027-1 GAS (last_run)"
       expect plan_of(cora, cy) == "2027-1 SAFE, 2027-2 PIPE (extra_run)"
       expect anonymous().get("/editions/2027").body == edition
-      scenarios.kill()
-      scenarios.start([])
+      restart()
     }
   })
 }
@@ -156,8 +155,7 @@ test "an extra run that clashes with a last run takes away no plan" {
     schedule_run(cora, "SAFE/2027-2")
     ann = early else enroll_ann(cora)
     expect_safe2_and_gas(cora, ann)
-    scenarios.kill()
-    scenarios.start([])
+    restart()
     expect_safe2_and_gas(cora, ann)
     expect cora.get("/review").body == `{"term":"2027-1","suggested_runs":[],"apprentices":[]}`
 
@@ -208,19 +206,18 @@ test "runs that are scheduled while a record changes take away no plan, even aft
     cora = log_in("cora")
     for published in [own, next] { scenes.publish_edition(cora, published) }
     ann = scenes.enroll_welder(cora, "ann", who)
-    expect cora.patch("/apprentices/{ann}", `{"status":"withdrawn"}`).status() == 200
+    expect amend(cora, ann, `{"status":"withdrawn"}`).status() == 200
     had_plan = simulate(only: [], () => tasks.map_index(3, at => {
       if at < 2 {
         schedule_run(cora, ["C0/2027-2", "C1/2050-1"][at])
         return false
       }
 
-      expect cora.patch("/apprentices/{ann}", `{"status":"current"}`).status() == 200
+      expect amend(cora, ann, `{"status":"current"}`).status() == 200
       plan_of(cora, ann) is not none
     }))[2]
 
-    scenarios.kill()
-    scenarios.start([])
+    restart()
     expect listed() == ["2027-2 C0", "2050-1 C1"]
     expect (plan_of(cora, ann) is not none) == had_plan
   })
@@ -251,7 +248,7 @@ test "a run can be cancelled unless a current apprentice would lose their plan" 
     expect refusal(cora, "DELETE", "GAS/2027-3") == "409 run_needed"
     expect listed() == ["2027-3 GAS"]
 
-    expect cora.patch("/apprentices/{ann}", `{"status":"withdrawn"}`).status() == 200
+    expect amend(cora, ann, `{"status":"withdrawn"}`).status() == 200
     expect cora.delete("/extra-runs/GAS/2027-3").status() == 204
     expect refusal(cora, "DELETE", "GAS/2027-3") == "404 not_found"
     expect listed() == []
@@ -313,7 +310,7 @@ test "a cancellation goes by the records as they are when it's saved" {
         return (cora.delete("/extra-runs/GAS/2027-2").status() == 204)
       }
 
-      _ = cora.patch("/apprentices/{ann}", `{"last_term":"?"}`.replace("?", last_term))
+      _ = amend(cora, ann, `{"last_term":"?"}`.replace("?", last_term))
       plan_of(cora, ann) is not none
     }))
 
@@ -399,11 +396,11 @@ test "someone who has completed holds up no cancellation, and is reviewed once t
     publish_gas(cora)
     ann = enroll_from_2026(cora, "ann", "WELD", "2026-2")
     schedule_run(cora, "GAS/2026-2")
-    expect cora.patch("/apprentices/{ann}", `{"status":"completed"}`).status() == 200
+    expect amend(cora, ann, `{"status":"completed"}`).status() == 200
     expect cora.delete("/extra-runs/GAS/2026-2").status() == 204
     expect cora.get("/review").json_at("apprentices") == "[]"
 
-    expect cora.patch("/apprentices/{ann}", `{"status":"current"}`).status() == 200
+    expect amend(cora, ann, `{"status":"current"}`).status() == 200
     review = cora.get("/review")
     expect review.json_at("suggested_runs") == "[]"
     expect review.int_at("apprentices.size") == 1 and review.text_at("apprentices.0.id") == ann

@@ -5,7 +5,7 @@ import server/scenarios { TestClient }
 import ./apprentice { Pass }
 import ./catalog { Catalog, Code, Prerequisites, Program, Terms }
 import ./samples { course, requirement }
-import ./scenes { enroll, log_in, record_pass, set_term, with_server }
+import ./scenes { amend, enroll, log_in, record_pass, restart, set_term, with_server }
 import ./terms { Term, term_of }
 
 with scenarios
@@ -86,10 +86,7 @@ test "whoever passes just what a plan shows next sees the rest of it, or a plan 
     for offset in 0..9 {
       term = Term(Int(term_of(2026, 1)) + offset)
       set_term(cora, "{term}")
-      if rng.below(3) == 0 {
-        scenarios.kill()
-        scenarios.start([])
-      }
+      if rng.below(3) == 0 { restart() }
 
       for edit follower in followers { follower.study(cora, term, edit rng) }
     }
@@ -141,7 +138,7 @@ test "whoever transfers keeps their passes, and is shown only plans that meet th
         follower.study(cora, term, edit rng)
         passes = cora.get("/apprentices/{id}").json_at("passes")
         program: Code = "P{rng.below(programs)}"
-        reply = cora.patch("/apprentices/{id}", json.object().put("program", program).finish())
+        reply = amend(cora, id, json.object().put("program", program).finish())
         expect reply.json_at("passes") == passes
         if scenes.plan_of(cora, id) is none { continue }
         expect_plan_to_meet(program, edition, cora, id)

@@ -70,7 +70,7 @@ fn recruit(edit rng: random.Rng, program: Code, edition: Year) -> Candidate {
     max_credits_per_term: 2 + rng.below(4),
   }
 
-  Candidate { id: who.name, who, earlier: [], has_exception: false }
+  samples.candidate(who, who.name)
 }
 
 // The model numbers terms from 0 for 2026-1, and has an edition for each year from then on.
@@ -357,7 +357,7 @@ fn brief_recruit(edit rng: random.Rng, id: Str) -> Candidate {
     max_credits_per_term: 3 + rng.below(3),
   }
 
-  Candidate { id, who, earlier: [], has_exception: false }
+  samples.candidate(who, id)
 }
 
 test "where apprentices compete for the terms of last runs, none is missing and none is needless" {

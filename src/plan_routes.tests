@@ -1,7 +1,7 @@
 import tasks
 import server/scenarios
 import ./samples { course, edition, requirement }
-import ./scenes { enroll, join, log_in, publish_2026, publish_shop, record_pass, set_term }
+import ./scenes { enroll, join, log_in, publish_2026, publish_shop, record_pass, restart, set_term }
 import ./scenes { steps_of, with_server }
 
 with scenarios
@@ -103,8 +103,7 @@ test "an apprentice who passes what a first plan shows sees the rest of it, also
     set_term(cora, "2026-2")
     expect steps_of(ann) == "2026-2 TIG"
 
-    scenarios.kill()
-    scenarios.start([])
+    restart()
     expect steps_of(ann) == "2026-2 TIG"
   })
 }

@@ -8,7 +8,7 @@ test "scheduling tries someone again once their record or the school has changed
   (own, next, who) = samples.only_just_planned()
   school = samples.school_of([own, next])
   run = Run { course: "C0", term: samples.term("2027-2") }
-  ann = Candidate { id: "ann", who, earlier: [], has_exception: false }
+  ann = samples.candidate(who)
   first = Rehearsal { action: :schedule, run }.next_round(school, [ann], Budget(0))
   expect first.found.to_keep.keys() == ["ann"]
 
@@ -23,7 +23,7 @@ test "cancelling tries someone again once their record or the school has changed
   own = edition([("GAS", course([1]))], [requirement(["GAS"])])
   runs = ["2027-2", "2027-3"].map(when => Run { course: "GAS", term: samples.term(when) })
   school = samples.school_of([own], "2027-2", runs)
-  ann = Candidate { id: "ann", who: samples.welder("2027-3"), earlier: [], has_exception: false }
+  ann = samples.candidate(samples.welder("2027-3"))
   budget = Budget(allowance.cancelling_in_change)
   first = Rehearsal { action: :cancel, run: runs[0] }.next_round(school, [ann], budget)
   expect not first.found.has_given_up

@@ -1,13 +1,9 @@
 import random
 import ./apprentice { Apprentice }
 import ./catalog { Code, Course }
-import ./samples { course, edition, next_edition, requirement, school_of, term, welder }
+import ./samples { candidate, course, edition, next_edition, requirement, school_of, term, welder }
 import ./small_schools { can_finish, small_codes }
 import ./terms
-
-fn candidate(who: Apprentice, has_exception: Bool = false) -> Candidate {
-  Candidate { id: who.name, who, earlier: [], has_exception }
-}
 
 // The last runs, as in "A 2027-1", and whether each candidate has a plan.
 fn proposed(

@@ -1,5 +1,6 @@
 import server/scenarios { Reply, TestClient, anonymous }
-import ./scenes { enroll_from_2026, log_in, plan_of, retire_gas, schedule_run, with_server }
+import ./scenes { amend, enroll_from_2026, log_in, plan_of, restart, retire_gas, schedule_run }
+import ./scenes { with_server }
 
 with scenarios
 
@@ -15,10 +16,6 @@ fn with_runs_in(review: Reply) -> List<Bool> {
 
 fn suggested_in(review: Reply) -> List<(Text, List<Text>)> {
   scenes.runs_in(review, "suggested_runs")
-}
-
-fn amend(cora: TestClient, id: Str, body: Str) {
-  expect cora.patch("/apprentices/{id}", body).status() == 200
 }
 
 test "the review lists the current apprentices who have no plan, in order of name" {
@@ -39,7 +36,7 @@ test "the review lists the current apprentices who have no plan, in order of nam
       == cora.get("/apprentices/{ann}/plan").json_at("not_found")
     expect not review.contains("with_last_term")
 
-    amend(cora, ed, each(`{"status":"withdrawn"}`, `{"status":"completed"}`))
+    expect amend(cora, ed, each(`{"status":"withdrawn"}`, `{"status":"completed"}`)).status() == 200
     expect names_in(cora.get("/review")) == ["ann", "di"]
   })
 }
@@ -55,7 +52,7 @@ test "the review gives the earliest later last term that would do" {
     // PIPE isn't retired.
     expect suggested_in(review) == [] and with_runs_in(review) == [false]
 
-    amend(cora, cy, `{"last_term":"2027-3"}`)
+    expect amend(cora, cy, `{"last_term":"2027-3"}`).status() == 200
     expect plan_of(cora, cy) == "2027-1 SAFE, 2027-3 PIPE"
     expect names_in(cora.get("/review")) == []
   })
@@ -101,11 +98,6 @@ test "only the coordinator sees the review, which ignores the draft and changes 
     expect cora.get("/review").body == before
     expect cora.get("/draft/check").int_at("revision") == revision
   })
-}
-
-fn restart() {
-  scenarios.kill()
-  scenarios.start([])
 }
 
 test "the review suggests a run of a course whose last run comes too soon, and that run works" {
@@ -173,7 +165,7 @@ test "someone who needs both time and a run is offered the run once they have th
     retire_gas(cora)
     ed = enroll_from_2026(cora, "ed", "WELD", "2027-1")
     expect suggested_in(cora.get("/review")) == []
-    amend(cora, ed, `{"last_term":"2027-2"}`)
+    expect amend(cora, ed, `{"last_term":"2027-2"}`).status() == 200
     expect suggested_in(cora.get("/review")) == [("GAS/2027-2", [ed])]
   })
 }

@@ -1,6 +1,7 @@
 // Small schools for tests of plans.
 import random
 import ./apprentice { Apprentice, Pass }
+import ./candidate { Candidate }
 import ./catalog { Catalog, Code, Course, Credits, Listed, Prerequisites, Program, Requirement }
 import ./catalog { RequiredCredits, Terms }
 import ./school { Run, School }
@@ -49,6 +50,11 @@ pub fn welder(last_term: Str, passed: [Code] = [], max_credits: Credits = 8) -> 
     max_credits_per_term: max_credits,
     passes: Map.of(passed, code => (code, Pass { term: term("2026-1"), credits: 4 })),
   }
+}
+
+// Someone who hasn't been given a plan before.
+pub fn candidate(who: Apprentice, id: Str = "ann", has_exception: Bool = false) -> Candidate {
+  Candidate { id, who, earlier: [], has_exception }
 }
 
 // The 2026 edition, whose program takes all of its courses, and the next, which replaces nearly all

@@ -12,6 +12,11 @@ pub fn with_server(scene: fn()) {
   scenarios.run(main.main, settings: settings, scene)
 }
 
+pub fn restart() {
+  scenarios.kill()
+  scenarios.start([])
+}
+
 // Starts the server again, with this coordinator in its settings.
 pub fn restart_with(name: Str) {
   scenarios.start(["COORDINATOR_NAME={name}", "COORDINATOR_PASSWORD={name} password"])
@@ -224,6 +229,10 @@ pub fn enroll_welder(cora: TestClient, name: Str, who: Apprentice) -> Text {
   id
 }
 
+pub fn amend(client: TestClient, id: Str, body: Str) -> Reply {
+  client.patch("/apprentices/{id}", body)
+}
+
 pub fn record_pass(cora: TestClient, id: Str, code: Str, term: Str) -> Reply {
   cora.put("/apprentices/{id}/passes/{code}", json.object().put("term", term).finish())
 }
@@ -231,30 +240,22 @@ pub fn record_pass(cora: TestClient, id: Str, code: Str, term: Str) -> Reply {
 // The plan that an apprentice sees, as in "2027-1 SAFE, 2027-2 GAS".
 pub fn steps_of(client: TestClient) -> Text { steps_in(client.get("/me/plan")).join(", ") }
 
-pub fn steps_in(reply: Reply) -> List<Text> {
-  var steps = List<Text>()
-  for term in 0..reply.int_at("plan.terms.size") {
-    at = "plan.terms.{term}"
-    for course in 0..reply.int_at("{at}.courses.size") {
-      steps.push("{reply.text_at("{at}.term")} {reply.text_at("{at}.courses.{course}.code")}")
-    }
-  }
-
-  steps
-}
-
 // An apprentice's plan with its flags, as in "2027-1 SAFE, 2027-2 GAS (extra_run)", if they have
 // one.
 pub fn plan_of(cora: TestClient, id: Str) -> Text? {
   reply = cora.get("/apprentices/{id}/plan")
   if reply.contains("not_found") { return none }
+  steps_in(reply, flags: ["last_run", "extra_run"]).join(", ")
+}
 
+// Each course of the plan in a reply, with its term and any of these flags that it has.
+pub fn steps_in(reply: Reply, flags: [Str] = []) -> List<Text> {
   var steps = List<Text>()
   for term in 0..reply.int_at("plan.terms.size") {
     for course in 0..reply.int_at("plan.terms.{term}.courses.size") {
       at = "plan.terms.{term}.courses.{course}"
       var step = "{reply.text_at("plan.terms.{term}.term")} {reply.text_at("{at}.code")}"
-      for flag in ["last_run", "extra_run"] {
+      for flag in flags {
         if reply.json_at("{at}.{flag}") == "true" { step += " ({flag})" }
       }
 
@@ -262,7 +263,7 @@ pub fn plan_of(cora: TestClient, id: Str) -> Text? {
     }
   }
 
-  steps.join(", ")
+  steps
 }
 
 // Each run in this field of a check or a review, as in "GAS/2027-2", with the ids that it's planned

@@ -1,5 +1,6 @@
 // These tests break each rule in `State.rules` on purpose. The routes never do, so nothing else
 // would notice if a rule were weakened or removed.
+import ./samples
 
 // Returns the name of the rule that this edit breaks, if it breaks one.
 fn broken_rule(before: State, role: Int, make_edit: fn(edit State)) -> Text? {
@@ -54,16 +55,7 @@ test "only the coordinator opens or discards a draft, and only the staff change 
     == "only the staff change the draft"
 }
 
-fn welder(edition: Year = 2026) -> Apprentice {
-  Apprentice {
-    name: "ann",
-    program: "WELD",
-    edition,
-    first_term: terms.term_of(2026, 1),
-    last_term: terms.term_of(2028, 3),
-    max_credits_per_term: 8,
-  }
-}
+const ann = samples.welder("2028-3")
 
 // Ann is enrolled under the 2026 edition, whose two programs need the same one course.
 fn with_ann() -> State {
@@ -78,7 +70,7 @@ fn with_ann() -> State {
 
   var state = State { term: terms.term_of(2027, 1) }
   state.editions.insert(2026, Frozen.of(edition))
-  state.apprentices.insert("ann", welder())
+  state.apprentices.insert("ann", ann)
   state
 }
 
@@ -98,22 +90,23 @@ test "an apprentice keeps their edition, and is in one of its programs" {
   before.editions.insert(2027, Frozen.of(next))
 
   rule = "an apprentice keeps their edition, and is in one of its programs"
-  expect broken_by_saving(before, "bo", welder(2027)) is none
-  expect broken_by_saving(before, "bo", welder(2028)) == rule
-  expect broken_by_saving(before, "ann", welder(2027)) == rule
-  expect broken_by_saving(before, "ann", Apprentice { ..welder(), program: "FIT" }) is none
-  expect broken_by_saving(before, "ann", Apprentice { ..welder(2027), program: "NEW" }) == rule
+  expect broken_by_saving(before, "bo", Apprentice { ..ann, edition: 2027 }) is none
+  expect broken_by_saving(before, "bo", Apprentice { ..ann, edition: 2028 }) == rule
+  expect broken_by_saving(before, "ann", Apprentice { ..ann, edition: 2027 }) == rule
+  expect broken_by_saving(before, "ann", Apprentice { ..ann, program: "FIT" }) is none
+  expect broken_by_saving(before, "ann", Apprentice { ..ann, edition: 2027, program: "NEW" })
+    == rule
   expect broken_by_saving(before, each("ann", "bo"), Apprentice {
-    ..welder(),
+    ..ann,
     program: each("X", "NEW"),
   }) == rule
 
-  expect broken_by_saving(before, "bo", welder(), roles.instructor)
+  expect broken_by_saving(before, "bo", ann, roles.instructor)
     == "only the coordinator changes anything but the draft"
 }
 
 test "a transfer never loses or changes a pass" {
-  var before = with_ann(), who = welder()
+  var before = with_ann(), who = ann
   who.passes["GAS"] = apprentice.Pass { term: who.first_term, credits: 3 }
   before.apprentices.put("ann", who)
   expect broken_by_saving(before, "ann", Apprentice { ..who, program: "FIT" }) is none
@@ -125,7 +118,7 @@ test "a transfer never loses or changes a pass" {
 }
 
 test "current apprentices and their passes are limited" {
-  var before = with_ann(), who = welder()
+  var before = with_ann(), who = ann
   for number in 0..200 {
     who.passes["C{number}"] = apprentice.Pass { term: who.first_term, credits: 1 }
   }
@@ -134,10 +127,9 @@ test "current apprentices and their passes are limited" {
   who.passes["EXTRA"] = apprentice.Pass { term: who.first_term, credits: 1 }
   expect broken_by_saving(before, "ann", who) == "An apprentice can have at most 200 passes."
 
-  for number in 1..5_000 { before.apprentices.insert("{number}", welder()) }
-  expect broken_by_saving(before, "bo", Apprentice { ..welder(), status: :completed }) is none
-  expect broken_by_saving(before, "bo", welder())
-    == "There can be at most 5,000 current apprentices."
+  for number in 1..5_000 { before.apprentices.insert("{number}", ann) }
+  expect broken_by_saving(before, "bo", Apprentice { ..ann, status: :completed }) is none
+  expect broken_by_saving(before, "bo", ann) == "There can be at most 5,000 current apprentices."
 }
 
 fn excuse(edit state: State, year: Year, id: Str) {
@@ -180,9 +172,9 @@ test "a release gives each current apprentice a verified plan or an exception" {
   excuse(edit before, 2027, "ann")
   expect broken_by_release(before, none) is none
 
-  before.apprentices.insert("bo", Apprentice { ..welder(), status: :withdrawn })
+  before.apprentices.insert("bo", Apprentice { ..ann, status: :withdrawn })
   expect broken_by_release(before, none) is none
-  before.apprentices.insert("cy", welder())
+  before.apprentices.insert("cy", ann)
   expect broken_by_release(before, none) == rule
 }
 

@@ -1,11 +1,7 @@
 import random
 import ./catalog { Catalog, Course }
-import ./samples { course, edition, next_edition, requirement, school_of, term, welder }
+import ./samples { candidate, course, edition, next_edition, requirement, school_of, term, welder }
 import ./terms
-
-fn candidate(id: Str, last_term: Str, passed: [Code]) -> Candidate {
-  Candidate { id, who: welder(last_term, passed), earlier: [], has_exception: false }
-}
 
 // The runs, as in "A 2027-1", and whether each apprentice would have a plan.
 fn suggested(school: School, stranded: [Candidate]) -> (List<Text>, List<Bool>) {
@@ -26,21 +22,21 @@ test "a course is suggested only for a term in which it's retired" {
   var own = three_courses()
   own.courses["B"].terms = [1]
   school = school_of([own, next_edition(own, retired: ["B"])], "2026-2")
-  expect suggested(school, [candidate("ann", "2026-3", ["A", "C"])]) == ([], [false])
-  expect suggested(school, [candidate("ann", "2027-1", ["A", "C"])]) == (["B 2027-1"], [true])
+  expect suggested(school, [candidate(welder("2026-3", ["A", "C"]))]) == ([], [false])
+  expect suggested(school, [candidate(welder("2027-1", ["A", "C"]))]) == (["B 2027-1"], [true])
 
   // This one is brought back, but too late.
   later = [own, next_edition(own, retired: ["B"]), Catalog { ..own, year: 2028 }]
-  expect suggested(school_of(later), [candidate("ann", "2027-3", ["A", "C"])])
+  expect suggested(school_of(later), [candidate(welder("2027-3", ["A", "C"]))])
     == (["B 2027-1"], [true])
 }
 
 test "where only a few more runs can be scheduled, they go to those whom they serve in full" {
   editions = [three_courses(), next_edition(three_courses(), retired: ["A", "B", "C"])]
   stranded = [
-    candidate("ann", "2027-2", ["B"]),
-    candidate("bo", "2027-1", ["A", "C"]),
-    candidate("cy", "2027-1", ["A", "C"]),
+    candidate(welder("2027-2", ["B"])),
+    candidate(welder("2027-1", ["A", "C"]), "bo"),
+    candidate(welder("2027-1", ["A", "C"]), "cy"),
   ]
   (room, runs, served) = each(
     (0, "", [false, false, false]),
@@ -60,7 +56,7 @@ test "a run that the trial left in for want of effort is dropped" {
   own = edition([("A", course()), ("B", course())], [requirement(["A", "B"], 4)])
   school = school_of([own, next_edition(own, retired: ["A", "B"])])
   runs = [Run { course: "A", term: term("2027-1") }, Run { course: "B", term: term("2027-1") }]
-  needy = [candidate("ann", "2027-1", []), candidate("bo", "2027-1", [])]
+  needy = [candidate(welder("2027-1")), candidate(welder("2027-1"), "bo")]
   var shortlist = Shortlist { runs, taken: [[runs[0]], [runs[1]]] }
   var budget = Budget(allowance.planning_everyone)
   expect shortlist.drop_needless_runs(school, needy, edit budget).runs == [runs[0]]
@@ -112,11 +108,7 @@ test "someone who has fallen behind many last runs is served if running those co
       continue
     }
 
-    if suggested(school, [Candidate { id: "ann", who, earlier: [], has_exception: false }]).1[0] {
-      served += 1
-    } else {
-      missed.push(seed)
-    }
+    if suggested(school, [candidate(who)]).1[0] { served += 1 } else { missed.push(seed) }
   }
 
   expect missed == [] and served > 400

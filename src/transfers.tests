@@ -2,14 +2,10 @@
 import json
 import tasks
 import server/scenarios { Reply, TestClient }
-import ./scenes { enroll, join, log_in, needs_safe_and, plan_of, record_pass, retire_gas, steps_of }
-import ./scenes { approval, with_server }
+import ./scenes { amend, approval, enroll, join, log_in, needs_safe_and, plan_of, record_pass }
+import ./scenes { restart, retire_gas, steps_of, with_server }
 
 with scenarios
-
-fn amend(client: TestClient, id: Str, body: Str) -> Reply {
-  client.patch("/apprentices/{id}", body)
-}
 
 fn transfer(client: TestClient, id: Str, program: Str) -> Reply {
   amend(client, id, json.object().put("program", program).finish())
@@ -46,8 +42,7 @@ test "a transfer changes just the program, and can be undone though the old one 
     expect reply.status() == 200 and reply.body == record.replace(`"WELD"`, `"FIT"`)
     expect_pipe_to_finish_fit(ann)
 
-    scenarios.kill()
-    scenarios.start([])
+    restart()
     expect_pipe_to_finish_fit(ann)
     expect transfer(cora, id, "FIT").body == reply.body
     expect_pipe_to_finish_fit(ann)
