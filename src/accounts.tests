@@ -1,6 +1,7 @@
 import tasks
 import server/scenarios { TestClient, anonymous }
-import ./scenes { hire, restart_with, try_login, with_server }
+import ./sample_editions { safe_gas_pipe }
+import ./scenes { hire, publish_editions, restart_with, try_login, with_server }
 
 with scenarios
 
@@ -83,7 +84,7 @@ test "a coordinator can remove another for good, but not themselves or anyone el
 test "what a removed coordinator published or recorded stays" {
   with_server(() => {
     cora = scenes.log_in("cora")
-    scenes.publish_2026(cora)
+    publish_editions(cora, [safe_gas_pipe()])
     invitation = scenes.enroll(cora, "ann", "2026-1", "2027-3")
     id = invitation.text_at("id")
     _ = scenes.record_pass(cora, id, "SAFE", "2026-1")

@@ -1,12 +1,13 @@
 import server/scenarios
-import ./scenes { join, log_in, open_draft, publish, publish_2026, with_server }
+import ./sample_editions { safe_gas_pipe }
+import ./scenes { join, log_in, open_draft, publish, publish_editions, with_server }
 
 with scenarios
 
 test "an apprentice enrolls under the edition that's in force in their first term" {
   with_server(() => {
     cora = log_in("cora")
-    publish_2026(cora)
+    publish_editions(cora, [safe_gas_pipe()])
     open_draft(cora, 2027)
     _ = publish(cora)
     expect join(scenes.enroll(cora, "ann", "2026-3", "2028-3")).get("/me").int_at("edition") == 2026
@@ -30,7 +31,7 @@ test "an apprentice enrolls under the edition that's in force in their first ter
 test "the coordinator records passes and changes limits, but not the promise" {
   with_server(() => {
     cora = log_in("cora")
-    publish_2026(cora)
+    publish_editions(cora, [safe_gas_pipe()])
     invitation = scenes.enroll(cora, "ann", "2026-1", "2027-3")
     (ann, id) = (join(invitation), invitation.text_at("id"))
     expect scenes.record_pass(ann, id, "SAFE", "2026-1").status() == 403

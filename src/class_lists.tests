@@ -5,7 +5,7 @@ import random
 import server/scenarios { Reply, TestClient }
 import ./catalog { Catalog }
 import ./samples { course }
-import ./scenes { amend, log_in, runs_in, with_server }
+import ./scenes { amend, log_in, publish_editions, runs_in, with_server }
 import ./terms { Term }
 
 with scenarios
@@ -55,7 +55,7 @@ fn expect_class_lists(cora: TestClient, ids: [Text], runs: [(Text, List<Text>)])
 // Enrolls a class, and releases a renumbering. Returns their ids, and the check that was published.
 fn release_to_class(cora: TestClient, edit rng: random.Rng) -> (List<Text>, Reply) {
   (own, draft) = draw_editions(edit rng)
-  scenes.publish_edition(cora, own)
+  publish_editions(cora, [own])
   scenes.draft_edition(cora, draft)
   ids = enroll_class(cora, own, edit rng)
   for id in [ids[0], ids[6]] { excuse(cora, id) }
@@ -119,7 +119,7 @@ test "that includes those whose plans have to be kept while the runs are schedul
   (own, next) = samples.renumbered(36, edit rng)
   with_server(() => {
     cora = log_in("cora")
-    for published in [own, next] { scenes.publish_edition(cora, published) }
+    publish_editions(cora, [own, next])
     expect_review_to_foresee(cora, scenes.enroll_hurried(cora, own, 12, edit rng))
   })
 }
@@ -132,7 +132,7 @@ test "a suggested run is planned for people in order of name, including one with
   own.pair("TIG", "GAS")
   with_server(() => {
     cora = log_in("cora")
-    scenes.publish_edition(cora, own)
+    publish_editions(cora, [own])
     scenes.set_term(cora, "2027-1")
     cy = scenes.enroll_from_2026(cora, "Cy", "WELD", "2027-3")
     ann = scenes.enroll_from_2026(cora, "ann", "WELD", "2027-3")

@@ -1,5 +1,6 @@
 import server/scenarios { anonymous }
-import ./scenes { log_in, open_draft, with_server }
+import ./sample_editions { safe_gas_pipe }
+import ./scenes { log_in, open_draft, publish_editions, with_server }
 
 with scenarios
 
@@ -32,7 +33,7 @@ test "anyone can read a published edition, and the next draft doesn't change it"
 test "a last run is announced by hand, and later drafts keep it until it has happened" {
   with_server(() => {
     cora = log_in("cora")
-    scenes.publish_2026(cora)
+    publish_editions(cora, [safe_gas_pipe()])
     ann = scenes.join(scenes.enroll(cora, "ann", "2026-1", "2029-3"))
     open_draft(cora, 2027)
     path = "/draft/last-runs/GAS"

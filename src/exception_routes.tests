@@ -1,6 +1,6 @@
 import server/scenarios
-import ./samples { course, edition, requirement }
-import ./scenes { enroll, join, log_in, open_draft, publish, publish_2026, with_server }
+import ./sample_editions { just_gas, safe_gas_pipe }
+import ./scenes { enroll, join, log_in, open_draft, publish, publish_editions, with_server }
 
 with scenarios
 
@@ -9,7 +9,7 @@ const transfer = `{"reason":"Finishing at Northside"}`
 test "an exception is for one edition, and its apprentice sees it once that's published" {
   with_server(() => {
     cora = log_in("cora")
-    publish_2026(cora)
+    publish_editions(cora, [safe_gas_pipe()])
     invitation = enroll(cora, "ann", "2026-1", "2027-1")
     (ann, path) = (join(invitation), "/draft/exceptions/{invitation.text_at("id")}")
     expect cora.put(path, transfer).text_at("error") == "no_draft"
@@ -32,7 +32,7 @@ test "an exception is for one edition, and its apprentice sees it once that's pu
 test "an exception can be withdrawn, and goes with a discarded draft" {
   with_server(() => {
     cora = log_in("cora")
-    publish_2026(cora)
+    publish_editions(cora, [safe_gas_pipe()])
     path = "/draft/exceptions/{enroll(cora, "ann", "2026-1", "2027-1").text_at("id")}"
     open_draft(cora, 2027)
     for undo in [copy path, "/draft"] {
@@ -46,7 +46,7 @@ test "an exception can be withdrawn, and goes with a discarded draft" {
 test "deleting an enrollment removes the draft's exception for it, and leaves a published one" {
   with_server(() => {
     cora = log_in("cora")
-    scenes.publish_edition(cora, edition([("GAS", course([3]))], [requirement(["GAS"])]))
+    publish_editions(cora, [just_gas()])
     ann = enroll(cora, "ann", "2026-1", "2027-3").text_at("id")
     expect cora.post("/draft", `{"year":2027}`).status() == 201
     expect cora.put("/draft/exceptions/{ann}", transfer).status() == 204

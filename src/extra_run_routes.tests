@@ -1,10 +1,10 @@
 import random
 import tasks
 import server/scenarios { TestClient, anonymous }
-import ./catalog { Catalog, Course }
+import ./sample_editions { day_and_evening, just_gas, until_gas_retires }
 import ./samples { course, edition, next_edition, requirement }
-import ./scenes { amend, enroll_from_2026, log_in, plan_of, restart, retire_gas, schedule_run }
-import ./scenes { set_term, with_server }
+import ./scenes { amend, enroll_from_2026, log_in, plan_of, publish_editions, restart }
+import ./scenes { schedule_run, set_term, with_server }
 
 with scenarios
 
@@ -24,7 +24,7 @@ fn refusal(client: TestClient, method: Str, run: Str) -> Text {
 test "the coordinator schedules a course in a term that it doesn't run in, and anyone can see that" {
   with_server(() => {
     cora = log_in("cora")
-    retire_gas(cora)
+    publish_editions(cora, until_gas_retires())
     for run in ["GAS/2026-3", "NOPE/2026-3", "SAFE/2026-3"] {
       expect refusal(cora, "PUT", run) == "409 past_term"
     }
@@ -47,7 +47,7 @@ test "the coordinator schedules a course in a term that it doesn't run in, and a
 test "a plan takes an extra run of a retired course or another, and no edition shows it" {
   with_server(() => {
     cora = log_in("cora")
-    retire_gas(cora)
+    publish_editions(cora, until_gas_retires())
     ann = enroll_from_2026(cora, "ann", "WELD", "2027-2")
     bo = enroll_from_2026(cora, "bo", "WELD", "2027-1")
     cy = enroll_from_2026(cora, "cy", "FIT", "2027-2")
@@ -69,7 +69,7 @@ test "a plan takes an extra run of a retired course or another, and no edition s
 test "an extra run outlasts a release, and is as that edition describes it" {
   with_server(() => {
     cora = log_in("cora")
-    retire_gas(cora)
+    publish_editions(cora, until_gas_retires())
     ann = enroll_from_2026(cora, "ann", "WELD", "2028-1")
     schedule_run(cora, "GAS/2028-1")
     expect cora.post("/draft", `{"year":2028}`).status() == 201
@@ -100,7 +100,7 @@ test "at most 1,000 extra runs aren't past" {
   set_time_limit(2m)
   with_server(() => {
     cora = log_in("cora")
-    retire_gas(cora)
+    publish_editions(cora, until_gas_retires())
     schedule_run(cora, "PIPE/2027-1")
     scenes.schedule_far_runs(cora, 999)
     expect refusal(cora, "PUT", "GAS/2027-2") == "409 too_many_runs"
@@ -117,23 +117,6 @@ test "at most 1,000 extra runs aren't past" {
   })
 }
 
-// WELD takes SAFE, GAS and twelve courses that each have an equivalent. The 2027 edition replaces
-// SAFE with SAFE2, and gives GAS a last run in 2027-2.
-fn day_and_evening() -> (Catalog, Catalog) {
-  var courses: List<(Code, Course)> = [("SAFE", course(credits: 2)), ("GAS", course())]
-  for kind in ["D", "E"] {
-    for number in 1..=12 { courses.push(("{kind}{number}", course(credits: 3))) }
-  }
-
-  var own = edition(courses, [requirement(courses[..14].map(each => copy each.0))])
-  for number in 1..=12 { own.pair("D{number}", "E{number}") }
-  var next = next_edition(own, retired: ["SAFE", "GAS"])
-  next.courses["SAFE2"] = course(credits: 3)
-  next.pair("SAFE", "SAFE2")
-  next.last_runs["GAS"] = samples.term("2027-2")
-  (own, next)
-}
-
 // She has room for one course a term.
 fn enroll_ann(cora: TestClient) -> Text {
   scenes.enroll(cora, "ann", "2026-3", "2036-2", max_credits: 4).text_at("id")
@@ -148,7 +131,7 @@ test "an extra run that clashes with a last run takes away no plan" {
   (own, next) = day_and_evening()
   with_server(() => {
     cora = log_in("cora")
-    for published in [own, next] { scenes.publish_edition(cora, published) }
+    publish_editions(cora, [own, next], despite: ["WELD"])
     early: Text? = if each(true, false) { enroll_ann(cora) } else { none }
     if early is some(id) { expect_safe2_and_gas(cora, id) }
 
@@ -170,7 +153,7 @@ test "nor does a last run that's set by hand" {
   (own, next) = day_and_evening()
   with_server(() => {
     cora = log_in("cora")
-    scenes.publish_edition(cora, own)
+    publish_editions(cora, [own])
     ann = enroll_ann(cora)
     scenes.draft_edition(cora, next)
     expect cora.get("/draft/check").text_at("apprentices.0.standing") == "planned"
@@ -188,7 +171,7 @@ test "whichever runs are scheduled, everyone who had a plan still has one" {
   (own, next) = samples.renumbered(36, edit rng)
   with_server(() => {
     cora = log_in("cora")
-    for published in [own, next] { scenes.publish_edition(cora, published) }
+    publish_editions(cora, [own, next])
     ids = scenes.enroll_hurried(cora, own, 12, edit rng)
     var planned = ids.filter(id => plan_of(cora, id) is not none)
     for code in rng.sample(next.retired_without_run(samples.term("2027-1")), 8) {
@@ -204,7 +187,7 @@ test "runs that are scheduled while a record changes take away no plan, even aft
   (own, next, who) = samples.only_just_planned()
   with_server(() => {
     cora = log_in("cora")
-    for published in [own, next] { scenes.publish_edition(cora, published) }
+    publish_editions(cora, [own, next])
     ann = scenes.enroll_welder(cora, "ann", who)
     expect amend(cora, ann, `{"status":"withdrawn"}`).status() == 200
     had_plan = simulate(only: [], () => tasks.map_index(3, at => {
@@ -225,7 +208,7 @@ test "runs that are scheduled while a record changes take away no plan, even aft
 
 // Returns the id of Ann, who can take GAS in either of its two extra runs.
 fn with_two_runs(cora: TestClient) -> Text {
-  retire_gas(cora)
+  publish_editions(cora, until_gas_retires())
   for run in ["GAS/2027-2", "GAS/2027-3"] { schedule_run(cora, run) }
   enroll_from_2026(cora, "ann", "WELD", "2027-3")
 }
@@ -259,7 +242,7 @@ test "only the coordinator changes extra runs, and one that's past stays" {
   with_server(() => {
     cora = log_in("cora")
     expect refusal(cora, "DELETE", "PIPE/2027-1") == "404 not_found"
-    retire_gas(cora)
+    publish_editions(cora, until_gas_retires())
     schedule_run(cora, "PIPE/2027-1")
     ann = scenes.join(scenes.enroll(cora, "ann", "2026-1", "2027-3"))
     for other in [scenes.hire(cora, "ivan"), ann] {
@@ -333,15 +316,10 @@ test "whatever fails, an acknowledged cancellation is kept, and a retry complete
   })
 }
 
-// Publishes a 2026 edition in which WELD is just GAS, which runs in third terms.
-fn publish_gas(cora: TestClient) {
-  scenes.publish_edition(cora, edition([("GAS", course([3]))], [requirement(["GAS"])]))
-}
-
 test "a new run draws someone whose plan is found afresh, but not someone with a released plan" {
   with_server(() => {
     cora = log_in("cora")
-    publish_gas(cora)
+    publish_editions(cora, [just_gas()])
     ann = enroll_from_2026(cora, "ann", "WELD", "2027-3")
     expect cora.post("/draft", `{"year":2027}`).status() == 201
     expect scenes.publish(cora).status() == 201
@@ -360,7 +338,7 @@ test "a new run draws someone whose plan is found afresh, but not someone with a
 test "a repeated request to schedule a run gets its first response, once it's cancelled or past" {
   with_server(() => {
     cora = log_in("cora")
-    publish_gas(cora)
+    publish_editions(cora, [just_gas()])
     retrying = cora.with_header("idempotency-key", "schedule-gas")
     schedule_run(retrying, "GAS/2026-2")
     expect cora.delete("/extra-runs/GAS/2026-2").status() == 204
@@ -377,7 +355,7 @@ test "a repeated request to schedule a run gets its first response, once it's ca
 test "a run that's past can't be cancelled, and is needed again once the term is put back" {
   with_server(() => {
     cora = log_in("cora")
-    publish_gas(cora)
+    publish_editions(cora, [just_gas()])
     ann = enroll_from_2026(cora, "ann", "WELD", "2026-2")
     schedule_run(cora, "GAS/2026-2")
     set_term(cora, "2026-3")
@@ -393,7 +371,7 @@ test "a run that's past can't be cancelled, and is needed again once the term is
 test "someone who has completed holds up no cancellation, and is reviewed once they're current" {
   with_server(() => {
     cora = log_in("cora")
-    publish_gas(cora)
+    publish_editions(cora, [just_gas()])
     ann = enroll_from_2026(cora, "ann", "WELD", "2026-2")
     schedule_run(cora, "GAS/2026-2")
     expect amend(cora, ann, `{"status":"completed"}`).status() == 200

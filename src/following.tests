@@ -5,7 +5,8 @@ import server/scenarios { TestClient }
 import ./apprentice { Pass }
 import ./catalog { Catalog, Code, Prerequisites, Program, Terms }
 import ./samples { course, requirement }
-import ./scenes { amend, enroll, log_in, record_pass, restart, set_term, with_server }
+import ./scenes { amend, enroll, log_in, publish_editions, record_pass, restart, set_term }
+import ./scenes { with_server }
 import ./terms { Term, term_of }
 
 with scenarios
@@ -13,15 +14,14 @@ with scenarios
 const programs = 8
 
 // Each program has two core courses, and two lists of electives that may overlap.
-fn publish_random_edition(cora: TestClient, edit rng: random.Rng) {
-  scenes.open_draft(cora, 2026)
+fn random_edition(edit rng: random.Rng) -> Catalog {
+  var edition = Catalog { year: 2026 }
   codes = List.filled_by<Code>(14, at => "C{at}")
   for at, code in codes {
     var places: Terms = [1, 2, 3], needs: Prerequisites = []
     if rng.below(2) == 0 { places = [1 + rng.below(3)] }
     if at > 0 and rng.below(2) == 0 { needs = [codes[rng.below(at)]] }
-    body = json.encode(course(places, needs, 1 + rng.below(4)))
-    expect cora.put("/draft/courses/{code}", body).status() == 204
+    edition.courses[code] = course(places, needs, 1 + rng.below(4))
   }
 
   for number in 0..programs {
@@ -32,11 +32,10 @@ fn publish_random_edition(cora: TestClient, edit rng: random.Rng) {
       requirement(copy pool[2..9], 3 + rng.below(5)),
       requirement(copy pool[7..], 3 + rng.below(5)),
     ]
-    body = json.encode(Program { title: "A program", requirements })
-    expect cora.put("/draft/programs/P{number}", body).status() == 204
+    edition.programs["P{number}"] = Program { title: "A program", requirements }
   }
 
-  expect scenes.publish(cora).status() == 201
+  edition
 }
 
 // `rest` is what's left of the plan that they're following, as in ["2026-2 C4", "2026-3 C1"].
@@ -77,7 +76,7 @@ test "whoever passes just what a plan shows next sees the rest of it, or a plan 
   with_server(() => {
     var rng = random.new(seed)
     cora = log_in("cora")
-    publish_random_edition(cora, edit rng)
+    publish_editions(cora, [random_edition(edit rng)])
     var followers = List.filled_by(3 * programs, at => {
       invitation = enroll(cora, "a{at}", "2026-1", "2029-3", 4 + rng.below(6), "P{at % programs}")
       Follower { id: invitation.text_at("id") }
@@ -124,8 +123,8 @@ test "whoever transfers keeps their passes, and is shown only plans that meet th
   with_server(() => {
     var rng = random.new(seed), plans_seen = 0
     cora = log_in("cora")
-    publish_random_edition(cora, edit rng)
-    edition = json.decode<Catalog>(cora.get("/editions/2026").body)
+    edition = random_edition(edit rng)
+    publish_editions(cora, [edition])
     ids = List.filled_by(programs, at => {
       enroll(cora, "a{at}", "2026-1", "2031-3", 4 + rng.below(6), "P{at}").text_at("id")
     })

@@ -5,7 +5,8 @@ import server/access_test { Customer }
 import server/request_search
 import server/scenarios { Reply, TestClient, anonymous }
 import server/two_worlds
-import ./scenes { enroll, hire, join, log_in, open_draft, publish_2026, record_pass }
+import ./sample_editions { safe_gas_pipe }
+import ./scenes { enroll, hire, join, log_in, open_draft, publish_editions, record_pass }
 
 with scenarios
 
@@ -13,7 +14,7 @@ fn with_school(scene: fn()) {
   scenes.with_server(() => {
     for deputy in ["dana", "dirk", "dora"] { scenes.restart_with(deputy) }
     cora = log_in("cora")
-    publish_2026(cora)
+    publish_editions(cora, [safe_gas_pipe()])
     _ = hire(cora, "ivan")
     open_draft(cora, 2027)
     scene()
@@ -95,6 +96,10 @@ test "no sequence of requests breaks a rule" (seed: request_search.Seed) {
 
 // Ann's standing is the same in both worlds: she has a plan if her last term is 2027-3, and none if
 // it's 2026-3. Bo needs SAFE's last run either way.
+//
+// Some edits to the draft do tell Ivan, by way of the standings or the last runs, as README.md
+// warns. `two_worlds` makes up his edits from the words in this scene, so even new titles can lead
+// to one.
 test "neither an instructor nor another apprentice can tell which course Ann has passed" {
   set_time_limit(5m)
   last_term = each("2026-3", "2027-3")

@@ -1,15 +1,16 @@
 import tasks
 import server/scenarios
+import ./sample_editions { needs_safe_and, safe_gas_pipe, shop }
 import ./samples { course, edition, requirement }
-import ./scenes { enroll, join, log_in, publish_2026, publish_shop, record_pass, restart, set_term }
-import ./scenes { steps_of, with_server }
+import ./scenes { enroll, join, log_in, publish_editions, record_pass, restart, set_term, steps_of }
+import ./scenes { with_server }
 
 with scenarios
 
 test "a plan follows an apprentice's passes and failures" {
   with_server(() => {
     cora = log_in("cora")
-    publish_2026(cora)
+    publish_editions(cora, [safe_gas_pipe()])
     invitation = enroll(cora, "ann", "2026-1", "2027-3")
     (ann, id) = (join(invitation), invitation.text_at("id"))
     expect steps_of(ann) == "2026-1 SAFE, 2026-2 GAS, 2026-3 PIPE"
@@ -33,7 +34,7 @@ test "a plan follows an apprentice's passes and failures" {
 test "a released plan that still works is shown, and released again, though a search would differ" {
   with_server(() => {
     cora = log_in("cora")
-    publish_2026(cora)
+    publish_editions(cora, [safe_gas_pipe()])
     invitation = enroll(cora, "ann", "2026-1", "2028-3")
     ann = join(invitation)
     scenes.open_draft(cora, 2027)
@@ -52,7 +53,7 @@ test "a released plan that still works is shown, and released again, though a se
 test "a plan meets the apprentice's own edition, with the courses that run now" {
   with_server(() => {
     cora = log_in("cora")
-    publish_2026(cora)
+    publish_editions(cora, [safe_gas_pipe()])
     invitation = enroll(cora, "ann", "2026-1", "2027-3")
     (ann, id) = (join(invitation), invitation.text_at("id"))
     scenes.open_draft(cora, 2027)
@@ -82,7 +83,7 @@ test "a plan meets the apprentice's own edition, with the courses that run now" 
 test "a failed search isn't presented as proof" {
   with_server(() => {
     cora = log_in("cora")
-    publish_2026(cora)
+    publish_editions(cora, [safe_gas_pipe()])
     reply = join(enroll(cora, "ann", "2026-1", "2026-2")).get("/me/plan")
     expect reply.text_at("not_found.message")
       == "No plan was found. That doesn't mean that none exists."
@@ -94,7 +95,7 @@ test "a failed search isn't presented as proof" {
 test "an apprentice who passes what a first plan shows sees the rest of it, also after a restart" {
   with_server(() => {
     cora = log_in("cora")
-    publish_shop(cora)
+    publish_editions(cora, [shop()])
     invitation = enroll(cora, "ann", "2026-1", "2027-3", max_credits: 4)
     ann = join(invitation)
     expect steps_of(ann) == "2026-1 SAFE, 2026-2 TIG"
@@ -111,7 +112,7 @@ test "an apprentice who passes what a first plan shows sees the rest of it, also
 test "an apprentice who fails a course, and then follows the new plan, sees the rest of that" {
   with_server(() => {
     cora = log_in("cora")
-    publish_shop(cora)
+    publish_editions(cora, [shop()])
     invitation = enroll(cora, "ann", "2026-1", "2027-3", max_credits: 4)
     ann = join(invitation)
     set_term(cora, "2026-2")
@@ -126,9 +127,8 @@ test "an apprentice who fails a course, and then follows the new plan, sees the 
 test "nobody is left waiting by a plan from before their record was entered" {
   with_server(() => {
     cora = log_in("cora")
-    scenes.draft_shop(cora)
-    cutter = `{"title":"Cutting","requirements":[{"name":"Core","courses":["SAFE","CUT"]}]}`
-    expect cora.put("/draft/programs/CUTTER", cutter).status() == 204
+    scenes.draft_edition(cora, shop())
+    scenes.draft_program(cora, "CUTTER", needs_safe_and("CUT"))
     expect scenes.publish(cora).status() == 201
     set_term(cora, "2026-2")
     invitation = enroll(cora, "bo", "2026-1", "2027-3", max_credits: 4, program: "CUTTER")
@@ -143,7 +143,7 @@ test "nobody is left waiting by a plan from before their record was entered" {
 test "a release treats a kept plan as a released one, and looking at a plan changes nothing" {
   with_server(() => {
     cora = log_in("cora")
-    publish_shop(cora)
+    publish_editions(cora, [shop()])
     invitation = enroll(cora, "ann", "2026-1", "2027-3", max_credits: 4)
     ann = join(invitation)
     expect cora.post("/draft", `{"year":2027}`).status() == 201
@@ -162,7 +162,7 @@ test "a release treats a kept plan as a released one, and looking at a plan chan
 test "passes that are recorded at the same time keep the plan that they follow" {
   with_server(() => {
     cora = log_in("cora")
-    scenes.draft_shop(cora)
+    scenes.draft_edition(cora, shop())
     _ = cora.put("/draft/courses/MATH", `{"title":"Shop math","credits":2,"terms":[1]}`)
     program = `{"title":"Fitting","requirements":[{"name":"Core","courses":["SAFE","MATH"]},`
       + `{"name":"Electives","courses":["TIG","BEND","CUT"],"credits":4}]}`
@@ -193,7 +193,7 @@ test "someone whose passes meet overlapping requirements exactly has a plan with
   courses = List.filled_by(codes.size, at => (copy codes[at], course(credits: credits[at])))
   with_server(() => {
     cora = log_in("cora")
-    scenes.publish_edition(cora, edition(courses, required.map(owed => requirement(codes, owed))))
+    publish_editions(cora, [edition(courses, required.map(owed => requirement(codes, owed)))])
     set_term(cora, "2026-3")
     cy = enroll(cora, "cy", "2026-1", "2027-3", max_credits: 60).text_at("id")
     for code in codes[..passed] { expect record_pass(cora, cy, code, "2026-2").status() == 204 }
@@ -211,7 +211,7 @@ test "a program that lists two equivalent courses takes both" {
   own.pair("OLD", "NEW")
   with_server(() => {
     cora = log_in("cora")
-    scenes.publish_edition(cora, own)
+    publish_editions(cora, [own])
     ann = enroll(cora, "ann", "2026-1", "2027-3").text_at("id")
     expect record_pass(cora, ann, "OLD", "2026-1").status() == 204
     expect scenes.plan_of(cora, ann) == "2026-1 NEW"

@@ -1,15 +1,16 @@
 import tasks
 import server/scenarios { TestClient, anonymous }
 import ./catalog { Code }
+import ./sample_editions { gas_then_tig, needs_safe_and, safe_gas_pipe, shop, until_gas_retires }
 import ./samples { course, edition, next_edition, requirement }
-import ./scenes { approval, enroll, hire, log_in, open_draft, publish_2026, with_server }
+import ./scenes { approval, enroll, hire, log_in, open_draft, publish_editions, with_server }
 
 with scenarios
 
 test "a draft isn't released until the apprentice without a plan is dealt with" {
   with_server(() => {
     cora = log_in("cora")
-    publish_2026(cora)
+    publish_editions(cora, [safe_gas_pipe()])
     id = enroll(cora, "ann", "2026-1", "2027-3").text_at("id")
     open_draft(cora, 2027)
     ivan = hire(cora, "ivan")
@@ -41,7 +42,7 @@ test "a draft isn't released until the apprentice without a plan is dealt with" 
 test "a check goes stale when anything that it looked at changes, but not at a login" {
   with_server(() => {
     cora = log_in("cora")
-    publish_2026(cora)
+    publish_editions(cora, [safe_gas_pipe()])
     id = enroll(cora, "ann", "2026-1", "2029-3").text_at("id")
     open_draft(cora, 2027)
     for (path, body) in [
@@ -70,7 +71,7 @@ test "a check goes stale when anything that it looked at changes, but not at a l
 test "a release that races with an edit never goes out with that edit unchecked" {
   with_server(() => {
     cora = log_in("cora")
-    publish_2026(cora)
+    publish_editions(cora, [safe_gas_pipe()])
     _ = enroll(cora, "ann", "2026-1", "2027-3")
     open_draft(cora, 2027)
     checked = approval(cora.get("/draft/check"))
@@ -96,7 +97,7 @@ test "a release that races with an edit never goes out with that edit unchecked"
 test "whatever fails, an acknowledged release is kept, and a retry completes it" {
   with_server(() => {
     cora = log_in("cora")
-    publish_2026(cora)
+    publish_editions(cora, [safe_gas_pipe()])
     _ = enroll(cora, "ann", "2026-1", "2027-3")
     open_draft(cora, 2027)
     checked = approval(cora.get("/draft/check"))
@@ -114,7 +115,7 @@ test "whatever fails, an acknowledged release is kept, and a retry completes it"
 test "the check names a retired course that needs one last run, and the release includes it" {
   with_server(() => {
     cora = log_in("cora")
-    publish_2026(cora)
+    publish_editions(cora, [safe_gas_pipe()])
     invitation = enroll(cora, "ann", "2026-1", "2027-3")
     open_draft(cora, 2027)
     gas = `{"title":"Gas welding","credits":4,"retired":true,"prerequisites":["SAFE"]}`
@@ -137,7 +138,7 @@ test "the check names a retired course that needs one last run, and the release 
 test "a check tells only the coordinator what each apprentice has left to take" {
   with_server(() => {
     cora = log_in("cora")
-    publish_2026(cora)
+    publish_editions(cora, [safe_gas_pipe()])
     ann = enroll(cora, "ann", "2026-1", "2026-3").text_at("id")
     for code in ["SAFE", "GAS"] { _ = scenes.record_pass(cora, ann, code, "2026-1") }
     open_draft(cora, 2027)
@@ -155,7 +156,7 @@ test "a check tells only the coordinator what each apprentice has left to take" 
 
 // Opens the shop's 2027 draft while it's still 2026-1, and retires SAFE in it.
 fn retire_safe(cora: TestClient) {
-  scenes.publish_shop(cora)
+  publish_editions(cora, [shop()])
   expect cora.post("/draft", `{"year":2027}`).status() == 201
   retired = `{"title":"Shop safety","credits":2,"retired":true}`
   expect cora.put("/draft/courses/SAFE", retired).status() == 204
@@ -221,7 +222,7 @@ const tig_twice = `{"title":"Twice","requirements":[{"name":"One","courses":["TI
 test "a stale check and an unresolved apprentice are refused first, and can't be overruled" {
   with_server(() => {
     cora = log_in("cora")
-    scenes.publish_shop(cora)
+    publish_editions(cora, [shop()])
     expect cora.post("/draft", `{"year":2027}`).status() == 201
     expect cora.put("/draft/programs/TWICE", tig_twice).status() == 204
     id = enroll(cora, "cy", "2026-1", "2026-1", max_credits: 2).text_at("id")
@@ -247,7 +248,7 @@ test "a stale check and an unresolved apprentice are refused first, and can't be
 test "scheduling an extra run makes a check stale, and the next one has no last run that it replaces" {
   with_server(() => {
     cora = log_in("cora")
-    scenes.retire_gas(cora)
+    publish_editions(cora, until_gas_retires())
     di = scenes.enroll_from_2026(cora, "di", "WELD", "2028-1")
     expect cora.post("/draft", `{"year":2028}`).status() == 201
     stale = cora.get("/draft/check")
@@ -272,10 +273,10 @@ test "scheduling an extra run makes a check stale, and the next one has no last 
 test "an extra run doesn't give a newcomer a plan" {
   with_server(() => {
     cora = log_in("cora")
-    scenes.retire_gas(cora)
+    publish_editions(cora, until_gas_retires())
     scenes.schedule_run(cora, "GAS/2028-2")
     expect cora.post("/draft", `{"year":2028}`).status() == 201
-    expect cora.put("/draft/programs/OLD", scenes.needs_safe_and("GAS")).status() == 204
+    scenes.draft_program(cora, "OLD", needs_safe_and("GAS"))
     expect cora.get("/draft/check").text_at("programs_without_plan.0.program") == "OLD"
   })
 }
@@ -310,7 +311,7 @@ test "after a renumbering, the first check finds the last runs that serve everyo
 
   with_server(() => {
     cora = log_in("cora")
-    scenes.publish_edition(cora, own)
+    publish_editions(cora, [own])
     scenes.draft_edition(cora, draft)
     di = enroll(cora, "di", "2026-1", "2028-2", max_credits: 9).text_at("id")
     ed = enroll(cora, "ed", "2026-1", "2028-2", max_credits: 10).text_at("id")
@@ -327,10 +328,10 @@ test "after a renumbering, the first check finds the last runs that serve everyo
 }
 
 test "a last run is planned for those whom it draws, as well as those who need it" {
-  (own, draft) = scenes.gas_then_tig()
+  (own, draft) = gas_then_tig()
   with_server(() => {
     cora = log_in("cora")
-    scenes.publish_edition(cora, own)
+    publish_editions(cora, [own])
     scenes.draft_edition(cora, draft)
     (ann, bo) = scenes.enroll_ann_bo_and_flo(cora)
     expect hire(cora, "ivan").get("/draft/check").json_at("last_runs")

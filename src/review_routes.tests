@@ -1,6 +1,7 @@
 import server/scenarios { Reply, TestClient, anonymous }
-import ./scenes { amend, enroll_from_2026, log_in, plan_of, restart, retire_gas, schedule_run }
-import ./scenes { with_server }
+import ./sample_editions { gas_then_tig, until_gas_retires }
+import ./scenes { amend, enroll_from_2026, log_in, plan_of, publish_editions, restart }
+import ./scenes { schedule_run, with_server }
 
 with scenarios
 
@@ -21,7 +22,7 @@ fn suggested_in(review: Reply) -> List<(Text, List<Text>)> {
 test "the review lists the current apprentices who have no plan, in order of name" {
   with_server(() => {
     cora = log_in("cora")
-    retire_gas(cora)
+    publish_editions(cora, until_gas_retires())
     ed = enroll_from_2026(cora, "Ed", "WELD", "2027-1")
     _ = enroll_from_2026(cora, "di", "WELD", "2028-1")
     ann = enroll_from_2026(cora, "ann", "WELD", "2027-2")
@@ -44,7 +45,7 @@ test "the review lists the current apprentices who have no plan, in order of nam
 test "the review gives the earliest later last term that would do" {
   with_server(() => {
     cora = log_in("cora")
-    retire_gas(cora)
+    publish_editions(cora, until_gas_retires())
     cy = enroll_from_2026(cora, "cy", "FIT", each("2026-1", "2027-2"))
     review = cora.get("/review")
     expect review.text_at("apprentices.0.with_last_term") == "2027-3"
@@ -61,7 +62,7 @@ test "the review gives the earliest later last term that would do" {
 test "a later last term is within an apprentice's 30, and within the calendar" {
   with_server(() => {
     cora = log_in("cora")
-    retire_gas(cora)
+    publish_editions(cora, until_gas_retires())
     year = each(2035, 2199)
     _ = scenes.enroll(
       cora,
@@ -86,7 +87,7 @@ test "only the coordinator sees the review, which ignores the draft and changes 
     scenes.set_term(cora, "2026-1")
     expect names_in(cora.get("/review")) == []
 
-    retire_gas(cora)
+    publish_editions(cora, until_gas_retires())
     ann = scenes.join(scenes.enroll(cora, "ann", "2026-1", "2028-3"))
     for other in [scenes.hire(cora, "ivan"), ann] { expect other.get("/review").status() == 403 }
     expect anonymous().get("/review").status() == 401
@@ -103,7 +104,7 @@ test "only the coordinator sees the review, which ignores the draft and changes 
 test "the review suggests a run of a course whose last run comes too soon, and that run works" {
   with_server(() => {
     cora = log_in("cora")
-    retire_gas(cora)
+    publish_editions(cora, until_gas_retires())
     ann = enroll_from_2026(cora, "ann", "WELD", "2027-2")
     _ = scenes.record_pass(cora, enroll_from_2026(cora, "bo", "WELD", "2027-1"), "SAFE", "2026-3")
     review = cora.get("/review")
@@ -123,7 +124,7 @@ test "the review suggests a run of a course whose last run comes too soon, and t
 test "a course is suggested once, in the term that serves the most" {
   with_server(() => {
     cora = log_in("cora")
-    retire_gas(cora)
+    publish_editions(cora, until_gas_retires())
     _ = enroll_from_2026(cora, "ed", "WELD", "2027-1")
     di = enroll_from_2026(cora, "di", "WELD", "2028-1")
     ann = enroll_from_2026(cora, "ann", "WELD", "2027-2")
@@ -139,7 +140,7 @@ test "a course is suggested once, in the term that serves the most" {
 test "no run is suggested for someone with a published exception, but they may use another's" {
   with_server(() => {
     cora = log_in("cora")
-    retire_gas(cora)
+    publish_editions(cora, until_gas_retires())
     ann = enroll_from_2026(cora, "ann", "WELD", "2027-2")
     expect cora.post("/draft", `{"year":2028}`).status() == 201
     expect cora.put("/draft/exceptions/{ann}", `{"reason":"On leave"}`).status() == 204
@@ -162,7 +163,7 @@ test "no run is suggested for someone with a published exception, but they may u
 test "someone who needs both time and a run is offered the run once they have the time" {
   with_server(() => {
     cora = log_in("cora")
-    retire_gas(cora)
+    publish_editions(cora, until_gas_retires())
     ed = enroll_from_2026(cora, "ed", "WELD", "2027-1")
     expect suggested_in(cora.get("/review")) == []
     expect amend(cora, ed, `{"last_term":"2027-2"}`).status() == 200
@@ -174,7 +175,7 @@ test "no run is suggested that couldn't be scheduled" {
   set_time_limit(2m)
   with_server(() => {
     cora = log_in("cora")
-    retire_gas(cora)
+    publish_editions(cora, until_gas_retires())
     scenes.schedule_far_runs(cora, 999)
     ann = enroll_from_2026(cora, "ann", "WELD", "2027-2")
     expect suggested_in(cora.get("/review")) == [("GAS/2027-2", [ann])]
@@ -187,10 +188,10 @@ test "no run is suggested that couldn't be scheduled" {
 }
 
 test "a suggested run is planned for those whom it would draw, though they aren't listed" {
-  (own, next) = scenes.gas_then_tig()
+  (own, next) = gas_then_tig()
   with_server(() => {
     cora = log_in("cora")
-    for published in [own, next] { scenes.publish_edition(cora, published) }
+    publish_editions(cora, [own, next])
     (ann, bo) = scenes.enroll_ann_bo_and_flo(cora)
     expect plan_of(cora, ann) == "2027-1 ELEC, 2027-2 TIG"
 

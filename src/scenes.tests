@@ -3,7 +3,7 @@ import json
 import random
 import server/scenarios { Reply, TestClient, anonymous, as_user }
 import ./apprentice { Apprentice }
-import ./catalog { Catalog }
+import ./catalog { Catalog, Course, Program }
 import ./main
 import ./samples
 
@@ -50,27 +50,51 @@ pub fn open_draft(cora: TestClient, year: Int) {
   expect cora.post("/draft", json.object().put("year", year).finish()).status() == 201
 }
 
-// Opens a draft for this edition's year, and puts all of the edition in it. Courses with the fewest
-// prerequisites go in first.
-pub fn draft_edition(cora: TestClient, edition: Catalog) {
-  open_draft(cora, edition.year)
-  codes = edition.courses.keys().sorted_by(code => edition.courses[code].prerequisites.size)
-  var edits = codes.map(code => ("courses/{code}", json.encode(edition.courses[code])))
-  for code, others in edition.equivalents {
-    for other in others { edits.push(("equivalents/{code}/{other}", "")) }
-  }
-
-  for code, program in edition.programs { edits.push(("programs/{code}", json.encode(program))) }
-  for code, term in edition.last_runs {
-    edits.push(("last-runs/{code}", json.object().put("term", "{term}").finish()))
-  }
-
-  for (path, body) in edits { expect cora.put("/draft/{path}", body).status() == 204 }
+// It leaves out the fields that have their defaults, as an instructor would.
+pub fn draft_course(cora: TestClient, code: Str, course: Course) {
+  Course { title, credits, terms, prerequisites, retired } = course
+  var body = json.object().put("title", title).put("credits", credits).put("terms", terms)
+  if not prerequisites.is_empty() { body = body.put("prerequisites", prerequisites) }
+  if retired { body = body.put("retired", true) }
+  expect cora.put("/draft/courses/{code}", body.finish()).status() == 204
 }
 
-pub fn publish_edition(cora: TestClient, edition: Catalog) {
-  draft_edition(cora, edition)
-  expect publish(cora, despite: ["WELD"]).status() == 201
+pub fn draft_program(cora: TestClient, code: Str, program: Program) {
+  expect cora.put("/draft/programs/{code}", json.encode(program)).status() == 204
+}
+
+// Moves on to this edition's year, and drafts all of it, without any program that it has dropped.
+// Courses with the fewest prerequisites go in first.
+pub fn draft_edition(cora: TestClient, edition: Catalog) {
+  open_draft(cora, edition.year)
+  for code, _ in json.decode<Catalog>(cora.get("/draft").body).programs {
+    if edition.programs.has(code) { continue }
+    expect cora.delete("/draft/programs/{code}").status() == 204
+  }
+
+  for code in edition.courses.keys().sorted_by(code => edition.courses[code].prerequisites.size) {
+    draft_course(cora, code, edition.courses[code])
+  }
+
+  for code, others in edition.equivalents {
+    for other in others {
+      expect cora.put("/draft/equivalents/{code}/{other}", "").status() == 204
+    }
+  }
+
+  for code, program in edition.programs { draft_program(cora, code, program) }
+  for code, term in edition.last_runs {
+    body = json.object().put("term", "{term}").finish()
+    expect cora.put("/draft/last-runs/{code}", body).status() == 204
+  }
+}
+
+// Publishes each in the first term of its year, so the last one's is then the current term.
+pub fn publish_editions(cora: TestClient, editions: [Catalog], despite: [Text] = []) {
+  for edition in editions {
+    draft_edition(cora, edition)
+    expect publish(cora, despite).status() == 201
+  }
 }
 
 // The body of a request to publish what a check showed.
@@ -84,89 +108,17 @@ pub fn publish(cora: TestClient, despite: [Text] = []) -> Reply {
   cora.post("/editions", approval(cora.get("/draft/check"), despite))
 }
 
-// Publishes a first edition, whose welding program is SAFE, then GAS, and then PIPE.
-pub fn publish_2026(cora: TestClient) {
-  open_draft(cora, 2026)
-  for (path, body) in [
-    ("courses/SAFE", `{"title":"Shop safety","credits":2,"terms":[1,2,3]}`),
-    ("courses/GAS", `{"title":"Gas welding","credits":4,"terms":[1,2],"prerequisites":["SAFE"]}`),
-    ("courses/PIPE", `{"title":"Pipework","credits":4,"terms":[2,3],"prerequisites":["GAS"]}`),
-    (
-      "programs/WELD",
-      `{"title":"Welding","requirements":[{"name":"Core","courses":["SAFE","GAS","PIPE"]}]}`,
-    ),
-  ] {
-    expect cora.put("/draft/{path}", body).status() == 204
-  }
-
-  expect publish(cora).status() == 201
-}
-
-// Drafts a first edition, whose welding program is SAFE and four credits of electives. Every course
-// runs in every term.
-pub fn draft_shop(cora: TestClient) {
-  open_draft(cora, 2026)
-  for (path, body) in [
-    ("courses/SAFE", `{"title":"Shop safety","credits":2,"terms":[1,2,3]}`),
-    ("courses/TIG", `{"title":"TIG welding","credits":4,"terms":[1,2,3]}`),
-    ("courses/BEND", `{"title":"Bending","credits":2,"terms":[1,2,3]}`),
-    ("courses/CUT", `{"title":"Cutting","credits":2,"terms":[1,2,3],"prerequisites":["SAFE"]}`),
-    (
-      "programs/WELD",
-      `{"title":"Welding","requirements":[{"name":"Core","courses":["SAFE"]},`
-        + `{"name":"Electives","courses":["TIG","BEND","CUT"],"credits":4}]}`,
-    ),
-  ] {
-    expect cora.put("/draft/{path}", body).status() == 204
-  }
-}
-
-pub fn publish_shop(cora: TestClient) {
-  draft_shop(cora)
-  expect publish(cora).status() == 201
-}
-
-// Publishes 2026, where WELD is SAFE and then GAS, and FIT is SAFE and then PIPE, which only runs
-// in third terms. Then 2027 drops WELD and retires GAS, whose last run is in the current term,
-// 2027-1.
-pub fn retire_gas(cora: TestClient) {
-  open_draft(cora, 2026)
-  for (path, body) in [
-    ("courses/SAFE", `{"title":"Shop safety","credits":2,"terms":[1,2,3]}`),
-    ("courses/GAS", `{"title":"Gas welding","credits":4,"terms":[1,2,3],"prerequisites":["SAFE"]}`),
-    ("courses/PIPE", `{"title":"Pipework","credits":4,"terms":[3],"prerequisites":["SAFE"]}`),
-    ("programs/WELD", needs_safe_and("GAS")),
-    ("programs/FIT", needs_safe_and("PIPE")),
-  ] {
-    expect cora.put("/draft/{path}", body).status() == 204
-  }
-
-  expect publish(cora).status() == 201
-  expect cora.post("/draft", `{"year":2027}`).status() == 201
-  gas = `{"title":"Gas welding","credits":4,"retired":true,"prerequisites":["SAFE"]}`
-  expect cora.put("/draft/courses/GAS", gas).status() == 204
-  expect cora.put("/draft/last-runs/GAS", `{"term":"2027-1"}`).status() == 204
-  expect cora.delete("/draft/programs/WELD").status() == 204
-  expect publish(cora).status() == 201
-  set_term(cora, "2027-1")
-}
-
-pub fn needs_safe_and(code: Str) -> Text {
-  `{"title":"A program","requirements":[{"name":"Core","courses":["SAFE","?"]}]}`.replace("?", code)
-}
-
 // `run` is as in "GAS/2027-2".
 pub fn schedule_run(cora: TestClient, run: Str) {
   expect cora.put("/extra-runs/{run}", "").status() == 204
 }
 
-// Schedules this many extra runs of courses that nobody needs, after `retire_gas`.
+// Publishes a 2028 edition with some courses that nobody needs, and schedules this many extra runs
+// of them. The current term has to be in 2027, and stays as it is.
 pub fn schedule_far_runs(cora: TestClient, count: Int) {
   expect cora.post("/draft", `{"year":2028}`).status() == 201
-  for number in 0..10 {
-    _ = cora.put("/draft/courses/OLD{number}", `{"title":"Old","credits":1,"retired":true}`)
-  }
-
+  retired = Course { title: "Old", credits: 1, retired: true }
+  for number in 0..10 { draft_course(cora, "OLD{number}", retired) }
   expect publish(cora).status() == 201
   for at in 0..count { schedule_run(cora, "OLD{at % 10}/{2050 + at / 10}-1") }
 }
@@ -192,17 +144,6 @@ pub fn enroll(
 // Returns the apprentice's id.
 pub fn enroll_from_2026(cora: TestClient, name: Str, program: Str, last_term: Str) -> Text {
   enroll(cora, name, "2026-1", last_term, program: program).text_at("id")
-}
-
-// The 2026 edition requires GAS. The 2027 one retires it for TIG, which needs ELEC first.
-pub fn gas_then_tig() -> (Catalog, Catalog) {
-  own = samples.edition([("GAS", samples.course())], [samples.requirement(["GAS"])])
-  var next = samples.next_edition(own, retired: ["GAS"])
-  next.courses["ELEC"] = samples.course(credits: 2)
-  next.courses["TIG"] = samples.course(needs: ["ELEC"])
-  next.pair("GAS", "TIG")
-  next.programs["WELD"].requirements = [samples.requirement(["TIG"])]
-  (own, next)
 }
 
 // Returns the ids of Ann, who has the time for TIG, and Bo, who hasn't. Flo has passed GAS.

@@ -2,8 +2,9 @@
 import json
 import tasks
 import server/scenarios { Reply, TestClient }
-import ./scenes { amend, approval, enroll, join, log_in, needs_safe_and, plan_of, record_pass }
-import ./scenes { restart, retire_gas, steps_of, with_server }
+import ./sample_editions { needs_safe_and, shop, until_gas_retires }
+import ./scenes { amend, approval, enroll, join, log_in, plan_of, publish_editions, record_pass }
+import ./scenes { restart, steps_of, with_server }
 
 with scenarios
 
@@ -33,7 +34,7 @@ fn expect_pipe_to_finish_fit(apprentice: TestClient) {
 test "a transfer changes just the program, and can be undone though the old one was dropped" {
   with_server(() => {
     cora = log_in("cora")
-    retire_gas(cora)
+    publish_editions(cora, until_gas_retires())
     (ann, id) = second_year(cora, "ann", "WELD", "2027-3")
     record = record_of(cora, id)
     expect steps_of(ann) == "2027-1 GAS"
@@ -55,7 +56,7 @@ test "a transfer changes just the program, and can be undone though the old one 
 test "a pass that the new program has no use for stays, and meets no requirement" {
   with_server(() => {
     cora = log_in("cora")
-    retire_gas(cora)
+    publish_editions(cora, until_gas_retires())
     (cy, id) = second_year(cora, "cy", "WELD", "2027-3")
     expect record_pass(cora, id, "GAS", "2027-1").status() == 204
     expect steps_of(cy) == ""
@@ -70,7 +71,7 @@ test "a pass that the new program has no use for stays, and meets no requirement
 test "one request can transfer someone and change their other fields" {
   with_server(() => {
     cora = log_in("cora")
-    retire_gas(cora)
+    publish_editions(cora, until_gas_retires())
     (bo, id) = second_year(cora, "bo", "WELD", "2027-2")
     expect amend(cora, id, `{"program":"FIT","last_term":"2027-3"}`).status() == 200
     expect_pipe_to_finish_fit(bo)
@@ -85,11 +86,11 @@ test "one request can transfer someone and change their other fields" {
 test "a transfer that's refused changes nothing, whatever other fields it has" {
   with_server(() => {
     cora = log_in("cora")
-    retire_gas(cora)
+    publish_editions(cora, until_gas_retires())
     (fay, id) = second_year(cora, "fay", "WELD", "2027-3")
     ivan = scenes.hire(cora, "ivan")
     expect cora.post("/draft", `{"year":2028}`).status() == 201
-    expect cora.put("/draft/programs/NEW", needs_safe_and("PIPE")).status() == 204
+    scenes.draft_program(cora, "NEW", needs_safe_and("PIPE"))
     (record, check) = (record_of(cora, id), cora.get("/draft/check").body)
 
     for body in [
@@ -121,12 +122,12 @@ test "a transfer that's refused changes nothing, whatever other fields it has" {
 test "a transfer is to a program as the apprentice's own edition has it" {
   with_server(() => {
     cora = log_in("cora")
-    retire_gas(cora)
+    publish_editions(cora, until_gas_retires())
     (ann, id) = second_year(cora, "ann", "WELD", "2027-3")
     expect cora.post("/draft", `{"year":2028}`).status() == 201
     _ = cora.put("/draft/courses/TIG", `{"title":"TIG welding","credits":4,"terms":[1,2,3]}`)
     for program in ["FIT", "NEW"] {
-      expect cora.put("/draft/programs/{program}", needs_safe_and("TIG")).status() == 204
+      scenes.draft_program(cora, "{program}", needs_safe_and("TIG"))
     }
 
     expect scenes.publish(cora).status() == 201
@@ -146,7 +147,7 @@ test "a transfer is to a program as the apprentice's own edition has it" {
 test "a transfer that leaves no plan goes through, and the review lists them" {
   with_server(() => {
     cora = log_in("cora")
-    retire_gas(cora)
+    publish_editions(cora, until_gas_retires())
     (bo, id) = second_year(cora, "bo", "WELD", "2027-2")
     expect transfer(cora, id, "FIT").status() == 200
     expect bo.get("/me/plan").json_at("not_found.stuck_on") == `["PIPE"]`
@@ -160,7 +161,7 @@ test "a transfer that leaves no plan goes through, and the review lists them" {
 test "a transfer makes a check stale, and the next one goes by the new program" {
   with_server(() => {
     cora = log_in("cora")
-    retire_gas(cora)
+    publish_editions(cora, until_gas_retires())
     di = scenes.enroll_from_2026(cora, "di", "FIT", "2028-1")
     expect cora.post("/draft", `{"year":2028}`).status() == 201
     earlier = cora.get("/draft/check")
@@ -182,7 +183,7 @@ test "a transfer makes a check stale, and the next one goes by the new program" 
 test "naming the program that they're in makes no check stale" {
   with_server(() => {
     cora = log_in("cora")
-    retire_gas(cora)
+    publish_editions(cora, until_gas_retires())
     (_, id) = second_year(cora, "ann", "WELD", "2027-3")
     expect cora.post("/draft", `{"year":2028}`).status() == 201
     checked = approval(cora.get("/draft/check"))
@@ -194,7 +195,7 @@ test "naming the program that they're in makes no check stale" {
 test "a cancellation goes by the new program" {
   with_server(() => {
     cora = log_in("cora")
-    retire_gas(cora)
+    publish_editions(cora, until_gas_retires())
     (ed, id) = second_year(cora, "ed", "FIT", "2027-2")
     scenes.schedule_run(cora, "PIPE/2027-2")
     refusal = cora.delete("/extra-runs/PIPE/2027-2")
@@ -209,7 +210,7 @@ test "a cancellation goes by the new program" {
 test "exceptions stay through a transfer, for the published edition and for the draft" {
   with_server(() => {
     cora = log_in("cora")
-    retire_gas(cora)
+    publish_editions(cora, until_gas_retires())
     (bo, id) = second_year(cora, "bo", "WELD", "2027-2")
     expect cora.post("/draft", `{"year":2028}`).status() == 201
     expect cora.put("/draft/exceptions/{id}", `{"reason":"On leave"}`).status() == 204
@@ -226,8 +227,8 @@ test "exceptions stay through a transfer, for the published edition and for the 
 test "a kept or released plan isn't shown for a program that it doesn't meet, until that's undone" {
   with_server(() => {
     cora = log_in("cora")
-    scenes.draft_shop(cora)
-    expect cora.put("/draft/programs/CUTTER", needs_safe_and("CUT")).status() == 204
+    scenes.draft_edition(cora, shop())
+    scenes.draft_program(cora, "CUTTER", needs_safe_and("CUT"))
     expect scenes.publish(cora).status() == 201
     invitation = enroll(cora, "ann", "2026-1", "2027-3", max_credits: 4)
     (ann, id) = (join(invitation), invitation.text_at("id"))
@@ -251,7 +252,7 @@ test "a kept or released plan isn't shown for a program that it doesn't meet, un
 test "a transfer loses no pass or other change that's made at the same time" {
   with_server(() => {
     cora = log_in("cora")
-    retire_gas(cora)
+    publish_editions(cora, until_gas_retires())
     (bo, id) = second_year(cora, "bo", "WELD", "2027-2")
     statuses = simulate(only: [], () => tasks.map_index(3, at => match at {
       0 => transfer(cora, id, "FIT").status()
@@ -268,7 +269,7 @@ test "a transfer loses no pass or other change that's made at the same time" {
 test "a cancellation that races with a transfer takes away no plan that it gave" {
   with_server(() => {
     cora = log_in("cora")
-    retire_gas(cora)
+    publish_editions(cora, until_gas_retires())
     (_, id) = second_year(cora, "ed", "WELD", "2027-2")
     scenes.schedule_run(cora, "PIPE/2027-2")
     replies = simulate(only: [], () => tasks.map_index(2, at => {
@@ -288,7 +289,7 @@ test "a cancellation that races with a transfer takes away no plan that it gave"
 test "a release that races with a transfer never goes out with that transfer unchecked" {
   with_server(() => {
     cora = log_in("cora")
-    retire_gas(cora)
+    publish_editions(cora, until_gas_retires())
     di = scenes.enroll_from_2026(cora, "di", "FIT", "2028-1")
     expect cora.post("/draft", `{"year":2028}`).status() == 201
     checked = approval(cora.get("/draft/check"))
