@@ -1,4 +1,5 @@
 import ./allowance
+import ./model_schools { Interim, draw_interim }
 import ./samples { course, edition, next_edition, requirement, school_of, term, welder }
 
 fn gas_in(when: Str) -> Run { Run { course: "GAS", term: term(when) } }
@@ -24,4 +25,28 @@ test "however little effort there is, a run that's needed isn't cancelled" {
   for steps in 0..10_000 by 10 {
     expect not may_cancel("2027-2", ["2027-1", "2027-3", "2027-2"], steps)
   }
+}
+
+test "a run can be cancelled exactly when trying everything finds that nobody would lose a plan" {
+  set_time_limit(5m)
+  var refused = 0
+  for seed in 0..1_000 {
+    interim = draw_interim(seed)
+    for run in interim.extra_runs {
+      after = Interim {
+        ..copy interim,
+        extra_runs: interim.extra_runs.filter(other => other != run),
+      }
+
+      is_needed = interim.candidates.any(
+        each => interim.can_finish(each.who) and not after.can_finish(each.who)
+      )
+      var budget = Budget(allowance.planning_everyone)
+      is_allowed = is_harmless(interim.school(), run, interim.candidates, edit budget)
+      expect (seed, is_allowed) == (seed, not is_needed)
+      if is_needed { refused += 1 }
+    }
+  }
+
+  expect refused > 100
 }

@@ -1,9 +1,13 @@
 import random
 import ./apprentice { Apprentice }
 import ./catalog { Code, Course }
+import ./model { Model }
+import ./model_schools { brief_recruit, programs, recruit, revise, schedule_runs, study }
+import ./newcomer
 import ./samples { candidate, course, edition, next_edition, requirement, school_of, term, welder }
+import ./school { Run }
 import ./small_schools { can_finish, small_codes }
-import ./terms
+import ./terms { term_of }
 
 // The last runs, as in "A 2027-1", and whether each candidate has a plan.
 fn proposed(
@@ -204,4 +208,153 @@ test "nor does it where the second check would choose runs that the first saw no
   (own, draft) = samples.renumbered(30, edit rng)
   drawn = List.filled_by(93, _ => candidate(samples.hurried_welder(own, edit rng)))
   expect proposed(own, draft, [drawn[54], drawn[83], drawn[92]]).1 == [true, true, true]
+}
+
+// Plays one school's years, and counts in `seen` the kinds of case that came up.
+fn play(seed: Int, runs_per_year: Int, edit seen: Map<Text, Int>) {
+  var rng = random.new(seed), first = Catalog { year: 2026 }, candidates = List<Candidate>()
+  revise(edit first, edit rng)
+  var editions: List<Catalog> = [first], extra_runs = List<Run>()
+  for year in 2027..=2030 {
+    now = Term(Int(term_of(year, 1)) - 1 + rng.below(3))  // The release is early, on time or late.
+    for program in programs { candidates.push(recruit(edit rng, program, year - 1)) }
+    for edit student in candidates {
+      study(edit student, editions, extra_runs, now, edit rng)
+      student.has_exception = rng.below(10) == 0
+    }
+
+    var draft = editions[editions.size - 1].draft_for(year)
+    revise(edit draft, edit rng)
+    schedule_runs(edit extra_runs, runs_per_year, editions[editions.size - 1], now, edit rng)
+    published = school_of(editions, "{now}", extra_runs)
+    proposal = propose(published, draft, candidates, allowance.planning_everyone)
+    editions.push(proposal.edition.value)
+    judge(
+      "seed {seed} in {year}",
+      editions,
+      extra_runs,
+      draft,
+      candidates,
+      proposal.outcomes,
+      now,
+      edit seen,
+    )
+    judge_programs("seed {seed} in {year}", editions, now, edit seen)
+    for at, outcome in proposal.outcomes {
+      candidates[at].earlier = if outcome is :planned(found) { [Frozen.of(found)] } else { [] }
+      if not candidates[at].who.passes.is_empty() { seen.increment("passes") }
+    }
+  }
+}
+
+// The newest edition's programs without a plan are just those that a newcomer can't finish.
+fn judge_programs(case: Str, editions: [Catalog], now: Term, edit seen: Map<Text, Int>) {
+  newest = editions[editions.size - 1]
+  first_term = max(now, term_of(newest.year, 1))
+  unfinishable = programs.sorted().filter(program => {
+    who = Apprentice {
+      name: "new",
+      program,
+      edition: newest.year,
+      first_term,
+      last_term: Term(Int(first_term) + 29),
+      max_credits_per_term: 60,
+    }
+
+    not Model { editions, extra_runs: [], who }.can_newcomer_finish()
+  })
+
+  listed = newcomer.programs_without_plan(newest, now).map(each => copy each.program)
+  expect (case, listed) == (case, unfinishable)
+  seen.increment("{listed.size} unfinishable")
+}
+
+// Compares a proposal with trying everything. The last of `editions` is the one that it proposes.
+fn judge(
+  case: Str,
+  editions: [Catalog],
+  extra_runs: [Run],
+  draft: Catalog,
+  candidates: [Candidate],
+  outcomes: [Outcome],
+  now: Term,
+  edit seen: Map<Text, Int>,
+) {
+  for at, student in candidates {
+    model = Model { editions, extra_runs, who: student.who }
+    expect (case, student.id, outcomes[at] is :planned(_))
+      == (case, student.id, model.can_finish(now))
+    :planned(found) = outcomes[at] else {
+      if student.who.last_term >= now { seen.increment("no plan") }
+
+      // Nobody needs an exception for want of a last run that the edition could still have had.
+      is_overlooked = not student.has_exception and model.can_finish_with_more_runs(now)
+      expect (case, student.id, is_overlooked) == (case, student.id, false)
+      continue
+    }
+
+    if not found.terms.is_empty() {
+      seen.increment("{draft.year - student.who.edition} editions back")
+    }
+
+    if found.terms.any((code, term) => draft.last_runs.get(code) == term) {
+      seen.increment("carried run")
+    }
+  }
+
+  // Each new run is one that somebody without an exception couldn't finish without.
+  for code, term in editions[editions.size - 1].last_runs {
+    if draft.last_runs.get(code) == term { continue }
+    seen.increment("new run")
+    var fewer = copy editions
+    _ = fewer[fewer.size - 1].last_runs.swap_remove(code)
+    is_needed = candidates.any(student => {
+      not student.has_exception
+        and not Model { editions: fewer, extra_runs, who: student.who }.can_finish(now)
+        and Model { editions, extra_runs, who: student.who }.can_finish(now)
+    })
+
+    expect (case, code, is_needed) == (case, code, true)
+  }
+}
+
+test "over five editions, each apprentice has a plan exactly when trying everything finds one" {
+  set_time_limit(5m)
+  var seen = Map<Text, Int>()
+  runs_per_year = each(0, 3)
+  for seed in 0..300 { play(seed, runs_per_year, edit seen) }
+  for kind in [
+    "passes",
+    "no plan",
+    "carried run",
+    "new run",
+    "1 editions back",
+    "4 editions back",
+    "0 unfinishable",
+    "1 unfinishable",
+  ] {
+    expect (kind, min(seen.get(kind) else 0, 10)) == (kind, 10)
+  }
+}
+
+test "where apprentices compete for the terms of last runs, none is missing and none is needless" {
+  set_time_limit(5m)
+  var seen = Map<Text, Int>()
+  run_count = each(0, 2)
+  for seed in 0..3_000 {
+    var rng = random.new(seed), own = Catalog { year: 2026 }
+    revise(edit own, edit rng)
+    (draft, now) = (next_edition(own, retired: own.courses.keys()), term_of(2027, 1))
+    candidates = List.filled_by(6, at => brief_recruit(edit rng, "{at}"))
+    var extra_runs = List<Run>()
+    schedule_runs(edit extra_runs, run_count, own, now, edit rng)
+    published = school_of([own], "{now}", extra_runs)
+    proposal = propose(published, draft, candidates, allowance.planning_everyone)
+    editions = [own, proposal.edition.value]
+    judge("seed {seed}", editions, extra_runs, draft, candidates, proposal.outcomes, now, edit seen)
+  }
+
+  for kind in ["no plan", "new run"] {
+    expect (kind, min(seen.get(kind) else 0, 1_000)) == (kind, 1_000)
+  }
 }
