@@ -45,9 +45,13 @@ pub fn set_term(cora: TestClient, term: Str) {
 }
 
 // Opens a draft for a year, in that year's first term.
-pub fn open_draft(cora: TestClient, year: Int) {
+pub fn open_draft(cora: TestClient, year: Int) { _ = opened_draft(cora, year) }
+
+fn opened_draft(cora: TestClient, year: Int) -> Catalog {
   set_term(cora, "{year}-1")
-  expect cora.post("/draft", json.object().put("year", year).finish()).status() == 201
+  reply = cora.post("/draft", json.object().put("year", year).finish())
+  expect reply.status() == 201
+  json.try_decode<Catalog>(reply.body) else panic("the reply is the draft")
 }
 
 // It leaves out the fields that have their defaults, as an instructor would.
@@ -66,8 +70,7 @@ pub fn draft_program(cora: TestClient, code: Str, program: Program) {
 // Moves on to this edition's year, and drafts all of it, without any program that it has dropped.
 // Courses with the fewest prerequisites go in first.
 pub fn draft_edition(cora: TestClient, edition: Catalog) {
-  open_draft(cora, edition.year)
-  for code, _ in json.decode<Catalog>(cora.get("/draft").body).programs {
+  for code, _ in opened_draft(cora, edition.year).programs {
     if edition.programs.has(code) { continue }
     expect cora.delete("/draft/programs/{code}").status() == 204
   }
