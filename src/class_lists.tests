@@ -1,14 +1,81 @@
-// Holds each run's `planned_for` against the plans that the real server then shows, in random
-// schools.
+// Holds each run's `planned_for` against the plans that the real server then shows.
 import json
 import random
 import server/scenarios { Reply, TestClient }
 import ./catalog { Catalog }
+import ./sample_editions { gas_then_tig }
 import ./samples { course }
-import ./scenes { amend, log_in, publish_editions, runs_in, with_server }
+import ./scenes { amend, enroll_from_2026, log_in, plan_of, publish_editions, runs_in, with_server }
 import ./terms { Term }
 
 with scenarios
+
+// Returns the ids of Ann, who has the time for TIG, and Bo, who hasn't. Flo has passed GAS.
+fn enroll_ann_bo_and_flo(cora: TestClient) -> (Text, Text) {
+  flo = enroll_from_2026(cora, "flo", "WELD", "2027-3")
+  expect scenes.record_pass(cora, flo, "GAS", "2026-3").status() == 204
+  (enroll_from_2026(cora, "ann", "WELD", "2027-3"), enroll_from_2026(cora, "bo", "WELD", "2027-1"))
+}
+
+test "a last run is planned for those whom it draws, as well as those who need it" {
+  (own, draft) = gas_then_tig()
+  with_server(() => {
+    cora = log_in("cora")
+    publish_editions(cora, [own])
+    scenes.draft_edition(cora, draft)
+    (ann, bo) = enroll_ann_bo_and_flo(cora)
+    expect scenes.hire(cora, "ivan").get("/draft/check").json_at("last_runs")
+      == `[{"course":"GAS","term":"2027-1"}]`
+
+    report = cora.get("/draft/check")
+    expect runs_in(report, "last_runs") == [("GAS/2027-1", [ann, bo].sorted())]
+    expect cora.post("/editions", scenes.approval(report)).status() == 201
+    for id in [ann, bo] { expect plan_of(cora, id) == "2027-1 GAS (last_run)" }
+  })
+}
+
+test "a suggested run is planned for those whom it would draw, though they aren't listed" {
+  (own, next) = gas_then_tig()
+  with_server(() => {
+    cora = log_in("cora")
+    publish_editions(cora, [own, next])
+    (ann, bo) = enroll_ann_bo_and_flo(cora)
+    expect plan_of(cora, ann) == "2027-1 ELEC, 2027-2 TIG"
+
+    review = cora.get("/review")
+    expect review.int_at("apprentices.size") == 1 and review.text_at("apprentices.0.name") == "bo"
+    expect runs_in(review, "suggested_runs") == [("GAS/2027-1", [ann, bo])]
+    expect plan_of(cora, ann) == "2027-1 ELEC, 2027-2 TIG"
+
+    scenes.schedule_run(cora, "GAS/2027-1")
+    for id in [ann, bo] { expect plan_of(cora, id) == "2027-1 GAS (extra_run)" }
+  })
+}
+
+test "a suggested run is planned for people in order of name, including one with an exception" {
+  var own = samples.edition(
+    [("GAS", course()), ("ELEC", course(credits: 2)), ("TIG", course(needs: ["ELEC"]))],
+    [samples.requirement(["GAS"])],
+  )
+  own.pair("TIG", "GAS")
+  with_server(() => {
+    cora = log_in("cora")
+    publish_editions(cora, [own])
+    scenes.set_term(cora, "2027-1")
+    cy = enroll_from_2026(cora, "Cy", "WELD", "2027-3")
+    ann = enroll_from_2026(cora, "ann", "WELD", "2027-3")
+    scenes.draft_edition(cora, samples.next_edition(own, retired: ["GAS"]))
+    excuse(cora, ann)
+    expect scenes.publish(cora).json_at("last_runs") == "\{}"
+    bo = enroll_from_2026(cora, "bo", "WELD", "2027-1")
+
+    review = cora.get("/review")
+    expect review.int_at("apprentices.size") == 1 and review.text_at("apprentices.0.id") == bo
+    expect runs_in(review, "suggested_runs") == [("GAS/2027-1", [ann, bo, cy])]
+    scenes.schedule_run(cora, "GAS/2027-1")
+    for id in [ann, bo, cy] { expect plan_of(cora, id) == "2027-1 GAS (extra_run)" }
+  })
+}
 
 // A renumbering in which some of the new courses need one more first, so the old ones draw people.
 fn draw_editions(edit rng: random.Rng) -> (Catalog, Catalog) {
@@ -113,7 +180,7 @@ test "suggested runs are planned for just those whose plans have them once they'
 
 // In these schools, the search finds someone a plan with some of the runs, and misses it with
 // one more.
-test "that includes those whose plans have to be kept while the runs are scheduled" {
+test "suggested runs are planned for those whose plans have to be kept while the runs are scheduled" {
   set_time_limit(5m)
   var rng = random.new(each(8, 141))
   (own, next) = samples.renumbered(36, edit rng)
@@ -121,30 +188,5 @@ test "that includes those whose plans have to be kept while the runs are schedul
     cora = log_in("cora")
     publish_editions(cora, [own, next])
     expect_review_to_foresee(cora, scenes.enroll_hurried(cora, own, 12, edit rng))
-  })
-}
-
-test "a suggested run is planned for people in order of name, including one with an exception" {
-  var own = samples.edition(
-    [("GAS", course()), ("ELEC", course(credits: 2)), ("TIG", course(needs: ["ELEC"]))],
-    [samples.requirement(["GAS"])],
-  )
-  own.pair("TIG", "GAS")
-  with_server(() => {
-    cora = log_in("cora")
-    publish_editions(cora, [own])
-    scenes.set_term(cora, "2027-1")
-    cy = scenes.enroll_from_2026(cora, "Cy", "WELD", "2027-3")
-    ann = scenes.enroll_from_2026(cora, "ann", "WELD", "2027-3")
-    scenes.draft_edition(cora, samples.next_edition(own, retired: ["GAS"]))
-    excuse(cora, ann)
-    expect scenes.publish(cora).json_at("last_runs") == "\{}"
-    bo = scenes.enroll_from_2026(cora, "bo", "WELD", "2027-1")
-
-    review = cora.get("/review")
-    expect review.int_at("apprentices.size") == 1 and review.text_at("apprentices.0.id") == bo
-    expect runs_in(review, "suggested_runs") == [("GAS/2027-1", [ann, bo, cy])]
-    scenes.schedule_run(cora, "GAS/2027-1")
-    for id in [ann, bo, cy] { expect scenes.plan_of(cora, id) == "2027-1 GAS (extra_run)" }
   })
 }

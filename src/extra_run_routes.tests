@@ -149,22 +149,6 @@ test "an extra run that clashes with a last run takes away no plan" {
   })
 }
 
-test "nor does a last run that's set by hand" {
-  (own, next) = day_and_evening()
-  with_server(() => {
-    cora = log_in("cora")
-    publish_editions(cora, [own])
-    ann = enroll_ann(cora)
-    scenes.draft_edition(cora, next)
-    expect cora.get("/draft/check").text_at("apprentices.0.standing") == "planned"
-
-    expect cora.put("/draft/last-runs/SAFE", `{"term":"2027-2"}`).status() == 204
-    report = cora.get("/draft/check")
-    expect report.text_at("apprentices.0.standing") == "planned"
-    expect scenes.runs_in(report, "last_runs") == [("GAS/2027-2", [ann]), ("SAFE/2027-2", [])]
-  })
-}
-
 test "whichever runs are scheduled, everyone who had a plan still has one" {
   set_time_limit(5m)
   var rng = random.new(each(0..22))

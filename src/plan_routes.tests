@@ -1,9 +1,12 @@
+import random
 import tasks
 import server/scenarios
+import ./followers { Follower, programs, random_edition }
 import ./sample_editions { needs_safe_and, safe_gas_pipe, shop }
 import ./samples { course, edition, requirement }
 import ./scenes { enroll, join, log_in, publish_editions, record_pass, restart, set_term, steps_of }
 import ./scenes { with_server }
+import ./terms { term_of }
 
 with scenarios
 
@@ -215,5 +218,29 @@ test "a program that lists two equivalent courses takes both" {
     ann = enroll(cora, "ann", "2026-1", "2027-3").text_at("id")
     expect record_pass(cora, ann, "OLD", "2026-1").status() == 204
     expect scenes.plan_of(cora, ann) == "2026-1 NEW"
+  })
+}
+
+test "whoever passes just what a plan shows next sees the rest of it, or a plan with fewer courses" {
+  set_time_limit(5m)
+  seed = each(0..80)
+  with_server(() => {
+    var rng = random.new(seed)
+    cora = log_in("cora")
+    publish_editions(cora, [random_edition(edit rng)])
+    var class = List.filled_by(3 * programs, at => {
+      invitation = enroll(cora, "a{at}", "2026-1", "2029-3", 4 + rng.below(6), "P{at % programs}")
+      Follower { id: invitation.text_at("id") }
+    })
+
+    for offset in 0..9 {
+      term = Term(Int(term_of(2026, 1)) + offset)
+      set_term(cora, "{term}")
+      if rng.below(3) == 0 { restart() }
+
+      for edit follower in class { follower.study(cora, term, edit rng) }
+    }
+
+    expect class.count(follower => follower.rest is some([])) > class.size / 2
   })
 }

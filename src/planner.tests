@@ -168,7 +168,7 @@ test "someone whose passes fit overlapping requirements exactly has nothing left
 }
 
 // README.md gives these limits.
-test "a finisher can be missed where there are many such requirements, or credits vary widely" {
+test "a finisher can be missed where many requirements overlap, or credits vary widely" {
   set_time_limit(5m)
   (shape, schools, most_missed) = each(
     (Overlap { requirements: 8, passes_each: 3, listed: 24, courses: 24 }, 500, 1),

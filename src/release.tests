@@ -202,7 +202,7 @@ test "setting a check's own last runs by hand, and checking again, gets nobody a
 }
 
 // The third only gets a plan from the runs that a second check would add for one of the others.
-test "nor does it where the second check would choose runs that the first saw no need for" {
+test "a check plans someone who needs runs that only a second check would choose" {
   set_time_limit(2m)
   var rng = random.new(11)
   (own, draft) = samples.renumbered(30, edit rng)

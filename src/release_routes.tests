@@ -1,7 +1,7 @@
 import tasks
 import server/scenarios { TestClient, anonymous }
 import ./catalog { Code }
-import ./sample_editions { gas_then_tig, needs_safe_and, safe_gas_pipe, shop, until_gas_retires }
+import ./sample_editions { day_and_evening, needs_safe_and, safe_gas_pipe, shop, until_gas_retires }
 import ./samples { course, edition, next_edition, requirement }
 import ./scenes { approval, enroll, hire, log_in, open_draft, publish_editions, with_server }
 
@@ -327,19 +327,18 @@ test "after a renumbering, the first check finds the last runs that serve everyo
   })
 }
 
-test "a last run is planned for those whom it draws, as well as those who need it" {
-  (own, draft) = gas_then_tig()
+test "a last run that's set by hand, and clashes with another, takes away no plan" {
+  (own, next) = day_and_evening()
   with_server(() => {
     cora = log_in("cora")
     publish_editions(cora, [own])
-    scenes.draft_edition(cora, draft)
-    (ann, bo) = scenes.enroll_ann_bo_and_flo(cora)
-    expect hire(cora, "ivan").get("/draft/check").json_at("last_runs")
-      == `[{"course":"GAS","term":"2027-1"}]`
+    ann = enroll(cora, "ann", "2026-3", "2036-2", max_credits: 4).text_at("id")
+    scenes.draft_edition(cora, next)
+    expect cora.get("/draft/check").text_at("apprentices.0.standing") == "planned"
 
+    expect cora.put("/draft/last-runs/SAFE", `{"term":"2027-2"}`).status() == 204
     report = cora.get("/draft/check")
-    expect scenes.runs_in(report, "last_runs") == [("GAS/2027-1", [ann, bo].sorted())]
-    expect cora.post("/editions", approval(report)).status() == 201
-    for id in [ann, bo] { expect scenes.plan_of(cora, id) == "2027-1 GAS (last_run)" }
+    expect report.text_at("apprentices.0.standing") == "planned"
+    expect scenes.runs_in(report, "last_runs") == [("GAS/2027-2", [ann]), ("SAFE/2027-2", [])]
   })
 }

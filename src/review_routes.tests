@@ -1,5 +1,5 @@
 import server/scenarios { Reply, TestClient, anonymous }
-import ./sample_editions { gas_then_tig, until_gas_retires }
+import ./sample_editions { until_gas_retires }
 import ./scenes { amend, enroll_from_2026, log_in, plan_of, publish_editions, restart }
 import ./scenes { schedule_run, with_server }
 
@@ -184,22 +184,5 @@ test "no run is suggested that couldn't be scheduled" {
     review = cora.get("/review")
     expect suggested_in(review) == [] and with_runs_in(review) == [false]
     expect review.text_at("apprentices.0.with_last_term") == "2030-1"
-  })
-}
-
-test "a suggested run is planned for those whom it would draw, though they aren't listed" {
-  (own, next) = gas_then_tig()
-  with_server(() => {
-    cora = log_in("cora")
-    publish_editions(cora, [own, next])
-    (ann, bo) = scenes.enroll_ann_bo_and_flo(cora)
-    expect plan_of(cora, ann) == "2027-1 ELEC, 2027-2 TIG"
-
-    review = cora.get("/review")
-    expect names_in(review) == ["bo"] and suggested_in(review) == [("GAS/2027-1", [ann, bo])]
-    expect plan_of(cora, ann) == "2027-1 ELEC, 2027-2 TIG"
-
-    schedule_run(cora, "GAS/2027-1")
-    for id in [ann, bo] { expect plan_of(cora, id) == "2027-1 GAS (extra_run)" }
   })
 }

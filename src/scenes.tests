@@ -149,13 +149,6 @@ pub fn enroll_from_2026(cora: TestClient, name: Str, program: Str, last_term: St
   enroll(cora, name, "2026-1", last_term, program: program).text_at("id")
 }
 
-// Returns the ids of Ann, who has the time for TIG, and Bo, who hasn't. Flo has passed GAS.
-pub fn enroll_ann_bo_and_flo(cora: TestClient) -> (Text, Text) {
-  flo = enroll_from_2026(cora, "flo", "WELD", "2027-3")
-  expect record_pass(cora, flo, "GAS", "2026-3").status() == 204
-  (enroll_from_2026(cora, "ann", "WELD", "2027-3"), enroll_from_2026(cora, "bo", "WELD", "2027-1"))
-}
-
 // Enrolls this many apprentices who have barely room to finish, and returns their ids.
 pub fn enroll_hurried(
   cora: TestClient,

@@ -55,7 +55,7 @@ test "a small elective is dropped if a larger one covers the requirement alone" 
   expect found(school_of([own]), welder("2027-3")) == "2027-1 B"
 }
 
-test "in a small school, it finds a plan exactly when trying everything does" {
+test "in a small school, the search finds a plan exactly when trying everything does" {
   var finishers = 0
   for seed in 0..3_000 {
     (school, who) = small_schools.draw(seed)
@@ -104,7 +104,7 @@ fn school_around_plan(seed: Int) -> (School, Apprentice) {
   (school_of([edition(courses, required)]), welder("2029-3", max_credits: heaviest))
 }
 
-test "it finds a plan for a full three-year program with little room to spare" {
+test "the search finds a plan for a full three-year program with little room to spare" {
   missed = List.filled_by(300, seed => seed).filter(seed => {
     (school, who) = school_around_plan(seed)
     found(school, who) is none

@@ -44,7 +44,7 @@ test "courses stay where they were placed, unless a new one needs the room" {
   expect fit_afresh([any_term, second_term], [4, 4], placed: [1]) == some([0, 1])
 }
 
-test "it gives up when its effort is spent" {
+test "fitting courses into terms gives up when its effort is spent" {
   // Each term has room for two of these, which the sum of the credits doesn't show.
   tasks = List.filled(41, Task { credits: 3, terms: before(20) })
   var effort = Effort(100_000)

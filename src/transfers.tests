@@ -1,10 +1,15 @@
 // Apprentices transfer between programs, through the real server.
 import json
+import random
 import tasks
 import server/scenarios { Reply, TestClient }
+import ./apprentice { Pass }
+import ./catalog { Catalog, Code }
+import ./followers { Follower, programs, random_edition }
 import ./sample_editions { needs_safe_and, shop, until_gas_retires }
 import ./scenes { amend, approval, enroll, join, log_in, plan_of, publish_editions, record_pass }
 import ./scenes { restart, steps_of, with_server }
+import ./terms { Term, term_of }
 
 with scenarios
 
@@ -180,7 +185,7 @@ test "a transfer makes a check stale, and the next one goes by the new program" 
   })
 }
 
-test "naming the program that they're in makes no check stale" {
+test "a transfer to the program that someone is already in makes no check stale" {
   with_server(() => {
     cora = log_in("cora")
     publish_editions(cora, until_gas_retires())
@@ -192,7 +197,7 @@ test "naming the program that they're in makes no check stale" {
   })
 }
 
-test "a cancellation goes by the new program" {
+test "after a transfer, a cancellation goes by the new program" {
   with_server(() => {
     cora = log_in("cora")
     publish_editions(cora, until_gas_retires())
@@ -301,5 +306,60 @@ test "a release that races with a transfer never goes out with that transfer unc
 
     // It's released only if that was before the transfer, which then leaves her without a plan.
     expect is_out[0] == is_out[1] and plan_of(cora, di) is none
+  })
+}
+
+// Holds the plan that they're shown against the program in the catalog, which has no equivalents.
+fn expect_plan_to_meet(program: Code, edition: Catalog, cora: TestClient, id: Str) {
+  reply = cora.get("/apprentices/{id}/plan")
+  passes = json.decode<Map<Code, Pass>>(cora.get("/apprentices/{id}").json_at("passes"))
+  var unspent = Set.of(passes.keys())
+  for step in scenes.steps_in(reply) {
+    unspent.add(step.cut(' ').1 else panic("a step has a course"))
+  }
+
+  for position, required in edition.programs[program].requirements {
+    at = "plan.requirements.{position}.met_by"
+    var earned = 0
+    for use in 0..reply.int_at("{at}.size") {
+      code: Code = reply.text_at("{at}.{use}.course")
+      expect required.courses.has(code) and unspent.swap_remove(code)
+      earned += edition.courses[code].credits
+    }
+
+    expect earned
+      >= (required.credits else required.courses.sum(code => edition.courses[code].credits))
+  }
+}
+
+test "whoever transfers keeps their passes, and is shown only plans that meet the new program" {
+  set_time_limit(5m)
+  seed = each(0..20)
+  with_server(() => {
+    var rng = random.new(seed), plans_seen = 0
+    cora = log_in("cora")
+    edition = random_edition(edit rng)
+    publish_editions(cora, [edition])
+    ids = List.filled_by(programs, at => {
+      enroll(cora, "a{at}", "2026-1", "2031-3", 4 + rng.below(6), "P{at}").text_at("id")
+    })
+
+    for offset in 0..6 {
+      term = Term(Int(term_of(2026, 1)) + offset)
+      scenes.set_term(cora, "{term}")
+      for id in ids {
+        var follower = Follower { id }
+        follower.study(cora, term, edit rng)
+        passes = cora.get("/apprentices/{id}").json_at("passes")
+        program: Code = "P{rng.below(programs)}"
+        reply = transfer(cora, id, program)
+        expect reply.json_at("passes") == passes
+        if plan_of(cora, id) is none { continue }
+        expect_plan_to_meet(program, edition, cora, id)
+        plans_seen += 1
+      }
+    }
+
+    expect plans_seen > 3 * ids.size
   })
 }
