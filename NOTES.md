@@ -41,7 +41,7 @@
 - Equivalents don't chain: pairing A with B and B with C doesn't pair A with C.
 
 **Checks**
-- The newcomer for whom each program is tried takes no retired course, even one with a last run. Their 30 terms start with the first of the draft's year, or with the current term if that's later, and stop at 2199-3, where terms end.
+- Each of the draft's programs is tried for an imagined newcomer, who has no passes and may take 60 credits a term. They take no extra run and no retired course, even one with a last run. They have 30 terms from the first of the draft's year, or from the current term if that's later, but none after 2199-3, where terms end.
 - The newcomer never causes a last run, and never costs a real apprentice their plan.
 - A release is refused for `stale_check` first, then `unresolved`, and then `program_without_plan`. `despite` overrules only the last, and only for that release. Other codes in it are ignored.
 - The `revision` shows an instructor how many changes have been made, though not to what.
