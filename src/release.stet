@@ -156,9 +156,9 @@ fn Proposal.adopt(
   claim improves_on(self, old self, published, candidates)
 
   @edition = Frozen.of(with_last_runs(@edition.value, rescue.runs))
+  school = published.with_edition(@edition)
   proof release_promises.more_runs_break_no_plan(old self, self, published, candidates)
 
-  school = published.with_edition(@edition)
   for at, each in candidates {
     if @outcomes[at] is :planned(_) { continue }
     @outcomes[at] = match rescue.plans.swap_remove(at) {

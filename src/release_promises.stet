@@ -110,6 +110,8 @@ pub proof fn more_runs_break_no_plan(
   require has_valid_plans(before, published, candidates)
   require identical(after.outcomes, before.outcomes)
   require only_adds_runs(after.edition.value, before.edition.value, published.term)
+  require published.with_edition(before.edition) returns _
+  require published.with_edition(after.edition) returns _
   claim has_valid_plans(after, published, candidates)
 
   (was, now) = (published.with_edition(before.edition), published.with_edition(after.edition))
