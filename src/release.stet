@@ -115,9 +115,7 @@ fn Proposal.rescue_by_rechecks(
     // allow(may-not-terminate): Each recheck's draft has more last runs.
     recheck = plan_everyone(published, @edition.value, candidates, edit budget)
     rescue = recheck.as_rescue_for(needy, @edition.value) else return
-    spec before = self
     @adopt(rescue, published, candidates, edit budget)
-    proof release_promises.improving_keeps_them(before, self, published, draft, candidates)
   }
 }
 

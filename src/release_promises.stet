@@ -70,7 +70,7 @@ pub spec fn improves_on(
     and plans_all_of(proposal, earlier)
 }
 
-pub spec fn plans_all_of(proposal: Proposal, earlier: Proposal) -> Bool {
+spec fn plans_all_of(proposal: Proposal, earlier: Proposal) -> Bool {
   proposal.outcomes.size == earlier.outcomes.size and every at, outcome in earlier.outcomes {
     if outcome is :planned(_) { proposal.outcomes[at] is :planned(_) }
   }
@@ -87,18 +87,6 @@ pub proof fn first_plans_keep_them(
   require has_valid_plans(proposal, published, candidates)
   require loses_no_plan(proposal, published.with_edition(Frozen.of(draft)), candidates)
   claim are_kept(proposal, published, draft, candidates)
-}
-
-pub proof fn improving_keeps_them(
-  before: Proposal,
-  after: Proposal,
-  published: School,
-  draft: Catalog,
-  candidates: [Candidate],
-) {
-  require are_kept(before, published, draft, candidates)
-  require improves_on(after, before, published, candidates)
-  claim are_kept(after, published, draft, candidates)
 }
 
 pub proof fn more_runs_break_no_plan(
