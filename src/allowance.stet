@@ -53,13 +53,13 @@ pub fn ration(budget: Int, apprentices: Size) -> Int {
 
 // A check, or the release that repeats it
 
-// The class lists get what's left, and some effort of their own that choosing the runs can't use
-// up.
+// The class lists, which say whom each run is `planned_for`, get what's left. They also get some
+// effort of their own, which choosing the runs can't use up.
 pub fn check_class_lists(planning_steps: Int, left: Int) -> Int { left + planning_steps / 4 }
 
 // A review
 
-// The runs are looked for first, and mustn't leave nothing for the later last terms.
+// The runs are looked for first, and have to leave some effort for the later last terms.
 pub fn suggesting_runs(left: Int) -> Int { left - left / 8 }
 
 // The trial only proposes runs, so it leaves as much again for judging them by the shown plans.

@@ -20,11 +20,9 @@ const rounds = 3
 
 pub type Action = schedule | cancel
 
-pub data Findings {
-  // for those whom scheduling would cost their plan
-  to_keep: Map<Text, List<Frozen<Plan>>> = Map(),
-  has_given_up: Bool = false,  // whether cancelling may cost someone theirs
-}
+// Scheduling finds the plans `to_keep`, by id, for those who would otherwise lose theirs.
+// Cancelling `has_given_up` once it may cost someone their plan, and no later round undoes that.
+pub data Findings { to_keep: Map<Text, List<Frozen<Plan>>> = Map(), has_given_up: Bool = false }
 
 pub type Rehearsal {
   action: Action,
